@@ -1,0 +1,45 @@
+// The square of cells, and its rows and columns.
+
+pub type Width = Int where 4 <= it <= 7
+
+// Cells are numbered from 0, in reading order.
+pub type Cell = Int
+
+pub type Direction = row | column
+
+// A row or a column.
+pub data Line { direction: Direction, index: Int }
+
+pub fn row_of(cell: Cell, width: Width) -> Line { Line { direction: :row, index: cell / width } }
+
+pub fn column_of(cell: Cell, width: Width) -> Line {
+  Line { direction: :column, index: cell % width }
+}
+
+pub fn all_cells(width: Width) -> List<Cell> { List.filled_by(width * width, cell => cell) }
+
+pub fn all_lines(width: Width) -> List<Line> {
+  List.filled_by(width, index => Line { direction: :row, index })
+    + List.filled_by(width, index => Line { direction: :column, index })
+}
+
+pub fn thicknesses(width: Width) -> List<Int> { List.filled_by(width, index => index + 1) }
+
+pub fn Line.cells(self, width: Width) -> List<Cell> {
+  match @direction {
+    :row => List.filled_by(width, step => @index * width + step)
+    :column => List.filled_by(width, step => step * width + @index)
+  }
+}
+
+// The cell that's so many rows down and columns across, or none if that's off the grid.
+pub fn step_from(cell: Cell, down: Int, across: Int, width: Width) -> Cell? {
+  (row, column) = (cell / width + down, cell % width + across)
+  if 0 <= row < width and 0 <= column < width { row * width + column } else { none }
+}
+
+expect row_of(7, 5).cells(5) == [5, 6, 7, 8, 9]
+expect column_of(7, 5).cells(5) == [2, 7, 12, 17, 22]
+expect all_lines(4).size == 8
+expect step_from(7, 1, -1, 5) == 11
+expect step_from(4, 0, 1, 5) is none and step_from(2, -1, 0, 5) is none

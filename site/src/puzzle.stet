@@ -1,0 +1,33 @@
+// A puzzle's clues, and what it takes to solve it.
+import ./grid { Cell, Line, Width, all_lines, thicknesses }
+import ./median { median }
+
+// The hoofprint gives the median thickness of the cells. Only an odd number of them has a middle
+// one.
+pub data Patch { cells: List<Cell>, hoofprint: Int } where cells.size % 2 == 1
+
+// How many of the cells can be on the other side of a threshold from the hoofprint.
+pub fn Patch.room(self) -> Int { @cells.size / 2 }
+
+// `givens` has an item for each cell, which is its thickness if that's shown from the start.
+pub data Puzzle { width: Width, patches: List<Patch>, givens: List<Int?> }
+  where givens.size == width * width
+    and patches.all(patch => patch.cells.all(cell => 0 <= cell < givens.size))
+
+// The rules of the game. `crust` has a thickness for each cell.
+pub fn Puzzle.is_solved_by(self, crust: [Int]) -> Bool {
+  crust.size == @givens.size
+    and crust.all(thickness => 1 <= thickness <= @width)
+    and grid.all_cells(@width).all(cell => @givens[cell] is none or @givens[cell] == crust[cell])
+    and all_lines(@width).all(line => holds_each_once(line, @width, crust))
+    and @patches.all(patch => median(patch.cells.map(cell => crust[cell])) == patch.hoofprint)
+}
+
+fn holds_each_once(line: Line, width: Width, crust: [Int]) -> Bool {
+  cells = line.cells(width)
+  thicknesses(width).all(thickness => cells.count(cell => crust[cell] == thickness) == 1)
+}
+
+pub fn Puzzle.patch_of(self, cell: Cell) -> Patch? {
+  @patches.first_where(patch => patch.cells.has(cell))
+}

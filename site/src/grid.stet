@@ -26,10 +26,24 @@ pub fn all_lines(width: Width) -> List<Line> {
 pub fn thicknesses(width: Width) -> List<Int> { List.filled_by(width, index => index + 1) }
 
 pub fn Line.cells(self, width: Width) -> List<Cell> {
+  require 0 <= @index < width
+  claim every cell in result { 0 <= cell < width * width }
+
   match @direction {
     :row => List.filled_by(width, step => @index * width + step)
     :column => List.filled_by(width, step => step * width + @index)
   }
+}
+
+pub proof fn lines_cross_at(cell: Cell, width: Width) {
+  require 0 <= cell < width * width
+  claim all_lines(width).has(row_of(cell, width)) and all_lines(width).has(column_of(cell, width))
+  claim row_of(cell, width).cells(width).has(cell) and column_of(cell, width).cells(width).has(cell)
+
+  prove all_lines(width)[cell / width] == row_of(cell, width)
+  prove all_lines(width)[width + cell % width] == column_of(cell, width)
+  prove row_of(cell, width).cells(width)[cell % width] == cell
+  prove column_of(cell, width).cells(width)[cell / width] == cell
 }
 
 // The cell that's so many rows down and columns across, or none if that's off the grid.

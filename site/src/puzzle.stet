@@ -28,6 +28,16 @@ fn holds_each_once(line: Line, width: Width, crust: [Int]) -> Bool {
   thicknesses(width).all(thickness => cells.count(cell => crust[cell] == thickness) == 1)
 }
 
+pub proof fn never_repeats(puzzle: Puzzle, crust: [Int], line: Line, cell: Cell) {
+  require puzzle.is_solved_by(crust), all_lines(puzzle.width).has(line)
+  require line.cells(puzzle.width).has(cell)
+  claim every other in line.cells(puzzle.width) { other == cell or crust[other] != crust[cell] }
+
+  prove holds_each_once(line, puzzle.width, crust)
+  prove thicknesses(puzzle.width)[crust[cell] - 1] == crust[cell]
+  prove line.cells(puzzle.width).count(other => crust[other] == crust[cell]) == 1
+}
+
 pub fn Puzzle.patch_of(self, cell: Cell) -> Patch? {
   @patches.first_where(patch => patch.cells.has(cell))
 }

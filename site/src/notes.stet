@@ -1,0 +1,112 @@
+// What the player has put down in each cell, and which thicknesses that leaves open.
+import ./grid { Cell, Line, Width, column_of, row_of, thicknesses }
+import ./median { Side, Threshold, side_of }
+import ./puzzle { Puzzle, never_repeats }
+
+const thinnest = 1
+const thickest = 7
+
+// Marking a cell thinner lowers `most`, and marking it thicker raises `least`. A written number
+// hides the marks, which count again if it's erased.
+pub data Note { written: Int? = none, least: Int = thinnest, most: Int = thickest }
+
+pub fn Note.allows(self, thickness: Int) -> Bool {
+  if @written is some(number) { thickness == number } else { @least <= thickness <= @most }
+}
+
+// A tighter mark on the same side stays. A mark on the other side goes if the two contradict.
+pub fn Note.marked(self, side: Side, threshold: Threshold) -> Note {
+  match side {
+    :thinner => Note {
+      ..self,
+      least: if @least > threshold { thinnest } else { @least },
+      most: min(@most, threshold),
+    }
+    :thicker => Note {
+      ..self,
+      least: max(@least, threshold + 1),
+      most: if @most <= threshold { thickest } else { @most },
+    }
+  }
+}
+
+pub fn first_notes(puzzle: Puzzle) -> List<Note> {
+  puzzle.givens.map(given => Note { written: given })
+}
+
+// The thicknesses that a cell could still have, going by its own note and by the numbers in its row
+// and column. The hoofprints are left for the player to reason about.
+pub fn options_at(cell: Cell, notes: [Note], width: Width) -> List<Int> {
+  require notes.size == width * width, 0 <= cell < notes.size
+  claim never panics
+
+  note = notes[cell]
+  if note.written is some(number) { return [number] }
+
+  row = row_of(cell, width).cells(width)
+  column = column_of(cell, width).cells(width)
+  thicknesses(width).filter(thickness => {
+    note.allows(thickness)
+      and not is_written(thickness, row, notes)
+      and not is_written(thickness, column, notes)
+  })
+}
+
+fn is_written(thickness: Int, cells: [Cell], notes: [Note]) -> Bool {
+  cells.any(cell => notes[cell].written == thickness)
+}
+
+pub fn all_options(notes: [Note], width: Width) -> List<List<Int>> {
+  List.filled_by(notes.size, cell => options_at(cell, notes, width))
+}
+
+// The side of the threshold that all of a cell's options are on, or none if it's undecided.
+pub fn tint(options: [Int], threshold: Threshold) -> Side? {
+  claim every side: Side {
+    (result == side)
+      == (options.size > 0 and every option in options { side_of(option, threshold) == side })
+  }
+
+  side = side_of(try options.first(), threshold)
+  if options.all(option => side_of(option, threshold) == side) { side } else { none }
+}
+
+// Whether `crust` solves the puzzle, and none of the notes is wrong about it.
+pub spec fn is_true_to(notes: [Note], puzzle: Puzzle, crust: [Int]) -> Bool {
+  puzzle.is_solved_by(crust)
+    and notes.size == crust.size
+    and every cell, note in notes { note.allows(crust[cell]) }
+}
+
+// Unless the player has made a mistake, a cell's real thickness is among its options, and so its
+// tint never misleads.
+pub proof fn options_hold_the_truth(puzzle: Puzzle, notes: [Note], crust: [Int], cell: Cell) {
+  require is_true_to(notes, puzzle, crust), 0 <= cell < notes.size
+  claim options_at(cell, notes, puzzle.width).has(crust[cell])
+  claim every threshold: Threshold {
+    tint(options_at(cell, notes, puzzle.width), threshold)
+      != side_of(crust[cell], threshold).opposite()
+  }
+
+  width = puzzle.width
+  grid.lines_cross_at(cell, width)
+  if notes[cell].written is none {
+    is_not_written_elsewhere(puzzle, notes, crust, row_of(cell, width), cell)
+    is_not_written_elsewhere(puzzle, notes, crust, column_of(cell, width), cell)
+    prove thicknesses(width)[crust[cell] - 1] == crust[cell]
+  }
+}
+
+proof fn is_not_written_elsewhere(
+  puzzle: Puzzle,
+  notes: [Note],
+  crust: [Int],
+  line: Line,
+  cell: Cell,
+) {
+  require is_true_to(notes, puzzle, crust), grid.all_lines(puzzle.width).has(line)
+  require line.cells(puzzle.width).has(cell), 0 <= cell < notes.size, notes[cell].written is none
+  claim not is_written(crust[cell], line.cells(puzzle.width), notes)
+
+  never_repeats(puzzle, crust, line, cell)
+}

@@ -9,6 +9,8 @@ pub data Patch { cells: List<Cell>, hoofprint: Int } where cells.size % 2 == 1
 // How many of the cells can be on the other side of a threshold from the hoofprint.
 pub fn Patch.room(self) -> Int { @cells.size / 2 }
 
+pub fn Patch.median_in(self, crust: [Int]) -> Int { median(@cells.map(cell => crust[cell])) }
+
 // `givens` has an item for each cell, which is its thickness if that's shown from the start.
 pub data Puzzle { width: Width, patches: List<Patch>, givens: List<Int?> }
   where givens.size == width * width
@@ -20,7 +22,7 @@ pub fn Puzzle.is_solved_by(self, crust: [Int]) -> Bool {
     and crust.all(thickness => 1 <= thickness <= @width)
     and grid.all_cells(@width).all(cell => @givens[cell] is none or @givens[cell] == crust[cell])
     and all_lines(@width).all(line => holds_each_once(line, @width, crust))
-    and @patches.all(patch => median(patch.cells.map(cell => crust[cell])) == patch.hoofprint)
+    and @patches.all(patch => patch.median_in(crust) == patch.hoofprint)
 }
 
 fn holds_each_once(line: Line, width: Width, crust: [Int]) -> Bool {

@@ -1,0 +1,72 @@
+// The count that the player reasons by: how a patch's cells fall on either side of a threshold.
+import ./grid { Cell }
+import ./median { Side, Threshold, few_lie_across, median, side_of }
+import ./notes { tint }
+import ./puzzle { Patch }
+
+// `side` is the hoofprint's own side of the threshold. `across` has the cells that are known to be
+// on the other side, where there's room for no more than `room` of them.
+pub data Tally { side: Side, room: Int, across: List<Cell>, undecided: List<Cell> }
+
+pub fn count_up(patch: Patch, options: [List<Int>], threshold: Threshold) -> Tally {
+  side = side_of(patch.hoofprint, threshold)
+  Tally {
+    side,
+    room: patch.room(),
+    across: patch.cells.filter(cell => tint(options[cell], threshold) == side.opposite()),
+    undecided: patch.cells.filter(cell => tint(options[cell], threshold) is none),
+  }
+}
+
+pub fn Tally.room_left(self) -> Int { @room - @across.size }
+
+// Whether every cell's real thickness is among its options.
+pub spec fn holds_truth(options: [List<Int>], crust: [Int]) -> Bool {
+  options.size == crust.size and every cell in 0..crust.size { options[cell].has(crust[cell]) }
+}
+
+// Once a patch has no room left across the threshold, its undecided cells really are on the
+// hoofprint's side.
+pub proof fn no_room_decides(
+  patch: Patch,
+  options: [List<Int>],
+  crust: [Int],
+  threshold: Threshold,
+  cell: Cell,
+) {
+  require holds_truth(options, crust), every other in patch.cells { 0 <= other < crust.size }
+  require patch.median_in(crust) == patch.hoofprint
+  require count_up(patch, options, threshold).room_left() <= 0
+  require count_up(patch, options, threshold).undecided.has(cell)
+  claim side_of(crust[cell], threshold) == side_of(patch.hoofprint, threshold)
+
+  few_lie_across(patch.cells.map(other => crust[other]), threshold)
+  prove every other in patch.cells { options[other].has(crust[other]) }
+  count_strays(patch.cells, options, crust, threshold, side_of(patch.hoofprint, threshold), cell)
+}
+
+// The cells that are really across include all that are known to be, and `stray` too if it's across
+// without being known.
+proof fn count_strays(
+  cells: [Cell],
+  options: [List<Int>],
+  crust: [Int],
+  threshold: Threshold,
+  side: Side,
+  stray: Cell,
+) {
+  require holds_truth(options, crust), every cell in cells { 0 <= cell < crust.size }
+
+  spec known = cells.count(cell => tint(options[cell], threshold) == side.opposite())
+  spec real = cells.count(cell => side_of(crust[cell], threshold) != side)
+  claim known <= real
+  claim if cells.has(stray)
+      and tint(options[stray], threshold) is none
+      and side_of(crust[stray], threshold) != side {
+    known < real
+  }
+
+  if cells.size > 0 {
+    count_strays(cells[1..], options, crust, threshold, side, stray)
+  }
+}

@@ -1,0 +1,148 @@
+// The steps of reasoning that the page can offer. None of them looks at the answer.
+import ./grid { Cell, Line, all_cells, all_lines, thicknesses }
+import ./median { Side, Threshold }
+import ./notes { Note, all_options }
+import ./puzzle { Patch, Puzzle }
+import ./tally { count_up }
+
+// Why a number has to go in a cell.
+pub type Reason = last_option | only_place_in(Line) | only_place_for_hoofprint(Patch)
+
+pub data Placing { cell: Cell, thickness: Int, reason: Reason }
+
+// The patch has no room left on the other side of the threshold, so `cells` are on this side.
+pub data Forcing { patch: Patch, threshold: Threshold, side: Side, cells: List<Cell> }
+
+pub type Hint = place(Placing) | force(Forcing)
+
+// Finds the simplest step that follows from the notes.
+pub fn next_hint(puzzle: Puzzle, notes: [Note]) -> Hint? {
+  require notes.size == puzzle.givens.size
+  claim if result is some(hint) { hint.is_justified(puzzle, all_options(notes, puzzle.width)) }
+
+  options = all_options(notes, puzzle.width)
+  if find_last_option(puzzle, notes, options) is some(placing) { return :place(placing) }
+  if find_full_patch(puzzle, options) is some(forcing) { return :force(forcing) }
+  if find_place_for_hoofprint(puzzle, notes, options) is some(placing) { return :place(placing) }
+  :place(try find_place_in_line(puzzle, notes, options))
+}
+
+fn find_last_option(puzzle: Puzzle, notes: [Note], options: [List<Int>]) -> Placing? {
+  claim if result is some(placing) { placing.is_justified(puzzle, options) }
+
+  for cell in 0..puzzle.givens.size {
+    if notes[cell].written is none and options[cell] is [thickness] {
+      return Placing { cell, thickness, reason: :last_option }
+    }
+  }
+
+  none
+}
+
+fn find_full_patch(puzzle: Puzzle, options: [List<Int>]) -> Forcing? {
+  claim if result is some(forcing) { forcing.is_justified(puzzle, options) }
+
+  for patch in puzzle.patches {
+    // A threshold that's further from the hoofprint can only say less than these two.
+    for below in [patch.hoofprint - 1, patch.hoofprint] {
+      threshold = Threshold.of(below) else continue
+      tally = count_up(patch, options, threshold)
+      if tally.room_left() == 0 and not tally.undecided.is_empty() {
+        return Forcing { patch, threshold, side: tally.side, cells: tally.undecided }
+      }
+    }
+  }
+
+  none
+}
+
+fn find_place_for_hoofprint(puzzle: Puzzle, notes: [Note], options: [List<Int>]) -> Placing? {
+  claim if result is some(placing) { placing.is_justified(puzzle, options) }
+
+  for patch in puzzle.patches {
+    cell = only_place(patch.hoofprint, patch.cells, options) else continue
+    if notes[cell].written is none {
+      return Placing { cell, thickness: patch.hoofprint, reason: :only_place_for_hoofprint(patch) }
+    }
+  }
+
+  none
+}
+
+fn find_place_in_line(puzzle: Puzzle, notes: [Note], options: [List<Int>]) -> Placing? {
+  claim if result is some(placing) { placing.is_justified(puzzle, options) }
+
+  for line in all_lines(puzzle.width) {
+    cells = line.cells(puzzle.width)
+    for thickness in 1..=puzzle.width {
+      cell = only_place(thickness, cells, options) else continue
+      if notes[cell].written is none {
+        return Placing { cell, thickness, reason: :only_place_in(line) }
+      }
+    }
+  }
+
+  none
+}
+
+fn only_place(thickness: Int, cells: [Cell], options: [List<Int>]) -> Cell? {
+  claim if result is some(cell) {
+    cells.has(cell) and has_no_other_place(thickness, cell, cells, options)
+  }
+
+  [cell] = cells.filter(other => options[other].has(thickness)) else return none
+  cell
+}
+
+pub fn Hint.apply(self, edit notes: [Note]) {
+  match self {
+    :place(placing) => notes[placing.cell].written = placing.thickness
+    :force(forcing) => {
+      for cell in forcing.cells {
+        notes[cell] = notes[cell].marked(forcing.side, forcing.threshold)
+      }
+    }
+  }
+}
+
+// What follows says when a hint may be given. It only speaks of what the player can see.
+
+pub spec fn Hint.is_justified(self, puzzle: Puzzle, options: [List<Int>]) -> Bool {
+  match self {
+    :place(placing) => placing.is_justified(puzzle, options)
+    :force(forcing) => forcing.is_justified(puzzle, options)
+  }
+}
+
+pub spec fn Placing.is_justified(self, puzzle: Puzzle, options: [List<Int>]) -> Bool {
+  0 <= @cell < options.size and match @reason {
+    :last_option => options[@cell] == [@thickness]
+    :only_place_in(line) => all_lines(puzzle.width).has(line)
+      and 1 <= @thickness <= puzzle.width
+      and has_no_other_place(@thickness, @cell, line.cells(puzzle.width), options)
+    :only_place_for_hoofprint(patch) => puzzle.patches.has(patch)
+      and @thickness == patch.hoofprint
+      and has_no_other_place(@thickness, @cell, patch.cells, options)
+  }
+}
+
+spec fn has_no_other_place(
+  thickness: Int,
+  cell: Cell,
+  cells: [Cell],
+  options: [List<Int>],
+) -> Bool {
+  every other in cells { other == cell or not options[other].has(thickness) }
+}
+
+// Cells are forced to the hoofprint's side only when half of the patch, rounded down, is already
+// known to be on the other.
+pub spec fn Forcing.is_justified(self, puzzle: Puzzle, options: [List<Int>]) -> Bool {
+  puzzle.patches.has(@patch)
+    and @side == median.side_of(@patch.hoofprint, @threshold)
+    and @patch.cells.count(cell => notes.tint(options[cell], @threshold) == @side.opposite())
+      == @patch.cells.size / 2
+    and every cell in @cells {
+      @patch.cells.has(cell) and notes.tint(options[cell], @threshold) is none
+    }
+}

@@ -1,0 +1,52 @@
+import ./notes { first_notes }
+import ./sample { sample_puzzle }
+
+fn hint_after(changes: [(Cell, Note)]) -> Hint? {
+  puzzle = sample_puzzle()
+  var notes = first_notes(puzzle)
+  for (cell, note) in changes { notes[cell] = note }
+  next_hint(puzzle, notes)
+}
+
+fn written(number: Int) -> Note { Note { written: number } }
+
+test "with nothing to go on, there's no hint" { expect hint_after([]) is none }
+
+test "a cell with one option left gets that number" {
+  expect hint_after([(0, written(1)), (1, written(2)), (7, written(3))])
+    == :place(Placing { cell: 3, thickness: 4, reason: :last_option })
+}
+
+test "one thicker cell fills a patch of three, and the others are forced thinner" {
+  patch = sample_puzzle().patches[0]
+  expect hint_after([(0, Note { least: 3 })])
+    == :force(Forcing { patch, threshold: 2, side: :thinner, cells: [1, 4] })
+}
+
+test "a patch of five forces nothing until its second place is taken" {
+  patch = sample_puzzle().patches[3]
+  thin = Note { most: 2 }
+  expect hint_after([(14, thin)]) is none
+  expect hint_after([(14, thin), (15, thin)])
+    == :force(Forcing { patch, threshold: 2, side: :thicker, cells: [8, 12, 13] })
+}
+
+test "the hoofprint's own number goes in the only cell of its patch that can take it" {
+  patch = sample_puzzle().patches[1]
+  expect hint_after([(0, written(3)), (1, written(2)), (4, written(1))])
+    == :place(Placing { cell: 7, thickness: 3, reason: :only_place_for_hoofprint(patch) })
+}
+
+test "a number goes in the only cell of a row that can take it" {
+  thick = Note { least: 2 }
+  row = Line { direction: :row, index: 3 }
+  expect hint_after([(12, thick), (13, thick), (14, thick)])
+    == :place(Placing { cell: 15, thickness: 1, reason: :only_place_in(row) })
+}
+
+test "a forcing marks its cells, and leaves the rest alone" {
+  var notes = List.filled(3, Note { most: 3 })
+  patch = Patch { cells: [0, 1, 2], hoofprint: 2 }
+  Hint.force(Forcing { patch, threshold: 1, side: :thicker, cells: [0, 2] }).apply(edit notes)
+  expect notes == [Note { least: 2, most: 3 }, Note { most: 3 }, Note { least: 2, most: 3 }]
+}

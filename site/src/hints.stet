@@ -1,7 +1,7 @@
 // The steps of reasoning that the page can offer. None of them looks at the answer.
 import ./grid { Cell, Line, all_cells, all_lines, thicknesses }
 import ./median { Side, Threshold }
-import ./notes { Note, all_options }
+import ./notes { Note, agree_with, all_options }
 import ./puzzle { Patch, Puzzle }
 import ./tally { count_up }
 
@@ -95,12 +95,25 @@ fn only_place(thickness: Int, cells: [Cell], options: [List<Int>]) -> Cell? {
 }
 
 pub fn Hint.apply(self, edit notes: [Note]) {
+  claim every crust: List<Int> {
+    if agree_with(old notes, crust) and @is_true_of(crust) { agree_with(notes, crust) }
+  }
+
   match self {
     :place(placing) => notes[placing.cell].written = placing.thickness
     :force(forcing) => {
       for cell in forcing.cells {
         notes[cell] = notes[cell].marked(forcing.side, forcing.threshold)
       }
+    }
+  }
+}
+
+pub spec fn Hint.is_true_of(self, crust: [Int]) -> Bool {
+  match self {
+    :place(placing) => 0 <= placing.cell < crust.size and crust[placing.cell] == placing.thickness
+    :force(forcing) => every cell in forcing.cells {
+      0 <= cell < crust.size and median.side_of(crust[cell], forcing.threshold) == forcing.side
     }
   }
 }

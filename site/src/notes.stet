@@ -57,6 +57,9 @@ fn is_written(thickness: Int, cells: [Cell], notes: [Note]) -> Bool {
 }
 
 pub fn all_options(notes: [Note], width: Width) -> List<List<Int>> {
+  require notes.size == width * width
+  claim never panics
+
   List.filled_by(notes.size, cell => options_at(cell, notes, width))
 }
 
@@ -71,11 +74,13 @@ pub fn tint(options: [Int], threshold: Threshold) -> Side? {
   if options.all(option => side_of(option, threshold) == side) { side } else { none }
 }
 
-// Whether `crust` solves the puzzle, and none of the notes is wrong about it.
+// Whether none of the notes is wrong about `crust`.
+pub spec fn agree_with(notes: [Note], crust: [Int]) -> Bool {
+  notes.size == crust.size and every cell in 0..crust.size { notes[cell].allows(crust[cell]) }
+}
+
 pub spec fn is_true_to(notes: [Note], puzzle: Puzzle, crust: [Int]) -> Bool {
-  puzzle.is_solved_by(crust)
-    and notes.size == crust.size
-    and every cell, note in notes { note.allows(crust[cell]) }
+  puzzle.is_solved_by(crust) and agree_with(notes, crust)
 }
 
 // Unless the player has made a mistake, a cell's real thickness is among its options, and so its

@@ -1,0 +1,98 @@
+// Solves a puzzle by following its hints. Since no hint is ever wrong, a puzzle that can be
+// finished this way has just one answer.
+import ./grid
+import ./hints { Forcing, Hint, Placing, next_hint }
+import ./median
+import ./notes { Note, all_options, first_notes, is_true_to, options_hold_the_truth }
+import ./puzzle { Puzzle }
+import ./tally { holds_truth, no_room_decides }
+
+// Returns the puzzle's one answer, or none if the hints run out before the grid is full.
+pub fn solve(puzzle: Puzzle) -> List<Int>? {
+  claim if result is some(answer) { has_only_answer(puzzle, answer) }
+
+  var notes = first_notes(puzzle)
+  follow_hints(puzzle, edit notes)
+  if notes.any(note => note.written is none) { return none }
+  answer = notes.map(note => note.written else panic("every cell is written"))
+  if puzzle.is_solved_by(answer) { answer } else { none }
+}
+
+pub spec fn has_only_answer(puzzle: Puzzle, answer: [Int]) -> Bool {
+  puzzle.is_solved_by(answer) and every crust: List<Int> {
+    if puzzle.is_solved_by(crust) { crust == answer }
+  }
+}
+
+pub fn follow_hints(puzzle: Puzzle, edit notes: [Note]) {
+  require notes.size == puzzle.givens.size
+  claim every crust: List<Int> {
+    if is_true_to(old notes, puzzle, crust) { is_true_to(notes, puzzle, crust) }
+  }
+
+  // Each hint uses up an option, unless the puzzle has no answer.
+  for _ in 0..notes.size * puzzle.width {
+    invariant notes.size == puzzle.givens.size
+    invariant every crust: List<Int> {
+      if is_true_to(old notes, puzzle, crust) { is_true_to(notes, puzzle, crust) }
+    }
+
+    hint = next_hint(puzzle, notes) else return
+    spec before = notes
+    hint.apply(edit notes)
+    prove every crust: List<Int> {
+      if is_true_to(before, puzzle, crust) { is_true_to(notes, puzzle, crust) }
+    } by {
+      if is_true_to(before, puzzle, crust) { hint_is_right(puzzle, before, crust, hint) }
+    }
+  }
+}
+
+// Unless the player has made a mistake, whatever a hint says is true of every answer.
+pub proof fn hint_is_right(puzzle: Puzzle, notes: [Note], crust: [Int], hint: Hint) {
+  require is_true_to(notes, puzzle, crust),
+    hint.is_justified(puzzle, all_options(notes, puzzle.width))
+  claim hint.is_true_of(crust)
+
+  spec options = all_options(notes, puzzle.width)
+  prove every cell in 0..crust.size { options[cell].has(crust[cell]) } by {
+    options_hold_the_truth(puzzle, notes, crust, cell)
+  }
+
+  match hint {
+    :place(placing) => placing_is_right(puzzle, options, crust, placing)
+    :force(forcing) => forcing_is_right(puzzle, options, crust, forcing)
+  }
+}
+
+proof fn placing_is_right(puzzle: Puzzle, options: [List<Int>], crust: [Int], placing: Placing) {
+  require puzzle.is_solved_by(crust),
+    holds_truth(options, crust),
+    placing.is_justified(puzzle, options)
+  claim crust[placing.cell] == placing.thickness
+
+  match placing.reason {
+    :last_option => {}
+    :only_place_in(line) => {
+      prove grid.thicknesses(puzzle.width)[placing.thickness - 1] == placing.thickness
+      prove any cell in line.cells(puzzle.width) { crust[cell] == placing.thickness }
+    }
+    :only_place_for_hoofprint(patch) => {
+      prove patch.median_in(crust) == patch.hoofprint
+      prove any cell in patch.cells { crust[cell] == placing.thickness }
+    }
+  }
+}
+
+proof fn forcing_is_right(puzzle: Puzzle, options: [List<Int>], crust: [Int], forcing: Forcing) {
+  require puzzle.is_solved_by(crust),
+    holds_truth(options, crust),
+    forcing.is_justified(puzzle, options)
+  claim Hint.force(forcing).is_true_of(crust)
+
+  prove every cell in forcing.cells {
+    0 <= cell < crust.size and median.side_of(crust[cell], forcing.threshold) == forcing.side
+  } by {
+    no_room_decides(forcing.patch, options, crust, forcing.threshold, cell)
+  }
+}

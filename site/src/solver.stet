@@ -24,11 +24,14 @@ pub spec fn has_only_answer(puzzle: Puzzle, answer: [Int]) -> Bool {
   }
 }
 
-pub fn follow_hints(puzzle: Puzzle, edit notes: [Note]) {
+// Applies hints until there are no more, and returns them.
+pub fn follow_hints(puzzle: Puzzle, edit notes: [Note]) -> ignorable List<Hint> {
   require notes.size == puzzle.givens.size
   claim every crust: List<Int> {
     if is_true_to(old notes, puzzle, crust) { is_true_to(notes, puzzle, crust) }
   }
+
+  var followed = List<Hint>()
 
   // Each hint uses up an option, unless the puzzle has no answer.
   for _ in 0..notes.size * puzzle.width {
@@ -37,7 +40,7 @@ pub fn follow_hints(puzzle: Puzzle, edit notes: [Note]) {
       if is_true_to(old notes, puzzle, crust) { is_true_to(notes, puzzle, crust) }
     }
 
-    hint = next_hint(puzzle, notes) else return
+    hint = next_hint(puzzle, notes) else break
     spec before = notes
     hint.apply(edit notes)
     prove every crust: List<Int> {
@@ -45,7 +48,11 @@ pub fn follow_hints(puzzle: Puzzle, edit notes: [Note]) {
     } by {
       if is_true_to(before, puzzle, crust) { hint_is_right(puzzle, before, crust, hint) }
     }
+
+    followed.push(hint)
   }
+
+  followed
 }
 
 // Unless the player has made a mistake, whatever a hint says is true of every answer.

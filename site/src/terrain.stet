@@ -27,9 +27,26 @@ fn fill_rest(edit crust: List<Int>, width: Width, edit rng: Rng) -> Bool {
   false
 }
 
+// Bent patches are the interesting ones, since a thickness can repeat in them. A straight patch of
+// five says next to nothing.
+pub fn random_outlines(width: Width, edit rng: Rng) -> List<List<Cell>> {
+  loop {
+    outlines = cut_walk(width, edit rng)
+    straight = outlines.filter(cells => is_straight(cells, width))
+    if straight.size * 3 <= outlines.size and straight.all(cells => cells.size == 3) {
+      return outlines
+    }
+  }
+}
+
+fn is_straight(cells: [Cell], width: Width) -> Bool {
+  cells.all(cell => row_of(cell, width) == row_of(cells[0], width))
+    or cells.all(cell => column_of(cell, width) == column_of(cells[0], width))
+}
+
 // Cuts a walk over the whole grid into lengths of three and five. That way every patch is in one
 // piece, and no cell is left over.
-pub fn random_outlines(width: Width, edit rng: Rng) -> List<List<Cell>> {
+fn cut_walk(width: Width, edit rng: Rng) -> List<List<Cell>> {
   walk = random_walk(width, edit rng)
   var lengths = patch_lengths(width)
   rng.shuffle(edit lengths)

@@ -30,6 +30,16 @@ pub fn Note.marked(self, side: Side, threshold: Threshold) -> Note {
   }
 }
 
+pub fn Note.has_mark(self, side: Side, threshold: Threshold) -> Bool {
+  if side == :thinner { @most == threshold } else { @least == threshold + 1 }
+}
+
+// Making the same mark twice takes it off again.
+pub fn Note.toggled(self, side: Side, threshold: Threshold) -> Note {
+  if not @has_mark(side, threshold) { return @marked(side, threshold) }
+  if side == :thinner { Note { ..self, most: thickest } } else { Note { ..self, least: thinnest } }
+}
+
 pub fn first_notes(puzzle: Puzzle) -> List<Note> {
   puzzle.givens.map(given => Note { written: given })
 }

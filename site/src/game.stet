@@ -1,0 +1,101 @@
+// A pasture that's being played, and the moves that can be made on it.
+import ./grid { Cell, Width, all_cells }
+import ./hints { Hint, next_hint }
+import ./median { Side, Threshold }
+import ./notes { Note, all_options, first_notes }
+import ./pasture { Pasture }
+import ./puzzle { Puzzle }
+import ./solver
+
+// Hints reason from the notes, so a wrong note has to go before there can be one.
+pub type Advice = rub_out(Cell) | deduce(Hint)
+
+pub type Move = write(Int) | mark(Side, Threshold) | erase
+
+pub type Game { pub readonly pasture: Pasture, pub readonly notes: List<Note> }
+  claim keeps_givens(@notes, @pasture.puzzle)
+
+fn keeps_givens(notes: [Note], puzzle: Puzzle) -> Bool {
+  notes.size == puzzle.givens.size
+    and all_cells(puzzle.width)
+      .all(cell => puzzle.givens[cell] is none or notes[cell].written == puzzle.givens[cell])
+}
+
+pub fn Game.new(take pasture: Pasture) -> Game {
+  Game { notes: first_notes(pasture.puzzle), pasture }
+}
+
+pub fn Game.width(self) -> Width { @pasture.puzzle.width }
+
+pub fn Game.is_given(self, cell: Cell) -> Bool { @pasture.puzzle.givens[cell] is not none }
+
+pub fn Game.options(self) -> List<List<Int>> { all_options(@notes, @width()) }
+
+// Puts back earlier or saved notes, unless they can't be this pasture's.
+pub fn Game.restore(edit self, take notes: List<Note>) {
+  is_in_range = notes.all(
+    note => note.written is none or grid.thicknesses(@width()).any(it => it == note.written)
+  )
+  if is_in_range and keeps_givens(notes, @pasture.puzzle) { @notes = notes }
+}
+
+// Does nothing to a given cell, or with a number that's too large for the pasture.
+pub fn Game.play(edit self, cell: Cell, move: Move) {
+  claim every other in 0..@notes.size { other == cell or @notes[other] == old @notes[other] }
+
+  if @is_given(cell) { return }
+  note = @notes[cell]
+  @notes[cell] = match move {
+    :write(number) if 1 <= number <= @width() => Note { ..note, written: number }
+    :mark(side, threshold) if note.written is none => note.toggled(side, threshold)
+    :erase if note.written is not none => Note { ..note, written: none }
+    :erase => Note {}
+    else => note
+  }
+}
+
+pub fn Game.advice(self) -> Advice? {
+  claim if result is some(:deduce(hint)) {
+    hint.is_justified(@pasture.puzzle, @options()) and hint.is_true_of(@pasture.answer)
+  }
+
+  claim if result is some(:rub_out(cell)) { not @notes[cell].allows(@pasture.answer[cell]) }
+
+  for cell in 0..@notes.size {
+    if not @notes[cell].allows(@pasture.answer[cell]) { return :rub_out(cell) }
+  }
+
+  hint = try next_hint(@pasture.puzzle, @notes)
+  proof solver.hint_is_right(@pasture.puzzle, @notes, @pasture.answer, hint)
+  :deduce(hint)
+}
+
+pub fn Game.follow(edit self, advice: Advice) {
+  match advice {
+    :rub_out(cell) => @play(cell, :erase)
+    :deduce(hint) => {
+      var notes = @notes
+      hint.apply(edit notes)
+      @restore(notes)
+    }
+  }
+}
+
+// The game is won by any full grid that keeps the rules, and by nothing else.
+pub fn Game.is_won(self) -> Bool {
+  claim result
+    == (@notes.all(note => note.written is not none)
+      and @pasture.puzzle.is_solved_by(@notes.map(note => note.written else 0)))
+
+  all_cells(@width()).all(cell => @notes[cell].written == @pasture.answer[cell])
+}
+
+// Where the herd digs: every cell that no other is thinner than.
+pub fn Game.digging_spots(self) -> List<Cell> {
+  spec crust = @pasture.answer
+  claim every cell in 0..crust.size {
+    result.has(cell) == every other in crust { crust[cell] <= other }
+  }
+
+  all_cells(@width()).filter(cell => @pasture.answer[cell] == 1)
+}

@@ -1,0 +1,66 @@
+import ./pasture { numbered }
+
+// The first small pasture gives the 4 in cell 1 and the 2 in cell 12. This is its answer.
+//
+//     1 4 3 2
+//     3 2 1 4
+//     4 3 2 1
+//     2 1 4 3
+fn first_game() -> Game { Game(numbered(4, 1)) }
+
+test "a given cell can't be changed" (move: Move) {
+  var game = first_game()
+  game.play(1, move)
+  expect game == first_game()
+}
+
+test "a number that the pasture doesn't have isn't written" {
+  var game = first_game()
+  game.play(0, :write(each(0, 5)))
+  expect game == first_game()
+}
+
+test "erasing takes the number first, and then the marks under it" {
+  var game = first_game()
+  game.play(0, :mark(:thinner, 2))
+  game.play(0, :write(3))
+  game.play(0, :erase)
+  expect game.notes[0] == Note { most: 2 }
+  game.play(0, :erase)
+  expect game == first_game()
+}
+
+test "making the same mark twice takes it off" {
+  var game = first_game()
+  move = Move.mark(each(Side.thinner, Side.thicker), 2)
+  game.play(0, move)
+  expect game != first_game()
+  game.play(0, move)
+  expect game == first_game()
+}
+
+test "a wrong number or a wrong mark is pointed out before any hint" {
+  var game = first_game()
+  game.play(10, each(Move.write(3), Move.mark(:thicker, 2)))
+  expect game.advice() == :rub_out(10)
+}
+
+test "following the advice wins, whatever was played before" (moves: List<(u8, Move)>) {
+  var game = first_game()
+  for (place, move) in moves { game.play(Int(place) % 16, move) }
+  while game.advice() is some(advice) {
+    expect not game.is_won()
+    game.follow(advice)
+  }
+
+  expect game.is_won()
+}
+
+test "notes that can't be this pasture's aren't restored" {
+  var game = first_game()
+  game.restore(List.filled(each(0, 16, 25), Note {}))
+  game.restore(game.notes.map(note => Note { written: note.written else 9 }))
+  expect game == first_game()
+}
+
+test "the herd digs at the 1s" { expect first_game().digging_spots() == [0, 6, 11, 13] }

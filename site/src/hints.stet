@@ -43,9 +43,7 @@ fn find_full_patch(puzzle: Puzzle, options: [List<Int>]) -> Forcing? {
   claim if result is some(forcing) { forcing.is_justified(puzzle, options) }
 
   for patch in puzzle.patches {
-    // A threshold that's further from the hoofprint can only say less than these two.
-    for below in [patch.hoofprint - 1, patch.hoofprint] {
-      threshold = Threshold.of(below) else continue
+    for threshold in patch.telling_thresholds() {
       tally = count_up(patch, options, threshold)
       if tally.room_left() == 0 and not tally.undecided.is_empty() {
         return Forcing { patch, threshold, side: tally.side, cells: tally.undecided }

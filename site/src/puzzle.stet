@@ -1,6 +1,6 @@
 // A puzzle's clues, and what it takes to solve it.
 import ./grid { Cell, Line, Width, all_lines, thicknesses }
-import ./median { median }
+import ./median { Threshold, median }
 
 // The hoofprint gives the median thickness of the cells. Only an odd number of them has a middle
 // one.
@@ -8,6 +8,11 @@ pub data Patch { cells: List<Cell>, hoofprint: Int } where cells.size % 2 == 1
 
 // How many of the cells can be on the other side of a threshold from the hoofprint.
 pub fn Patch.room(self) -> Int { @cells.size / 2 }
+
+// The thresholds just below and just above the hoofprint. One that's further off can only say less.
+pub fn Patch.telling_thresholds(self) -> List<Threshold> {
+  [@hoofprint - 1, @hoofprint].filter_map(below => Threshold.of(below))
+}
 
 pub fn Patch.median_in(self, crust: [Int]) -> Int { median(@cells.map(cell => crust[cell])) }
 

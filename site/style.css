@@ -1,6 +1,57 @@
 @import "stet/look";
 
-@palette { color: #3450a8; gray: cool }
+@palette { color: #2848b8; gray: cool }
 
-.board { position: relative; width: min(72dvh, 92vw); aspect-ratio: 1 }
-.board canvas { position: absolute; inset: 0; width: 100%; height: 100% }
+:root {
+  --font-sans: ui-rounded, "Segoe UI", system-ui, sans-serif;
+  --font-heading: "Iowan Old Style", Palatino, Georgia, serif;
+  --radius: 12px;
+
+  --ink: #1b2a4a;
+  --pencil: #55658a;
+  --snow: #fbfdff;
+  --clash: #c0263c;
+
+  /* The board's size sets the scale of the whole scene. */
+  --board: clamp(24rem, min(73dvh, 100vw - 31rem), 56rem);
+  --sky: max(calc(var(--board) * 0.31), 9.5rem);
+}
+
+body { background: #dbe6f6 }
+
+main {
+  display: grid;
+  grid-template:
+    "header ." var(--sky)
+    "panel field" 1fr / 25rem var(--board);
+  justify-content: center;
+  align-items: start;
+  column-gap: 2.5rem;
+  min-height: 100dvh;
+  padding-bottom: 1rem;
+  color: var(--ink);
+}
+
+main > header { grid-area: header; padding-top: 1.5rem }
+h1 { margin: 0; font-size: 2.1rem; font-weight: 500 }
+main > header p { margin: 0.25rem 0 0 }
+
+.panel { grid-area: panel; display: grid; gap: 0.75rem }
+
+.panel > section {
+  padding: 1rem;
+  border-radius: 1rem;
+  background: rgb(255 255 255 / 0.72);
+  box-shadow: 0 6px 24px -12px rgb(27 42 74 / 0.45);
+}
+
+@media (max-width: 56rem) {
+  :root { --board: min(100vw - 1.25rem, 38rem) }
+
+  main { grid-template: "header" var(--sky) "field" auto "panel" 1fr / var(--board) }
+  main > header { padding-top: 0.75rem }
+  main > header p { display: none }
+  h1 { font-size: 1.45rem }
+  .panel { gap: 0.5rem; margin-top: 0.5rem }
+  .panel > section { padding: 0.625rem }
+}

@@ -1,10 +1,70 @@
-import test_tabs { css, open_tab }
+import test_tabs { open_tab }
+import ./picture/colors
+import ./player { cell, contents, paint_at, write }
 
 with test_tabs
 
 test "each patch is a slab of snow, with a gap between it and the next" {
   tab = open_tab("/")
-  cell = tab.bounding_box(css("#board")).width / 4.0
-  expect tab.color_at(css("#board"), cell * 2.0, cell * 0.5).a == 255
-  expect tab.color_at(css("#board"), cell * 3.0, cell * 0.5).a == 0
+  expect paint_at(tab, 1, 2, 100, 20) != "clear"
+  expect paint_at(tab, 1, 3, 100, 20) == "clear"
+}
+
+test "a cell says what's in it, and which patch it's in" {
+  tab = open_tab("/")
+  expect tab.name_of(cell(1, 2)).starts_with("row 1, column 2; given 4")
+  expect tab.name_of(cell(2, 3)).ends_with("hoofprint 2 at row 1, column 4")
+  expect contents(tab, 1, 1) == "could be 1 3"
+}
+
+test "writing a number takes it from the options in its row and column, until it's erased" {
+  tab = open_tab("/")
+  write(tab, 2, 3, 1)
+  expect contents(tab, 2, 3) == "written 1"
+  expect [contents(tab, 2, 4), contents(tab, 3, 3)] == ["could be 2 3 4", "could be 2 3 4"]
+  expect contents(tab, 3, 4) == "could be 1 2 3 4"
+  tab.click("Erase")
+  expect contents(tab, 2, 4) == "could be 1 2 3 4" and tab.is_disabled("Erase")
+}
+
+test "a given can't be changed by button or by key" {
+  tab = open_tab("/")
+  tab.click(cell(1, 2))
+  expect tab.is_disabled("Write 1") and tab.is_disabled("Erase")
+  tab.press("1")
+  tab.press("backspace")
+  expect contents(tab, 1, 2) == "given 4" and tab.is_disabled("Undo")
+}
+
+test "the arrows move the selection and stop at the edge, and a digit that's too large is ignored" {
+  tab = open_tab("/")
+  tab.click(cell(2, 3))
+  for key in ["right", "right", "down", "3", "5"] { tab.press(key) }
+  expect contents(tab, 3, 4) == "written 3" and tab.is_focused(cell(3, 4))
+  expect paint_at(tab, 3, 4, 50, 5) == colors.selection
+  expect paint_at(tab, 2, 3, 50, 5) != colors.selection
+}
+
+test "Undo goes back a move at a time, and to the cell that changed" {
+  tab = open_tab("/")
+  write(tab, 2, 2, 1)
+  tab.click("Write 1")
+  write(tab, 3, 3, 2)
+  tab.click("Undo")
+  tab.press("ctrl+z")
+  expect contents(tab, 2, 2) == "could be 1 2 3" and tab.is_disabled("Undo")
+  expect tab.attribute(cell(2, 2), "aria-current") == "true"
+  tab.click("Redo")
+  expect contents(tab, 2, 2) == "written 1"
+  write(tab, 4, 4, 3)
+  expect tab.is_disabled("Redo")
+}
+
+test "a repeat is underlined in red, and a crowded patch's hoofprint turns red" {
+  tab = open_tab("/")
+  write(tab, 1, 4, 4)
+  expect paint_at(tab, 1, 4, 50, 80) == colors.clash and paint_at(tab, 1, 2, 50, 80) == colors.clash
+  expect paint_at(tab, 1, 4, 25, 29) == colors.ink
+  write(tab, 2, 3, 3)
+  expect paint_at(tab, 1, 4, 25, 29) == colors.clash and paint_at(tab, 3, 3, 25, 29) == colors.ink
 }

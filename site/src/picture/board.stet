@@ -1,8 +1,10 @@
 // Paints the pasture as slabs of snow, one for each patch.
 import browser
+import ../rules/clashes { Clashes }
 import ../rules/game { Game }
-import ../rules/grid { Cell, Width }
+import ../rules/grid { Cell }
 import ../rules/puzzle { Patch }
+import ./colors
 import ./outline { cell_size, corners, top_left }
 import ./pen { Lettering, fill_with, fresh_pen, stroke_with, trace_rounded, write }
 
@@ -12,20 +14,23 @@ pub const hoof_shape =
     + "M13.1 1.5c5.4 1 8.3 6.5 7.7 11.5-.4 3.2-3 4.6-5.4 4.2-2.4-.5-2.2-3-1.6-5.4.8-3.4-1.4-6.4-.7-10.3z"
     + "M4 19.3a1.9 1.9 0 1 0 .01 0zM20 19.3a1.9 1.9 0 1 0 .01 0z"
 
-const ink = "#1b2a4a"
-const snow = "#fbfdff"
 const slab_inset = 3.5
 const slab_radius = 13.0
 
-pub data Scene { game: Game }
+pub data Scene { game: Game, options: List<List<Int>>, clashes: Clashes, selected: Cell }
 
 pub fn paint(canvas: HTMLCanvasElement, scene: Scene) {
   pen = fresh_pen(canvas, F64(scene.game.width()) * cell_size) else return
-  for patch in scene.game.pasture.puzzle.patches {
-    paint_slab(pen, patch, scene)
-    for cell in patch.cells { paint_contents(pen, cell, scene) }
-    paint_hoofprint(pen, patch, scene)
-  }
+  patches = scene.game.pasture.puzzle.patches
+  for patch in patches { paint_slab(pen, patch, scene) }
+  trace_rounded(
+    pen,
+    corners([scene.selected], scene.game.width(), slab_inset + 1.0),
+    slab_radius - 1.0,
+  )
+  stroke_with(pen, colors.selection, 5.0)
+  for patch in patches { paint_hoofprint(pen, patch, scene) }
+  for cell in 0..scene.options.size { paint_contents(pen, cell, scene) }
 }
 
 fn paint_slab(pen: CanvasRenderingContext2D, patch: Patch, scene: Scene) {
@@ -39,7 +44,7 @@ fn paint_slab(pen: CanvasRenderingContext2D, patch: Patch, scene: Scene) {
     at = top_left(cell, width)
     pen.begin_path()
     pen.rect(at.x, at.y, cell_size, cell_size)
-    fill_with(pen, snow)
+    fill_with(pen, colors.snow)
     stroke_with(pen, "rgb(27 42 74 / 0.22)", 1.2)
   }
 
@@ -50,12 +55,44 @@ fn paint_slab(pen: CanvasRenderingContext2D, patch: Patch, scene: Scene) {
 
 fn paint_contents(pen: CanvasRenderingContext2D, cell: Cell, scene: Scene) {
   at = top_left(cell, scene.game.width())
-  number = scene.game.notes[cell].written else return
-  write(pen, "{number}", at.x + 50.0, at.y + 57.0, Lettering {
-    size: 46.0,
-    weight: 700,
-    color: ink,
+  pen.save()
+  pen.translate(at.x, at.y)
+  if scene.game.notes[cell].written is some(number) {
+    paint_number(
+      pen,
+      number,
+      is_given: scene.game.is_given(cell),
+      is_repeated: scene.clashes.repeated.has(cell),
+    )
+  } else {
+    paint_options(pen, scene.options[cell], scene.game.width())
+  }
+
+  pen.restore()
+}
+
+fn paint_number(pen: CanvasRenderingContext2D, number: Int, is_given: Bool, is_repeated: Bool) {
+  color = if is_repeated { colors.clash } else if is_given { colors.ink } else { colors.written }
+  write(pen, "{number}", 50.0, 56.0, Lettering {
+    size: 44.0,
+    weight: if is_given { 800 } else { 500 },
+    color,
   })
+
+  if is_repeated { pen.fill_rect(35, 78, 30, 4) }
+}
+
+// Each option has its own place, from thin on the left to thick on the right.
+fn paint_options(pen: CanvasRenderingContext2D, options: [Int], width: Int) {
+  if options.is_empty() {
+    write(pen, "×", 50.0, 54.0, Lettering { size: 44.0, weight: 500, color: colors.clash })
+  }
+
+  spacing = min(16.0, 80.0 / F64(width))
+  for option in options {
+    x = 50.0 + (F64(option) - F64(width + 1) / 2.0) * spacing
+    write(pen, "{option}", x, 56.0, Lettering { size: 17.5, weight: 500, color: colors.pencil })
+  }
 }
 
 // The hoofprint goes in the corner of the patch's first cell.
@@ -65,8 +102,13 @@ fn paint_hoofprint(pen: CanvasRenderingContext2D, patch: Patch, scene: Scene) {
   pen.translate(at.x + slab_inset, at.y + slab_inset)
   pen.begin_path()
   pen.round_rect(0, 0, 47, 28, [slab_radius, 0.0, slab_radius, 0.0])
-  fill_with(pen, ink)
-  write(pen, "{patch.hoofprint}", 34.0, 14.0, Lettering { size: 22.0, weight: 700, color: snow })
+  fill_with(pen, if scene.clashes.crowded.has(patch) { colors.clash } else { colors.ink })
+  write(pen, "{patch.hoofprint}", 34.0, 14.0, Lettering {
+    size: 22.0,
+    weight: 700,
+    color: colors.snow,
+  })
+
   pen.translate(7, 5.5)
   pen.scale(0.72, 0.72)
   pen.fill(Path2D(hoof_shape), :nonzero)

@@ -1,0 +1,32 @@
+// Steps and questions that the page tests share. Rows and columns count from 1, as they do on the
+// page.
+//
+// The page opens on this pasture. Its givens are the 4 in row 1 and the 2 in row 4.
+//
+//     a a a b     1 4 3 2     a: 3
+//     a a b b     3 2 1 4     b: 2
+//     c c d d     4 3 2 1     c: 3
+//     c d d d     2 1 4 3     d: 2
+import test_tabs { BrowserTab, css }
+
+pub fn cell(row: Int, column: Int) -> Text {
+  css(".cells [aria-label^='row {row}, column {column};']")
+}
+
+pub fn write(tab: BrowserTab, row: Int, column: Int, number: Int) {
+  tab.click(cell(row, column))
+  tab.click("Write {number}")
+}
+
+// What a screen reader says is in a cell, such as "written 3" or "could be 1 2".
+pub fn contents(tab: BrowserTab, row: Int, column: Int) -> Text {
+  tab.name_of(cell(row, column)).split_text("; ").list()[1]
+}
+
+// The board's color at a point of a cell, which is measured in hundredths of the cell.
+pub fn paint_at(tab: BrowserTab, row: Int, column: Int, x: Int, y: Int) -> Text {
+  unit = tab.bounding_box(cell(1, 1)).width / 100.0
+  color =
+    tab.color_at(css("#board"), F64(column * 100 - 100 + x) * unit, F64(row * 100 - 100 + y) * unit)
+  if color.a == 0 { "clear" } else { "#{color.r.hex(2)}{color.g.hex(2)}{color.b.hex(2)}" }
+}

@@ -1,0 +1,57 @@
+// The game that's open, and everything that the player can do to it.
+import extra/undo
+import ./rules/clashes { find_clashes }
+import ./rules/game { Game, Move }
+import ./rules/grid { Cell, step_from }
+import ./rules/notes { Note }
+import ./rules/pasture
+
+// Undo brings the selection back too, so that the player sees what changed.
+data Snapshot { notes: List<Note>, selected: Cell }
+
+pub var game = Game(pasture.numbered(4, 1))
+pub var selected: Cell = 0
+var history = undo.History<Snapshot>.new()
+
+pub live width = @game.width()
+pub live options = @game.options()
+pub live clashes = find_clashes(@game.pasture.puzzle, @game.notes)
+pub live selected_note = @game.notes[@selected]
+pub live can_write = not @game.is_given(@selected)
+pub live can_erase = @can_write and @selected_note != Note {}
+pub live can_undo = @history.can_undo()
+pub live can_redo = @history.can_redo()
+
+pub fn select(cell: Cell) { @selected = cell }
+
+pub fn move_selection(down: Int, across: Int) {
+  @selected = step_from(@selected, down, across, @width) else @selected
+}
+
+pub fn play(move: Move) {
+  before = snapshot()
+  @game.play(@selected, move)
+  finish_step(before)
+}
+
+pub fn undo_step() {
+  var state = snapshot()
+  if @history.undo(edit state) { go_back_to(state) }
+}
+
+pub fn redo_step() {
+  var state = snapshot()
+  if @history.redo(edit state) { go_back_to(state) }
+}
+
+fn snapshot() -> Snapshot { Snapshot { notes: @game.notes, selected: @selected } }
+
+fn finish_step(before: Snapshot) {
+  if @game.notes == before.notes { return }
+  @history.record(before)
+}
+
+fn go_back_to(state: Snapshot) {
+  @game.restore(state.notes)
+  @selected = state.selected
+}

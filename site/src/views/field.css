@@ -1,0 +1,17 @@
+.field { grid-area: field; position: relative; aspect-ratio: 1 }
+
+#board, .cells { position: absolute; inset: 0; width: 100%; height: 100% }
+
+.cells {
+  display: grid;
+  grid-template: repeat(var(--width), 1fr) / repeat(var(--width), 1fr);
+}
+
+.cells button { min-width: 0; min-height: 0; border-radius: 16%; touch-action: manipulation }
+
+/* The canvas draws the selection, which is where the focus is. */
+.cells button[aria-current="true"] { outline: none; background: none }
+
+@media (hover: hover) {
+  .cells button:hover { background: rgb(40 72 184 / 0.07) }
+}

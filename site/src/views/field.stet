@@ -1,0 +1,60 @@
+// The pasture. It's painted on a canvas, under a grid of clear buttons that take the clicks and the
+// focus, and that say what's in each cell.
+import browser
+import ../picture/board { Scene }
+import ../rules/grid { Cell }
+import ../session
+import ../words
+
+live scene = Scene {
+  game: session.game,
+  options: session.options,
+  clashes: session.clashes,
+  selected: session.selected,
+}
+
+pub view Field() {
+  task paint {
+    restart on @scene
+
+    await next_draw()
+    loop {
+      board.paint(document.element("canvas#board"), @scene)
+      await Window.wait_for(["resize"])
+    }
+  }
+
+  <div class="field">
+    <canvas id="board" aria-hidden="true"></canvas>
+    <div class="cells" role="group" aria-label="The pasture" style.--width="{session.width}">
+      for cell in grid.all_cells(session.width) {
+        <button
+          id="cell-{cell}"
+          class="plain"
+          aria-label={describe(cell)}
+          aria-current={cell == session.selected}
+          tabindex={if cell == session.selected { 0 } else { -1 }}
+          on.click={session.select(cell)}
+        ></button>
+      }
+    </div>
+  </div>
+}
+
+pub fn focus_selected() { Window.focus("cell-{session.selected}") }
+
+fn describe(cell: Cell) -> Text {
+  var parts: List<Text> = [words.cell_name(cell, session.width)]
+  if session.game.notes[cell].written is some(number) {
+    parts.push(if session.game.is_given(cell) { "given {number}" } else { "written {number}" })
+  } else {
+    parts.push(words.options(session.options[cell]))
+  }
+
+  if session.clashes.repeated.has(cell) { parts.push("repeated") }
+  if session.game.pasture.puzzle.patch_of(cell) is some(patch) {
+    parts.push("hoofprint {patch.hoofprint} at {words.cell_name(patch.cells[0], session.width)}")
+  }
+
+  parts.join("; ")
+}

@@ -8,9 +8,13 @@
   --radius: 12px;
 
   --ink: #1b2a4a;
-  --pencil: #55658a;
+  --pencil: #46557a;
   --snow: #fbfdff;
   --clash: #c0263c;
+  --thinner: #fbe3a1;
+  --thinner-deep: #c98a08;
+  --thicker: #b5d3f7;
+  --thicker-deep: #3f7fd6;
 
   /* The board's size sets the scale of the whole scene. */
   --board: clamp(24rem, min(73dvh, 100vw - 31rem), 56rem);

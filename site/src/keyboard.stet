@@ -1,12 +1,24 @@
 // What each key does.
 import widgets/shortcuts { Command }
+import ./rules/median { Side }
 import ./session
 import ./views/field
 
-pub type Action = step(down: Int, across: Int) | write(Int) | erase | undo | redo
+pub type Action =
+  | step(down: Int, across: Int)
+  | write(Int)
+  | slide(Int)
+  | mark(Side)
+  | erase
+  | undo
+  | redo
 
 // These have a line each in the help.
 pub const listed: List<Command<Action>> = [
+  Command { id: :slide(-1), label: "Lower the threshold", keys: "q" },
+  Command { id: :slide(1), label: "Raise the threshold", keys: "w" },
+  Command { id: :mark(:thinner), label: "Mark thinner", keys: "a" },
+  Command { id: :mark(:thicker), label: "Mark thicker", keys: "s" },
   Command { id: :erase, label: "Erase", keys: "backspace" },
   Command { id: :undo, label: "Undo", keys: "mod+z" },
   Command { id: :redo, label: "Redo", keys: "mod+shift+z" },
@@ -35,6 +47,8 @@ pub fn press(event: KeyEvent) {
       field.focus_selected()
     }
     :write(number) => session.play(:write(number))
+    :slide(change) => session.move_threshold(session.threshold + change)
+    :mark(side) => session.mark(side)
     :erase => session.play(:erase)
     :undo => session.undo_step()
     :redo => session.redo_step()

@@ -30,3 +30,20 @@ pub fn paint_at(tab: BrowserTab, row: Int, column: Int, x: Int, y: Int) -> Text 
     tab.color_at(css("#board"), F64(column * 100 - 100 + x) * unit, F64(row * 100 - 100 + y) * unit)
   if color.a == 0 { "clear" } else { "#{color.r.hex(2)}{color.g.hex(2)}{color.b.hex(2)}" }
 }
+
+// The tints that are painted on a board of four, as "-" for thinner, "+" for thicker and "." for
+// undecided.
+pub fn tints(tab: BrowserTab) -> Text {
+  rows = [1, 2, 3, 4].map(row => {
+    [1, 2, 3, 4]
+      .map(column => match paint_at(tab, row, column, 86, 40) {
+        "#fbe3a1" => "-"
+        "#b5d3f7" => "+"
+        "#fbfdff" => "."
+        else => "?"
+      })
+      .join("")
+  })
+
+  rows.join(" ")
+}

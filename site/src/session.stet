@@ -3,6 +3,7 @@ import extra/undo
 import ./rules/clashes { find_clashes }
 import ./rules/game { Game, Move }
 import ./rules/grid { Cell, step_from }
+import ./rules/median { Side, Threshold }
 import ./rules/notes { Note }
 import ./rules/pasture
 
@@ -11,6 +12,7 @@ data Snapshot { notes: List<Note>, selected: Cell }
 
 pub var game = Game(pasture.numbered(4, 1))
 pub var selected: Cell = 0
+pub var threshold: Threshold = 2
 var history = undo.History<Snapshot>.new()
 
 pub live width = @game.width()
@@ -18,6 +20,7 @@ pub live options = @game.options()
 pub live clashes = find_clashes(@game.pasture.puzzle, @game.notes)
 pub live selected_note = @game.notes[@selected]
 pub live can_write = not @game.is_given(@selected)
+pub live can_mark = @selected_note.written is none
 pub live can_erase = @can_write and @selected_note != Note {}
 pub live can_undo = @history.can_undo()
 pub live can_redo = @history.can_redo()
@@ -27,6 +30,12 @@ pub fn select(cell: Cell) { @selected = cell }
 pub fn move_selection(down: Int, across: Int) {
   @selected = step_from(@selected, down, across, @width) else @selected
 }
+
+pub fn move_threshold(to: Int) {
+  if to < @width and Threshold.of(to) is some(threshold) { @threshold = threshold }
+}
+
+pub fn mark(side: Side) { play(:mark(side, @threshold)) }
 
 pub fn play(move: Move) {
   before = snapshot()

@@ -3,10 +3,14 @@ import browser
 import ../rules/clashes { Clashes }
 import ../rules/game { Game }
 import ../rules/grid { Cell }
+import ../rules/median { Threshold }
+import ../rules/notes { tint }
 import ../rules/puzzle { Patch }
+import ../rules/tally { Tally, count_up }
+import ../words
 import ./colors
 import ./outline { cell_size, corners, top_left }
-import ./pen { Lettering, fill_with, fresh_pen, stroke_with, trace_rounded, write }
+import ./pen { Lettering, fill_oval, fill_with, fresh_pen, stroke_with, trace_rounded, write }
 
 // A cloven hoof and its two dewclaws, as an SVG path in a square of 24.
 pub const hoof_shape =
@@ -17,7 +21,13 @@ pub const hoof_shape =
 const slab_inset = 3.5
 const slab_radius = 13.0
 
-pub data Scene { game: Game, options: List<List<Int>>, clashes: Clashes, selected: Cell }
+pub data Scene {
+  game: Game,
+  options: List<List<Int>>,
+  clashes: Clashes,
+  selected: Cell,
+  threshold: Threshold,
+}
 
 pub fn paint(canvas: HTMLCanvasElement, scene: Scene) {
   pen = fresh_pen(canvas, F64(scene.game.width()) * cell_size) else return
@@ -44,7 +54,7 @@ fn paint_slab(pen: CanvasRenderingContext2D, patch: Patch, scene: Scene) {
     at = top_left(cell, width)
     pen.begin_path()
     pen.rect(at.x, at.y, cell_size, cell_size)
-    fill_with(pen, colors.snow)
+    fill_with(pen, colors.tint(tint(scene.options[cell], scene.threshold)))
     stroke_with(pen, "rgb(27 42 74 / 0.22)", 1.2)
   }
 
@@ -66,6 +76,11 @@ fn paint_contents(pen: CanvasRenderingContext2D, cell: Cell, scene: Scene) {
     )
   } else {
     paint_options(pen, scene.options[cell], scene.game.width())
+    write(pen, words.marks(scene.game.notes[cell]), 50.0, 80.0, Lettering {
+      size: 15.0,
+      weight: 700,
+      color: colors.written,
+    })
   }
 
   pen.restore()
@@ -109,8 +124,27 @@ fn paint_hoofprint(pen: CanvasRenderingContext2D, patch: Patch, scene: Scene) {
     color: colors.snow,
   })
 
+  paint_room(pen, count_up(patch, scene.options, scene.threshold))
+  pen.fill_style = colors.snow
   pen.translate(7, 5.5)
   pen.scale(0.72, 0.72)
   pen.fill(Path2D(hoof_shape), :nonzero)
   pen.restore()
+}
+
+// There's a ring for each cell that may lie across the threshold from the hoofprint. It's filled in
+// once a cell is known to.
+fn paint_room(pen: CanvasRenderingContext2D, tally: Tally) {
+  color = colors.deep_tint(tally.side.opposite())
+  for place in 0..tally.room {
+    fill_oval(
+      pen,
+      58.0 + F64(place) * 16.0,
+      15.0,
+      5.5,
+      5.5,
+      if place < tally.across.size { color } else { colors.snow },
+    )
+    stroke_with(pen, color, 2.2)
+  }
 }

@@ -7,3 +7,72 @@ button { touch-action: manipulation }
 
 .tools { display: flex; justify-content: space-between }
 .tools button { padding-inline: 0.5rem }
+
+.thinner { --tint: var(--thinner); --deep: var(--thinner-deep) }
+.thicker { --tint: var(--thicker); --deep: var(--thicker-deep) }
+
+.keys button, .marks button {
+  border: 1px solid color-mix(in srgb, var(--deep) 55%, transparent);
+  background: var(--tint);
+  color: var(--ink);
+  transition: background-color 120ms;
+}
+
+:is(.keys, .marks) button:hover:enabled { background: color-mix(in srgb, var(--tint) 82%, var(--deep)) }
+
+.marks { display: grid; grid-template-columns: 1fr 1fr; gap: 6px; margin: 0 3px }
+.marks button { min-width: 0; min-height: 2.6rem; padding-inline: 0.25rem; font-size: 0.875rem }
+.marks button[aria-pressed="true"] { box-shadow: inset 0 0 0 2.5px var(--deep) }
+
+/* The real slider is clear, and lies over a track and a thumb that are drawn to match it. */
+.slider {
+  --key: calc(100% / var(--width));
+  --at: calc(var(--key) * var(--threshold));
+  --thumb: 3rem;
+
+  position: relative;
+  height: 2.5rem;
+  background: linear-gradient(to right, var(--thinner-deep) var(--at), var(--thicker-deep) 0)
+    center / calc(100% - 6px) 6px no-repeat;
+}
+
+.slider input {
+  position: absolute;
+  inset: 0 auto 0 calc(var(--key) - var(--thumb) / 2);
+  width: calc(100% - 2 * var(--key) + var(--thumb));
+  height: 100%;
+  margin: 0;
+  appearance: none;
+  opacity: 0;
+  cursor: ew-resize;
+}
+
+.slider input::-webkit-slider-thumb { appearance: none; width: var(--thumb); height: 2.5rem }
+.slider input::-moz-range-thumb { width: var(--thumb); height: 2.5rem; border: 0 }
+
+.thumb {
+  position: absolute;
+  top: 50%;
+  left: var(--at);
+  width: var(--thumb);
+  translate: -50% -50%;
+  border-radius: 1rem;
+  background: var(--ink);
+  color: var(--snow);
+  font-weight: 700;
+  line-height: 2rem;
+  text-align: center;
+  pointer-events: none;
+}
+
+.thumb::before {
+  content: "";
+  position: absolute;
+  bottom: 100%;
+  left: calc(50% - 1px);
+  width: 2px;
+  height: 3.9rem;
+  background: var(--ink);
+}
+
+.slider input:focus-visible + .thumb { outline: 3px solid var(--ring); outline-offset: 2px }

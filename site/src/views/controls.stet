@@ -1,13 +1,16 @@
-// The buttons that change the selected cell.
+// The threshold slider, and the buttons that change the selected cell.
 import icons { Icon }
 import ../rules/grid { thicknesses }
+import ../rules/median { Side, side_of }
 import ../session
+import ../words
 
 pub view Controls() {
   <section class="controls" aria-label="Controls" style.--width="{session.width}">
     <div class="keys">
       for number in thicknesses(session.width) {
         <button
+          class={side_of(number, session.threshold).name}
           aria-label="Write {number}"
           disabled={not session.can_write}
           on.click={session.play(:write(number))}
@@ -16,6 +19,8 @@ pub view Controls() {
         </button>
       }
     </div>
+    <Slider/>
+    <div class="marks"><Mark side={:thinner}/><Mark side={:thicker}/></div>
     <div class="tools">
       <button class="ghost" disabled={not session.can_erase} on.click={session.play(:erase)}>
         <Icon name={icons.eraser}/>"Erase"
@@ -28,4 +33,32 @@ pub view Controls() {
       </button>
     </div>
   </section>
+}
+
+// The thumb points between the two number keys that the threshold divides.
+view Slider() {
+  <div class="slider" style.--threshold="{session.threshold}">
+    <input
+      type="range"
+      aria-label="Threshold"
+      aria-valuetext={words.half(session.threshold)}
+      min="1"
+      max={session.width - 1}
+      value={Int(session.threshold)}
+      on.input={session.move_threshold(value)}
+      on.keydown={if event.key.starts_with("Arrow") { event.stop_propagation() }}
+    />
+    <span class="thumb" aria-hidden="true">{words.half(session.threshold)}</span>
+  </div>
+}
+
+view Mark(side: Side) {
+  <button
+    class={side.name}
+    aria-pressed={session.can_mark and session.selected_note.has_mark(side, session.threshold)}
+    disabled={not session.can_mark}
+    on.click={session.mark(side)}
+  >
+    "Mark {words.beyond(side, session.threshold)}"
+  </button>
 }

@@ -3,6 +3,7 @@
 import browser
 import ../picture/board { Scene }
 import ../rules/grid { Cell }
+import ../rules/notes { tint }
 import ../session
 import ../words
 
@@ -11,6 +12,7 @@ live scene = Scene {
   options: session.options,
   clashes: session.clashes,
   selected: session.selected,
+  threshold: session.threshold,
 }
 
 pub view Field() {
@@ -51,6 +53,8 @@ fn describe(cell: Cell) -> Text {
     parts.push(words.options(session.options[cell]))
   }
 
+  side = tint(session.options[cell], session.threshold)
+  parts.push(if side is some(known) { words.beyond(known, session.threshold) } else { "undecided" })
   if session.clashes.repeated.has(cell) { parts.push("repeated") }
   if session.game.pasture.puzzle.patch_of(cell) is some(patch) {
     parts.push("hoofprint {patch.hoofprint} at {words.cell_name(patch.cells[0], session.width)}")

@@ -1,0 +1,71 @@
+import test_tabs { css, open_tab }
+import ../picture/colors
+import ../player { cell, contents, paint_at, tints, write }
+
+with test_tabs
+
+test "the slider tints each cell by the side that all of its options are on" {
+  tab = open_tab("/")
+  expect tints(tab) == ".+.. .... .... -..."
+  tab.type("Threshold", "3")
+  expect tints(tab) == "-+-- .-.. .-.. --.."
+  tab.type("Threshold", "1")
+  expect tints(tab) == ".+.. .... .... +..."
+  expect tab.texts(css(".keys .thinner")) == ["1"] and tab.texts(css(".thumb")) == ["1½"]
+}
+
+test "a mark narrows a cell, is remembered at other thresholds, and comes off when made again" {
+  tab = open_tab("/")
+  tab.click(cell(3, 3))
+  tab.click("Mark thicker than 2½")
+  expect contents(tab, 3, 3) == "could be 3 4" and tints(tab) == ".+.. .... ..+. -..."
+  expect tab.attribute("Mark thicker than 2½", "aria-pressed") == "true"
+  tab.type("Threshold", "1")
+  expect tints(tab) == ".+.. .... ..+. +..."
+  tab.type("Threshold", "2")
+  tab.click("Mark thicker than 2½")
+  expect contents(tab, 3, 3) == "could be 1 2 3 4"
+}
+
+test "a cell with a number in it can't be marked" {
+  tab = open_tab("/")
+  write(tab, 3, 3, 2)
+  expect tab.is_disabled("Mark thinner than 2½")
+  tab.press("s")
+  tab.click("Erase")
+  expect contents(tab, 3, 3) == "could be 1 2 3 4"
+}
+
+test "the rings by a hoofprint fill as its room is taken" {
+  tab = open_tab("/")
+  rings = [paint_at(tab, 3, 3, 61, 18), paint_at(tab, 3, 3, 77, 18)]
+  expect rings == [colors.snow, colors.snow]
+  write(tab, 4, 4, 3)
+  expect [paint_at(tab, 3, 3, 61, 18), paint_at(tab, 3, 3, 77, 18)]
+    == [colors.deep_tint(:thicker), colors.snow]
+  expect paint_at(tab, 3, 1, 61, 18) == colors.deep_tint(:thinner)
+}
+
+test "the keys move the threshold no further than the pasture's ends, and mark cells" {
+  tab = open_tab("/")
+  tab.click(cell(3, 3))
+  for key in ["w", "w", "w", "a", "q", "q", "q", "s"] { tab.press(key) }
+  expect contents(tab, 3, 3) == "could be 2 3" and tab.value("Threshold") == "1"
+}
+
+test "while the slider has the focus, the arrows move it and not the selection" {
+  tab = open_tab("/")
+  tab.click(cell(2, 2))
+  tab.press_in("Threshold", "right")
+  expect tab.value("Threshold") == "3" and tab.attribute(cell(2, 2), "aria-current") == "true"
+}
+
+test "the thumb can be dragged from where it's drawn" {
+  tab = open_tab("/")
+  slider = tab.bounding_box(css(".slider"))
+  tab.point_at(css(".slider"), slider.width * 0.5, 20.0)
+  tab.pointer_down()
+  tab.point_at(css(".slider"), slider.width * 0.72, 20.0)
+  tab.pointer_up()
+  expect tab.value("Threshold") == "3"
+}

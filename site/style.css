@@ -3,6 +3,8 @@
 @palette { color: #2848b8; gray: cool }
 
 :root {
+  color-scheme: light;
+
   --font-sans: ui-rounded, "Segoe UI", system-ui, sans-serif;
   --font-heading: "Iowan Old Style", Palatino, Georgia, serif;
   --radius: 12px;
@@ -22,6 +24,9 @@
 }
 
 body { background: #dbe6f6 }
+
+.thinner { --tint: var(--thinner); --deep: var(--thinner-deep) }
+.thicker { --tint: var(--thicker); --deep: var(--thicker-deep) }
 
 main {
   display: grid;

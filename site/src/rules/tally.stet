@@ -20,6 +20,14 @@ pub fn count_up(patch: Patch, options: [List<Int>], threshold: Threshold) -> Tal
 
 pub fn Tally.room_left(self) -> Int { @room - @across.size }
 
+// The patch's tints as they'd fall if it were sorted, with the undecided ones between the others.
+pub fn sorted_tints(patch: Patch, options: [List<Int>], threshold: Threshold) -> List<Side?> {
+  tints = patch.cells.map(cell => tint(options[cell], threshold))
+  tints.filter(it => it == :thinner)
+    + tints.filter(it => it is none)
+    + tints.filter(it => it == :thicker)
+}
+
 // Whether every cell's real thickness is among its options.
 pub spec fn holds_truth(options: [List<Int>], crust: [Int]) -> Bool {
   options.size == crust.size and every cell in 0..crust.size { options[cell].has(crust[cell]) }

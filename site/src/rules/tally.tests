@@ -16,3 +16,7 @@ test "below the hoofprint, it's the thinner cells that take up room" {
 test "two cells of the same thickness take up two places" {
   expect count_up(five_cells, [[1], [1], [1, 4], [1, 4], [3]], 1).room_left() == 0
 }
+
+test "sorted tints run from thinner to thicker" {
+  expect sorted_tints(five_cells, options, 3) == [:thinner, :thinner, none, none, :thicker]
+}

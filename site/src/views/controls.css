@@ -8,9 +8,6 @@ button { touch-action: manipulation }
 .tools { display: flex; justify-content: space-between }
 .tools button { padding-inline: 0.5rem }
 
-.thinner { --tint: var(--thinner); --deep: var(--thinner-deep) }
-.thicker { --tint: var(--thicker); --deep: var(--thicker-deep) }
-
 .keys button, .marks button {
   border: 1px solid color-mix(in srgb, var(--deep) 55%, transparent);
   background: var(--tint);

@@ -12,6 +12,7 @@
   --ink: #1b2a4a;
   --pencil: #46557a;
   --snow: #fbfdff;
+  --hint: #0a9a74;
   --clash: #c0263c;
   --thinner: #fbe3a1;
   --thinner-deep: #c98a08;

@@ -9,6 +9,7 @@ pub type Action =
   | write(Int)
   | slide(Int)
   | mark(Side)
+  | hint
   | erase
   | undo
   | redo
@@ -19,6 +20,7 @@ pub const listed: List<Command<Action>> = [
   Command { id: :slide(1), label: "Raise the threshold", keys: "w" },
   Command { id: :mark(:thinner), label: "Mark thinner", keys: "a" },
   Command { id: :mark(:thicker), label: "Mark thicker", keys: "s" },
+  Command { id: :hint, label: "Show a hint, and then follow it", keys: "h" },
   Command { id: :erase, label: "Erase", keys: "backspace" },
   Command { id: :undo, label: "Undo", keys: "mod+z" },
   Command { id: :redo, label: "Redo", keys: "mod+shift+z" },
@@ -48,6 +50,9 @@ pub fn press(event: KeyEvent) {
     }
     :write(number) => session.play(:write(number))
     :slide(change) => session.move_threshold(session.threshold + change)
+    // A key that's held down mustn't run through the whole puzzle, or flicker a mark on and off.
+    :hint | :mark(_) if event.repeat => {}
+    :hint => if session.advice is none { session.show_hint() } else { session.follow_hint() }
     :mark(side) => session.mark(side)
     :erase => session.play(:erase)
     :undo => session.undo_step()

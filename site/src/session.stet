@@ -1,7 +1,7 @@
 // The game that's open, and everything that the player can do to it.
 import extra/undo
 import ./rules/clashes { find_clashes }
-import ./rules/game { Game, Move }
+import ./rules/game { Advice, Game, Move }
 import ./rules/grid { Cell, step_from }
 import ./rules/median { Side, Threshold }
 import ./rules/notes { Note }
@@ -13,6 +13,11 @@ data Snapshot { notes: List<Note>, selected: Cell }
 pub var game = Game(pasture.numbered(4, 1))
 pub var selected: Cell = 0
 pub var threshold: Threshold = 2
+pub var hints_used = 0
+
+// The hint that's on show. It goes as soon as the notes change, since it may no longer follow.
+pub var advice: Advice? = none
+
 var history = undo.History<Snapshot>.new()
 
 pub live width = @game.width()
@@ -43,6 +48,22 @@ pub fn play(move: Move) {
   finish_step(before)
 }
 
+// Selects the hint's cell and moves the slider to its threshold, but leaves the move to the player.
+pub fn show_hint() {
+  next = @game.advice() else return
+  if @advice is none { @hints_used += 1 }
+  @selected = next.cells()[0]
+  if next is :deduce(:force(forcing)) { @threshold = forcing.threshold }
+  @advice = next
+}
+
+pub fn follow_hint() {
+  shown = @advice else return
+  before = Snapshot { notes: @game.notes, selected: shown.cells()[0] }
+  @game.follow(shown)
+  finish_step(before)
+}
+
 pub fn undo_step() {
   var state = snapshot()
   if @history.undo(edit state) { go_back_to(state) }
@@ -58,9 +79,11 @@ fn snapshot() -> Snapshot { Snapshot { notes: @game.notes, selected: @selected }
 fn finish_step(before: Snapshot) {
   if @game.notes == before.notes { return }
   @history.record(before)
+  @advice = none
 }
 
 fn go_back_to(state: Snapshot) {
   @game.restore(state.notes)
   @selected = state.selected
+  @advice = none
 }

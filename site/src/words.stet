@@ -1,6 +1,8 @@
 // How the page puts things into words.
 import ./rules/clashes { Clashes }
+import ./rules/game { Advice, Game }
 import ./rules/grid { Cell, Width }
+import ./rules/hints { Forcing, Placing }
 import ./rules/median { Side, Threshold }
 import ./rules/notes { Note }
 import ./rules/puzzle { Patch }
@@ -57,7 +59,44 @@ pub fn warning(clashes: Clashes) -> Text? {
   none
 }
 
-expect marks(Note {}) == ""
-expect marks(Note {}.marked(:thinner, 3)) == "< 3½"
-expect marks(Note {}.marked(:thicker, 1)) == "> 1½"
-expect marks(Note {}.marked(:thicker, 1).marked(:thinner, 3)) == "1½ – 3½"
+pub fn explain(advice: Advice, game: Game) -> Text {
+  match advice {
+    :rub_out(cell) => {
+      what = if game.notes[cell].written is some(number) { "The {number}" } else { "A mark" }
+      "{what} in {cell_name(cell, game.width())} is wrong."
+    }
+    :deduce(:place(placing)) => explain_placing(placing, game.width())
+    :deduce(:force(forcing)) => explain_forcing(forcing)
+  }
+}
+
+fn explain_placing(placing: Placing, width: Width) -> Text {
+  (number, place) = (placing.thickness, cell_name(placing.cell, width))
+  match placing.reason {
+    :last_option => "Everything but {number} has been ruled out in {place}."
+    :only_place_in(line) => "Every {line.direction.name} needs a {number}. In {line.direction.name} {line.index + 1}, only the ringed cell can take it."
+    :only_place_for_hoofprint(_) =>
+      "A patch always holds its own middle value. Here, only {place} can be the {number}."
+  }
+}
+
+fn explain_forcing(forcing: Forcing) -> Text {
+  taken = if forcing.patch.room() == 1 {
+    "One already is"
+  } else {
+    "{forcing.patch.room()} already are"
+  }
+
+  forced = if forcing.cells.size == 1 { "cell" } else { "cells" }
+  "{limit(forcing.patch, forcing.threshold)} {taken}, so the ringed {forced} must be {forcing.side.name}."
+}
+
+// What the button that follows the advice says.
+pub fn offer(advice: Advice) -> Text {
+  match advice {
+    :rub_out(_) => "Erase it"
+    :deduce(:place(placing)) => "Write the {placing.thickness}"
+    :deduce(:force(forcing)) =>
+      "Mark {if forcing.cells.size == 1 { "it" } else { "them" }} {forcing.side.name}"
+  }
+}

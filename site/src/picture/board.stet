@@ -1,8 +1,8 @@
 // Paints the pasture as slabs of snow, one for each patch.
 import browser
 import ../rules/clashes { Clashes }
-import ../rules/game { Game }
-import ../rules/grid { Cell }
+import ../rules/game { Advice, Game }
+import ../rules/grid { Cell, Width }
 import ../rules/median { Threshold }
 import ../rules/notes { tint }
 import ../rules/puzzle { Patch }
@@ -27,6 +27,7 @@ pub data Scene {
   clashes: Clashes,
   selected: Cell,
   threshold: Threshold,
+  advice: Advice?,
 }
 
 pub fn paint(canvas: HTMLCanvasElement, scene: Scene) {
@@ -39,6 +40,7 @@ pub fn paint(canvas: HTMLCanvasElement, scene: Scene) {
     slab_radius - 1.0,
   )
   stroke_with(pen, colors.selection, 5.0)
+  if scene.advice is some(advice) { paint_advice(pen, advice, scene.game.width()) }
   for patch in patches { paint_hoofprint(pen, patch, scene) }
   for cell in 0..scene.options.size { paint_contents(pen, cell, scene) }
 }
@@ -61,6 +63,23 @@ fn paint_slab(pen: CanvasRenderingContext2D, patch: Patch, scene: Scene) {
   pen.restore()
   trace_rounded(pen, edge, slab_radius)
   stroke_with(pen, "#3b4f7a", 2.2)
+}
+
+// Outlines the cells that a hint reasons about, and rings those that it would change.
+fn paint_advice(pen: CanvasRenderingContext2D, advice: Advice, width: Width) {
+  color = if advice is :rub_out(_) { colors.clash } else { colors.hint }
+  trace_rounded(pen, corners(advice.grounds(width), width, slab_inset), slab_radius)
+  stroke_with(pen, color, 6.5)
+
+  pen.set_line_dash([5, 7])
+  for cell in advice.cells() {
+    at = top_left(cell, width)
+    pen.begin_path()
+    pen.round_rect(at.x + 9.0, at.y + 36.0, 82, 55, [20.0])
+    stroke_with(pen, color, 3.0)
+  }
+
+  pen.set_line_dash(List<F64>())
 }
 
 fn paint_contents(pen: CanvasRenderingContext2D, cell: Cell, scene: Scene) {
@@ -98,7 +117,7 @@ fn paint_number(pen: CanvasRenderingContext2D, number: Int, is_given: Bool, is_r
 }
 
 // Each option has its own place, from thin on the left to thick on the right.
-fn paint_options(pen: CanvasRenderingContext2D, options: [Int], width: Int) {
+fn paint_options(pen: CanvasRenderingContext2D, options: [Int], width: Width) {
   if options.is_empty() {
     write(pen, "×", 50.0, 54.0, Lettering { size: 44.0, weight: 500, color: colors.clash })
   }

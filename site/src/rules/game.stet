@@ -10,6 +10,28 @@ import ./solver
 // Hints reason from the notes, so a wrong note has to go before there can be one.
 pub type Advice = rub_out(Cell) | deduce(Hint)
 
+// The cells that following the advice would change.
+pub fn Advice.cells(self) -> List<Cell> {
+  match self {
+    :rub_out(cell) => [cell]
+    :deduce(:place(placing)) => [placing.cell]
+    :deduce(:force(forcing)) => forcing.cells
+  }
+}
+
+// The patch, row or column that the advice reasons about.
+pub fn Advice.grounds(self, width: Width) -> List<Cell> {
+  match self {
+    :deduce(:force(forcing)) => forcing.patch.cells
+    :deduce(:place(placing)) => match placing.reason {
+      :only_place_in(line) => line.cells(width)
+      :only_place_for_hoofprint(patch) => patch.cells
+      :last_option => [placing.cell]
+    }
+    :rub_out(cell) => [cell]
+  }
+}
+
 pub type Move = write(Int) | mark(Side, Threshold) | erase
 
 pub type Game { pub readonly pasture: Pasture, pub readonly notes: List<Note> }

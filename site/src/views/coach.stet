@@ -1,4 +1,6 @@
-// The card that talks the player through the selected cell's patch.
+// The card that talks the player through a hint, or else through the selected cell's patch.
+import ../rules/game { Advice }
+import ../rules/median { Threshold }
 import ../rules/puzzle { Patch }
 import ../rules/tally { count_up, sorted_tints }
 import ../session
@@ -6,24 +8,46 @@ import ../words
 import ./lineup { Lineup }
 
 pub view Coach() {
-  <section class="coach" aria-label="The selected patch">
-    if session.game.pasture.puzzle.patch_of(session.selected) is some(patch) {
-      <Lineup
-        tints={sorted_tints(patch, session.options, session.threshold)}
-        hoofprint={patch.hoofprint}
-        threshold={session.threshold}
-      />
-      <div role="status">
-        if words.warning(session.clashes) is some(warning) { <p class="warning">{warning}</p> }
-        <Reading patch={patch}/>
-      </div>
+  <section
+    class="coach"
+    class.advising={session.advice is not none}
+    aria-label="Reasoning"
+    aria-live="polite"
+  >
+    if session.advice is some(advice) {
+      <Explanation advice={advice}/>
+    } else if session.game.pasture.puzzle.patch_of(session.selected) is some(patch) {
+      <Reading patch={patch}/>
     }
   </section>
 }
 
 view Reading(patch: Patch) {
+  if words.warning(session.clashes) is some(warning) { <p class="warning">{warning}</p> }
+  <PatchLineup patch={patch} threshold={session.threshold}/>
   <p class="reading">
     "{words.limit(patch, session.threshold)} "
     <strong>{words.standing(count_up(patch, session.options, session.threshold))}</strong>
   </p>
+}
+
+view Explanation(advice: Advice) {
+  fn follow() {
+    session.follow_hint()
+    Window.focus("hint")
+  }
+
+  if advice is :deduce(:force(forcing)) {
+    <PatchLineup patch={forcing.patch} threshold={forcing.threshold}/>
+  }
+  <p class="advice">{words.explain(advice, session.game)}</p>
+  <button on.click={follow()}>{words.offer(advice)}</button>
+}
+
+view PatchLineup(patch: Patch, threshold: Threshold) {
+  <Lineup
+    tints={sorted_tints(patch, session.options, threshold)}
+    hoofprint={patch.hoofprint}
+    threshold={threshold}
+  />
 }

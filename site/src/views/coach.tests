@@ -1,5 +1,6 @@
 import test_tabs { css, open_tab }
-import ../player { cell, write }
+import ../picture/colors
+import ../player { cell, contents, paint_at, write }
 
 with test_tabs
 
@@ -43,4 +44,67 @@ test "each kind of broken rule has its own warning" {
   write(tab, 2, 1, 3)
   write(tab, 1, 3, 1)
   expect tab.texts(css(".warning")) == ["No number fits in the cell with the red cross."]
+}
+
+test "a hint moves the slider and explains itself, but changes nothing until it's followed" {
+  tab = open_tab("/")
+  tab.type("Threshold", "1")
+  tab.click("Hint")
+  expect tab.value("Threshold") == "2" and tab.is_disabled("Undo")
+  expect tab.texts(css(".advice")) == [
+    "The middle value, 3, is thicker than 2½. So at most 1 of these 3 cells can be thinner. One already is, so the ringed cells must be thicker.",
+  ]
+  expect paint_at(tab, 4, 1, 50, 96) == colors.hint and paint_at(tab, 4, 2, 50, 96) != colors.hint
+  expect tab.count(css(".cells [aria-label*='ringed']")) == 2
+
+  tab.click("Mark them thicker")
+  expect [contents(tab, 3, 1), contents(tab, 3, 2)] == ["could be 3 4", "could be 3"]
+  tab.click("Undo")
+  expect [contents(tab, 3, 1), contents(tab, 3, 2)] == ["could be 1 3 4", "could be 1 2 3"]
+}
+
+test "a hint is followed at its own threshold, wherever the slider and the selection have gone" {
+  tab = open_tab("/")
+  tab.click("Hint")
+  tab.type("Threshold", "3")
+  tab.click(cell(1, 4))
+  expect tab.texts(css(".seat")) == ["thinner", "undecided", "undecided"]
+  tab.click("Mark them thicker")
+  expect [contents(tab, 3, 1), contents(tab, 1, 4)] == ["could be 3 4", "could be 1 2 3"]
+}
+
+test "a hint goes away when the notes change, by a move or by Undo" {
+  tab = open_tab("/")
+  tab.click("Hint")
+  write(tab, 1, 1, 1)
+  expect tab.count(css(".advice")) == 0
+  tab.click("Hint")
+  expect tab.count(css(".advice")) == 1
+  tab.click("Undo")
+  expect tab.count(css(".advice")) == 0
+}
+
+test "a hint points out a wrong number, and then the wrong mark under it" {
+  tab = open_tab("/")
+  tab.click(cell(2, 4))
+  tab.click("Mark thinner than 2½")
+  tab.click("Write 1")
+  tab.click("Hint")
+  expect tab.texts(css(".advice")) == ["The 1 in row 2, column 4 is wrong."]
+  tab.click("Erase it")
+  tab.click("Hint")
+  expect tab.texts(css(".advice")) == ["A mark in row 2, column 4 is wrong."]
+}
+
+test "H shows a hint and then follows it, but not while it's held down" {
+  tab = open_tab("/")
+  tab.key_down("h")
+  tab.key_repeat("h")
+  tab.key_up("h")
+  expect contents(tab, 3, 2) == "could be 1 2 3"
+  tab.press("h")
+  tab.press("h")
+  expect tab.texts(css(".advice")) == ["Everything but 3 has been ruled out in row 3, column 2."]
+  tab.click("Write the 3")
+  expect contents(tab, 3, 2) == "written 3"
 }

@@ -6,7 +6,7 @@ button { touch-action: manipulation }
 .keys button { min-width: 0; height: 3rem; margin: 0 3px; padding: 0; font-size: 1.4rem; font-weight: 600 }
 
 .tools { display: flex; justify-content: space-between }
-.tools button { padding-inline: 0.5rem }
+.tools .ghost { padding-inline: 0.5rem }
 
 .keys button, .marks button {
   border: 1px solid color-mix(in srgb, var(--deep) 55%, transparent);

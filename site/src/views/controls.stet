@@ -31,6 +31,9 @@ pub view Controls() {
       <button class="ghost" disabled={not session.can_redo} on.click={session.redo_step()}>
         <Icon name={icons.redo_2}/>"Redo"
       </button>
+      <button id="hint" class="primary" on.click={session.show_hint()}>
+        <Icon name={icons.lightbulb}/>"Hint"
+      </button>
     </div>
   </section>
 }

@@ -13,6 +13,7 @@ live scene = Scene {
   clashes: session.clashes,
   selected: session.selected,
   threshold: session.threshold,
+  advice: session.advice,
 }
 
 pub view Field() {
@@ -55,6 +56,7 @@ fn describe(cell: Cell) -> Text {
 
   side = tint(session.options[cell], session.threshold)
   parts.push(if side is some(known) { words.beyond(known, session.threshold) } else { "undecided" })
+  if session.advice is some(advice) and advice.cells().has(cell) { parts.push("ringed") }
   if session.clashes.repeated.has(cell) { parts.push("repeated") }
   if session.game.pasture.puzzle.patch_of(cell) is some(patch) {
     parts.push("hoofprint {patch.hoofprint} at {words.cell_name(patch.cells[0], session.width)}")

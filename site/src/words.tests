@@ -1,0 +1,33 @@
+import ./rules/grid { Line }
+
+test "marks are written as limits" {
+  expect marks(Note {}) == ""
+  expect marks(Note {}.marked(:thinner, 3)) == "< 3½"
+  expect marks(Note {}.marked(:thicker, 1)) == "> 1½"
+  expect marks(Note {}.marked(:thicker, 1).marked(:thinner, 3)) == "1½ – 3½"
+}
+
+test "a hint about a column names it from 1" {
+  placing = Placing {
+    cell: 7,
+    thickness: 4,
+    reason: :only_place_in(Line { direction: :column, index: 2 }),
+  }
+
+  expect explain_placing(placing, 5)
+    == "Every column needs a 4. In column 3, only the ringed cell can take it."
+}
+
+test "a hint about a hoofprint names its cell" {
+  patch = Patch { cells: [6, 7, 8], hoofprint: 4 }
+  placing = Placing { cell: 7, thickness: 4, reason: :only_place_for_hoofprint(patch) }
+  expect explain_placing(placing, 5)
+    == "A patch always holds its own middle value. Here, only row 2, column 3 can be the 4."
+}
+
+test "a hint about a patch of five counts two cells across" {
+  patch = Patch { cells: [0, 1, 2, 5, 6], hoofprint: 2 }
+  expect explain_forcing(Forcing { patch, threshold: 2, side: :thinner, cells: [5] })
+    == "The middle value, 2, is thinner than 2½. So at most 2 of these 5 cells can be thicker. "
+      + "2 already are, so the ringed cell must be thinner."
+}

@@ -24,12 +24,15 @@
   --sky: max(calc(var(--board) * 0.31), 9.5rem);
 }
 
-body { background: #dbe6f6 }
+html, body { background: #d3e0f3 }
+
+#sky { position: absolute; inset: 0 0 auto; z-index: -1; width: 100%; height: var(--sky) }
 
 .thinner { --tint: var(--thinner); --deep: var(--thinner-deep) }
 .thicker { --tint: var(--thicker); --deep: var(--thicker-deep) }
 
 main {
+  isolation: isolate;
   display: grid;
   grid-template:
     "header ." var(--sky)
@@ -42,7 +45,7 @@ main {
   color: var(--ink);
 }
 
-main > header { grid-area: header; padding-top: 1.5rem }
+main > header { grid-area: header; padding-top: 1.25rem; color: var(--snow); text-shadow: 0 1px 8px #0a1230 }
 h1 { margin: 0; font-size: 2.1rem; font-weight: 500 }
 main > header p { margin: 0.25rem 0 0 }
 

@@ -1,10 +1,12 @@
 import ./keyboard
+import ./views/backdrop { Backdrop }
 import ./views/coach { Coach }
 import ./views/controls { Controls }
 import ./views/field { Field }
 
 view Page() {
   <main on.keydown={keyboard.press(event)}>
+    <Backdrop/>
     <header>
       <h1>"Reading the Snow Crust"</h1>
       <p>"Find the thin snow, so that the herd can eat."</p>

@@ -69,17 +69,14 @@ fn paint_slab(pen: CanvasRenderingContext2D, patch: Patch, scene: Scene) {
 fn paint_advice(pen: CanvasRenderingContext2D, advice: Advice, width: Width) {
   color = if advice is :rub_out(_) { colors.clash } else { colors.hint }
   trace_rounded(pen, corners(advice.grounds(width), width, slab_inset), slab_radius)
-  stroke_with(pen, color, 6.5)
+  stroke_with(pen, color, 5.5)
 
-  pen.set_line_dash([5, 7])
   for cell in advice.cells() {
     at = top_left(cell, width)
     pen.begin_path()
-    pen.round_rect(at.x + 9.0, at.y + 36.0, 82, 55, [20.0])
-    stroke_with(pen, color, 3.0)
+    pen.round_rect(at.x + 8.0, at.y + 41.0, 84, 30, [15.0])
+    stroke_with(pen, color, 2.5)
   }
-
-  pen.set_line_dash(List<F64>())
 }
 
 fn paint_contents(pen: CanvasRenderingContext2D, cell: Cell, scene: Scene) {

@@ -4,4 +4,4 @@ p { margin: 0; line-height: 1.45 }
 p.warning { color: var(--clash); font-weight: 600 }
 
 .coach.advising { outline: 2px solid var(--hint) }
-.coach button { justify-self: end }
+.coach button { justify-self: end; background: #07785a; color: white }

@@ -1,0 +1,13 @@
+// The pace of the pictures that move.
+
+// Waits for the next frame of a slow animation, and returns its time in seconds. Someone may think
+// over a puzzle for an hour, so these take few frames, and none if the person has asked for
+// stillness.
+pub fn next_slow_frame() -> F64 {
+  if is_reduced() { await Window.wait_for(["resize"]) } else { await sleep(70ms) }
+  await next_frame()
+}
+
+pub fn next_frame() -> F64 { (await Window.next_frame()) / 1000.0 }
+
+pub fn is_reduced() -> Bool { Window.matches_media("(prefers-reduced-motion: reduce)") }

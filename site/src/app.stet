@@ -1,7 +1,9 @@
 import ./keyboard
+import ./session
 import ./views/backdrop { Backdrop }
 import ./views/coach { Coach }
 import ./views/controls { Controls }
+import ./views/finale { Finale }
 import ./views/field { Field }
 
 view Page() {
@@ -12,6 +14,8 @@ view Page() {
       <p>"Find the thin snow, so that the herd can eat."</p>
     </header>
     <Field/>
-    <div class="panel"><Controls/><Coach/></div>
+    <div class="panel">
+      if session.is_won { <Finale/> } else { <Controls/><Coach/> }
+    </div>
   </main>
 }

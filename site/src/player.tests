@@ -47,3 +47,10 @@ pub fn tints(tab: BrowserTab) -> Text {
 
   rows.join(" ")
 }
+
+pub fn solve_first_pasture(tab: BrowserTab) {
+  for index, number in [1, 4, 3, 2, 3, 2, 1, 4, 4, 3, 2, 1, 2, 1, 4, 3] {
+    tab.click(cell(index / 4 + 1, index % 4 + 1))
+    tab.press("{number}")
+  }
+}

@@ -4,7 +4,7 @@ import ./rules/clashes { find_clashes }
 import ./rules/game { Advice, Game, Move }
 import ./rules/grid { Cell, step_from }
 import ./rules/median { Side, Threshold }
-import ./rules/notes { Note }
+import ./rules/notes { Note, first_notes }
 import ./rules/pasture
 
 // Undo brings the selection back too, so that the player sees what changed.
@@ -21,6 +21,7 @@ pub var advice: Advice? = none
 var history = undo.History<Snapshot>.new()
 
 pub live width = @game.width()
+pub live is_won = @game.is_won()
 pub live options = @game.options()
 pub live clashes = find_clashes(@game.pasture.puzzle, @game.notes)
 pub live selected_note = @game.notes[@selected]
@@ -43,6 +44,7 @@ pub fn move_threshold(to: Int) {
 pub fn mark(side: Side) { play(:mark(side, @threshold)) }
 
 pub fn play(move: Move) {
+  if @is_won { return }
   before = snapshot()
   @game.play(@selected, move)
   finish_step(before)
@@ -64,7 +66,20 @@ pub fn follow_hint() {
   finish_step(before)
 }
 
+// Undo brings back a game that was cleared halfway, but one that was won starts afresh.
+pub fn start_over() {
+  (before, was_won) = (snapshot(), @is_won)
+  @game.restore(first_notes(@game.pasture.puzzle))
+  finish_step(before)
+  if was_won {
+    @history.clear()
+    @hints_used = 0
+    @threshold = @width / 2
+  }
+}
+
 pub fn undo_step() {
+  if @is_won { return }
   var state = snapshot()
   if @history.undo(edit state) { go_back_to(state) }
 }
@@ -80,6 +95,9 @@ fn finish_step(before: Snapshot) {
   if @game.notes == before.notes { return }
   @history.record(before)
   @advice = none
+
+  // This leaves just the digging spots tinted thinner.
+  if @is_won { @threshold = 1 }
 }
 
 fn go_back_to(state: Snapshot) {

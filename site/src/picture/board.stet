@@ -25,7 +25,7 @@ pub data Scene {
   game: Game,
   options: List<List<Int>>,
   clashes: Clashes,
-  selected: Cell,
+  selected: Cell?,
   threshold: Threshold,
   advice: Advice?,
 }
@@ -34,12 +34,7 @@ pub fn paint(canvas: HTMLCanvasElement, scene: Scene) {
   pen = fresh_pen(canvas, F64(scene.game.width()) * cell_size) else return
   patches = scene.game.pasture.puzzle.patches
   for patch in patches { paint_slab(pen, patch, scene) }
-  trace_rounded(
-    pen,
-    corners([scene.selected], scene.game.width(), slab_inset + 1.0),
-    slab_radius - 1.0,
-  )
-  stroke_with(pen, colors.selection, 5.0)
+  if scene.selected is some(cell) { paint_selection(pen, cell, scene.game.width()) }
   if scene.advice is some(advice) { paint_advice(pen, advice, scene.game.width()) }
   for patch in patches { paint_hoofprint(pen, patch, scene) }
   for cell in 0..scene.options.size { paint_contents(pen, cell, scene) }
@@ -65,17 +60,22 @@ fn paint_slab(pen: CanvasRenderingContext2D, patch: Patch, scene: Scene) {
   stroke_with(pen, "#3b4f7a", 2.2)
 }
 
+fn paint_selection(pen: CanvasRenderingContext2D, cell: Cell, width: Width) {
+  trace_rounded(pen, corners([cell], width, slab_inset + 1.0), slab_radius - 1.0)
+  stroke_with(pen, colors.selection, 5.0)
+}
+
 // Outlines the cells that a hint reasons about, and rings those that it would change.
 fn paint_advice(pen: CanvasRenderingContext2D, advice: Advice, width: Width) {
-  color = if advice is :rub_out(_) { colors.clash } else { colors.hint }
   trace_rounded(pen, corners(advice.grounds(width), width, slab_inset), slab_radius)
-  stroke_with(pen, color, 5.5)
+  stroke_with(pen, if advice is :rub_out(_) { colors.clash } else { colors.hint }, 5.5)
+  if advice is :rub_out(_) { return }
 
   for cell in advice.cells() {
     at = top_left(cell, width)
     pen.begin_path()
     pen.round_rect(at.x + 8.0, at.y + 41.0, 84, 30, [15.0])
-    stroke_with(pen, color, 2.5)
+    stroke_with(pen, colors.hint, 2.5)
   }
 }
 
@@ -140,7 +140,10 @@ fn paint_hoofprint(pen: CanvasRenderingContext2D, patch: Patch, scene: Scene) {
     color: colors.snow,
   })
 
-  paint_room(pen, count_up(patch, scene.options, scene.threshold))
+  if not scene.game.is_won() {
+    paint_room(pen, count_up(patch, scene.options, scene.threshold))
+  }
+
   pen.fill_style = colors.snow
   pen.translate(7, 5.5)
   pen.scale(0.72, 0.72)

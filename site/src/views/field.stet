@@ -6,12 +6,13 @@ import ../rules/grid { Cell }
 import ../rules/notes { tint }
 import ../session
 import ../words
+import ./herd { Herd }
 
 live scene = Scene {
   game: session.game,
   options: session.options,
   clashes: session.clashes,
-  selected: session.selected,
+  selected: if session.is_won { none } else { session.selected },
   threshold: session.threshold,
   advice: session.advice,
 }
@@ -41,6 +42,7 @@ pub view Field() {
         ></button>
       }
     </div>
+    <Herd/>
   </div>
 }
 

@@ -1,0 +1,20 @@
+// The card that takes the place of the controls once the pasture is solved.
+import ../session
+
+pub view Finale() {
+  live help = if session.hints_used == 0 {
+    "without a hint"
+  } else {
+    "with {session.hints_used.with_noun("hint", "hints")}"
+  }
+
+  <section class="finale" aria-label="Solved">
+    <div role="status">
+      <h2>"Lichen!"</h2>
+      <p>"You read the crust {@help}. The herd digs at the 1s, where the snow is thinnest."</p>
+    </div>
+    <div class="row">
+      <button on.click={session.start_over()}>"Play it again"</button>
+    </div>
+  </section>
+}

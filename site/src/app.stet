@@ -4,6 +4,7 @@ import ./views/backdrop { Backdrop }
 import ./views/coach { Coach }
 import ./views/controls { Controls }
 import ./views/finale { Finale }
+import ./views/picker { Picker }
 import ./views/field { Field }
 
 view Page() {
@@ -16,6 +17,7 @@ view Page() {
     <Field/>
     <div class="panel">
       if session.is_won { <Finale/> } else { <Controls/><Coach/> }
+      <Picker/>
     </div>
   </main>
 }

@@ -1,19 +1,29 @@
 // The game that's open, and everything that the player can do to it.
+import router
+import storage
 import extra/undo
+import ./journal as journals { Entry, Journal, PastureId }
 import ./rules/clashes { find_clashes }
 import ./rules/game { Advice, Game, Move }
 import ./rules/grid { Cell, step_from }
 import ./rules/median { Side, Threshold }
 import ./rules/notes { Note, first_notes }
-import ./rules/pasture
 
 // Undo brings the selection back too, so that the player sees what changed.
 data Snapshot { notes: List<Note>, selected: Cell }
 
-pub var game = Game(pasture.numbered(4, 1))
+live saved = storage.slot("journal", Journal {}, on.outside_change: catch_up())
+pub live journal = @saved.value
+
+// An address that names no pasture stands for the one that was last played before the page opened.
+var landing = @journal.latest()
+live addressed = PastureId.parse(router.query("pasture") else "") else @landing
+
+pub var id = @addressed
+pub var game = @journal.entry(@id).resume(@id)
 pub var selected: Cell = 0
-pub var threshold: Threshold = 2
-pub var hints_used = 0
+pub var threshold = first_threshold(@game)
+pub var hints_used = @journal.entry(@id).hints_used
 
 // The hint that's on show. It goes as soon as the notes change, since it may no longer follow.
 pub var advice: Advice? = none
@@ -25,11 +35,24 @@ pub live is_won = @game.is_won()
 pub live options = @game.options()
 pub live clashes = find_clashes(@game.pasture.puzzle, @game.notes)
 pub live selected_note = @game.notes[@selected]
+pub live has_begun = @game.notes != first_notes(@game.pasture.puzzle)
 pub live can_write = not @game.is_given(@selected)
 pub live can_mark = @selected_note.written is none
 pub live can_erase = @can_write and @selected_note != Note {}
 pub live can_undo = @history.can_undo()
 pub live can_redo = @history.can_redo()
+
+task follow_address {
+  restart on @addressed
+
+  opened = @addressed
+  if opened != @id { open(opened) }
+  @saved.change(it => it.visit(opened))
+}
+
+pub fn go_to(next: PastureId) {
+  if next != @id { router.push("?pasture={next.code()}") }
+}
 
 pub fn select(cell: Cell) { @selected = cell }
 
@@ -57,6 +80,7 @@ pub fn show_hint() {
   @selected = next.cells()[0]
   if next is :deduce(:force(forcing)) { @threshold = forcing.threshold }
   @advice = next
+  save()
 }
 
 pub fn follow_hint() {
@@ -68,13 +92,13 @@ pub fn follow_hint() {
 
 // Undo brings back a game that was cleared halfway, but one that was won starts afresh.
 pub fn start_over() {
-  (before, was_won) = (snapshot(), @is_won)
-  @game.restore(first_notes(@game.pasture.puzzle))
-  finish_step(before)
-  if was_won {
-    @history.clear()
-    @hints_used = 0
-    @threshold = @width / 2
+  if @is_won {
+    begin(Entry {})
+    save()
+  } else {
+    before = snapshot()
+    @game.restore(first_notes(@game.pasture.puzzle))
+    finish_step(before)
   }
 }
 
@@ -95,13 +119,44 @@ fn finish_step(before: Snapshot) {
   if @game.notes == before.notes { return }
   @history.record(before)
   @advice = none
-
-  // This leaves just the digging spots tinted thinner.
-  if @is_won { @threshold = 1 }
+  if @is_won { @threshold = first_threshold(@game) }
+  save()
 }
 
 fn go_back_to(state: Snapshot) {
   @game.restore(state.notes)
   @selected = state.selected
   @advice = none
+  save()
+}
+
+fn open(opened: PastureId) {
+  @id = opened
+  begin(@journal.entry(opened))
+}
+
+fn begin(entry: Entry) {
+  @game = entry.resume(@id)
+  @hints_used = entry.hints_used
+  @selected = 0
+  @threshold = first_threshold(@game)
+  @advice = none
+  @history.clear()
+}
+
+// In a solved pasture, this leaves just the digging spots tinted thinner.
+fn first_threshold(shown: Game) -> Threshold {
+  if shown.is_won() { 1 } else { shown.width() / 2 }
+}
+
+fn save() {
+  (code, entry) = (@id.code(), Entry.of(@game, @hints_used))
+  @saved.change(it => it.entries[code] = copy entry)
+}
+
+// Takes in another tab's moves in this pasture. The history goes, or Undo would erase them.
+fn catch_up() {
+  if @journal.entries.get(@id.code()) is some(entry) and entry != Entry.of(@game, @hints_used) {
+    begin(copy entry)
+  }
 }

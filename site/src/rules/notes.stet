@@ -1,4 +1,5 @@
 // What the player has put down in each cell, and which thicknesses that leaves open.
+import json { Json }
 import ./grid { Cell, Line, Width, column_of, row_of, thicknesses }
 import ./median { Side, Threshold, side_of }
 import ./puzzle { Puzzle, never_repeats }
@@ -9,6 +10,7 @@ const thickest = 7
 // Marking a cell thinner lowers `most`, and marking it thicker raises `least`. A written number
 // hides the marks, which count again if it's erased.
 pub data Note { written: Int? = none, least: Int = thinnest, most: Int = thickest }
+Note is Json
 
 pub fn Note.allows(self, thickness: Int) -> Bool {
   if @written is some(number) { thickness == number } else { @least <= thickness <= @most }

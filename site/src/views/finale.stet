@@ -1,4 +1,5 @@
 // The card that takes the place of the controls once the pasture is solved.
+import ../rules/grid { Width }
 import ../session
 
 pub view Finale() {
@@ -14,7 +15,14 @@ pub view Finale() {
       <p>"You read the crust {@help}. The herd digs at the 1s, where the snow is thinnest."</p>
     </div>
     <div class="row">
-      <button on.click={session.start_over()}>"Play it again"</button>
+      if session.id.plus(1) is some(next) {
+        <button class="primary" on.click={session.go_to(next)}>"Next pasture"</button>
+      }
+      if Width.of(session.width + 1) is some(wider) {
+        <button on.click={session.go_to(session.journal.latest_of(wider))}>
+          "Try {wider}×{wider}"
+        </button>
+      }
     </div>
   </section>
 }

@@ -30,7 +30,7 @@ test "once the pasture is solved, the herd digs at the 1s and nowhere else" {
   wait(6s)
   expect holes(tab) == at_the_ones
 
-  tab.click("Play it again")
+  tab.click("Start over")
   wait(1s)
   expect holes(tab) == no_holes
     and contents(tab, 1, 1) == "could be 1 3"

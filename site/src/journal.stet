@@ -1,0 +1,61 @@
+// What's kept in the browser: how far the player has got in each pasture.
+import json { Json }
+import ./rules/game { Game }
+import ./rules/grid { Width }
+import ./rules/notes { Note }
+import ./rules/pasture
+
+pub type Number = Int where 1 <= it <= 99_999
+
+pub data PastureId { width: Width, number: Number }
+PastureId is Json
+
+// This is how a pasture is named in an address, as in "5-12".
+pub fn PastureId.code(self) -> Text { "{@width}-{@number}" }
+
+pub fn PastureId.parse(code: Str) -> PastureId? {
+  (width, some(number)) = code.cut('-') else return none
+  PastureId { width: try Width.of(try width.to_int()), number: try Number.of(try number.to_int()) }
+}
+
+// The pasture of the same size that's so many further on, if there is one.
+pub fn PastureId.plus(self, steps: Int) -> PastureId? {
+  PastureId { ..self, number: try Number.of(@number + steps) }
+}
+
+// A solved pasture needs no notes, which keeps the journal small.
+pub data Entry { notes: List<Note> = [], is_solved: Bool = false, hints_used: Int = 0 }
+Entry is Json
+
+pub fn Entry.of(game: Game, hints_used: Int) -> Entry {
+  if game.is_won() {
+    Entry { is_solved: true, hints_used }
+  } else {
+    Entry { notes: game.notes, hints_used }
+  }
+}
+
+pub fn Entry.resume(self, id: PastureId) -> Game {
+  var game = Game(pasture.numbered(id.width, id.number))
+  game.restore(
+    if @is_solved { game.pasture.answer.map(number => Note { written: number }) } else { @notes }
+  )
+  game
+}
+
+// `recent` has the last pasture that was opened in each size, with the latest at the end.
+pub data Journal { entries: Map<Text, Entry> = Map(), recent: List<PastureId> = [] }
+Journal is Json
+
+pub fn Journal.entry(self, id: PastureId) -> Entry { @entries.get(id.code()) else Entry {} }
+
+pub fn Journal.visit(edit self, id: PastureId) {
+  @recent.retain(other => other.width != id.width)
+  @recent.push(id)
+}
+
+pub fn Journal.latest(self) -> PastureId { @recent.last() else PastureId { width: 4, number: 1 } }
+
+pub fn Journal.latest_of(self, width: Width) -> PastureId {
+  @recent.first_where(id => id.width == width) else PastureId { width, number: 1 }
+}

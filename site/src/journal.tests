@@ -1,0 +1,16 @@
+test "a pasture's code reads back" (id: PastureId) { expect PastureId.parse(id.code()) == id }
+
+test "a code that names no pasture is refused" {
+  expect PastureId.parse(each("", "5", "3-1", "8-1", "5-0", "5--1", "5-100000", "5-1-2", "five-1"))
+    is none
+}
+
+test "a game comes back as it was left" {
+  id = PastureId { width: 5, number: 2 }
+  var game = Entry {}.resume(id)
+  for _ in 0..each(0, 3, 99) {
+    if game.advice() is some(advice) { game.follow(advice) }
+  }
+
+  expect Entry.of(game, 0).resume(id).options() == game.options()
+}

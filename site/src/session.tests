@@ -1,0 +1,107 @@
+import test_tabs { css, open_blank_tab, open_tab, wait }
+import ./player { cell, contents, solve_first_pasture, write }
+
+with test_tabs
+
+test "numbers, marks and the count of hints outlast a reload" {
+  tab = open_tab("/")
+  tab.click("Hint")
+  tab.click("Mark them thicker")
+  write(tab, 1, 1, 1)
+  write(tab, 2, 2, 2)
+  tab.click("Undo")
+  tab.reload()
+  expect [contents(tab, 1, 1), contents(tab, 3, 1)] == ["written 1", "could be 3 4"]
+  expect contents(tab, 2, 2) == "could be 1 2 3"
+  solve_first_pasture(tab)
+  tab.reload()
+  expect tab.has_text(css(".finale"), "with 1 hint.")
+}
+
+test "each pasture keeps its own notes, and Back returns to the last one" {
+  tab = open_tab("/")
+  write(tab, 1, 1, 1)
+  tab.click("Hint")
+  tab.click("5×5")
+  expect tab.address() == "/?pasture=5-1" and tab.count(css(".cells button")) == 25
+  expect tab.is_disabled("Undo") and tab.count(css(".advice")) == 0
+  expect contents(tab, 1, 1) == "could be 1 2 3 5"
+  tab.back()
+  expect contents(tab, 1, 1) == "written 1"
+}
+
+test "going to a smaller pasture brings the selection and the slider inside it" {
+  tab = open_tab("/?pasture=7-1")
+  tab.click(cell(7, 7))
+  tab.type("Threshold", "6")
+  tab.click("4×4")
+  expect tab.value("Threshold") == "2" and tab.attribute(cell(1, 1), "aria-current") == "true"
+  tab.click("7×7")
+  expect tab.value("Threshold") == "3"
+}
+
+test "the page opens where the player left off, in each size" {
+  tab = open_tab("/?pasture=5-12")
+  tab.click("4×4")
+  tab.click("Pasture 3")
+  tab.visit(each("/", "/?pasture=nonsense"))
+  expect tab.texts(css(".picker [aria-pressed=true], .picker [aria-current=true]")) == ["4×4", "3"]
+  tab.click("5×5")
+  expect tab.texts(css(".trail button")) == ["9", "10", "11", "12", "13", "14", "15"]
+}
+
+test "a solved pasture is ticked off, and leads to the next" {
+  tab = open_tab("/")
+  solve_first_pasture(tab)
+  tab.click("Next pasture")
+  expect tab.address() == "/?pasture=4-2" and tab.count(css(".finale")) == 0
+  expect tab.texts(css(".trail .solved")) == ["1"]
+  tab.click("Pasture 1, solved")
+  tab.click("Try 5×5")
+  expect tab.address() == "/?pasture=5-1" and tab.count(css(".trail .solved")) == 0
+}
+
+test "starting over halfway can be undone" {
+  tab = open_tab("/")
+  expect tab.is_disabled("Start over")
+  write(tab, 1, 1, 1)
+  tab.click("Start over")
+  expect contents(tab, 1, 1) == "could be 1 3"
+  tab.click("Undo")
+  expect contents(tab, 1, 1) == "written 1"
+}
+
+test "two tabs in one pasture share their moves, and neither can undo the other's" {
+  (first, second) = (open_tab("/"), open_tab("/"))
+  write(first, 1, 1, 1)
+  write(second, 2, 2, 2)
+  wait(100ms)
+  expect [contents(second, 1, 1), contents(first, 2, 2)] == ["written 1", "written 2"]
+  expect first.is_disabled("Undo")
+}
+
+test "a tab in another pasture disturbs nothing" {
+  (first, second) = (open_tab("/"), open_tab("/?pasture=4-2"))
+  write(first, 1, 1, 1)
+  second.click("Hint")
+  second.press("h")
+  wait(100ms)
+  expect first.is_enabled("Undo")
+  second.reload()
+  expect second.is_enabled("Start over")
+}
+
+test "a damaged journal gives a fresh game" {
+  tab = open_blank_tab()
+  tab.store(:local, "journal", each("not JSON", `{"entries":{"4-1":{"notes":[{"written":1}]}}}`))
+  tab.visit("/")
+  expect contents(tab, 1, 1) == "could be 1 3"
+}
+
+test "the game goes on when nothing can be saved" {
+  tab = open_tab("/")
+  tab.set_storage_full(true)
+  write(tab, 1, 1, 1)
+  write(tab, 2, 2, 2)
+  expect [contents(tab, 1, 1), contents(tab, 2, 2)] == ["written 1", "written 2"]
+}

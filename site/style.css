@@ -35,7 +35,7 @@ main {
   isolation: isolate;
   display: grid;
   grid-template:
-    "header ." var(--sky)
+    "header corner" var(--sky)
     "panel field" 1fr / 25rem var(--board);
   justify-content: center;
   align-items: start;
@@ -48,6 +48,8 @@ main {
 main > header { grid-area: header; padding-top: 1.25rem; color: var(--snow); text-shadow: 0 1px 8px #0a1230 }
 h1 { margin: 0; font-size: 2.1rem; font-weight: 500 }
 main > header p { margin: 0.25rem 0 0 }
+
+.corner { grid-area: corner; justify-self: end; padding-top: 1rem }
 
 .panel { grid-area: panel; display: grid; gap: 0.75rem }
 
@@ -64,6 +66,7 @@ main > header p { margin: 0.25rem 0 0 }
   main { grid-template: "header" var(--sky) "field" auto "panel" 1fr / var(--board) }
   main > header { padding-top: 0.75rem }
   main > header p { display: none }
+  .corner { grid-area: header; padding-top: 0.6rem }
   h1 { font-size: 1.45rem }
   .panel { gap: 0.5rem; margin-top: 0.5rem }
   .panel > section { padding: 0.625rem }

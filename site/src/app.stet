@@ -4,6 +4,7 @@ import ./views/backdrop { Backdrop }
 import ./views/coach { Coach }
 import ./views/controls { Controls }
 import ./views/finale { Finale }
+import ./views/help { Help }
 import ./views/picker { Picker }
 import ./views/field { Field }
 
@@ -14,6 +15,7 @@ view Page() {
       <h1>"Reading the Snow Crust"</h1>
       <p>"Find the thin snow, so that the herd can eat."</p>
     </header>
+    <div class="corner"><Help/></div>
     <Field/>
     <div class="panel">
       if session.is_won { <Finale/> } else { <Controls/><Coach/> }

@@ -5,7 +5,7 @@ import ../rules/puzzle { Patch }
 import ../rules/tally { count_up, sorted_tints }
 import ../session
 import ../words
-import ./lineup { Lineup }
+import ./lineup { Hoof, Lineup }
 
 pub view Coach() {
   <section
@@ -23,6 +23,12 @@ pub view Coach() {
 }
 
 view Reading(patch: Patch) {
+  if not session.has_begun {
+    <p class="welcome">
+      "Fill each row and column with 1 to {session.width}. A hoofprint " <Hoof/>
+      " is the middle value of its patch. Pick a cell, and slide the threshold."
+    </p>
+  }
   if words.warning(session.clashes) is some(warning) { <p class="warning">{warning}</p> }
   <PatchLineup patch={patch} threshold={session.threshold}/>
   <p class="reading">

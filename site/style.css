@@ -51,7 +51,9 @@ main > header p { margin: 0.25rem 0 0 }
 
 .corner { grid-area: corner; justify-self: end; padding-top: 1rem }
 
-.panel { grid-area: panel; display: grid; gap: 0.75rem }
+/* The middle card takes up the slack, so the one below stays put as its words change. */
+.panel { grid-area: panel; display: grid; grid-template-columns: minmax(0, 1fr); gap: 0.75rem }
+.panel:has(.coach) { grid-template-rows: auto 1fr auto; min-height: min(var(--board), 38rem) }
 
 .panel > section {
   padding: 1rem;
@@ -61,13 +63,13 @@ main > header p { margin: 0.25rem 0 0 }
 }
 
 @media (max-width: 56rem) {
-  :root { --board: min(100vw - 1.25rem, 38rem) }
+  :root { --board: min(100vw - 1.25rem, 38rem); --sky: calc(var(--board) * 0.16 + 3.75rem) }
 
   main { grid-template: "header" var(--sky) "field" auto "panel" 1fr / var(--board) }
   main > header { padding-top: 0.75rem }
   main > header p { display: none }
   .corner { grid-area: header; padding-top: 0.6rem }
   h1 { font-size: 1.45rem }
-  .panel { gap: 0.5rem; margin-top: 0.5rem }
+  .panel { gap: 0.5rem; margin-top: 0.75rem }
   .panel > section { padding: 0.625rem }
 }

@@ -1,4 +1,4 @@
-import test_tabs { open_tab }
+import test_tabs { css, open_blank_tab, open_tab, wait }
 import ./picture/colors
 import ./player { cell, contents, paint_at, write }
 
@@ -67,4 +67,36 @@ test "a repeat is underlined in red, and a crowded patch's hoofprint turns red" 
   expect paint_at(tab, 1, 4, 25, 29) == colors.ink
   write(tab, 2, 3, 3)
   expect paint_at(tab, 1, 4, 25, 29) == colors.clash and paint_at(tab, 3, 3, 25, 29) == colors.ink
+}
+
+test "the page fits a small phone, where a hint is brought into view" {
+  tab = open_blank_tab()
+  tab.add_touch_screen()
+  tab.resize(340, 640)
+  tab.visit("/?pasture=7-1")
+  tab.tap(cell(1, 2))
+  expect not tab.overflows_horizontally(css("html, .marks button, .tools, .lineup li"))
+  tab.tap("Hint")
+  wait(500ms)
+  card = tab.bounding_box(css("#coach"))
+  expect card.y + card.height <= 640.0 and not tab.overflows_horizontally(css("html"))
+}
+
+test "a whole pasture can be played by the hints' own buttons" {
+  tab = open_tab("/")
+
+  // There are fourteen cells to fill, and two patches to mark on the way.
+  for _ in 0..16 {
+    tab.click("Hint")
+    tab.click(css("#coach button"))
+  }
+
+  expect tab.has_text(css(".finale"), "with 16 hints.")
+}
+
+test "no run of clicks and keys breaks the page" {
+  set_time_limit(120s)
+  tab = open_tab("/")
+  tab.set_frame_rate(4)
+  tab.run_random_steps(60)
 }

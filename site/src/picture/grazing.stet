@@ -8,7 +8,8 @@ import ./reindeer
 // How far the canvas reaches above the board. herd.css has this as a percentage.
 const headroom = 120.0
 
-const lichen_greens = ["#8fb573", "#c5dba2", "#e3edc6"]
+const lichen_greens = ["#93b87e", "#bcd6a0", "#dcebc0"]
+const sprig_shape = "M0 0V-4L-4-7L-7-8M-4-7L-4-11M0-4L3-8L6-9M3-8L2-12"
 
 pub fn paint(canvas: HTMLCanvasElement, herd: Herd) {
   pen = fresh_pen(canvas, board_size) else return
@@ -32,22 +33,33 @@ fn paint_hole(pen: CanvasRenderingContext2D, hole: Hole) {
   pen.save()
   pen.translate(hole.at.x, hole.at.y)
   pen.scale(hole.radius * hole.depth / 50.0, hole.radius * hole.depth / 50.0)
-  for lump in 0..14 {
-    angle = F64(lump) / 14.0 * tau
-    fill_oval(pen, 44.0 * angle.cos(), 29.0 * angle.sin() + 2.0, 11.0, 8.0, "#b9c9e4")
-    fill_oval(pen, 44.0 * angle.cos(), 29.0 * angle.sin(), 11.0, 7.5, "#ffffff")
-  }
-
-  fill_oval(pen, 0.0, 0.0, 43.0, 28.0, "#3f5a3c")
-
-  // The tufts spiral out from the middle, as a sunflower's seeds do.
-  for tuft in 0..60 {
-    (angle, distance) = (F64(tuft) * 2.4, (F64(tuft) / 60.0).sqrt())
-    color = if tuft % 17 == 9 { "#c8374a" } else { lichen_greens[tuft % 3] }
-    fill_oval(pen, 37.0 * distance * angle.cos(), 23.0 * distance * angle.sin(), 3.8, 3.2, color)
-  }
-
+  paint_rim(pen)
+  paint_lichen(pen)
   pen.restore()
+}
+
+fn paint_rim(pen: CanvasRenderingContext2D) {
+  fill_oval(pen, 0.0, 0.0, 48.0, 33.0, "#4d4438")
+  for lump in 0..19 {
+    angle = F64(lump) / 19.0 * tau
+    (x, y, size) = (47.0 * angle.cos(), 31.0 * angle.sin(), 8.5 + 2.5 * (F64(lump) * 2.1).sin())
+    fill_oval(pen, x, y + 2.0, size, size * 0.75, "#a9bcdd")
+    fill_oval(pen, x, y, size, size * 0.75, "#ffffff")
+  }
+}
+
+// The sprigs spiral out from the middle, as a sunflower's seeds do.
+fn paint_lichen(pen: CanvasRenderingContext2D) {
+  pen.line_width = 1.7
+  for sprig in 0..26 {
+    (angle, distance) = (F64(sprig) * 2.4, (F64(sprig) / 26.0).sqrt())
+    pen.save()
+    pen.translate(34.0 * distance * angle.cos(), 19.0 * distance * angle.sin() + 5.0)
+    pen.rotate(0.4 * angle.sin())
+    pen.stroke_style = lichen_greens[sprig % lichen_greens.size]
+    pen.stroke(Path2D(sprig_shape))
+    pen.restore()
+  }
 }
 
 fn paint_flying_snow(pen: CanvasRenderingContext2D, hole: Hole) {

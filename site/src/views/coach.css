@@ -1,4 +1,4 @@
-.coach { display: grid; gap: 0.6rem; align-content: start }
+.coach { display: grid; gap: 0.6rem; align-content: center; scroll-margin: 0.5rem }
 
 p { margin: 0; line-height: 1.45 }
 p.warning { color: var(--clash); font-weight: 600 }

@@ -9,6 +9,7 @@ import ./lineup { Hoof, Lineup }
 
 pub view Coach() {
   <section
+    id="coach"
     class="coach"
     class.advising={session.advice is not none}
     aria-label="Reasoning"
@@ -40,7 +41,7 @@ view Reading(patch: Patch) {
 view Explanation(advice: Advice) {
   fn follow() {
     session.follow_hint()
-    Window.focus("hint")
+    if not session.is_won { Window.focus("hint") }
   }
 
   if advice is :deduce(:force(forcing)) {

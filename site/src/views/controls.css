@@ -6,6 +6,7 @@ button { touch-action: manipulation }
 .keys button { min-width: 0; height: 3rem; margin: 0 3px; padding: 0; font-size: 1.4rem; font-weight: 600 }
 
 .tools { display: flex; justify-content: space-between }
+.tools button { font-size: min(0.875rem, 3.8vw) }
 .tools .ghost { padding-inline: 0.5rem }
 
 .keys button, .marks button {
@@ -18,14 +19,14 @@ button { touch-action: manipulation }
 :is(.keys, .marks) button:hover:enabled { background: color-mix(in srgb, var(--tint) 82%, var(--deep)) }
 
 .marks { display: grid; grid-template-columns: 1fr 1fr; gap: 6px; margin: 0 3px }
-.marks button { min-width: 0; min-height: 2.6rem; padding-inline: 0.25rem; font-size: 0.875rem }
+.marks button { min-width: 0; min-height: 2.6rem; padding-inline: 0.25rem; font-size: min(0.875rem, 3.4vw) }
 .marks button[aria-pressed="true"] { box-shadow: inset 0 0 0 2.5px var(--deep) }
 
 /* The real slider is clear, and lies over a track and a thumb that are drawn to match it. */
 .slider {
   --key: calc(100% / var(--width));
   --at: calc(var(--key) * var(--threshold));
-  --thumb: 3rem;
+  --thumb: 4rem;
 
   position: relative;
   height: 2.5rem;
@@ -70,6 +71,16 @@ button { touch-action: manipulation }
   width: 2px;
   height: 3.9rem;
   background: var(--ink);
+}
+
+.thumb::after {
+  content: "‹ ›";
+  position: absolute;
+  inset: 0 0.45rem 2px;
+  font-weight: 400;
+  line-height: 1.9rem;
+  text-align-last: justify;
+  opacity: 0.7;
 }
 
 .slider input:focus-visible + .thumb { outline: 3px solid var(--ring); outline-offset: 2px }

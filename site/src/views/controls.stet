@@ -31,11 +31,18 @@ pub view Controls() {
       <button class="ghost" disabled={not session.can_redo} on.click={session.redo_step()}>
         <Icon name={icons.redo_2}/>"Redo"
       </button>
-      <button id="hint" class="primary" on.click={session.show_hint()}>
+      <button id="hint" class="primary" on.click={await show_hint()}>
         <Icon name={icons.lightbulb}/>"Hint"
       </button>
     </div>
   </section>
+}
+
+// On a phone, the card that explains the hint may be below the window.
+fn show_hint() {
+  session.show_hint()
+  await next_draw()
+  Window.scroll_into_view("coach")
 }
 
 // The thumb points between the two number keys that the threshold divides.

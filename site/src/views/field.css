@@ -1,4 +1,12 @@
-.field { grid-area: field; position: relative; aspect-ratio: 1 }
+/* The darker snow shows between the patches, and sets them apart. */
+.field {
+  grid-area: field;
+  position: relative;
+  aspect-ratio: 1;
+  border-radius: 3%;
+  background: #8298c6;
+  box-shadow: 0 0 0 3px #8298c6, 0 10px 28px -10px rgb(27 42 74 / 0.6);
+}
 
 #board, .cells { position: absolute; inset: 0; width: 100%; height: 100% }
 
@@ -13,5 +21,5 @@
 .cells button[aria-current="true"] { outline: none; background: none }
 
 @media (hover: hover) {
-  .cells button:hover { background: rgb(40 72 184 / 0.07) }
+  .cells button:hover:not([aria-current="true"]) { background: rgb(40 72 184 / 0.07) }
 }

@@ -6,7 +6,7 @@
   border: 1px solid color-mix(in srgb, var(--deep) 55%, transparent);
   border-radius: 0.5rem;
   background: var(--tint);
-  font-size: 0.7rem;
+  font-size: min(0.7rem, 2.7vw);
   line-height: 2rem;
   text-align: center;
 }

@@ -1,7 +1,7 @@
 .picker { display: grid; gap: 0.5rem }
 
 .sizes { display: flex; flex-wrap: wrap; align-items: center; justify-content: space-between }
-.sizes button { padding-inline: 0.6rem }
+.sizes button { padding-inline: min(0.6rem, 1.7vw); font-size: min(0.875rem, 3.8vw) }
 
 .trail { display: flex; flex-wrap: wrap; align-items: center; gap: 0.25rem }
 .trail > span { margin-right: 0.25rem }

@@ -1,4 +1,4 @@
-import test_tabs { css, open_blank_tab, open_tab, wait }
+import test_tabs { BrowserTab, css, open_blank_tab, open_tab, wait }
 import ./picture/colors
 import ./player { cell, contents, paint_at, write }
 
@@ -99,4 +99,33 @@ test "no run of clicks and keys breaks the page" {
   tab = open_tab("/")
   tab.set_frame_rate(4)
   tab.run_random_steps(60)
+}
+
+// Which of five points across a stretch of a cell have something painted on the snow.
+fn strokes(tab: BrowserTab, row: Int, column: Int, left: Int, y: Int, ground: Str) -> List<Bool> {
+  List.filled_by(5, step => paint_at(tab, row, column, left + step * 2, y) != ground)
+}
+
+test "the small numbers that are painted in a cell are its options" {
+  tab = open_tab("/")
+  for (row, column, options) in [(2, 1, "1.34"), (2, 2, "123."), (4, 2, "1.3.")] {
+    painted = [1, 2, 3, 4].map(number => {
+      if strokes(tab, row, column, 6 + number * 16, 57, colors.snow).has(true) {
+        "{number}"
+      } else {
+        "."
+      }
+    })
+
+    expect painted.join("") == options
+  }
+}
+
+test "hoofprints are painted alike just where their medians are the same" {
+  tab = open_tab("/")
+  [a, b, c, d] = [(1, 1), (1, 4), (3, 1), (3, 3)].map(((row, column)) => {
+    [13, 17, 20, 23].flat_map(y => strokes(tab, row, column, 33, y, colors.ink))
+  }) else panic("there are four patches")
+
+  expect a == c and b == d and a != b
 }

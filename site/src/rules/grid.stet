@@ -27,7 +27,9 @@ pub fn thicknesses(width: Width) -> List<Int> { List.filled_by(width, index => i
 
 pub fn Line.cells(self, width: Width) -> List<Cell> {
   require 0 <= @index < width
+  claim result.size == width
   claim every cell in result { 0 <= cell < width * width }
+  claim every cell in result { self == row_of(cell, width) or self == column_of(cell, width) }
 
   match @direction {
     :row => List.filled_by(width, step => @index * width + step)

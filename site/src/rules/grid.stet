@@ -29,7 +29,9 @@ pub fn Line.cells(self, width: Width) -> List<Cell> {
   require 0 <= @index < width
   claim result.size == width
   claim every cell in result { 0 <= cell < width * width }
-  claim every cell in result { self == row_of(cell, width) or self == column_of(cell, width) }
+  claim every cell in result {
+    self == row_of(cell, width) or self == column_of(cell, width)
+  }
 
   match @direction {
     :row => List.filled_by(width, step => @index * width + step)
@@ -45,6 +47,8 @@ pub proof fn lines_cross_at(cell: Cell, width: Width) {
   prove all_lines(width)[cell / width] == row_of(cell, width)
   prove all_lines(width)[width + cell % width] == column_of(cell, width)
   prove row_of(cell, width).cells(width)[cell % width] == cell
+
+  // The column has it too, as many steps down as its row.
   prove column_of(cell, width).cells(width)[cell / width] == cell
 }
 

@@ -109,6 +109,8 @@ pub proof fn options_hold_the_truth(puzzle: Puzzle, notes: [Note], crust: [Int],
   grid.lines_cross_at(cell, width)
   if notes[cell].written is none {
     is_not_written_elsewhere(puzzle, notes, crust, row_of(cell, width), cell)
+
+    // The same goes for the column.
     is_not_written_elsewhere(puzzle, notes, crust, column_of(cell, width), cell)
     prove thicknesses(width)[crust[cell] - 1] == crust[cell]
   }

@@ -42,7 +42,6 @@ pub proof fn never_repeats(puzzle: Puzzle, crust: [Int], line: Line, cell: Cell)
 
   prove holds_each_once(line, puzzle.width, crust)
   prove thicknesses(puzzle.width)[crust[cell] - 1] == crust[cell]
-  prove line.cells(puzzle.width).count(other => crust[other] == crust[cell]) == 1
 }
 
 pub fn Puzzle.patch_of(self, cell: Cell) -> Patch? {

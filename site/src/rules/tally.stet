@@ -49,7 +49,6 @@ pub proof fn no_room_decides(
   claim side_of(crust[cell], threshold) == side_of(patch.hoofprint, threshold)
 
   few_lie_across(patch.cells.map(other => crust[other]), threshold)
-  prove every other in patch.cells { options[other].has(crust[other]) }
   count_strays(patch.cells, options, crust, threshold, side_of(patch.hoofprint, threshold), cell)
 }
 

@@ -129,3 +129,24 @@ test "hoofprints are painted alike just where their medians are the same" {
 
   expect a == c and b == d and a != b
 }
+
+// How much of a written number's ink there is in a cell.
+fn ink_in(tab: BrowserTab, row: Int, column: Int) -> Int {
+  var found = 0
+  for y in 46..68 by 3 {
+    for x in 36..66 by 3 {
+      if paint_at(tab, row, column, x, y) == colors.written { found += 1 }
+    }
+  }
+
+  found
+}
+
+test "the number that's painted follows the one that's written" {
+  tab = open_tab("/")
+  write(tab, 1, 1, 1)
+  write(tab, 2, 3, 1)
+  write(tab, 2, 4, 4)
+  one = ink_in(tab, 1, 1)
+  expect ink_in(tab, 2, 3) == one and 0 < one < ink_in(tab, 2, 4)
+}

@@ -105,3 +105,11 @@ test "the game goes on when nothing can be saved" {
   write(tab, 2, 2, 2)
   expect [contents(tab, 1, 1), contents(tab, 2, 2)] == ["written 1", "written 2"]
 }
+
+test "a hint counts even if the page is reloaded before it's followed" {
+  tab = open_tab("/")
+  tab.click("Hint")
+  tab.reload()
+  solve_first_pasture(tab)
+  expect tab.has_text(css(".finale"), "with 1 hint.")
+}

@@ -56,6 +56,9 @@ test "a hint moves the slider and explains itself, but changes nothing until it'
   ]
   expect paint_at(tab, 4, 1, 50, 96) == colors.hint and paint_at(tab, 4, 2, 50, 96) != colors.hint
   expect tab.count(css(".cells [aria-label*='ringed']")) == 2
+  expect [(3, 1), (3, 2), (4, 1)].map(
+    ((row, column)) => paint_at(tab, row, column, 25, 41) == colors.hint
+  ) == [true, true, false]
 
   tab.click("Mark them thicker")
   expect [contents(tab, 3, 1), contents(tab, 3, 2)] == ["could be 3 4", "could be 3"]

@@ -69,3 +69,11 @@ test "the thumb can be dragged from where it's drawn" {
   tab.pointer_up()
   expect tab.value("Threshold") == "3"
 }
+
+test "a mark is painted in its own cell" {
+  tab = open_tab("/")
+  tab.click(cell(2, 3))
+  tab.click("Mark thicker than 2½")
+  expect List.filled_by(20, step => paint_at(tab, 2, 3, 30 + step * 2, 80)).has(colors.written)
+  expect not List.filled_by(20, step => paint_at(tab, 2, 4, 30 + step * 2, 80)).has(colors.written)
+}

@@ -1,3 +1,5 @@
+import ./rules/sketch { pinned, pinned_number, sketch_of }
+
 test "a pasture's code reads back" (id: PastureId) { expect PastureId.parse(id.code()) == id }
 
 test "a code that names no pasture is refused" {
@@ -13,4 +15,10 @@ test "a game comes back as it was left" {
   }
 
   expect Entry.of(game, 0).resume(id).options() == game.options()
+}
+
+test "a code opens the pasture of that size and number" {
+  width: Width = each(4, 5, 6, 7)
+  id = PastureId.parse("{width}-{pinned_number(width)}") else panic("it's a code")
+  expect sketch_of(Entry {}.resume(id).pasture) == pinned(width)
 }

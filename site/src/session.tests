@@ -113,3 +113,30 @@ test "a hint counts even if the page is reloaded before it's followed" {
   solve_first_pasture(tab)
   expect tab.has_text(css(".finale"), "with 1 hint.")
 }
+
+// This is what the page saves today, and people will go on having it in their browsers.
+test "a journal from the first version still opens where it was left" {
+  blank = `{"least":1,"most":7}`
+  notes = [
+    `{"written":1,"least":1,"most":2},{"written":4,"least":1,"most":7}`,
+    List.filled(7, blank).join(","),
+    `{"least":3,"most":7},{"least":1,"most":2}`,
+    blank,
+    `{"written":2,"least":1,"most":7}`,
+    List.filled(3, blank).join(","),
+  ]
+
+  stored = `{"entries":{"4-1":{"notes":[`
+    + notes.join(",")
+    + `],"is_solved":false,"hints_used":1},`
+    + `"6-12":{"notes":[],"is_solved":true,"hints_used":3}},`
+    + `"recent":[{"width":6,"number":12},{"width":4,"number":1}]}`
+
+  tab = open_blank_tab()
+  tab.store(:local, "journal", stored)
+  tab.visit("/")
+  expect [contents(tab, 1, 1), contents(tab, 3, 2), contents(tab, 3, 3)]
+    == ["written 1", "could be 3", "could be 1 2"]
+  tab.click("6×6")
+  expect tab.address() == "/?pasture=6-12" and tab.has_text(css(".finale"), "with 3 hints.")
+}

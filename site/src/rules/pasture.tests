@@ -1,10 +1,23 @@
+import crc { crc32 }
 import ./median { Threshold, side_of }
+import ./sketch { pinned, pinned_number, sketch_of }
 
-// People's saved games and links name a pasture by its number, so these mustn't change.
-test "a number always gives the same pasture" {
-  expect numbered(4, 1).answer == [1, 4, 3, 2, 3, 2, 1, 4, 4, 3, 2, 1, 2, 1, 4, 3]
-  expect numbered(5, 1).puzzle.patches.map(patch => patch.hoofprint) == [4, 3, 3, 3, 2, 3, 4]
-  expect numbered(7, 3).answer[..7] == [6, 5, 7, 2, 1, 4, 3]
+// People's saved games and links name a pasture by its number, so what these two tests expect
+// mustn't change.
+test "a number always gives the same patches, hoofprints, givens and answer" {
+  width: Width = each(4, 5, 6, 7)
+  expect sketch_of(numbered(width, pinned_number(width))) == pinned(width)
+}
+
+test "so do the first twenty numbers of each size, and a few up to the last" {
+  (width, expected) = each((4, 1136033038), (5, 2908241199), (6, 1816016534), (7, 597382572))
+  var checksum: u32 = 0
+  for number in List.filled_by(20, index => index + 1) + [100, 257, 1000, 65_537, 99_999] {
+    sketch = sketch_of(numbered(width, number))
+    checksum = crc32(checksum, sketch.patches + sketch.hoofprints + sketch.givens + sketch.answer)
+  }
+
+  expect checksum == expected
 }
 
 test "a pasture gives little away, and calls for the threshold" {

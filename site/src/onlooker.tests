@@ -1,7 +1,7 @@
 // Reads the board from its pixels alone, as a player has to. Points in a cell are measured in
 // hundredths of it, and grids are written as in rules/sketch.tests.
 import test_tabs { BrowserTab, TestColor, css, open_blank_tab }
-import ./rules/grid { Cell, Width }
+import ./rules/grid { Cell, Width, thicknesses }
 import ./rules/sketch { draw_grid, letter, pinned_number }
 
 // `unit` is how many of the page's pixels there are in a hundredth of a cell.
@@ -52,24 +52,31 @@ pub fn Board.hoofprints(self) -> Text {
 // The large numbers that are painted in this color.
 pub fn Board.numbers(self, color: Str) -> Text {
   draw_grid(@width, cell => {
-    is_there = List.filled_by(14, step => @color(cell, 37.0 + F64(step) * 2.0, 66.0)).has(color)
+    is_there = List.filled_by(19, step => 36.5 + F64(step) * 1.5)
+      .any(x => @color(cell, x, 66.0) == color)
     if is_there { @digit(cell, 50.0, 56.0, size: 44.0) } else { "." }
   })
 }
 
-// The digits 1 to 7, side by side.
+// The digits 1 to 7, side by side. A plus is a place that's half covered.
 const digit_shapes = [
-  "..#.. ####. ####. ...#. ##### .###. #####",
-  "###.. ....# ....# ..##. #.... #.... ....#",
-  "..#.. ....# ....# .#.#. ####. #.... ...#.",
-  "..#.. ...#. .###. .#.#. ....# ##### ..##.",
-  "..#.. ..#.. ....# #..#. ....# #...# ..#..",
-  "..#.. .#... ....# ##### ....# #...# .##..",
-  ".###. ##### ####. ...#. ####. .###. .#...",
+  ".+#.. +###. +###. ..+#. +###+ .###+ +###+",
+  ".+#.. +..#+ +..## ..##. ##... +#... ...#+",
+  "..#.. ...#+ ...#+ .#.#. ###+. #+++. ...#.",
+  "..#.. ..+#. .+##. ++.#. +#+#+ ##+## ..#+.",
+  "..#.. .+#.. ...## #++#+ ...+# #+.+# ..#..",
+  "..#+. +#... +..## +++#+ ++.## +#.+# .+#..",
+  "+#### ##### +###. ...#. +###. .###. .#+..",
 ]
 
-// Which digit the ink around a point is most like. Going by likeness lets the font differ from one
-// machine to the next.
+table cover(symbol: u8) -> F64 {
+  '#'  => 1.0
+  '+'  => 0.5
+  else => 0.0
+}
+
+// Which digit the ink around a point is most like, or "?" if it's like none of them. Going by
+// likeness allows for other plain fonts than the DejaVu Sans and Liberation Sans that it was tried on.
 pub fn Board.digit(self, cell: Cell, x: F64, y: F64, size: F64, is_pale: Bool = false) -> Text {
   var ink = List.filled(35, 0.0)
   for down in 0..14 {
@@ -80,22 +87,65 @@ pub fn Board.digit(self, cell: Cell, x: F64, y: F64, size: F64, is_pale: Bool = 
     }
   }
 
-  var best = ".", best_likeness = 0.0
+  var best = "?", best_likeness = 0.5
   for digit in 1..=7 {
-    shape = digit_shapes.flat_map(row => List.filled_by(5, at => row[digit * 6 - 6 + at] == '#'))
-    if likeness(ink, shape) > best_likeness {
+    shape = digit_shapes.flat_map(row => List.filled_by(5, at => cover(row[digit * 6 - 6 + at])))
+    likeness = covariance(ink, shape) / (covariance(ink, ink) * covariance(shape, shape)).sqrt()
+    if likeness > best_likeness {
       best = "{digit}"
-      best_likeness = likeness(ink, shape)
+      best_likeness = likeness
     }
   }
 
   best
 }
 
-// This is their correlation, apart from a factor that's the same for every shape.
-fn likeness(ink: [F64], shape: [Bool]) -> F64 {
-  share = F64(shape.count(is_inked => is_inked)) / F64(shape.size)
-  var total = 0.0
-  for zone, is_inked in shape { total += ink[zone] * (F64(Int(is_inked)) - share) }
-  total / (share * (1.0 - share)).sqrt()
+fn covariance(a: [F64], b: [F64]) -> F64 {
+  var sum_a = 0.0, sum_b = 0.0, products = 0.0
+  for at in 0..a.size {
+    sum_a += a[at]
+    sum_b += b[at]
+    products += a[at] * b[at]
+  }
+
+  (products - sum_a * sum_b / F64(a.size)) / F64(a.size)
+}
+
+// The tints, as "-" for thinner, "+" for thicker and "." for undecided.
+pub fn Board.tints(self) -> Text {
+  draw_grid(@width, cell => match @color(cell, 86.0, 35.0) {
+    "#fbe3a1" => "-"
+    "#b5d3f7" => "+"
+    "#fbfdff" => "."
+    else => "?"
+  })
+}
+
+// The dots beside the hoofprint in this cell. An empty one is an "o", and a filled one has the sign
+// of the side that it's colored for.
+pub fn Board.dots(self, cell: Cell) -> Text {
+  dots = [61.5, 77.5].map(x => match (@color(cell, x, 18.5), @color(cell, x, 24.0)) {
+    ("#c98a08", _) => "-"
+    ("#3f7fd6", _) => "+"
+    (_, "#c98a08" | "#3f7fd6") => "o"
+    else => ""
+  })
+
+  dots.join("")
+}
+
+fn Board.place_of_option(self, option: Int) -> F64 {
+  50.0 + F64(2 * option - @width - 1) * min(8.0, 40.0 / F64(@width))
+}
+
+// Which of the places for a cell's small numbers have something in them.
+pub fn Board.options(self, cell: Cell) -> List<Int> {
+  thicknesses(@width).filter(option => {
+    x = @place_of_option(option)
+    List.filled_by(7, step => step).any(step => @pixel(cell, x + F64(step - 3), 57.0).g < 170)
+  })
+}
+
+pub fn Board.small_number(self, cell: Cell, option: Int) -> Text {
+  @digit(cell, @place_of_option(option), 56.0, size: 17.5)
 }

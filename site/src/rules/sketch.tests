@@ -68,3 +68,6 @@ pub fn sketch_of(pasture: Pasture) -> Sketch {
     answer: draw_grid(width, cell => "{pasture.answer[cell]}"),
   }
 }
+
+// A grid's symbols, with one for each cell.
+pub fn symbols(grid: Str) -> List<Text> { grid.replace(" ", "").bytes.map(byte => "{Char(byte)}") }

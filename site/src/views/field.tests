@@ -1,8 +1,8 @@
-import test_tabs
-import ../onlooker { open_board }
+import test_tabs { css }
+import ../onlooker { Board, open_board }
 import ../picture/colors
-import ../rules/grid { Width }
-import ../rules/sketch { pinned }
+import ../rules/grid { Cell, Width }
+import ../rules/sketch { draw_grid, pinned, symbols }
 
 with test_tabs
 
@@ -13,4 +13,109 @@ test "the picture has the pasture's patches, hoofprints and givens" {
   expect board.patches() == pinned(width).patches
   expect board.hoofprints() == pinned(width).hoofprints
   expect board.numbers(colors.ink) == pinned(width).givens
+}
+
+// Writes the second row, and marks the corners. Returns each cell's options, which are worked out
+// here from the sketch and without the rules' code.
+fn play_a_little(board: Board) -> List<List<Int>> {
+  (tab, width) = (board.tab, board.width)
+  sketch = pinned(Width(width))
+  var numbers = symbols(sketch.givens).map(symbol => symbol.to_int())
+  for cell in width..2 * width {
+    numbers[cell] = symbols(sketch.answer)[cell].to_int()
+    tab.click(css("#cell-{cell}"))
+    tab.press(symbols(sketch.answer)[cell])
+  }
+
+  (first, last) = (0, width * width - 1)
+  for (cell, threshold, key) in [(first, width - 1, "a"), (last, 2, "s")] {
+    tab.type("Threshold", "{threshold}")
+    tab.click(css("#cell-{cell}"))
+    tab.press(key)
+  }
+
+  List.filled_by(numbers.size, cell => {
+    if numbers[cell] is some(number) { return [number] }
+    seen = List.filled_by(width, step => numbers[cell / width * width + step])
+      + List.filled_by(width, step => numbers[step * width + cell % width])
+    List.filled_by(width, index => index + 1).filter(option => {
+      not seen.has(option) and (cell != first or option < width) and (cell != last or option > 2)
+    })
+  })
+}
+
+fn sign(options: [Int], threshold: Int) -> Text {
+  if options.all(option => option <= threshold) { return "-" }
+  if options.all(option => option > threshold) { "+" } else { "." }
+}
+
+test "at every threshold, the tints and the dots follow the options" {
+  set_time_limit(120s)
+  width: Width = each(4, 5, 6, 7)
+  board = open_board(width)
+  options = play_a_little(board)
+  patches = symbols(pinned(width).patches)
+  for threshold in 1..width {
+    board.tab.type("Threshold", "{threshold}")
+    expect board.tints() == draw_grid(width, cell => sign(options[cell], threshold))
+
+    for cell, symbol in symbols(pinned(width).hoofprints) {
+      hoofprint = symbol.to_int() else continue
+      far_side = if hoofprint <= threshold { "+" } else { "-" }
+      patch = grid.all_cells(width).filter(other => patches[other] == patches[cell])
+      across = patch.count(other => sign(options[other], threshold) == far_side)
+      expect board.dots(cell) == far_side.repeat(across) + "o".repeat(patch.size / 2 - across)
+    }
+  }
+}
+
+test "at every threshold, a screen reader is told what the picture shows" {
+  set_time_limit(120s)
+  width: Width = each(4, 5, 6, 7)
+  board = open_board(width)
+  options = play_a_little(board)
+  (patches, givens) = (symbols(pinned(width).patches), symbols(pinned(width).givens))
+  for threshold in 1..width {
+    board.tab.type("Threshold", "{threshold}")
+    for cell in 0..options.size {
+      corner = patches.find(patches[cell]) else panic("it's in its own patch")
+      kind = if givens[cell] != "." {
+        "given"
+      } else if cell / width == 1 {
+        "written"
+      } else {
+        "could be"
+      }
+
+      side = match sign(options[cell], threshold) {
+        "-" => "thinner than {threshold}½"
+        "+" => "thicker than {threshold}½"
+        else => "undecided"
+      }
+
+      expect board.tab.name_of(css("#cell-{cell}"))
+        == "row {cell / width + 1}, column {cell % width + 1}; "
+          + "{kind} {options[cell].map(option => "{option}").join(" ")}; {side}; "
+          + "hoofprint {symbols(pinned(width).hoofprints)[corner]} "
+          + "at row {corner / width + 1}, column {corner % width + 1}"
+    }
+  }
+}
+
+test "the picture has the numbers that were written, and the other cells' options" {
+  set_time_limit(120s)
+  width: Width = each(4, 5, 6, 7)
+  board = open_board(width)
+  options = play_a_little(board)
+  givens = symbols(pinned(width).givens)
+  expect board.numbers(colors.written) == draw_grid(width, cell => {
+    if cell / width == 1 and givens[cell] == "." { "{options[cell][0]}" } else { "." }
+  })
+
+  empty = grid.all_cells(width).filter(cell => cell / width != 1 and givens[cell] == ".")
+  for cell in empty { expect board.options(cell) == options[cell] }
+  for option in 1..=width {
+    cell = empty.first_where(it => options[it].has(option)) else panic("it fits somewhere")
+    expect board.small_number(cell, option) == "{option}"
+  }
 }

@@ -1,21 +1,30 @@
-import test_tabs { BrowserTab, css, open_blank_tab, open_tab, wait }
+import test_tabs { BrowserTab, TestColor, css, open_blank_tab, open_tab, wait }
 import ../player { cell, contents, solve_first_pasture, tints, write }
+import ../rules/grid { Width }
+import ../rules/sketch { draw_grid, pinned, pinned_number, symbols }
 
 with test_tabs
 
-// Draws an "o" for each cell that has the white rim of a hole in it.
-fn holes(tab: BrowserTab) -> Text {
+// The herd's color at a point, which is measured in cells from the board's top left corner.
+fn color_over(tab: BrowserTab, width: Int, x: F64, y: F64) -> TestColor {
   size = tab.bounding_box(cell(1, 1)).width
-  rows = [0.0, 1.0, 2.0, 3.0].map(row => {
-    [0.0, 1.0, 2.0, 3.0]
-      .map(column => {
-        color = tab.color_at(css("#herd"), (column + 0.57) * size, (0.8 + row + 0.89) * size)
-        if color.a == 255 and color.b == 255 { "o" } else { "." }
-      })
-      .join("")
-  })
+  tab.color_at(css("#herd"), x * size, (0.2 * F64(width) + y) * size)
+}
 
-  rows.join(" ")
+// Draws an "o" for each cell that has the white rim of a hole in it.
+fn holes(tab: BrowserTab, width: Int = 4) -> Text {
+  draw_grid(width, at => {
+    color = color_over(tab, width, F64(at % width) + 0.57, F64(at / width) + 0.89)
+    if color.a == 255 and color.b == 255 { "o" } else { "." }
+  })
+}
+
+// Whether there's a reindeer's brown back to the left or the right of a hole in this cell.
+fn is_attended(tab: BrowserTab, width: Int, at: Int) -> Bool {
+  [0.03, 0.97].any(x => {
+    color = color_over(tab, width, F64(at % width) + x, F64(at / width) + 0.35)
+    color.a == 255 and color.b < color.r < 200
+  })
 }
 
 const no_holes = ".... .... .... ...."
@@ -35,6 +44,26 @@ test "once the pasture is solved, the herd digs at the 1s and nowhere else" {
   expect holes(tab) == no_holes
     and contents(tab, 1, 1) == "could be 1 3"
     and tab.is_disabled("Undo")
+}
+
+test "in every size, the answer wins, and a reindeer digs at each 1" {
+  set_time_limit(120s)
+  width: Width = each(4, 5, 6, 7)
+  answer = symbols(pinned(width).answer)
+  tab = open_tab("/?pasture={width}-{pinned_number(width)}")
+  tab.set_frame_rate(2)
+  for at, number in answer {
+    tab.click(css("#cell-{at}"))
+    tab.press(number)
+  }
+
+  expect tab.count(css(".finale")) == 1 and not holes(tab, width: width).has('o')
+  wait(8s)
+  expect holes(tab, width: width)
+    == draw_grid(width, at => if answer[at] == "1" { "o" } else { "." })
+  for at, number in answer {
+    if number == "1" { expect is_attended(tab, width, at) }
+  }
 }
 
 test "with less motion, the holes are there at once" {

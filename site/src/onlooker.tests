@@ -52,8 +52,8 @@ pub fn Board.hoofprints(self) -> Text {
 // The large numbers that are painted in this color.
 pub fn Board.numbers(self, color: Str) -> Text {
   draw_grid(@width, cell => {
-    is_there = List.filled_by(19, step => 36.5 + F64(step) * 1.5)
-      .any(x => @color(cell, x, 66.0) == color)
+    is_there =
+      List.filled_by(19, step => 36.5 + F64(step) * 1.5).any(x => @color(cell, x, 66.0) == color)
     if is_there { @digit(cell, 50.0, 56.0, size: 44.0) } else { "." }
   })
 }
@@ -76,7 +76,8 @@ table cover(symbol: u8) -> F64 {
 }
 
 // Which digit the ink around a point is most like, or "?" if it's like none of them. Going by
-// likeness allows for other plain fonts than the DejaVu Sans and Liberation Sans that it was tried on.
+// likeness allows for other plain fonts than the DejaVu Sans and Liberation Sans that it was tried
+// on.
 pub fn Board.digit(self, cell: Cell, x: F64, y: F64, size: F64, is_pale: Bool = false) -> Text {
   var ink = List.filled(35, 0.0)
   for down in 0..14 {

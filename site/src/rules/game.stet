@@ -32,10 +32,29 @@ pub fn Advice.grounds(self, width: Width) -> List<Cell> {
   }
 }
 
+// What a cell's note is to be once the advice has been followed.
+spec fn Advice.effect_on(self, cell: Cell, note: Note) -> Note {
+  match self {
+    :rub_out(wrong) if cell == wrong => rubbed_out(note)
+    :rub_out(_) => note
+    :deduce(hint) => hint.effect_on(cell, note)
+  }
+}
+
+// The number goes first, and then the marks that were under it.
+spec fn rubbed_out(note: Note) -> Note {
+  if note.written is none { Note {} } else { Note { ..note, written: none } }
+}
+
 pub type Move = write(Int) | mark(Side, Threshold) | erase
 
 pub type Game { pub readonly pasture: Pasture, pub readonly notes: List<Note> }
   claim keeps_givens(@notes, @pasture.puzzle)
+  claim every note in @notes { is_in_range(note, @pasture.puzzle.width) }
+
+spec fn is_in_range(note: Note, width: Width) -> Bool {
+  if note.written is some(number) { 1 <= number <= width }
+}
 
 fn keeps_givens(notes: [Note], puzzle: Puzzle) -> Bool {
   notes.size == puzzle.givens.size
@@ -55,15 +74,24 @@ pub fn Game.options(self) -> List<List<Int>> { all_options(@notes, @width()) }
 
 // Puts back earlier or saved notes, unless they can't be this pasture's.
 pub fn Game.restore(edit self, take notes: List<Note>) {
-  is_in_range = notes.all(
-    note => note.written is none or grid.thicknesses(@width()).any(it => it == note.written)
-  )
-  if is_in_range and keeps_givens(notes, @pasture.puzzle) { @notes = notes }
+  spec could_be_ours = keeps_givens(old notes, old @pasture.puzzle)
+    and every note in old notes { is_in_range(note, old @width()) }
+  claim @notes == if could_be_ours { old notes } else { old @notes }
+  claim @pasture == old @pasture
+
+  are_in_range = notes.all(note => 1 <= (note.written else 1) <= @width())
+  if are_in_range and keeps_givens(notes, @pasture.puzzle) { @notes = notes }
 }
 
 // Does nothing to a given cell, or with a number that's too large for the pasture.
 pub fn Game.play(edit self, cell: Cell, move: Move) {
   claim every other in 0..@notes.size { other == cell or @notes[other] == old @notes[other] }
+  claim @pasture == old @pasture
+  claim if move is :write(number) and 1 <= number <= @width() and not @is_given(cell) {
+    @notes[cell] == Note { ..old @notes[cell], written: number }
+  }
+
+  claim if move is :erase and not @is_given(cell) { @notes[cell] == rubbed_out(old @notes[cell]) }
 
   if @is_given(cell) { return }
   note = @notes[cell]
@@ -78,8 +106,12 @@ pub fn Game.play(edit self, cell: Cell, move: Move) {
 
 pub fn Game.advice(self) -> Advice? {
   claim if result is some(:deduce(hint)) {
-    hint.is_justified(@pasture.puzzle, @options()) and hint.is_true_of(@pasture.answer)
+    hint.is_justified(@pasture.puzzle, @options())
+      and hint.is_true_of(@pasture.answer)
+      and hint.is_new(@notes)
   }
+
+  claim (result is some(:rub_out(_))) == not notes.agree_with(@notes, @pasture.answer)
 
   claim if result is some(:rub_out(cell)) { not @notes[cell].allows(@pasture.answer[cell]) }
 
@@ -93,6 +125,11 @@ pub fn Game.advice(self) -> Advice? {
 }
 
 pub fn Game.follow(edit self, advice: Advice) {
+  claim @pasture == old @pasture
+  claim if (old self).advice() == advice {
+    every cell in 0..@notes.size { @notes[cell] == advice.effect_on(cell, old @notes[cell]) }
+  }
+
   match advice {
     :rub_out(cell) => @play(cell, :erase)
     :deduce(hint) => {

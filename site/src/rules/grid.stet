@@ -52,6 +52,21 @@ pub proof fn lines_cross_at(cell: Cell, width: Width) {
   prove column_of(cell, width).cells(width)[cell / width] == cell
 }
 
+pub spec fn share_a_line(a: Cell, b: Cell, width: Width) -> Bool {
+  a / width == b / width or a % width == b % width
+}
+
+pub proof fn lines_hold_their_cells(cell: Cell, width: Width) {
+  require 0 <= cell < width * width
+  claim every other in 0..width * width {
+    share_a_line(cell, other, width)
+      == (row_of(cell, width).cells(width).has(other)
+        or column_of(cell, width).cells(width).has(other))
+  } by {
+    lines_cross_at(other, width)
+  }
+}
+
 // The cell that's so many rows down and columns across, or none if that's off the grid.
 pub fn step_from(cell: Cell, down: Int, across: Int, width: Width) -> Cell? {
   (row, column) = (cell / width + down, cell % width + across)

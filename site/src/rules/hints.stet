@@ -19,6 +19,7 @@ pub type Hint = place(Placing) | force(Forcing)
 pub fn next_hint(puzzle: Puzzle, notes: [Note]) -> Hint? {
   require notes.size == puzzle.givens.size
   claim if result is some(hint) { hint.is_justified(puzzle, all_options(notes, puzzle.width)) }
+  claim if result is some(hint) { hint.is_new(notes) }
 
   options = all_options(notes, puzzle.width)
   if find_last_option(puzzle, notes, options) is some(placing) { return :place(placing) }
@@ -28,7 +29,9 @@ pub fn next_hint(puzzle: Puzzle, notes: [Note]) -> Hint? {
 }
 
 fn find_last_option(puzzle: Puzzle, notes: [Note], options: [List<Int>]) -> Placing? {
-  claim if result is some(placing) { placing.is_justified(puzzle, options) }
+  claim if result is some(placing) {
+    placing.is_justified(puzzle, options) and placing.is_new(notes)
+  }
 
   for cell in 0..puzzle.givens.size {
     if notes[cell].written is none and options[cell] is [thickness] {
@@ -40,7 +43,9 @@ fn find_last_option(puzzle: Puzzle, notes: [Note], options: [List<Int>]) -> Plac
 }
 
 fn find_full_patch(puzzle: Puzzle, options: [List<Int>]) -> Forcing? {
-  claim if result is some(forcing) { forcing.is_justified(puzzle, options) }
+  claim if result is some(forcing) {
+    forcing.is_justified(puzzle, options) and forcing.cells.size > 0
+  }
 
   for patch in puzzle.patches {
     for threshold in patch.telling_thresholds() {
@@ -55,7 +60,9 @@ fn find_full_patch(puzzle: Puzzle, options: [List<Int>]) -> Forcing? {
 }
 
 fn find_place_for_hoofprint(puzzle: Puzzle, notes: [Note], options: [List<Int>]) -> Placing? {
-  claim if result is some(placing) { placing.is_justified(puzzle, options) }
+  claim if result is some(placing) {
+    placing.is_justified(puzzle, options) and placing.is_new(notes)
+  }
 
   for patch in puzzle.patches {
     cell = only_place(patch.hoofprint, patch.cells, options) else continue
@@ -68,7 +75,9 @@ fn find_place_for_hoofprint(puzzle: Puzzle, notes: [Note], options: [List<Int>])
 }
 
 fn find_place_in_line(puzzle: Puzzle, notes: [Note], options: [List<Int>]) -> Placing? {
-  claim if result is some(placing) { placing.is_justified(puzzle, options) }
+  claim if result is some(placing) {
+    placing.is_justified(puzzle, options) and placing.is_new(notes)
+  }
 
   for line in all_lines(puzzle.width) {
     cells = line.cells(puzzle.width)
@@ -97,13 +106,33 @@ pub fn Hint.apply(self, edit notes: [Note]) {
     if agree_with(old notes, crust) and @is_true_of(crust) { agree_with(notes, crust) }
   }
 
+  claim every cell in 0..notes.size { notes[cell] == @effect_on(cell, old notes[cell]) }
+
   match self {
     :place(placing) => notes[placing.cell].written = placing.thickness
     :force(forcing) => {
-      for cell in forcing.cells {
+      for done, cell in forcing.cells {
+        invariant every other in 0..notes.size {
+          notes[other]
+            == if forcing.cells[..done].has(other) {
+              (old notes)[other].marked(forcing.side, forcing.threshold)
+            } else {
+              (old notes)[other]
+            }
+        }
+
         notes[cell] = notes[cell].marked(forcing.side, forcing.threshold)
       }
     }
+  }
+}
+
+// What a cell's note is to be once the hint has been followed.
+pub spec fn Hint.effect_on(self, cell: Cell, note: Note) -> Note {
+  match self {
+    :place(placing) if cell == placing.cell => Note { ..note, written: placing.thickness }
+    :force(forcing) if forcing.cells.has(cell) => note.marked(forcing.side, forcing.threshold)
+    else => note
   }
 }
 
@@ -117,6 +146,19 @@ pub spec fn Hint.is_true_of(self, crust: [Int]) -> Bool {
 }
 
 // What follows says when a hint may be given. It only speaks of what the player can see.
+
+// A hint has to tell the player something. A justified forcing only names undecided cells, so it's
+// enough that it names one.
+pub spec fn Hint.is_new(self, notes: [Note]) -> Bool {
+  match self {
+    :place(placing) => placing.is_new(notes)
+    :force(forcing) => forcing.cells.size > 0
+  }
+}
+
+spec fn Placing.is_new(self, notes: [Note]) -> Bool {
+  0 <= @cell < notes.size and notes[@cell].written is none
+}
 
 pub spec fn Hint.is_justified(self, puzzle: Puzzle, options: [List<Int>]) -> Bool {
   match self {

@@ -1,6 +1,6 @@
 // What the player has put down in each cell, and which thicknesses that leaves open.
 import json { Json }
-import ./grid { Cell, Line, Width, column_of, row_of, thicknesses }
+import ./grid { Cell, Line, Width, column_of, row_of, share_a_line, thicknesses }
 import ./median { Side, Threshold, side_of }
 import ./puzzle { Puzzle, never_repeats }
 
@@ -16,8 +16,19 @@ pub fn Note.allows(self, thickness: Int) -> Bool {
   if @written is some(number) { thickness == number } else { @least <= thickness <= @most }
 }
 
+pub spec fn Note.marks_allow(self, thickness: Int) -> Bool { @least <= thickness <= @most }
+
 // A tighter mark on the same side stays. A mark on the other side goes if the two contradict.
 pub fn Note.marked(self, side: Side, threshold: Threshold) -> Note {
+  claim result.written == @written
+  claim every thickness in thinnest..=thickest {
+    if side_of(thickness, threshold) == side {
+      not @marks_allow(thickness) or result.marks_allow(thickness)
+    } else {
+      not result.marks_allow(thickness)
+    }
+  }
+
   match side {
     :thinner => Note {
       ..self,
@@ -51,17 +62,31 @@ pub fn first_notes(puzzle: Puzzle) -> List<Note> {
 pub fn options_at(cell: Cell, notes: [Note], width: Width) -> List<Int> {
   require notes.size == width * width, 0 <= cell < notes.size
   claim never panics
+  claim every thickness: Int {
+    result.has(thickness) == could_be(thickness, cell, notes, width)
+  }
+
+  claim every at in 1..result.size { result[at - 1] < result[at] }
 
   note = notes[cell]
   if note.written is some(number) { return [number] }
 
   row = row_of(cell, width).cells(width)
   column = column_of(cell, width).cells(width)
+  proof grid.lines_hold_their_cells(cell, width)
+  prove every thickness in 1..=width { thicknesses(width)[thickness - 1] == thickness }
   thicknesses(width).filter(thickness => {
     note.allows(thickness)
       and not is_written(thickness, row, notes)
       and not is_written(thickness, column, notes)
   })
+}
+
+pub spec fn could_be(thickness: Int, cell: Cell, notes: [Note], width: Width) -> Bool {
+  if notes[cell].written is some(number) { return thickness == number }
+  1 <= thickness <= width and notes[cell].marks_allow(thickness) and every other in 0..notes.size {
+    if share_a_line(cell, other, width) { notes[other].written != thickness }
+  }
 }
 
 fn is_written(thickness: Int, cells: [Cell], notes: [Note]) -> Bool {

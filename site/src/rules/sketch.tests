@@ -10,7 +10,7 @@ pub data Sketch { patches: Text, hoofprints: Text, givens: Text, answer: Text }
 // hoofprint, and every number as a given.
 pub table pinned_number(width: Int) -> Int {
   5 or 6 => 12
-  else  => 1
+  else   => 1
 }
 
 pub fn pinned(width: Width) -> Sketch {

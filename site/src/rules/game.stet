@@ -2,7 +2,7 @@
 import ./grid { Cell, Width, all_cells }
 import ./hints { Hint, next_hint }
 import ./median { Side, Threshold }
-import ./notes { Note, all_options, first_notes }
+import ./notes { Note, all_options, first_notes, keeps_givens }
 import ./pasture { Pasture }
 import ./puzzle { Puzzle }
 import ./solver
@@ -56,12 +56,6 @@ spec fn is_in_range(note: Note, width: Width) -> Bool {
   if note.written is some(number) { 1 <= number <= width }
 }
 
-fn keeps_givens(notes: [Note], puzzle: Puzzle) -> Bool {
-  notes.size == puzzle.givens.size
-    and all_cells(puzzle.width)
-      .all(cell => puzzle.givens[cell] is none or notes[cell].written == puzzle.givens[cell])
-}
-
 pub fn Game.new(take pasture: Pasture) -> Game {
   Game { notes: first_notes(pasture.puzzle), pasture }
 }
@@ -105,6 +99,7 @@ pub fn Game.play(edit self, cell: Cell, move: Move) {
 }
 
 pub fn Game.advice(self) -> Advice? {
+  claim (result is none) == @is_won()
   claim if result is some(:deduce(hint)) {
     hint.is_justified(@pasture.puzzle, @options())
       and hint.is_true_of(@pasture.answer)
@@ -121,6 +116,13 @@ pub fn Game.advice(self) -> Advice? {
 
   hint = try next_hint(@pasture.puzzle, @notes)
   proof solver.hint_is_right(@pasture.puzzle, @notes, @pasture.answer, hint)
+  prove any cell in 0..@notes.size { @notes[cell].written is none } by {
+    match hint {
+      :place(placing) => { prove @notes[placing.cell].written is none }
+      :force(forcing) => { prove @notes[forcing.cells[0]].written is none }
+    }
+  }
+
   :deduce(hint)
 }
 

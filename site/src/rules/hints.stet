@@ -20,17 +20,48 @@ pub fn next_hint(puzzle: Puzzle, notes: [Note]) -> Hint? {
   require notes.size == puzzle.givens.size
   claim if result is some(hint) { hint.is_justified(puzzle, all_options(notes, puzzle.width)) }
   claim if result is some(hint) { hint.is_new(notes) }
+  claim if result is none { leaves_no_hint(puzzle, notes) }
 
   options = all_options(notes, puzzle.width)
   if find_last_option(puzzle, notes, options) is some(placing) { return :place(placing) }
   if find_full_patch(puzzle, options) is some(forcing) { return :force(forcing) }
   if find_place_for_hoofprint(puzzle, notes, options) is some(placing) { return :place(placing) }
-  :place(try find_place_in_line(puzzle, notes, options))
+  if find_place_in_line(puzzle, notes, options) is some(placing) { return :place(placing) }
+
+  prove every hint: Hint {
+    if hint.is_justified(puzzle, options) { not hint.is_new(notes) }
+  } by {
+    match hint {
+      :force(forcing) => {
+        prove not is_full_and_undecided(forcing.patch, options, forcing.threshold)
+        if forcing.cells.size > 0 {
+          prove count_up(forcing.patch, options, forcing.threshold).undecided.has(forcing.cells[0])
+        }
+      }
+      :place(placing) => match placing.reason {
+        :last_option => {}
+        :only_place_in(line) => {
+          prove has_nothing_to_place(placing.thickness, line.cells(puzzle.width), notes, options)
+        }
+        :only_place_for_hoofprint(patch) => {
+          prove has_nothing_to_place(patch.hoofprint, patch.cells, notes, options)
+        }
+      }
+    }
+  }
+
+  none
 }
 
 fn find_last_option(puzzle: Puzzle, notes: [Note], options: [List<Int>]) -> Placing? {
   claim if result is some(placing) {
     placing.is_justified(puzzle, options) and placing.is_new(notes)
+  }
+
+  claim if result is none {
+    every cell in 0..puzzle.givens.size {
+      notes[cell].written is not none or options[cell].size != 1
+    }
   }
 
   for cell in 0..puzzle.givens.size {
@@ -43,8 +74,17 @@ fn find_last_option(puzzle: Puzzle, notes: [Note], options: [List<Int>]) -> Plac
 }
 
 fn find_full_patch(puzzle: Puzzle, options: [List<Int>]) -> Forcing? {
+  require options.size == puzzle.givens.size
   claim if result is some(forcing) {
     forcing.is_justified(puzzle, options) and forcing.cells.size > 0
+  }
+
+  claim if result is none {
+    every patch in puzzle.patches {
+      every threshold in patch.telling_thresholds() {
+        not is_full_and_undecided(patch, options, threshold)
+      }
+    }
   }
 
   for patch in puzzle.patches {
@@ -64,6 +104,12 @@ fn find_place_for_hoofprint(puzzle: Puzzle, notes: [Note], options: [List<Int>])
     placing.is_justified(puzzle, options) and placing.is_new(notes)
   }
 
+  claim if result is none {
+    every patch in puzzle.patches {
+      has_nothing_to_place(patch.hoofprint, patch.cells, notes, options)
+    }
+  }
+
   for patch in puzzle.patches {
     cell = only_place(patch.hoofprint, patch.cells, options) else continue
     if notes[cell].written is none {
@@ -77,6 +123,14 @@ fn find_place_for_hoofprint(puzzle: Puzzle, notes: [Note], options: [List<Int>])
 fn find_place_in_line(puzzle: Puzzle, notes: [Note], options: [List<Int>]) -> Placing? {
   claim if result is some(placing) {
     placing.is_justified(puzzle, options) and placing.is_new(notes)
+  }
+
+  claim if result is none {
+    every line in all_lines(puzzle.width) {
+      every thickness in 1..=puzzle.width {
+        has_nothing_to_place(thickness, line.cells(puzzle.width), notes, options)
+      }
+    }
   }
 
   for line in all_lines(puzzle.width) {
@@ -93,12 +147,12 @@ fn find_place_in_line(puzzle: Puzzle, notes: [Note], options: [List<Int>]) -> Pl
 }
 
 fn only_place(thickness: Int, cells: [Cell], options: [List<Int>]) -> Cell? {
-  claim if result is some(cell) {
-    cells.has(cell) and has_no_other_place(thickness, cell, cells, options)
+  claim every cell: Cell {
+    (result == cell) == is_only_place(thickness, cell, cells, options)
   }
 
-  [cell] = cells.filter(other => options[other].has(thickness)) else return none
-  cell
+  cell = try cells.first_where(other => options[other].has(thickness))
+  if cells.all(other => other == cell or not options[other].has(thickness)) { cell } else { none }
 }
 
 pub fn Hint.apply(self, edit notes: [Note]) {
@@ -172,30 +226,53 @@ pub spec fn Placing.is_justified(self, puzzle: Puzzle, options: [List<Int>]) -> 
     :last_option => options[@cell] == [@thickness]
     :only_place_in(line) => all_lines(puzzle.width).has(line)
       and 1 <= @thickness <= puzzle.width
-      and has_no_other_place(@thickness, @cell, line.cells(puzzle.width), options)
+      and is_only_place(@thickness, @cell, line.cells(puzzle.width), options)
     :only_place_for_hoofprint(patch) => puzzle.patches.has(patch)
       and @thickness == patch.hoofprint
-      and has_no_other_place(@thickness, @cell, patch.cells, options)
+      and is_only_place(@thickness, @cell, patch.cells, options)
   }
 }
 
-spec fn has_no_other_place(
-  thickness: Int,
-  cell: Cell,
-  cells: [Cell],
-  options: [List<Int>],
-) -> Bool {
-  every other in cells { other == cell or not options[other].has(thickness) }
+pub spec fn is_only_place(thickness: Int, cell: Cell, cells: [Cell], options: [List<Int>]) -> Bool {
+  cells.has(cell) and every other in cells {
+    0 <= other < options.size and options[other].has(thickness) == (other == cell)
+  }
 }
 
 // Cells are forced to the hoofprint's side only when half of the patch, rounded down, is already
 // known to be on the other.
 pub spec fn Forcing.is_justified(self, puzzle: Puzzle, options: [List<Int>]) -> Bool {
   puzzle.patches.has(@patch)
+    and @patch.telling_thresholds().has(@threshold)
     and @side == median.side_of(@patch.hoofprint, @threshold)
     and @patch.cells.count(cell => notes.tint(options[cell], @threshold) == @side.opposite())
       == @patch.cells.size / 2
     and every cell in @cells {
       @patch.cells.has(cell) and notes.tint(options[cell], @threshold) is none
     }
+}
+
+// Whether there's no hint of any kind that's both justified and new.
+pub spec fn leaves_no_hint(puzzle: Puzzle, notes: [Note]) -> Bool {
+  every hint: Hint {
+    not (hint.is_justified(puzzle, all_options(notes, puzzle.width)) and hint.is_new(notes))
+  }
+}
+
+spec fn is_full_and_undecided(patch: Patch, options: [List<Int>], threshold: Threshold) -> Bool {
+  tally = count_up(patch, options, threshold)
+  tally.room_left() == 0 and tally.undecided.size > 0
+}
+
+spec fn has_nothing_to_place(
+  thickness: Int,
+  cells: [Cell],
+  notes: [Note],
+  options: [List<Int>],
+) -> Bool {
+  every cell in cells {
+    if is_only_place(thickness, cell, cells, options) {
+      0 <= cell < notes.size and notes[cell].written is not none
+    }
+  }
 }

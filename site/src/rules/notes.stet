@@ -57,6 +57,12 @@ pub fn first_notes(puzzle: Puzzle) -> List<Note> {
   puzzle.givens.map(given => Note { written: given })
 }
 
+pub fn keeps_givens(notes: [Note], puzzle: Puzzle) -> Bool {
+  notes.size == puzzle.givens.size
+    and grid.all_cells(puzzle.width)
+      .all(cell => puzzle.givens[cell] is none or notes[cell].written == puzzle.givens[cell])
+}
+
 // The thicknesses that a cell could still have, going by its own note and by the numbers in its row
 // and column. The hoofprints are left for the player to reason about.
 pub fn options_at(cell: Cell, notes: [Note], width: Width) -> List<Int> {

@@ -1,6 +1,7 @@
 // Makes the pastures. The same width and number always give the same one.
 import random { Rng }
 import ./grid { Cell, Width, all_cells }
+import ./headway { hints_never_run_out }
 import ./median { median }
 import ./notes { first_notes }
 import ./puzzle { Patch, Puzzle }
@@ -11,6 +12,7 @@ const drafts_per_pasture = 6
 
 pub type Pasture { pub readonly puzzle: Puzzle, pub readonly answer: List<Int> }
   claim has_only_answer(@puzzle, @answer)
+  claim hints_never_run_out(@puzzle, @answer)
 
 // Returns none unless hints alone can solve the puzzle.
 pub fn Pasture.of(take puzzle: Puzzle) -> Pasture? {

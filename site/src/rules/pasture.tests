@@ -58,10 +58,11 @@ fn answers_after(start: [Int], puzzle: Puzzle) -> List<List<Int>> {
 }
 
 test "whatever right notes the player has made, the hints go on to the end" (
+  width: Width,
   number: u8,
   steps: List<(u8, Threshold?)>,
 ) {
-  pasture = numbered(5, number)
+  pasture = numbered(width, number)
   var notes = first_notes(pasture.puzzle)
   for (place, mark) in steps {
     cell = Int(place) % notes.size

@@ -4,13 +4,19 @@ import ./median { Threshold, median }
 
 // The hoofprint gives the median thickness of the cells. Only an odd number of them has a middle
 // one.
-pub data Patch { cells: List<Cell>, hoofprint: Int } where cells.size % 2 == 1
+pub data Patch { cells: List<Cell>, hoofprint: Int }
+  where cells.size % 2 == 1 and 1 <= hoofprint <= 7
 
 // How many of the cells can be on the other side of a threshold from the hoofprint.
 pub fn Patch.room(self) -> Int { @cells.size / 2 }
 
 // The thresholds just below and just above the hoofprint. One that's further off can only say less.
 pub fn Patch.telling_thresholds(self) -> List<Threshold> {
+  claim never panics
+  claim every threshold: Threshold {
+    result.has(threshold) == (threshold == @hoofprint or threshold + 1 == @hoofprint)
+  }
+
   [@hoofprint - 1, @hoofprint].filter_map(below => Threshold.of(below))
 }
 

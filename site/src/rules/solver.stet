@@ -1,21 +1,35 @@
 // Solves a puzzle by following its hints. Since no hint is ever wrong, a puzzle that can be
 // finished this way has just one answer.
 import ./grid
+import ./headway { hints_never_run_out, is_stuck_beyond }
 import ./hints { Forcing, Hint, Placing, next_hint }
 import ./median
-import ./notes { Note, all_options, first_notes, is_true_to, options_hold_the_truth }
+import ./notes { Note, all_options, first_notes, is_true_to, keeps_givens }
 import ./puzzle { Puzzle }
 import ./tally { holds_truth, no_room_decides }
 
 // Returns the puzzle's one answer, or none if the hints run out before the grid is full.
 pub fn solve(puzzle: Puzzle) -> List<Int>? {
   claim if result is some(answer) { has_only_answer(puzzle, answer) }
+  claim if result is some(answer) { hints_never_run_out(puzzle, answer) }
 
   var notes = first_notes(puzzle)
   follow_hints(puzzle, edit notes)
   if notes.any(note => note.written is none) { return none }
   answer = notes.map(note => note.written else panic("every cell is written"))
-  if puzzle.is_solved_by(answer) { answer } else { none }
+  if not puzzle.is_solved_by(answer) { return none }
+
+  // A player who was stuck would be at least as far on as this, and this is the end.
+  prove every stuck: List<Note> {
+    if headway.is_stuck(stuck, puzzle, answer) and keeps_givens(stuck, puzzle) {
+      every note in stuck { note.written is not none }
+    }
+  } by {
+    headway.starts_behind(stuck, puzzle, answer)
+    prove is_stuck_beyond(stuck, notes, puzzle, answer)
+  }
+
+  answer
 }
 
 pub spec fn has_only_answer(puzzle: Puzzle, answer: [Int]) -> Bool {
@@ -31,6 +45,14 @@ pub fn follow_hints(puzzle: Puzzle, edit notes: [Note]) -> ignorable List<Hint> 
     if is_true_to(old notes, puzzle, crust) { is_true_to(notes, puzzle, crust) }
   }
 
+  claim every stuck: List<Note> {
+    every crust: List<Int> {
+      if is_stuck_beyond(stuck, old notes, puzzle, crust) {
+        is_stuck_beyond(stuck, notes, puzzle, crust)
+      }
+    }
+  }
+
   var followed = List<Hint>()
 
   // Each hint uses up an option, unless the puzzle has no answer.
@@ -40,6 +62,15 @@ pub fn follow_hints(puzzle: Puzzle, edit notes: [Note]) -> ignorable List<Hint> 
       if is_true_to(old notes, puzzle, crust) { is_true_to(notes, puzzle, crust) }
     }
 
+    // Nor do the hints ever get past a player who's stuck.
+    invariant every stuck: List<Note> {
+      every crust: List<Int> {
+        if is_stuck_beyond(stuck, old notes, puzzle, crust) {
+          is_stuck_beyond(stuck, notes, puzzle, crust)
+        }
+      }
+    }
+
     hint = next_hint(puzzle, notes) else break
     spec before = notes
     hint.apply(edit notes)
@@ -47,6 +78,16 @@ pub fn follow_hints(puzzle: Puzzle, edit notes: [Note]) -> ignorable List<Hint> 
       if is_true_to(before, puzzle, crust) { is_true_to(notes, puzzle, crust) }
     } by {
       if is_true_to(before, puzzle, crust) { hint_is_right(puzzle, before, crust, hint) }
+    }
+
+    prove every stuck: List<Note> {
+      every crust: List<Int> {
+        if is_stuck_beyond(stuck, before, puzzle, crust) {
+          is_stuck_beyond(stuck, notes, puzzle, crust)
+        }
+      }
+    } by {
+      headway.stays_behind(stuck, before, notes, puzzle, crust, hint)
     }
 
     followed.push(hint)
@@ -62,17 +103,19 @@ pub proof fn hint_is_right(puzzle: Puzzle, notes: [Note], crust: [Int], hint: Hi
   claim hint.is_true_of(crust)
 
   spec options = all_options(notes, puzzle.width)
-  prove every cell in 0..crust.size { options[cell].has(crust[cell]) } by {
-    options_hold_the_truth(puzzle, notes, crust, cell)
-  }
-
+  tally.all_options_hold_the_truth(puzzle, notes, crust)
   match hint {
     :place(placing) => placing_is_right(puzzle, options, crust, placing)
     :force(forcing) => forcing_is_right(puzzle, options, crust, forcing)
   }
 }
 
-proof fn placing_is_right(puzzle: Puzzle, options: [List<Int>], crust: [Int], placing: Placing) {
+pub proof fn placing_is_right(
+  puzzle: Puzzle,
+  options: [List<Int>],
+  crust: [Int],
+  placing: Placing,
+) {
   require puzzle.is_solved_by(crust),
     holds_truth(options, crust),
     placing.is_justified(puzzle, options)
@@ -97,6 +140,9 @@ proof fn forcing_is_right(puzzle: Puzzle, options: [List<Int>], crust: [Int], fo
     forcing.is_justified(puzzle, options)
   claim Hint.force(forcing).is_true_of(crust)
 
+  spec counted = tally.count_up(forcing.patch, options, forcing.threshold)
+  prove counted.room_left() == 0
+  prove every cell in forcing.cells { counted.undecided.has(cell) }
   prove every cell in forcing.cells {
     0 <= cell < crust.size and median.side_of(crust[cell], forcing.threshold) == forcing.side
   } by {

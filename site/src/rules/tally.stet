@@ -1,14 +1,17 @@
 // The count that the player reasons by: how a patch's cells fall on either side of a threshold.
 import ./grid { Cell }
 import ./median { Side, Threshold, few_lie_across, median, side_of }
-import ./notes { tint }
-import ./puzzle { Patch }
+import ./notes { Note, all_options, is_true_to, options_hold_the_truth, tint }
+import ./puzzle { Patch, Puzzle }
 
 // `side` is the hoofprint's own side of the threshold. `across` has the cells that are known to be
 // on the other side, where there's room for no more than `room` of them.
 pub data Tally { side: Side, room: Int, across: List<Cell>, undecided: List<Cell> }
 
 pub fn count_up(patch: Patch, options: [List<Int>], threshold: Threshold) -> Tally {
+  require every cell in patch.cells { 0 <= cell < options.size }
+  claim never panics
+
   side = side_of(patch.hoofprint, threshold)
   Tally {
     side,
@@ -33,6 +36,16 @@ pub spec fn holds_truth(options: [List<Int>], crust: [Int]) -> Bool {
   options.size == crust.size and every cell in 0..crust.size { options[cell].has(crust[cell]) }
 }
 
+pub proof fn all_options_hold_the_truth(puzzle: Puzzle, notes: [Note], crust: [Int]) {
+  require is_true_to(notes, puzzle, crust)
+  claim holds_truth(all_options(notes, puzzle.width), crust)
+
+  spec options = all_options(notes, puzzle.width)
+  prove every cell in 0..crust.size { options[cell].has(crust[cell]) } by {
+    options_hold_the_truth(puzzle, notes, crust, cell)
+  }
+}
+
 // Once a patch has no room left across the threshold, its undecided cells really are on the
 // hoofprint's side.
 pub proof fn no_room_decides(
@@ -50,6 +63,21 @@ pub proof fn no_room_decides(
 
   few_lie_across(patch.cells.map(other => crust[other]), threshold)
   count_strays(patch.cells, options, crust, threshold, side_of(patch.hoofprint, threshold), cell)
+}
+
+// While every cell's real thickness is among its options, a patch never has too many across.
+pub proof fn never_overflows(
+  patch: Patch,
+  options: [List<Int>],
+  crust: [Int],
+  threshold: Threshold,
+) {
+  require holds_truth(options, crust), every other in patch.cells { 0 <= other < crust.size }
+  require patch.median_in(crust) == patch.hoofprint
+  claim count_up(patch, options, threshold).room_left() >= 0
+
+  few_lie_across(patch.cells.map(other => crust[other]), threshold)
+  count_strays(patch.cells, options, crust, threshold, side_of(patch.hoofprint, threshold), 0)
 }
 
 // The cells that are really across include all that are known to be, and `stray` too if it's across

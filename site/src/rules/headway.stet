@@ -1,0 +1,146 @@
+// Proves that right notes never cost the player a hint.
+//
+// Suppose that a player's notes are right, and leave no hint. Start again from the givens, and
+// follow the hints. Each of them can only tell you what that player already knows, or it would be a
+// hint for them too. So if the hints fill your grid, the player's was already full.
+import ./grid { Cell }
+import ./hints { Forcing, Hint, Placing, leaves_no_hint }
+import ./notes { Note, all_options, could_be, first_notes, is_true_to, keeps_givens, tint }
+import ./puzzle { Puzzle }
+import ./solver
+import ./tally { holds_truth }
+
+pub spec fn hints_never_run_out(puzzle: Puzzle, answer: [Int]) -> Bool {
+  every stuck: List<Note> {
+    if is_stuck(stuck, puzzle, answer) and keeps_givens(stuck, puzzle) {
+      every note in stuck { note.written is not none }
+    }
+  }
+}
+
+pub spec fn is_stuck(notes: [Note], puzzle: Puzzle, crust: [Int]) -> Bool {
+  is_true_to(notes, puzzle, crust) and leaves_no_hint(puzzle, notes)
+}
+
+// Whether `stuck` is stuck, and has all that `notes` has written or ruled out.
+pub spec fn is_stuck_beyond(stuck: [Note], notes: [Note], puzzle: Puzzle, crust: [Int]) -> Bool {
+  is_stuck(stuck, puzzle, crust)
+    and is_true_to(notes, puzzle, crust)
+    and every cell in 0..stuck.size { knows(stuck, cell, notes[cell], puzzle) }
+}
+
+spec fn knows(stuck: [Note], cell: Cell, note: Note, puzzle: Puzzle) -> Bool {
+  if note.written is not none { return stuck[cell].written is not none }
+  every thickness in 1..=puzzle.width {
+    if could_be(thickness, cell, stuck, puzzle.width) { note.marks_allow(thickness) }
+  }
+}
+
+pub proof fn starts_behind(stuck: [Note], puzzle: Puzzle, crust: [Int]) {
+  require is_stuck(stuck, puzzle, crust), keeps_givens(stuck, puzzle)
+  claim is_stuck_beyond(stuck, first_notes(puzzle), puzzle, crust)
+}
+
+pub proof fn stays_behind(
+  stuck: [Note],
+  before: [Note],
+  after: [Note],
+  puzzle: Puzzle,
+  crust: [Int],
+  hint: Hint,
+) {
+  require is_stuck_beyond(stuck, before, puzzle, crust), is_true_to(after, puzzle, crust)
+  require hint.is_justified(puzzle, all_options(before, puzzle.width))
+  require every cell in 0..after.size { after[cell] == hint.effect_on(cell, before[cell]) }
+  claim is_stuck_beyond(stuck, after, puzzle, crust)
+
+  spec wide = all_options(before, puzzle.width)
+  spec narrow = all_options(stuck, puzzle.width)
+  tally.all_options_hold_the_truth(puzzle, stuck, crust)
+  has_no_more_options(stuck, before, puzzle, crust)
+  match hint {
+    :place(placing) => {
+      placing_still_holds(placing, narrow, wide, puzzle, crust)
+      prove hint.is_justified(puzzle, narrow)
+      prove stuck[placing.cell].written is not none
+    }
+    :force(forcing) => {
+      solver.hint_is_right(puzzle, before, crust, hint)
+      prove every cell in forcing.cells {
+        tint(narrow[cell], forcing.threshold) == forcing.side
+      } by {
+        if tint(narrow[cell], forcing.threshold) is none {
+          spec theirs = Forcing { ..forcing, cells: [cell] }
+          patch_stays_full(forcing, narrow, wide, puzzle, crust)
+          prove Hint.force(theirs).is_justified(puzzle, narrow) and Hint.force(theirs).is_new(stuck)
+        }
+      }
+    }
+  }
+}
+
+// Whether each cell's options are some of those that it has in `wide`.
+spec fn is_within(narrow: [List<Int>], wide: [List<Int>]) -> Bool {
+  narrow.size == wide.size and every cell in 0..wide.size {
+    every option in narrow[cell] { wide[cell].has(option) }
+  }
+}
+
+proof fn has_no_more_options(stuck: [Note], before: [Note], puzzle: Puzzle, crust: [Int]) {
+  require is_stuck_beyond(stuck, before, puzzle, crust)
+  claim is_within(all_options(stuck, puzzle.width), all_options(before, puzzle.width))
+
+  prove every cell in 0..stuck.size {
+    every option: Int {
+      if could_be(option, cell, stuck, puzzle.width) {
+        could_be(option, cell, before, puzzle.width)
+      }
+    }
+  } by {
+    notes.options_hold_the_truth(puzzle, before, crust, cell)
+  }
+}
+
+proof fn placing_still_holds(
+  placing: Placing,
+  narrow: [List<Int>],
+  wide: [List<Int>],
+  puzzle: Puzzle,
+  crust: [Int],
+) {
+  require puzzle.is_solved_by(crust), holds_truth(narrow, crust), is_within(narrow, wide)
+  require every options in narrow {
+    every at in 1..options.size { options[at - 1] < options[at] }
+  }
+
+  require placing.is_justified(puzzle, wide)
+  claim placing.is_justified(puzzle, narrow)
+
+  prove holds_truth(wide, crust)
+
+  solver.placing_is_right(puzzle, wide, crust, placing)
+}
+
+proof fn patch_stays_full(
+  forcing: Forcing,
+  narrow: [List<Int>],
+  wide: [List<Int>],
+  puzzle: Puzzle,
+  crust: [Int],
+) {
+  require puzzle.is_solved_by(crust), holds_truth(narrow, crust), is_within(narrow, wide)
+  require forcing.is_justified(puzzle, wide)
+  claim Forcing { ..forcing, cells: [] }.is_justified(puzzle, narrow)
+
+  spec cells = forcing.patch.cells
+  spec across = forcing.side.opposite()
+  tally.never_overflows(forcing.patch, narrow, crust, forcing.threshold)
+  prove every cell in cells {
+    if tint(wide[cell], forcing.threshold) == across {
+      tint(narrow[cell], forcing.threshold) == across
+    }
+  }
+
+  prove cells.count(cell => tint(wide[cell], forcing.threshold) == across)
+    <= cells.count(cell => tint(narrow[cell], forcing.threshold) == across)
+}

@@ -1,5 +1,7 @@
+import random
 import ./median { Threshold, side_of }
 import ./notes { first_notes }
+import ./pasture { numbered }
 import ./sample { sample_answer, sample_puzzle }
 
 const no_clashes = Clashes { repeated: [], stuck: [], crowded: [] }
@@ -53,4 +55,18 @@ test "a full grid has a clash unless it solves the puzzle" (swaps: List<(u8, u8)
   crust = rows.flat_map(row => sample_answer[row * 4..row * 4 + 4].map(it => it))
   clashes = find_clashes(sample_puzzle(), crust.map(number => Note { written: number }))
   expect (clashes == no_clashes) == sample_puzzle().is_solved_by(crust)
+}
+
+test "in every size, a full grid's crowded patches are just those with the wrong median" {
+  width: Width = each(4, 5, 6, 7)
+  puzzle = numbered(width, 1).puzzle
+  var rng = random.new(width)
+  for _ in 0..200 {
+    crust = List.filled_by(width * width, _ => rng.between(1, width))
+    wrong = puzzle.patches.filter(patch => {
+      patch.cells.map(cell => crust[cell]).sorted()[patch.cells.size / 2] != patch.hoofprint
+    })
+
+    expect find_clashes(puzzle, crust.map(number => Note { written: number })).crowded == wrong
+  }
 }

@@ -6,6 +6,7 @@ import ./notes { Note, all_options, first_notes, keeps_givens }
 import ./pasture { Pasture }
 import ./puzzle { Puzzle }
 import ./solver
+import ./work { advice_helps, work_left }
 
 // Hints reason from the notes, so a wrong note has to go before there can be one.
 pub type Advice = rub_out(Cell) | deduce(Hint)
@@ -33,7 +34,7 @@ pub fn Advice.grounds(self, width: Width) -> List<Cell> {
 }
 
 // What a cell's note is to be once the advice has been followed.
-spec fn Advice.effect_on(self, cell: Cell, note: Note) -> Note {
+pub spec fn Advice.effect_on(self, cell: Cell, note: Note) -> Note {
   match self {
     :rub_out(wrong) if cell == wrong => rubbed_out(note)
     :rub_out(_) => note
@@ -100,6 +101,10 @@ pub fn Game.play(edit self, cell: Cell, move: Move) {
 
 pub fn Game.advice(self) -> Advice? {
   claim (result is none) == @is_won()
+  claim if result is some(advice) {
+    advice.cells().size > 0 and every cell in advice.cells() { 0 <= cell < @notes.size }
+  }
+
   claim if result is some(:deduce(hint)) {
     hint.is_justified(@pasture.puzzle, @options())
       and hint.is_true_of(@pasture.answer)
@@ -126,10 +131,23 @@ pub fn Game.advice(self) -> Advice? {
   :deduce(hint)
 }
 
+// Advice that has gone stale is followed as far as it can be, and nothing is promised of it.
 pub fn Game.follow(edit self, advice: Advice) {
+  spec is_current = (old self).advice() == advice
   claim @pasture == old @pasture
-  claim if (old self).advice() == advice {
+  claim if is_current {
     every cell in 0..@notes.size { @notes[cell] == advice.effect_on(cell, old @notes[cell]) }
+  }
+
+  // It changes every cell that it pointed to and no other, and brings the end nearer.
+  claim if is_current {
+    every cell in 0..@notes.size {
+      (@notes[cell] != old @notes[cell]) == advice.cells().has(cell)
+    }
+  }
+
+  claim if is_current {
+    work_left(@notes, @pasture.answer) < work_left(old @notes, @pasture.answer)
   }
 
   match advice {
@@ -140,6 +158,8 @@ pub fn Game.follow(edit self, advice: Advice) {
       @restore(notes)
     }
   }
+
+  proof advice_helps(old self, advice, @notes)
 }
 
 // The game is won by any full grid that keeps the rules, and by nothing else.
@@ -157,6 +177,9 @@ pub fn Game.digging_spots(self) -> List<Cell> {
   claim every cell in 0..crust.size {
     result.has(cell) == every other in crust { crust[cell] <= other }
   }
+
+  claim every cell in result { 0 <= cell < crust.size }
+  claim every at in 1..result.size { result[at - 1] < result[at] }
 
   all_cells(@width()).filter(cell => @pasture.answer[cell] == 1)
 }

@@ -45,9 +45,13 @@ test "a wrong number or a wrong mark is pointed out before any hint" {
   expect game.advice() == :rub_out(10)
 }
 
-test "following the advice wins, whatever was played before" (moves: List<(u8, Move)>) {
-  var game = first_game()
-  for (place, move) in moves { game.play(Int(place) % 16, move) }
+test "following the advice wins, whatever was played before" (
+  width: Width,
+  number: u8,
+  moves: List<(u8, Move)>,
+) {
+  var game = Game(numbered(width, number))
+  for (place, move) in moves { game.play(Int(place) % game.notes.size, move) }
   while game.advice() is some(advice) {
     expect not game.is_won()
     game.follow(advice)

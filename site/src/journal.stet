@@ -28,6 +28,9 @@ pub data Entry { notes: List<Note> = [], is_solved: Bool = false, hints_used: In
 Entry is Json
 
 pub fn Entry.of(game: Game, hints_used: Int) -> Entry {
+  claim result.is_solved == game.is_won() and result.hints_used == hints_used
+  claim result.is_solved or result.notes == game.notes
+
   if game.is_won() {
     Entry { is_solved: true, hints_used }
   } else {
@@ -36,6 +39,15 @@ pub fn Entry.of(game: Game, hints_used: Int) -> Entry {
 }
 
 pub fn Entry.resume(self, id: PastureId) -> Game {
+  claim if @is_solved { result.is_won() }
+
+  // Notes that came from any game on this pasture are put back as they were.
+  claim every earlier: Game {
+    if not @is_solved and earlier.pasture == result.pasture and earlier.notes == @notes {
+      result.notes == @notes
+    }
+  }
+
   var game = Game(pasture.numbered(id.width, id.number))
   game.restore(
     if @is_solved { game.pasture.answer.map(number => Note { written: number }) } else { @notes }
@@ -50,6 +62,9 @@ Journal is Json
 pub fn Journal.entry(self, id: PastureId) -> Entry { @entries.get(id.code()) else Entry {} }
 
 pub fn Journal.visit(edit self, id: PastureId) {
+  claim @latest() == id and @latest_of(id.width) == id
+  claim identical(@entries, old @entries)
+
   @recent.retain(other => other.width != id.width)
   @recent.push(id)
 }

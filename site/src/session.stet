@@ -42,6 +42,11 @@ pub live can_erase = @can_write and @selected_note != Note {}
 pub live can_undo = @history.can_undo()
 pub live can_redo = @history.can_redo()
 
+// What's proved of following advice is only for the advice that the game would give now.
+tested claim @advice is none or @advice == @game.advice()
+tested claim @game.width() == @id.width
+tested claim 0 <= @selected < @game.notes.size and @threshold < @game.width()
+
 task follow_address {
   restart on @addressed
 

@@ -140,3 +140,28 @@ test "a journal from the first version still opens where it was left" {
   tab.click("6×6")
   expect tab.address() == "/?pasture=6-12" and tab.has_text(css(".finale"), "with 3 hints.")
 }
+
+test "a hint goes away when another tab moves, and a win there is a win here" {
+  (first, second) = (open_tab("/"), open_tab("/"))
+  first.click("Hint")
+  wait(100ms)
+  expect first.count(css(".advice")) == 1
+  write(second, 3, 1, 4)
+  wait(100ms)
+  expect first.count(css(".advice")) == 0
+  solve_first_pasture(second)
+  wait(100ms)
+  expect first.has_text(css(".finale"), "with 1 hint.")
+}
+
+test "starting a solved pasture over takes away its tick and its count of hints, for good" {
+  tab = open_tab("/")
+  tab.click("Hint")
+  solve_first_pasture(tab)
+  expect tab.texts(css(".trail .solved")) == ["1"]
+  tab.click("Start over")
+  tab.reload()
+  expect tab.count(css(".trail .solved")) == 0
+  solve_first_pasture(tab)
+  expect tab.has_text(css(".finale"), "without a hint.")
+}

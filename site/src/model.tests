@@ -1,0 +1,142 @@
+// Plays the page at random, beside a plain model of what it should remember. The model takes its
+// moves and its advice from the rules, which have their own checks.
+import json
+import random { Rng }
+import test_tabs { BrowserTab, css, open_blank_tab }
+import ./journal { Entry, Journal }
+import ./player { contents }
+import ./rules/game { Advice, Game, Move }
+import ./rules/grid { Cell, Width }
+import ./rules/pasture { numbered }
+import ./words
+
+with test_tabs
+
+type Step = write | mark | erase | hint | follow | undo | redo | start_over | reload | other_size
+
+// The usual steps come up more often.
+const steps =
+  Step.all[..] + [Step.write, :write, :mark, :mark, :hint, :follow, :follow, :undo, :undo, :redo]
+
+data Sitting {
+  game: Game,
+  hints_used: Int = 0,
+  shown: Advice? = none,
+  past: List<Game> = [],
+  future: List<Game> = [],
+}
+
+fn Sitting.change_to(edit self, take next: Game) {
+  if next == @game { return }
+  @past.push(replace(edit @game, next))
+  @future = []
+  @shown = none
+}
+
+fn Sitting.play(edit self, cell: Cell, move: Move) {
+  var next = @game
+  next.play(cell, move)
+  @change_to(next)
+}
+
+// Only the notes and the count of hints outlast a reload, or a visit to another pasture.
+fn Sitting.reopened(self) -> Sitting { Sitting { game: @game, hints_used: @hints_used } }
+
+fn take_step(tab: BrowserTab, edit sitting: Sitting, step: Step, edit rng: Rng) {
+  width = sitting.game.width()
+  cell = rng.below(width * width)
+  if step is :write | :mark | :erase { tab.click(css("#cell-{cell}")) }
+  match step {
+    :write => {
+      number = rng.between(1, width)
+      tab.press("{number}")
+      sitting.play(cell, :write(number))
+    }
+    :mark => {
+      (threshold, is_thinner) = (rng.between(1, width - 1), rng.chance(0.5))
+      tab.type("Threshold", "{threshold}")
+      tab.press(if is_thinner { "a" } else { "s" })
+      sitting.play(cell, :mark(if is_thinner { :thinner } else { :thicker }, threshold))
+    }
+    :erase => {
+      tab.press(if rng.chance(0.5) { "backspace" } else { "delete" })
+      sitting.play(cell, :erase)
+    }
+    :hint | :follow => {
+      tab.click("Hint")
+      if sitting.shown is none { sitting.hints_used += 1 }
+      advice = sitting.game.advice() else panic("no game is won in so few steps")
+      sitting.shown = advice
+      if step == :follow {
+        tab.click(css("#coach button"))
+        var next = sitting.game
+        next.follow(advice)
+        sitting.change_to(next)
+      }
+    }
+    :undo => {
+      tab.press("ctrl+z")
+      earlier = sitting.past.pop() else return
+      sitting.future.push(replace(edit sitting.game, earlier))
+      sitting.shown = none
+    }
+    :redo => {
+      tab.press("ctrl+shift+z")
+      later = sitting.future.pop() else return
+      sitting.past.push(replace(edit sitting.game, later))
+      sitting.shown = none
+    }
+    :start_over => {
+      fresh = Game(sitting.game.pasture)
+      if sitting.game != fresh { tab.click("Start over") }
+      sitting.change_to(fresh)
+    }
+    :reload => {
+      tab.reload()
+      sitting = sitting.reopened()
+    }
+    :other_size => {
+      other = if width == 4 { 5 } else { 4 }
+      tab.click("{other}×{other}")
+      tab.click(css("#cell-0"))
+      tab.press("h")
+      tab.click("{width}×{width}")
+      sitting = sitting.reopened()
+    }
+  }
+}
+
+test "whatever is played, the page shows and saves what the model has" {
+  set_time_limit(120s)
+  width: Width = each(4, 5, 6, 7)
+  tab = open_blank_tab()
+  tab.set_reduced_motion(true)
+  tab.visit("/?pasture={width}-2")
+
+  var sitting = Sitting { game: Game(numbered(width, 2)) }, rng = random.new(width)
+  for _ in 0..60 {
+    take_step(tab, edit sitting, steps[rng.below(steps.size)], edit rng)
+
+    stored = json.decode<Journal>(tab.stored(:local, "journal") else "")
+    if stored.entries.get("{width}-2") is some(entry) {
+      expect entry == Entry { notes: sitting.game.notes, hints_used: sitting.hints_used }
+    } else {
+      expect sitting.game == Game(sitting.game.pasture) and sitting.hints_used == 0
+    }
+
+    expect tab.is_enabled("Undo") == (sitting.past.size > 0)
+    expect tab.is_enabled("Redo") == (sitting.future.size > 0)
+    expect tab.texts(css(".advice"))
+      == if sitting.shown is some(advice) { [words.explain(advice, sitting.game)] } else { [] }
+  }
+
+  for cell, options in sitting.game.options() {
+    expected = match sitting.game.notes[cell].written {
+      some(number) if sitting.game.is_given(cell) => "given {number}"
+      some(number) => "written {number}"
+      none => words.options(options)
+    }
+
+    expect contents(tab, cell / width + 1, cell % width + 1) == expected
+  }
+}

@@ -150,3 +150,12 @@ pub fn Board.options(self, cell: Cell) -> List<Int> {
 pub fn Board.small_number(self, cell: Cell, option: Int) -> Text {
   @digit(cell, @place_of_option(option), 56.0, size: 17.5)
 }
+
+// Has an "x" for each cell that has this color at this point.
+pub fn Board.showing(self, color: Str, x: F64, y: F64) -> Text {
+  draw_grid(@width, cell => if @color(cell, x, y) == color { "x" } else { "." })
+}
+
+pub fn Board.grid_of(self, cells: [Cell]) -> Text {
+  draw_grid(@width, cell => if cells.has(cell) { "x" } else { "." })
+}

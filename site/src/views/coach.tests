@@ -1,6 +1,10 @@
 import test_tabs { css, open_tab }
+import ../onlooker { open_board }
 import ../picture/colors
 import ../player { cell, contents, paint_at, write }
+import ../rules/game { Game }
+import ../rules/pasture { numbered }
+import ../rules/sketch { pinned_number }
 
 with test_tabs
 
@@ -110,4 +114,48 @@ test "H shows a hint and then follows it, but not while it's held down" {
   expect tab.texts(css(".advice")) == ["Everything but 3 has been ruled out in row 3, column 2."]
   tab.click("Write the 3")
   expect contents(tab, 3, 2) == "written 3"
+}
+
+// These eleven hints include one about a row, a column, a hoofprint, a last option and a full
+// patch.
+test "each kind of hint outlines what it reasons about, and rings what it would change" {
+  set_time_limit(120s)
+  board = open_board(6)
+  var game = Game(numbered(6, pinned_number(6)))
+  for _ in 0..11 {
+    some(:deduce(hint)) = game.advice() else panic("there's a hint")
+    (outlined, ringed): (List<Int>, List<Int>) = match hint {
+      :force(forcing) => (forcing.patch.cells, forcing.cells)
+      :place(placing) => (
+        match placing.reason {
+          :last_option => [placing.cell]
+          :only_place_for_hoofprint(patch) => patch.cells
+          :only_place_in(line) => List.filled_by(6, step => {
+            if line.direction == :row { line.index * 6 + step } else { step * 6 + line.index }
+          })
+        },
+        [placing.cell],
+      )
+    }
+
+    board.tab.click("Hint")
+    expect board.showing(colors.hint, 25.0, 41.0) == board.grid_of(ringed)
+    expect board.showing(colors.hint, 50.0, 96.0)
+      == board.grid_of(outlined.filter(at => not outlined.has(at + 6)))
+    expect board.tab.attribute(css("#cell-{ringed[0]}"), "aria-current") == "true"
+    if hint is :force(forcing) { expect board.tab.value("Threshold") == "{forcing.threshold}" }
+    board.tab.click(css("#coach button"))
+    game.follow(:deduce(hint))
+  }
+}
+
+test "the card counts a patch at the highest thresholds too" {
+  tab = open_tab("/?pasture=7-1")
+  tab.click(cell(2, 5))
+  tab.type("Threshold", "6")
+  expect tab.texts(css(".seat")) == ["thinner", "undecided", "undecided", "undecided", "thicker"]
+  expect tab.texts(css(".middle.thinner")) == ["5"]
+  expect tab.texts(css(".reading")) == [
+    "The middle value, 5, is thinner than 6½. So at most 2 of these 5 cells can be thicker. There's still room for 1.",
+  ]
 }

@@ -77,3 +77,14 @@ test "a mark is painted in its own cell" {
   expect List.filled_by(20, step => paint_at(tab, 2, 3, 30 + step * 2, 80)).has(colors.written)
   expect not List.filled_by(20, step => paint_at(tab, 2, 4, 30 + step * 2, 80)).has(colors.written)
 }
+
+test "on the largest pasture, the keys follow the slider to its end, and each writes its number" {
+  tab = open_tab("/?pasture=7-1")
+  tab.click(cell(7, 7))
+  for _ in 0..4 { tab.press("w") }
+  expect tab.texts(css(".thumb")) == ["6½"] and tab.texts(css(".keys .thicker")) == ["7"]
+  for number in 1..=7 {
+    tab.click(css(".keys button", text: "{number}"))
+    expect contents(tab, 7, 7) == "written {number}"
+  }
+}

@@ -159,3 +159,23 @@ pub fn Board.showing(self, color: Str, x: F64, y: F64) -> Text {
 pub fn Board.grid_of(self, cells: [Cell]) -> Text {
   draw_grid(@width, cell => if cells.has(cell) { "x" } else { "." })
 }
+
+// The sign and the digit of a cell's one mark, such as ">2" for "> 2½".
+pub fn Board.mark(self, cell: Cell) -> Text {
+  columns = List.filled_by(40, step => {
+    List.filled_by(13, down => @pixel(cell, 25.0 + F64(step), 74.0 + F64(down)).g < 150)
+  })
+
+  heights = columns.map(column => column.count(is_inked => is_inked))
+  start = heights.find_where(height => height > 0) else return ""
+  end = start + (heights[start..].find(0) else return "?")
+  next = end + (heights[end..].find_where(height => height > 0) else return "?")
+
+  // A sign is wider at its open end.
+  sign = if spread(columns[start + 1]) > spread(columns[end - 2]) { ">" } else { "<" }
+  sign + @digit(cell, 28.8 + F64(next), 80.0, size: 15.0)
+}
+
+fn spread(column: [Bool]) -> Int {
+  (column.find_last_where(is_inked => is_inked) else 0) - (column.find(true) else 0)
+}

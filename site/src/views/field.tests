@@ -1,4 +1,4 @@
-import test_tabs { css }
+import test_tabs { css, wait }
 import ../onlooker { Board, open_board }
 import ../picture/colors
 import ../rules/grid { Cell, Width }
@@ -140,4 +140,24 @@ test "on the largest pasture, each broken rule is red in its own place" {
   tab.click("Hint")
   expect tab.texts(css(".advice")) == ["The 3 in row 7, column 2 is wrong."]
   expect board.showing(colors.clash, 50.0, 96.0) == board.grid_of([43])
+}
+
+test "a mark is painted with its side and its threshold, and the selection where it was made" {
+  set_time_limit(120s)
+  board = open_board(7)
+  for (cell, threshold, key, expected) in [(23, 5, "a", "<5"), (48, 2, "s", ">2")] {
+    board.tab.type("Threshold", "{threshold}")
+    board.tab.click(css("#cell-{cell}"))
+    board.tab.press(key)
+    expect board.mark(cell) == expected
+    expect board.showing(colors.selection, 50.0, 95.0) == board.grid_of([cell])
+  }
+}
+
+test "the board is painted afresh when the window changes size" {
+  tab = open_board(4).tab
+  tab.resize(400, 800, pixel_ratio: 3.0)
+  wait(100ms)
+  expect tab.bounding_box(css("#board")).width == 380.0
+  expect tab.attribute(css("#board"), "width") == "1140"
 }

@@ -43,6 +43,8 @@ pub proof fn right_notes_never_clash(puzzle: Puzzle, notes: [Note], crust: [Int]
   prove every cell in 0..notes.size { not is_repeated(cell, notes, puzzle.width) } by {
     grid.lines_cross_at(cell, puzzle.width)
     never_repeats(puzzle, crust, row_of(cell, puzzle.width), cell)
+
+    // The same goes for the column.
     never_repeats(puzzle, crust, column_of(cell, puzzle.width), cell)
   }
 

@@ -116,8 +116,6 @@ proof fn placing_still_holds(
   require placing.is_justified(puzzle, wide)
   claim placing.is_justified(puzzle, narrow)
 
-  prove holds_truth(wide, crust)
-
   solver.placing_is_right(puzzle, wide, crust, placing)
 }
 

@@ -33,7 +33,6 @@ pub fn next_hint(puzzle: Puzzle, notes: [Note]) -> Hint? {
   } by {
     match hint {
       :force(forcing) => {
-        prove not is_full_and_undecided(forcing.patch, options, forcing.threshold)
         if forcing.cells.size > 0 {
           prove count_up(forcing.patch, options, forcing.threshold).undecided.has(forcing.cells[0])
         }

@@ -26,6 +26,8 @@ pub fn solve(puzzle: Puzzle) -> List<Int>? {
     }
   } by {
     headway.starts_behind(stuck, puzzle, answer)
+
+    // None of the hints that were followed got past them.
     prove is_stuck_beyond(stuck, notes, puzzle, answer)
   }
 
@@ -142,7 +144,6 @@ proof fn forcing_is_right(puzzle: Puzzle, options: [List<Int>], crust: [Int], fo
 
   spec counted = tally.count_up(forcing.patch, options, forcing.threshold)
   prove counted.room_left() == 0
-  prove every cell in forcing.cells { counted.undecided.has(cell) }
   prove every cell in forcing.cells {
     0 <= cell < crust.size and median.side_of(crust[cell], forcing.threshold) == forcing.side
   } by {

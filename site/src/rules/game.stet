@@ -100,6 +100,7 @@ pub fn Game.play(edit self, cell: Cell, move: Move) {
 }
 
 pub fn Game.advice(self) -> Advice? {
+  claim never panics
   claim (result is none) == @is_won()
   claim if result is some(advice) {
     advice.cells().size > 0 and every cell in advice.cells() { 0 <= cell < @notes.size }
@@ -131,7 +132,7 @@ pub fn Game.advice(self) -> Advice? {
   :deduce(hint)
 }
 
-// Advice that has gone stale is followed as far as it can be, and nothing is promised of it.
+// These claims are about the advice that the game would give now, and not any that's gone stale.
 pub fn Game.follow(edit self, advice: Advice) {
   spec is_current = (old self).advice() == advice
   claim @pasture == old @pasture

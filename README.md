@@ -26,21 +26,32 @@ Proved:
 
 - A median is one of the patch's values, and at most half of them, rounded down, lie on either side of it. Repeats count separately.
 - A hint forces cells thinner or thicker only when the patch has no room left on the other side.
-- Whatever a hint deduces is true of the answer, and a note that it calls wrong is wrong.
-- While your notes are right, a cell's real thickness is among its options, so it's never tinted to the wrong side.
-- A pasture has exactly one answer. What's proved is that a puzzle which the hints can finish has no second one. That they do finish it is checked each time a pasture is made.
+- Whatever a hint deduces is true of the answer, and is new: it writes in an empty cell, or marks undecided ones. Hint points to a wrong note just when there is one.
+- There's a hint until the pasture is won, whatever you've played.
+- Following a hint changes the cells that it pointed to, in the way that it said, and no others. Each one brings the end nearer, so following them wins.
+- An empty cell's options are just what its row, its column and your marks allow. While your notes are right, they include its real thickness, so it's never tinted to the wrong side.
+- The cells that are flagged as repeated, or as having no options, are just those that are. While your notes are right, no cell or patch is flagged.
+- A pasture has exactly one answer. What's proved is that a puzzle which the hints can finish has no second one.
 - The game is won just when the grid is full and keeps the rules.
-- No move, Undo or saved game can change a given number.
+- Writing and erasing do what they say, and no move changes another cell. No move, Undo or saved game can change a given number.
+- The journal's entry for an unfinished game puts its notes back on the same pasture, and a solved one's comes back solved.
 - The digging spots are exactly the thinnest cells.
 
-Checked whenever a patch is made: it has an odd number of cells.
+These proofs are about the values in rules/ and journal.stet. They stop before anything is painted, put into words or stored. Most are about calls that return, so they don't rule out a panic, though asking for a hint is proved not to.
+
+Checked as a pasture is made, which panics otherwise:
+
+- Each patch has an odd number of cells.
+- The hints finish it from its givens. The proofs of one answer, and of there always being a hint, start from that.
 
 Only tested:
 
 - Making a pasture succeeds. Its patches cover each cell once, and are each in one piece.
-- There's always another hint until the pasture is solved, whatever you've played.
-- Broken rules are shown in red, and right notes never are.
-- All that the page draws, says and saves, including that it paints the tints that the rules give and walks the herd to the digging spots.
+- A number goes on giving the same pasture. One of each size is written out in full, and 25 of each size are pinned by a checksum.
+- A mark goes on and comes off as it should, and a patch with too many cells on one side is flagged.
+- The hint on show is the one that the game would give now, which the proof about following it needs. session.stet has that as a `tested claim`.
+- What's painted. On one pasture of each size, tests read the pixels for the patches, hoofprints, numbers and options, for the tints and dots at every threshold, and for where the herd digs. Hints' rings, marks and red warnings are read back on one or two sizes.
+- What the page says and stores, Undo, and tabs that share a pasture. Random play in each size is compared with a plain model.
 
 ## Choices that the brief left open
 
@@ -52,8 +63,10 @@ Only tested:
 
 ## The code
 
-In site/src, rules/ has the puzzle, its hints and its proofs, with no vars or views. picture/ paints the canvases, and views/ has the markup. session.stet holds the open game, journal.stet what's saved, and words.stet the explanations.
+In site/src, rules/ has the puzzle, its hints and its proofs, with no vars or views. There, headway.stet proves that hints never run out, and work.stet that following them ends. picture/ paints the canvases, and views/ has the markup. session.stet holds the open game, journal.stet what's saved, and words.stet the explanations.
 
-Saved games and links name a pasture by its number, so a change to the generator or to the hints changes what they refer to. A test pins a few pastures to catch that.
+Saved games and links name a pasture by its number, so a change to the generator or to the hints changes what they refer to. The pins in rules/pasture.tests are there to catch that, so don't update them to get a test to pass.
+
+onlooker.tests reads digits from the canvas by their likeness to small pictures of them. It has been tried with DejaVu Sans and Liberation Sans, so a machine with a very different font may need other pictures.
 
 The page uses Stet's look, icons, dialog, shortcuts and undo. It leaves out tabs, since the size buttons go to another address and not to a panel; toasts, since a hint or a warning has to stay beside the board for as long as it applies; and tooltips, since the controls say what they do.

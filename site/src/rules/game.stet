@@ -65,7 +65,16 @@ pub fn Game.width(self) -> Width { @pasture.puzzle.width }
 
 pub fn Game.is_given(self, cell: Cell) -> Bool { @pasture.puzzle.givens[cell] is not none }
 
-pub fn Game.options(self) -> List<List<Int>> { all_options(@notes, @width()) }
+pub fn Game.options(self) -> List<List<Int>> {
+  claim result.size == @notes.size
+  claim every cell in 0..@notes.size {
+    every thickness: Int {
+      result[cell].has(thickness) == notes.could_be(thickness, cell, @notes, @width())
+    }
+  }
+
+  all_options(@notes, @width())
+}
 
 // Puts back earlier or saved notes, unless they can't be this pasture's.
 pub fn Game.restore(edit self, take notes: List<Note>) {
@@ -80,13 +89,14 @@ pub fn Game.restore(edit self, take notes: List<Note>) {
 
 // Does nothing to a given cell, or with a number that's too large for the pasture.
 pub fn Game.play(edit self, cell: Cell, move: Move) {
+  spec is_free = old @pasture.puzzle.givens.get(cell) is some(none)
   claim every other in 0..@notes.size { other == cell or @notes[other] == old @notes[other] }
   claim @pasture == old @pasture
-  claim if move is :write(number) and 1 <= number <= @width() and not @is_given(cell) {
+  claim if move is :write(number) and 1 <= number <= @width() and is_free {
     @notes[cell] == Note { ..old @notes[cell], written: number }
   }
 
-  claim if move is :erase and not @is_given(cell) { @notes[cell] == rubbed_out(old @notes[cell]) }
+  claim if move is :erase and is_free { @notes[cell] == rubbed_out(old @notes[cell]) }
 
   if @is_given(cell) { return }
   note = @notes[cell]

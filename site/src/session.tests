@@ -1,4 +1,4 @@
-import test_tabs { css, open_blank_tab, open_tab, wait }
+import test_tabs { BrowserTab, css, open_blank_tab, open_tab, wait }
 import ./player { cell, contents, solve_first_pasture, write }
 
 with test_tabs
@@ -164,4 +164,39 @@ test "starting a solved pasture over takes away its tick and its count of hints,
   expect tab.count(css(".trail .solved")) == 0
   solve_first_pasture(tab)
   expect tab.has_text(css(".finale"), "without a hint.")
+}
+
+// A tab that's frozen, or in the back/forward cache, isn't told what other tabs save.
+fn miss_what_was_saved(tab: BrowserTab, other: BrowserTab) {
+  tab.store(:local, "journal", other.stored(:local, "journal"), is_heard: false)
+}
+
+test "a tab that missed another's moves doesn't save over them" {
+  (asleep, awake) = (open_tab("/"), open_tab("/", browser: "other"))
+  write(awake, 1, 1, 1)
+  write(awake, 2, 2, 2)
+  miss_what_was_saved(asleep, awake)
+  write(asleep, 3, 3, 2)
+  asleep.reload()
+  expect [contents(asleep, 1, 1), contents(asleep, 2, 2)] == ["written 1", "written 2"]
+}
+
+test "a tab that missed a win doesn't take it away by asking for a hint" {
+  (asleep, awake) = (open_tab("/"), open_tab("/", browser: "other"))
+  solve_first_pasture(awake)
+  miss_what_was_saved(asleep, awake)
+  asleep.click("Hint")
+  asleep.reload()
+  expect asleep.texts(css(".trail .solved")) == ["1"]
+  expect asleep.has_text(css(".finale"), "without a hint.")
+}
+
+test "a tab catches up on what it missed as soon as it's shown again" {
+  (asleep, awake) = (open_tab("/"), open_tab("/", browser: "other"))
+  asleep.hide()
+  write(awake, 1, 1, 1)
+  miss_what_was_saved(asleep, awake)
+  asleep.show()
+  wait(100ms)
+  expect contents(asleep, 1, 1) == "written 1"
 }

@@ -56,14 +56,33 @@ pub fn Entry.resume(self, id: PastureId) -> Game {
 }
 
 // `recent` has the last pasture that was opened in each size, with the latest at the end.
-pub data Journal { entries: Map<Text, Entry> = Map(), recent: List<PastureId> = [] }
-Journal is Json
+pub type Journal { entries: Map<Text, Entry> = Map(), recent: List<PastureId> = [] }
+  // Only `record` changes what's saved of a pasture.
+  claim every method except [record] { identical(@entries, old @entries) }
 
-pub fn Journal.entry(self, id: PastureId) -> Entry { @entries.get(id.code()) else Entry {} }
+pub Journal is Json
+
+pub fn Journal.new() -> Journal { Journal {} }
+
+pub fn Journal.find(self, id: PastureId) -> Entry? { @entries.get(id.code()) }
+
+pub fn Journal.entry(self, id: PastureId) -> Entry { @find(id) else Entry {} }
+
+// Saves `next`, which the player got to from `seen`.
+pub fn Journal.record(edit self, id: PastureId, seen: Entry, next: Entry) {
+  // No progress is ever replaced by a player who hasn't seen it.
+  claim every code, saved in old @entries {
+    @entries.get(code) == saved or (code == id.code() and saved == seen)
+  }
+
+  claim if old @find(id) is none or old @find(id) == seen { @entry(id) == next }
+  claim @recent == old @recent
+
+  @entries[id.code()] = next
+}
 
 pub fn Journal.visit(edit self, id: PastureId) {
   claim @latest() == id and @latest_of(id.width) == id
-  claim identical(@entries, old @entries)
 
   @recent.retain(other => other.width != id.width)
   @recent.push(id)

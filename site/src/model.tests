@@ -3,7 +3,7 @@
 import json
 import random { Rng }
 import test_tabs { BrowserTab, css, open_blank_tab }
-import ./journal { Entry, Journal }
+import ./journal { Entry, Journal, PastureId }
 import ./player { contents }
 import ./rules/game { Advice, Game, Move }
 import ./rules/grid { Cell, Width }
@@ -118,7 +118,7 @@ test "whatever is played, the page shows and saves what the model has" {
     take_step(tab, edit sitting, steps[rng.below(steps.size)], edit rng)
 
     stored = json.decode<Journal>(tab.stored(:local, "journal") else "")
-    if stored.entries.get("{width}-2") is some(entry) {
+    if stored.find(PastureId { width, number: 2 }) is some(entry) {
       expect entry == Entry { notes: sitting.game.notes, hints_used: sitting.hints_used }
     } else {
       expect sitting.game == Game(sitting.game.pasture) and sitting.hints_used == 0

@@ -12,7 +12,7 @@ import ./rules/notes { Note, first_notes }
 // Undo brings the selection back too, so that the player sees what changed.
 data Snapshot { notes: List<Note>, selected: Cell }
 
-live saved = storage.slot("journal", Journal {}, on.outside_change: catch_up())
+live saved = storage.slot("journal", Journal(), on.outside_change: catch_up())
 pub live journal = @saved.value
 
 // An address that names no pasture stands for the one that was last played before the page opened.
@@ -155,13 +155,13 @@ fn first_threshold(shown: Game) -> Threshold {
 }
 
 fn save() {
-  (code, entry) = (@id.code(), Entry.of(@game, @hints_used))
-  @saved.change(it => it.entries[code] = copy entry)
+  (played, seen, next) = (@id, @journal.entry(@id), Entry.of(@game, @hints_used))
+  @saved.change(it => it.record(played, seen, next))
 }
 
 // Takes in another tab's moves in this pasture. The history goes, or Undo would erase them.
 fn catch_up() {
-  if @journal.entries.get(@id.code()) is some(entry) and entry != Entry.of(@game, @hints_used) {
+  if @journal.find(@id) is some(entry) and entry != Entry.of(@game, @hints_used) {
     begin(copy entry)
   }
 }

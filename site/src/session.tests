@@ -200,3 +200,41 @@ test "a tab catches up on what it missed as soon as it's shown again" {
   wait(100ms)
   expect contents(asleep, 1, 1) == "written 1"
 }
+
+test "whatever is pressed in a tab that's behind, it shows and keeps the other tab's game" {
+  set_time_limit(120s)
+  control = each(
+    "Write 4",
+    "Mark thinner than 2½",
+    "Erase",
+    "Undo",
+    "Redo",
+    "Hint",
+    "Mark them thicker",
+    "Start over",
+  )
+  (asleep, awake) = (open_tab("/"), open_tab("/", browser: "other"))
+
+  // This leaves every control with something to do.
+  asleep.click(cell(2, 1))
+  for key in ["s", "3", "ctrl+z", "h"] { asleep.press(key) }
+  asleep.click(cell(2, 1))
+
+  write(awake, 1, 1, 1)
+  miss_what_was_saved(asleep, awake)
+  asleep.click(control)
+  expect [contents(asleep, 1, 1), contents(asleep, 2, 1)] == ["written 1", "could be 3 4"]
+  expect asleep.stored(:local, "journal") == awake.stored(:local, "journal")
+}
+
+test "a move stands, and can be undone, if what the tab missed was in another pasture" {
+  (asleep, awake) = (open_tab("/"), open_tab("/", browser: "other"))
+  for tab in [asleep, awake] { write(tab, 1, 1, 1) }
+  awake.click("5×5")
+  write(awake, 1, 1, 2)
+  miss_what_was_saved(asleep, awake)
+  write(asleep, 2, 2, 2)
+  expect contents(asleep, 2, 2) == "written 2" and asleep.is_enabled("Undo")
+  asleep.click("5×5")
+  expect contents(asleep, 1, 1) == "written 2"
+}

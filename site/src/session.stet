@@ -28,6 +28,9 @@ pub var hints_used = @journal.entry(@id).hints_used
 // The hint that's on show. It goes as soon as the notes change, since it may no longer follow.
 pub var advice: Advice? = none
 
+// This pasture's entry in the journal, as this tab last read or saved it.
+var seen = @journal.entry(@id)
+
 var history = undo.History<Snapshot>.new()
 
 pub live width = @game.width()
@@ -53,6 +56,14 @@ task follow_address {
   opened = @addressed
   if opened != @id { open(opened) }
   @saved.change(it => it.visit(opened))
+}
+
+// A tab that's frozen, or in the back/forward cache, isn't told what other tabs save.
+task wake_up {
+  loop {
+    await Window.wait_for(["visibilitychange", "pageshow"])
+    @saved.read_again()
+  }
 }
 
 pub fn go_to(next: PastureId) {
@@ -137,7 +148,8 @@ fn go_back_to(state: Snapshot) {
 
 fn open(opened: PastureId) {
   @id = opened
-  begin(@journal.entry(opened))
+  @seen = @journal.entry(opened)
+  begin(@seen)
 }
 
 fn begin(entry: Entry) {
@@ -154,14 +166,16 @@ fn first_threshold(shown: Game) -> Threshold {
   if shown.is_won() { 1 } else { shown.width() / 2 }
 }
 
+// If another tab has played here unnoticed, its game stands and this tab's move is dropped.
 fn save() {
-  (played, seen, next) = (@id, @journal.entry(@id), Entry.of(@game, @hints_used))
-  @saved.change(it => it.record(played, seen, next))
+  (played, before, after) = (@id, @seen, Entry.of(@game, @hints_used))
+  if @saved.change(it => it.record(played, before, after)) { @seen = after } else { catch_up() }
 }
 
 // Takes in another tab's moves in this pasture. The history goes, or Undo would erase them.
 fn catch_up() {
-  if @journal.find(@id) is some(entry) and entry != Entry.of(@game, @hints_used) {
-    begin(copy entry)
-  }
+  entry = @journal.find(@id) else return
+  if entry == @seen { return }
+  @seen = entry
+  begin(entry)
 }

@@ -104,6 +104,13 @@ test "the game goes on when nothing can be saved" {
   write(tab, 1, 1, 1)
   write(tab, 2, 2, 2)
   expect [contents(tab, 1, 1), contents(tab, 2, 2)] == ["written 1", "written 2"]
+
+  // Waking up mustn't put back what was last stored.
+  tab.hide()
+  tab.show()
+  tab.click("Pasture 2")
+  tab.click("Pasture 1")
+  expect [contents(tab, 1, 1), contents(tab, 2, 2)] == ["written 1", "written 2"]
 }
 
 test "a hint counts even if the page is reloaded before it's followed" {

@@ -245,3 +245,14 @@ test "a move stands, and can be undone, if what the tab missed was in another pa
   asleep.click("5×5")
   expect contents(asleep, 1, 1) == "written 2"
 }
+
+test "a hint that's only shown in another tab leaves Start over undoable" {
+  (first, second) = (open_tab("/"), open_tab("/"))
+  write(first, 2, 2, 2)
+  first.click("Start over")
+  second.click("Hint")
+  wait(100ms)
+  expect first.is_enabled("Undo")
+  first.click("Undo")
+  expect contents(first, 2, 2) == "written 2"
+}

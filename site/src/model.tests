@@ -2,7 +2,7 @@
 // moves and its advice from the rules, which have their own checks.
 import json
 import random { Rng }
-import test_tabs { BrowserTab, css, open_blank_tab }
+import test_tabs { BrowserTab, css, open_blank_tab, wait }
 import ./journal { Entry, Journal, PastureId }
 import ./player { contents }
 import ./rules/game { Advice, Game, Move }
@@ -37,6 +37,11 @@ fn Sitting.play(edit self, cell: Cell, move: Move) {
   var next = @game
   next.play(cell, move)
   @change_to(next)
+}
+
+// Another tab's move takes this one's history and its hint. Nothing else that it does may.
+fn Sitting.hear_of(edit self, other: Sitting) {
+  if other.game != @game { self = other.reopened() } else { @hints_used = other.hints_used }
 }
 
 // Only the notes and the count of hints outlast a reload, or a visit to another pasture.
@@ -106,12 +111,24 @@ fn take_step(tab: BrowserTab, edit sitting: Sitting, step: Step, edit rng: Rng) 
   }
 }
 
-test "whatever is played, the page shows and saves what the model has" {
-  set_time_limit(120s)
-  width: Width = each(4, 5, 6, 7)
+fn open_still_tab(width: Width) -> BrowserTab {
   tab = open_blank_tab()
   tab.set_reduced_motion(true)
   tab.visit("/?pasture={width}-2")
+  tab
+}
+
+fn expect_controls_to_match(tab: BrowserTab, sitting: Sitting) {
+  expect tab.is_enabled("Undo") == (sitting.past.size > 0)
+  expect tab.is_enabled("Redo") == (sitting.future.size > 0)
+  expect tab.texts(css(".advice"))
+    == if sitting.shown is some(advice) { [words.explain(advice, sitting.game)] } else { [] }
+}
+
+test "whatever is played, the page shows and saves what the model has" {
+  set_time_limit(120s)
+  width: Width = each(4, 5, 6, 7)
+  tab = open_still_tab(width)
 
   var sitting = Sitting { game: Game(numbered(width, 2)) }, rng = random.new(width)
   for _ in 0..60 {
@@ -124,10 +141,7 @@ test "whatever is played, the page shows and saves what the model has" {
       expect sitting.game == Game(sitting.game.pasture) and sitting.hints_used == 0
     }
 
-    expect tab.is_enabled("Undo") == (sitting.past.size > 0)
-    expect tab.is_enabled("Redo") == (sitting.future.size > 0)
-    expect tab.texts(css(".advice"))
-      == if sitting.shown is some(advice) { [words.explain(advice, sitting.game)] } else { [] }
+    expect_controls_to_match(tab, sitting)
   }
 
   for cell, options in sitting.game.options() {
@@ -138,5 +152,30 @@ test "whatever is played, the page shows and saves what the model has" {
     }
 
     expect contents(tab, cell / width + 1, cell % width + 1) == expected
+  }
+}
+
+// The selected cell and the threshold.
+fn place_in(tab: BrowserTab) -> (Text?, Text) {
+  (tab.attribute(css(".cells [aria-current=true]"), "id"), tab.value("Threshold"))
+}
+
+test "whatever two tabs play in one pasture, each keeps its own place and all that it can undo" {
+  set_time_limit(120s)
+  tabs = [open_still_tab(5), open_still_tab(5)]
+  var sittings = List.filled(2, Sitting { game: Game(numbered(5, 2)) }), rng = random.new(1)
+  for _ in 0..60 {
+    player = rng.below(2)
+    watcher = 1 - player
+    place = place_in(tabs[watcher])
+    take_step(tabs[player], edit sittings[player], steps[rng.below(steps.size)], edit rng)
+    wait(100ms)
+    sittings[watcher].hear_of(copy sittings[player])
+
+    expect place_in(tabs[watcher]) == place
+    for index, tab in tabs { expect_controls_to_match(tab, sittings[index]) }
+    expect json.decode<Journal>(tabs[0].stored(:local, "journal") else "")
+        .entry(PastureId { width: 5, number: 2 }).hints_used
+      == sittings[0].hints_used
   }
 }

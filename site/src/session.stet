@@ -172,10 +172,17 @@ fn save() {
   if @saved.change(it => it.record(played, before, after)) { @seen = after } else { catch_up() }
 }
 
-// Takes in another tab's moves in this pasture. The history goes, or Undo would erase them.
+// Takes in what another tab has done in this pasture.
 fn catch_up() {
   entry = @journal.find(@id) else return
   if entry == @seen { return }
   @seen = entry
-  begin(entry)
+  @hints_used = entry.hints_used
+  if entry == Entry.of(@game, @hints_used) { return }
+
+  // It has moved, so the history goes, or Undo would erase those moves.
+  @game = entry.resume(@id)
+  @history.clear()
+  @advice = none
+  if @is_won { @threshold = first_threshold(@game) }
 }

@@ -256,3 +256,13 @@ test "a hint that's only shown in another tab leaves Start over undoable" {
   first.click("Undo")
   expect contents(first, 2, 2) == "written 2"
 }
+
+test "one stray press of Start over doesn't take a solved pasture's tick" {
+  tab = open_tab("/")
+  tab.click("Hint")
+  solve_first_pasture(tab)
+  tab.click("Start over")
+  tab.reload()
+  expect tab.texts(css(".trail .solved")) == ["1"]
+  expect tab.has_text(css(".finale"), "with 1 hint.")
+}

@@ -1,3 +1,5 @@
+import widgets/dialog
+import ./journal { Journal }
 import ./keyboard
 import ./session
 import ./views/backdrop { Backdrop }
@@ -7,6 +9,9 @@ import ./views/finale { Finale }
 import ./views/help { Help }
 import ./views/picker { Picker }
 import ./views/field { Field }
+
+// Undo can't bring a win back, so it only goes once the player has agreed to that.
+claim before Journal.forget_win(_) { dialog.confirm returned true }
 
 view Page() {
   <main on.keydown={keyboard.press(event)}>

@@ -57,8 +57,13 @@ pub fn Entry.resume(self, id: PastureId) -> Game {
 
 // `recent` has the last pasture that was opened in each size, with the latest at the end.
 pub type Journal { entries: Map<Text, Entry> = Map(), recent: List<PastureId> = [] }
-  // Only `record` changes what's saved of a pasture.
-  claim every method except [record] { identical(@entries, old @entries) }
+  // Only these two change what's saved of a pasture, and only `forget_win` takes away a tick.
+  claim every method except [record, forget_win] { identical(@entries, old @entries) }
+  claim every method except [forget_win] {
+    every code, saved in old @entries {
+      if saved.is_solved { @entries.get(code) == saved }
+    }
+  }
 
 pub Journal is Json
 
@@ -83,6 +88,16 @@ pub fn Journal.record(edit self, id: PastureId, seen: Entry, next: Entry) -> Boo
   if @find(id) is some(saved) and saved != seen { return false }
   @entries[id.code()] = next
   true
+}
+
+// Leaves a game alone if another tab has already begun it again.
+pub fn Journal.forget_win(edit self, id: PastureId) {
+  claim not @entry(id).is_solved
+  claim every code, saved in old @entries {
+    @entries.get(code) == saved or (code == id.code() and saved.is_solved)
+  }
+
+  if @entry(id).is_solved { @entries[id.code()] = Entry {} }
 }
 
 pub fn Journal.visit(edit self, id: PastureId) {

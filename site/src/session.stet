@@ -109,8 +109,9 @@ pub fn follow_hint() {
 // Undo brings back a game that was cleared halfway, but one that was won starts afresh.
 pub fn start_over() {
   if @is_won {
-    begin(Entry {})
-    save()
+    solved = @id
+    @saved.change(it => it.forget_win(solved))
+    open(solved)
   } else {
     before = snapshot()
     @game.restore(first_notes(@game.pasture.puzzle))
@@ -149,12 +150,8 @@ fn go_back_to(state: Snapshot) {
 fn open(opened: PastureId) {
   @id = opened
   @seen = @journal.entry(opened)
-  begin(@seen)
-}
-
-fn begin(entry: Entry) {
-  @game = entry.resume(@id)
-  @hints_used = entry.hints_used
+  @game = @seen.resume(opened)
+  @hints_used = @seen.hints_used
   @selected = 0
   @threshold = first_threshold(@game)
   @advice = none

@@ -26,5 +26,6 @@ view Page() {
       if session.is_won { <Finale/> } else { <Controls/><Coach/> }
       <Picker/>
     </div>
+    <dialog.ConfirmDialog/>
   </main>
 }

@@ -74,18 +74,18 @@ pub fn Journal.find(self, id: PastureId) -> Entry? { @entries.get(id.code()) }
 pub fn Journal.entry(self, id: PastureId) -> Entry { @find(id) else Entry {} }
 
 // Saves `next`, which the player got to from `seen`. Returns false if another tab has saved
-// something else since.
+// something else since, or if the pasture is already solved.
 pub fn Journal.record(edit self, id: PastureId, seen: Entry, next: Entry) -> Bool {
   // No progress is ever replaced by a player who hasn't seen it.
   claim every code, saved in old @entries {
     @entries.get(code) == saved or (code == id.code() and saved == seen)
   }
 
-  claim result == (old @find(id) is none or old @find(id) == seen)
+  claim result == (old @find(id) is none or (old @find(id) == seen and not seen.is_solved))
   claim if result { @entry(id) == next }
   claim @recent == old @recent
 
-  if @find(id) is some(saved) and saved != seen { return false }
+  if @find(id) is some(saved) and (saved != seen or saved.is_solved) { return false }
   @entries[id.code()] = next
   true
 }

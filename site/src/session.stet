@@ -2,6 +2,7 @@
 import router
 import storage
 import extra/undo
+import widgets/dialog
 import ./journal as journals { Entry, Journal, PastureId }
 import ./rules/clashes { find_clashes }
 import ./rules/game { Advice, Game, Move }
@@ -106,17 +107,31 @@ pub fn follow_hint() {
   finish_step(before)
 }
 
-// Undo brings back a game that was cleared halfway, but one that was won starts afresh.
+// Undo brings back a game that was cleared halfway, but not a win.
 pub fn start_over() {
   if @is_won {
-    solved = @id
-    @saved.change(it => it.forget_win(solved))
-    open(solved)
+    ask_to_forget_win(@id)
   } else {
     before = snapshot()
     @game.restore(first_notes(@game.pasture.puzzle))
     finish_step(before)
   }
+}
+
+action ask_to_forget_win(solved: PastureId) {
+  skip if running
+
+  is_agreed = await dialog.confirm(
+    "Start this pasture over?",
+    detail: "It will lose its tick and its count of hints. You can't undo that.",
+    accept: "Clear it",
+    decline: "Keep it",
+    is_destructive: true,
+  )
+
+  if not is_agreed { return }
+  @saved.change(it => it.forget_win(solved))
+  open(solved)
 }
 
 pub fn undo_step() {

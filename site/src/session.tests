@@ -167,6 +167,7 @@ test "starting a solved pasture over takes away its tick and its count of hints,
   solve_first_pasture(tab)
   expect tab.texts(css(".trail .solved")) == ["1"]
   tab.click("Start over")
+  tab.click("Clear it")
   tab.reload()
   expect tab.count(css(".trail .solved")) == 0
   solve_first_pasture(tab)
@@ -262,7 +263,34 @@ test "one stray press of Start over doesn't take a solved pasture's tick" {
   tab.click("Hint")
   solve_first_pasture(tab)
   tab.click("Start over")
+  tab.click("Keep it")
+  tab.click("Start over")
   tab.reload()
   expect tab.texts(css(".trail .solved")) == ["1"]
   expect tab.has_text(css(".finale"), "with 1 hint.")
+}
+
+test "agreeing to clear a win spares a game that another tab has begun meanwhile" {
+  (first, second) = (open_tab("/"), open_tab("/"))
+  solve_first_pasture(first)
+  wait(100ms)
+  for tab in [first, second] { tab.click("Start over") }
+  second.click("Clear it")
+  write(second, 1, 1, 1)
+  first.click("Clear it")
+  first.reload()
+  expect [contents(first, 1, 1), contents(first, 2, 2)] == ["written 1", "could be 1 2 3"]
+}
+
+test "Back withdraws the question about a win, and clears neither pasture" {
+  tab = open_tab("/?pasture=5-1")
+  write(tab, 1, 1, 1)
+  tab.click("4×4")
+  solve_first_pasture(tab)
+  tab.click("Start over")
+  expect tab.is_visible("Clear it")
+  tab.back()
+  expect not tab.is_visible("Clear it") and contents(tab, 1, 1) == "written 1"
+  tab.forward()
+  expect tab.texts(css(".trail .solved")) == ["1"]
 }

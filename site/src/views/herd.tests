@@ -40,6 +40,7 @@ test "once the pasture is solved, the herd digs at the 1s and nowhere else" {
   expect holes(tab) == at_the_ones
 
   tab.click("Start over")
+  tab.click("Clear it")
   wait(1s)
   expect holes(tab) == no_holes
     and contents(tab, 1, 1) == "could be 1 3"

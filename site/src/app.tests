@@ -1,6 +1,6 @@
 import test_tabs { BrowserTab, css, open_blank_tab, open_tab, wait }
 import ./picture/colors
-import ./player { cell, contents, paint_at, write }
+import ./player { cell, contents, paint_at, solve_first_pasture, write }
 
 with test_tabs
 
@@ -149,4 +149,21 @@ test "the number that's painted follows the one that's written" {
   write(tab, 2, 4, 4)
   one = ink_in(tab, 1, 1)
   expect ink_in(tab, 2, 3) == one and 0 < one < ink_in(tab, 2, 4)
+}
+
+test "after a hint or Undo by key, a digit goes in the cell that has the focus" {
+  (keys, row, column) = each(("h", 3, 1), ("1 down ctrl+z", 1, 1))
+  tab = open_tab("/")
+  tab.click(cell(1, 1))
+  for key in keys.words() { tab.press(key) }
+  tab.press("3")
+  expect contents(tab, row, column) == "written 3" and tab.is_focused(cell(row, column))
+}
+
+// The selected cell hides its focus ring, since the canvas draws one there until the game is won.
+test "on a solved pasture, the cell that has the focus doesn't hide its ring" {
+  tab = open_tab("/")
+  solve_first_pasture(tab)
+  tab.press("up")
+  expect tab.is_focused(cell(3, 4)) and tab.attribute(cell(3, 4), "aria-current") != "true"
 }

@@ -28,6 +28,13 @@ pub view Field() {
     }
   }
 
+  // Digits go in the selected cell, so the focus mustn't be left on another.
+  task keep_focus_on_selection {
+    restart on session.selected
+
+    if Window.find(".cells :focus", "id").size > 0 { focus_selected() }
+  }
+
   <div class="field">
     <canvas id="board" aria-hidden="true"></canvas>
     <div class="cells" role="group" aria-label="The pasture" style.--width="{session.width}">
@@ -36,9 +43,10 @@ pub view Field() {
           id="cell-{cell}"
           class="plain"
           aria-label={describe(cell)}
-          aria-current={cell == session.selected}
+          aria-current={cell == @scene.selected}
           tabindex={if cell == session.selected { 0 } else { -1 }}
           on.click={session.select(cell)}
+          on.focus={session.select(cell)}
         ></button>
       }
     </div>

@@ -1,7 +1,7 @@
 // Broken rules that anyone could see on the grid. These don't look at the answer, so they give
 // nothing away.
 import ./grid { Cell, Width, all_cells, column_of, row_of }
-import ./median { Threshold }
+import ./median { Threshold, side_of }
 import ./notes { Note, all_options, options_at, is_true_to }
 import ./puzzle { Patch, Puzzle, never_repeats }
 import ./tally { count_up }
@@ -22,6 +22,10 @@ pub fn find_clashes(puzzle: Puzzle, notes: [Note]) -> Clashes {
 
   claim every cell in 0..notes.size {
     result.stuck.has(cell) == options_at(cell, notes, puzzle.width).is_empty()
+  }
+
+  claim every patch in puzzle.patches {
+    result.crowded.has(patch) == is_overfull(patch, all_options(notes, puzzle.width))
   }
 
   cells = all_cells(puzzle.width)
@@ -78,5 +82,23 @@ spec fn is_written_again(cell: Cell, notes: [Note], width: Width) -> Bool {
 }
 
 fn is_crowded(patch: Patch, options: [List<Int>]) -> Bool {
+  require every cell in patch.cells { 0 <= cell < options.size }
+  claim result == is_overfull(patch, options)
+
+  prove every threshold: Threshold {
+    (count_up(patch, options, threshold).room_left() < 0)
+      == is_mostly_across(patch, options, threshold)
+  }
+
   patch.telling_thresholds().any(threshold => count_up(patch, options, threshold).room_left() < 0)
+}
+
+// Whether more than half of the cells are sure to be below the hoofprint, or sure to be above it.
+spec fn is_overfull(patch: Patch, options: [List<Int>]) -> Bool {
+  any threshold in patch.telling_thresholds() { is_mostly_across(patch, options, threshold) }
+}
+
+spec fn is_mostly_across(patch: Patch, options: [List<Int>], threshold: Threshold) -> Bool {
+  across = side_of(patch.hoofprint, threshold).opposite()
+  2 * patch.cells.count(cell => notes.tint(options[cell], threshold) == across) > patch.cells.size
 }

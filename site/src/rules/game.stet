@@ -97,6 +97,14 @@ pub fn Game.play(edit self, cell: Cell, move: Move) {
   }
 
   claim if move is :erase and is_free { @notes[cell] == rubbed_out(old @notes[cell]) }
+  claim if move is :mark(side, threshold) and is_free {
+    @notes[cell]
+      == if old @notes[cell].written is none {
+        (old @notes[cell]).toggled(side, threshold)
+      } else {
+        old @notes[cell]
+      }
+  }
 
   if @is_given(cell) { return }
   note = @notes[cell]

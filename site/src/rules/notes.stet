@@ -18,6 +18,12 @@ pub fn Note.allows(self, thickness: Int) -> Bool {
 
 pub spec fn Note.marks_allow(self, thickness: Int) -> Bool { @least <= thickness <= @most }
 
+spec fn Note.leaves_some(self, side: Side, threshold: Threshold) -> Bool {
+  any thickness in thinnest..=thickest {
+    side_of(thickness, threshold) == side and @marks_allow(thickness)
+  }
+}
+
 // A tighter mark on the same side stays. A mark on the other side goes if the two contradict.
 pub fn Note.marked(self, side: Side, threshold: Threshold) -> Note {
   claim result.written == @written
@@ -26,6 +32,13 @@ pub fn Note.marked(self, side: Side, threshold: Threshold) -> Note {
       not @marks_allow(thickness) or result.marks_allow(thickness)
     } else {
       not result.marks_allow(thickness)
+    }
+  }
+
+  // Nothing that was ruled out comes back, unless the marks left nothing on this side.
+  claim if @leaves_some(side, threshold) {
+    every thickness in thinnest..=thickest {
+      if result.marks_allow(thickness) { @marks_allow(thickness) }
     }
   }
 
@@ -49,6 +62,18 @@ pub fn Note.has_mark(self, side: Side, threshold: Threshold) -> Bool {
 
 // Making the same mark twice takes it off again.
 pub fn Note.toggled(self, side: Side, threshold: Threshold) -> Note {
+  claim result.written == @written
+  claim if not @has_mark(side, threshold) { result == @marked(side, threshold) }
+  claim if Note {}.marked(side, threshold) == self { result == Note {} }
+
+  // Taking a mark off leaves the one on the other side.
+  claim if @has_mark(side, threshold) {
+    every other: Threshold {
+      not result.has_mark(side, other)
+        and result.has_mark(side.opposite(), other) == @has_mark(side.opposite(), other)
+    }
+  }
+
   if not @has_mark(side, threshold) { return @marked(side, threshold) }
   if side == :thinner { Note { ..self, most: thickest } } else { Note { ..self, least: thinnest } }
 }

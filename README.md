@@ -9,6 +9,14 @@ It's a web page, written in Stet and drawn on 2D canvases. Stet's pages are expe
     stet prove
     stet release        # writes the site to site/dist
 
+## Open questions
+
+- **Should `/` turn into its pasture's own address?** It stands for the last pasture that any tab opened, so reloading it can bring up a different one, though nothing is lost. Changing it would stop that, but a bookmark would then always open the same pasture.
+- **Should Start over ask in an unfinished game too?** Undo brings that game back, but only until the page is reloaded, another pasture is opened or another tab moves.
+- **Should a hint erase only the wrong one of a cell's two marks?** It says "A mark is wrong", and then erases both, as Erase does.
+- **Should every pasture call for a thinner-or-thicker hint?** Four don't: 4-54044, 4-59030, 4-62255 and 4-74364. Changing them would change what their links open.
+- **Should a damaged journal be salvaged?** If any part can't be read, every pasture starts afresh without a word, and the old text is kept under `journal.unread`. The page never writes such a journal itself.
+
 ## How to play
 
 - **Pick a cell and write a number.** An empty cell's small numbers are what its row, its column and your marks still allow.
@@ -28,16 +36,17 @@ Proved:
 - A hint forces cells thinner or thicker only when the patch has no room left on the other side.
 - Whatever a hint deduces is true of the answer, and is new: it writes in an empty cell, or marks undecided ones. Hint points to a wrong note just when there is one.
 - There's a hint until the pasture is won, whatever you've played.
-- Following a hint changes the cells that it pointed to, in the way that it said, and no others. Each one brings the end nearer, so following them wins.
+- Following a hint changes the cells that it pointed to, and no others. It writes the number or makes the marks that it gave, or erases the cell as Erase would. Each one brings the end nearer, so following them wins.
 - An empty cell's options are just what its row, its column and your marks allow. While your notes are right, they include its real thickness, so it's never tinted to the wrong side.
-- The cells that are flagged as repeated, or as having no options, are just those that are. While your notes are right, no cell or patch is flagged.
+- The cells that are flagged as repeated, or as having no options, are just those that are. A patch is flagged just when more than half of its cells are sure to be below its hoofprint, or above it. While your notes are right, no cell or patch is flagged.
 - A pasture has exactly one answer. What's proved is that a puzzle which the hints can finish has no second one.
 - The game is won just when the grid is full and keeps the rules.
-- Writing and erasing do what they say, and no move changes another cell. No move, Undo or saved game can change a given number.
+- Writing, marking and erasing do what they say, and no move changes another cell. No move, Undo or saved game can change a given number.
 - The journal's entry for an unfinished game puts its notes back on the same pasture, and a solved one's comes back solved.
+- Saving a move replaces only the entry that the tab says it last saw, and never a solved one. The one call that clears a solved entry is only made after a yes to a question.
 - The digging spots are exactly the thinnest cells.
 
-These proofs are about the values in rules/ and journal.stet. They stop before anything is painted, put into words or stored. Most are about calls that return, so they don't rule out a panic, though asking for a hint is proved not to.
+But for that question, these proofs are about the values in rules/ and journal.stet. They stop before anything is painted, put into words or stored. Most are about calls that return, so they don't rule out a panic. Working out a hint is proved not to panic, though counting it and showing it aren't.
 
 Checked as a pasture is made, which panics otherwise:
 
@@ -46,19 +55,22 @@ Checked as a pasture is made, which panics otherwise:
 
 Only tested:
 
-- Making a pasture succeeds. Its patches cover each cell once, and are each in one piece.
+- Making a pasture succeeds. Its patches cover each cell once, and are each in one piece. The tests try a sample. All 399,996 pastures have been made once, in a native build, which checked all of that but their being in one piece.
 - A number goes on giving the same pasture. One of each size is written out in full, and 25 of each size are pinned by a checksum.
-- A mark goes on and comes off as it should, and a patch with too many cells on one side is flagged.
 - The hint on show is the one that the game would give now, which the proof about following it needs. session.stet has that as a `tested claim`.
 - What's painted. On one pasture of each size, tests read the pixels for the patches, hoofprints, numbers and options, for the tints and dots at every threshold, and for where the herd digs. Hints' rings, marks and red warnings are read back on one or two sizes.
-- What the page says and stores, Undo, and tabs that share a pasture. Random play in each size is compared with a plain model.
+- What the page says and stores, and Undo. Random play in each size is compared with a plain model.
+- Tabs that share a pasture, including that a tab names the right entry when it saves, and catches up on saves that it slept through.
+- A cell that has the keyboard's focus is the selected one.
 
 ## Choices that the brief left open
 
 - The threshold sits between two thicknesses, as at 2½, so no cell is level with it.
 - A few numbers are given, since these hints have nothing to count from on an empty grid.
 - Only a full patch gives a thinner-or-thicker hint. The other hints write a number: a cell's last option, the only place for a number in a row or column, or the only place for a hoofprint's own value. You may count along a row too, but no pasture needs it.
-- Starting a solved pasture over takes away its tick, and resets its count of hints.
+- Starting a solved pasture over asks first, since it takes away its tick and resets its count of hints.
+- Tabs in the same pasture share one game. Another tab's move empties this one's Undo. If a tab has missed a save in its pasture, its next move is dropped, and it shows the saved game.
+- If a save fails, the page says so and play goes on. If another tab saves meanwhile, this one can't save again until it's reloaded, which loses its unsaved moves. A browser that's killed can lose its last minute of saves.
 - The scene is the same in light and dark mode, and stands still for someone who asks for less motion.
 
 ## The code

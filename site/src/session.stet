@@ -16,7 +16,7 @@ data Snapshot { notes: List<Note>, selected: Cell }
 live saved = storage.slot("journal", Journal(), on.outside_change: catch_up())
 pub live journal = @saved.value
 
-// An address that names no pasture stands for the one that was last played before the page opened.
+// An address that names no pasture stands for the last one that any tab opened before this page.
 var landing = @journal.latest()
 live addressed = PastureId.parse(router.query("pasture") else "") else @landing
 

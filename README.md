@@ -9,14 +9,6 @@ It's a web page, written in Stet and drawn on 2D canvases. Stet's pages are expe
     stet prove
     stet release        # writes the site to site/dist
 
-## Open questions
-
-- **Should `/` turn into its pasture's own address?** It stands for the last pasture that any tab opened, so reloading it can bring up a different one, though nothing is lost. Changing it would stop that, but a bookmark would then always open the same pasture.
-- **Should Start over ask in an unfinished game too?** Undo brings that game back, but only until the page is reloaded, another pasture is opened or another tab moves.
-- **Should a hint erase only the wrong one of a cell's two marks?** It says "A mark is wrong", and then erases both, as Erase does.
-- **Should every pasture call for a thinner-or-thicker hint?** Four don't: 4-54044, 4-59030, 4-62255 and 4-74364. Changing them would change what their links open.
-- **Should a damaged journal be salvaged?** If any part can't be read, every pasture starts afresh without a word, and the old text is kept under `journal.unread`. The page never writes such a journal itself.
-
 ## How to play
 
 - **Pick a cell and write a number.** An empty cell's small numbers are what its row, its column and your marks still allow.
@@ -68,6 +60,8 @@ Only tested:
 - The threshold sits between two thicknesses, as at 2½, so no cell is level with it.
 - A few numbers are given, since these hints have nothing to count from on an empty grid.
 - Only a full patch gives a thinner-or-thicker hint. The other hints write a number: a cell's last option, the only place for a number in a row or column, or the only place for a hoofprint's own value. You may count along a row too, but no pasture needs it.
+- A pasture needn't call for a thinner-or-thicker hint. Four don't: 4-54044, 4-59030, 4-62255 and 4-74364. They stay, so that their links open what they always have.
+- `/` stands for the last pasture that any tab opened. So reloading it can bring up a different one, though nothing is lost.
 - Starting a solved pasture over asks first, since it takes away its tick and resets its count of hints.
 - Tabs in the same pasture share one game. Another tab's move empties this one's Undo. If a tab has missed a save in its pasture, its next move is dropped, and it shows the saved game.
 - If a save fails, the page says so and play goes on. If another tab saves meanwhile, this one can't save again until it's reloaded, which loses its unsaved moves. A browser that's killed can lose its last minute of saves.

@@ -8,6 +8,7 @@
 //     c c d d     4 3 2 1     c: 3
 //     c d d d     2 1 4 3     d: 2
 import test_tabs { BrowserTab, css }
+import ./rules/median { Side }
 
 pub fn cell(row: Int, column: Int) -> Text {
   css(".cells [aria-label^='row {row}, column {column};']")
@@ -16,6 +17,12 @@ pub fn cell(row: Int, column: Int) -> Text {
 pub fn write(tab: BrowserTab, row: Int, column: Int, number: Int) {
   tab.click(cell(row, column))
   tab.click("Write {number}")
+}
+
+pub fn mark(tab: BrowserTab, row: Int, column: Int, side: Side, threshold: Int) {
+  tab.click(cell(row, column))
+  tab.type("Threshold", "{threshold}")
+  tab.click("Mark {side.name} than {threshold}½")
 }
 
 // What a screen reader says is in a cell, such as "written 3" or "could be 1 2".

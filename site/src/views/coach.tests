@@ -1,7 +1,7 @@
 import test_tabs { css, open_tab }
 import ../onlooker { open_board }
 import ../picture/colors
-import ../player { cell, contents, paint_at, write }
+import ../player { cell, contents, mark, paint_at, write }
 import ../rules/game { Game }
 import ../rules/pasture { numbered }
 import ../rules/sketch { pinned_number }
@@ -100,7 +100,40 @@ test "a hint points out a wrong number, and then the wrong mark under it" {
   expect tab.texts(css(".advice")) == ["The 1 in row 2, column 4 is wrong."]
   tab.click("Erase it")
   tab.click("Hint")
-  expect tab.texts(css(".advice")) == ["A mark in row 2, column 4 is wrong."]
+  expect tab.texts(css(".advice")) == ["The mark “thinner than 2½” in row 2, column 4 is wrong."]
+}
+
+test "a hint names the wrong one of two marks, and takes off that one alone" {
+  board = open_board(4)
+  tab = board.tab
+  mark(tab, 1, 3, :thicker, 1)
+  mark(tab, 1, 3, :thinner, 2)
+  tab.click("Hint")
+  expect tab.texts(css(".advice")) == ["The mark “thinner than 2½” in row 1, column 3 is wrong."]
+  expect board.showing(colors.clash, 50.0, 96.0) == board.grid_of([2])
+  expect board.showing(colors.hint, 25.0, 41.0) == board.grid_of([])
+  tab.click("Erase it")
+  expect contents(tab, 1, 3) == "could be 2 3" and board.mark(2) == ">1"
+  tab.click("Undo")
+  expect contents(tab, 1, 3) == "could be 2"
+  tab.click("Erase")
+  expect contents(tab, 1, 3) == "could be 1 2 3"
+}
+
+test "a right mark outlasts the hints about the wrong number and the wrong mark in its cell" {
+  tab = open_tab("/")
+  mark(tab, 2, 3, :thicker, 1)
+  mark(tab, 2, 3, :thinner, 3)
+  write(tab, 2, 3, 2)
+  tab.click("Hint")
+  expect tab.texts(css(".advice")) == ["The 2 in row 2, column 3 is wrong."]
+  tab.click("Erase it")
+  expect contents(tab, 2, 3) == "could be 2 3"
+  tab.click("Hint")
+  said = tab.texts(css(".advice"))
+  tab.click("Erase it")
+  expect contents(tab, 2, 3) == "could be 1 2 3"
+  expect said == ["The mark “thicker than 1½” in row 2, column 3 is wrong."]
 }
 
 test "H shows a hint and then follows it, but not while it's held down" {

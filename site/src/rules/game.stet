@@ -169,6 +169,12 @@ pub fn Game.follow(edit self, advice: Advice) {
     work_left(@notes, @pasture.answer) < work_left(old @notes, @pasture.answer)
   }
 
+  claim if is_current {
+    every cell in 0..@notes.size {
+      keeps_good_work(old @notes[cell], @notes[cell], @pasture.answer[cell])
+    }
+  }
+
   match advice {
     :rub_out(cell) => @play(cell, :erase)
     :deduce(hint) => {
@@ -179,6 +185,13 @@ pub fn Game.follow(edit self, advice: Advice) {
   }
 
   proof advice_helps(old self, advice, @notes)
+}
+
+// A right number is still there, and a right mark is at least as tight, even one under a number.
+spec fn keeps_good_work(before: Note, after: Note, truth: Int) -> Bool {
+  (before.written != truth or after.written == truth)
+    and (before.least > truth or after.least >= before.least)
+    and (before.most < truth or after.most <= before.most)
 }
 
 // The game is won by any full grid that keeps the rules, and by nothing else.

@@ -14,7 +14,7 @@ It's a web page, written in Stet and drawn on 2D canvases. Stet's pages are expe
 - **Pick a cell and write a number.** An empty cell's small numbers are what its row, its column and your marks still allow.
 - **Slide the threshold.** Cells that are sure to be thinner turn yellow, thicker ones blue, and undecided ones stay white.
 - **Count.** Fewer than half of a patch can be across the threshold from its hoofprint. The dots beside the hoofprint fill as that room is taken. Once it's gone, mark the rest thinner or thicker.
-- **Hint** explains one step and lets you take it. If you've made a mistake, it points to that first.
+- **Hint** explains one step and lets you take it. If you've made a mistake, it names the wrong number or mark first, and offers to erase just that.
 
 There are numbered pastures in four sizes, from 4×4 to 7×7. An address such as `?pasture=6-12` is the same pasture for everyone, and your progress in each is kept in the browser. "How to play" lists the keys.
 
@@ -28,7 +28,8 @@ Proved:
 - A hint forces cells thinner or thicker only when the patch has no room left on the other side.
 - Whatever a hint deduces is true of the answer, and is new: it writes in an empty cell, or marks undecided ones. Hint points to a wrong note just when there is one.
 - There's a hint until the pasture is won, whatever you've played.
-- Following a hint changes the cells that it pointed to, and no others. It writes the number or makes the marks that it gave, or erases the cell as Erase would. Each one brings the end nearer, so following them wins.
+- Following a hint changes the cells that it pointed to, and no others. It writes the number or makes the marks that it gave, or takes off the wrong number or the wrong mark that it pointed to. Each one brings the end nearer, so following them wins.
+- Following a hint never takes away a right number or loosens a right mark.
 - An empty cell's options are just what its row, its column and your marks allow. While your notes are right, they include its real thickness, so it's never tinted to the wrong side.
 - The cells that are flagged as repeated, or as having no options, are just those that are. A patch is flagged just when more than half of its cells are sure to be below its hoofprint, or above it. While your notes are right, no cell or patch is flagged.
 - A pasture has exactly one answer. What's proved is that a puzzle which the hints can finish has no second one.

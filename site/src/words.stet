@@ -61,8 +61,13 @@ pub fn warning(clashes: Clashes) -> Text? {
 
 pub fn explain(advice: Advice, game: Game) -> Text {
   match advice {
-    :rub_out(cell) => {
-      what = if game.notes[cell].written is some(number) { "The {number}" } else { "A mark" }
+    :rub_out(cell, mistake) => {
+      what = match mistake {
+        :number(number) => "The {number}"
+        :mark(:thinner) => "The mark “thinner than {half(game.notes[cell].most)}”"
+        :mark(:thicker) => "The mark “thicker than {half(game.notes[cell].least - 1)}”"
+      }
+
       "{what} in {cell_name(cell, game.width())} is wrong."
     }
     :deduce(:place(placing)) => explain_placing(placing, game.width())
@@ -94,7 +99,7 @@ fn explain_forcing(forcing: Forcing) -> Text {
 // What the button that follows the advice says.
 pub fn offer(advice: Advice) -> Text {
   match advice {
-    :rub_out(_) => "Erase it"
+    :rub_out(_, _) => "Erase it"
     :deduce(:place(placing)) => "Write the {placing.thickness}"
     :deduce(:force(forcing)) =>
       "Mark {if forcing.cells.size == 1 { "it" } else { "them" }} {forcing.side.name}"

@@ -1,4 +1,5 @@
 import ./rules/grid { Line }
+import ./rules/pasture { numbered }
 
 test "marks are written as limits" {
   expect marks(Note {}) == ""
@@ -30,4 +31,15 @@ test "a hint about a patch of five counts two cells across" {
   expect explain_forcing(Forcing { patch, threshold: 2, side: :thinner, cells: [5] })
     == "The middle value, 2, is thinner than 2½. So at most 2 of these 5 cells can be thicker. "
       + "2 already are, so the ringed cell must be thinner."
+}
+
+test "a wrong mark is named as it was made, on either side of every threshold" {
+  var game = Game(numbered(7, 1))
+  threshold = Threshold(each(1..7))
+
+  // In the answer, cell 3 is a 1 and cell 6 is a 7.
+  (cell, side) = each((3, Side.thicker), (6, Side.thinner))
+  game.play(cell, :mark(side, threshold))
+  expect explain(game.advice() else panic("there's a hint"), game)
+    == "The mark “{side.name} than {threshold}½” in row 1, column {cell + 1} is wrong."
 }

@@ -68,8 +68,8 @@ fn paint_selection(pen: CanvasRenderingContext2D, cell: Cell, width: Width) {
 // Outlines the cells that a hint reasons about, and rings those that it would change.
 fn paint_advice(pen: CanvasRenderingContext2D, advice: Advice, width: Width) {
   trace_rounded(pen, corners(advice.grounds(width), width, slab_inset), slab_radius)
-  stroke_with(pen, if advice is :rub_out(_) { colors.clash } else { colors.hint }, 5.5)
-  if advice is :rub_out(_) { return }
+  stroke_with(pen, if advice is :rub_out(_, _) { colors.clash } else { colors.hint }, 5.5)
+  if advice is :rub_out(_, _) { return }
 
   for cell in advice.cells() {
     at = top_left(cell, width)

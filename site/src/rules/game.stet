@@ -2,19 +2,19 @@
 import ./grid { Cell, Width, all_cells }
 import ./hints { Hint, next_hint }
 import ./median { Side, Threshold }
-import ./notes { Note, all_options, first_notes, keeps_givens }
+import ./notes { Mistake, Note, all_options, first_notes, keeps_givens }
 import ./pasture { Pasture }
 import ./puzzle { Puzzle }
 import ./solver
 import ./work { advice_helps, work_left }
 
 // Hints reason from the notes, so a wrong note has to go before there can be one.
-pub type Advice = rub_out(Cell) | deduce(Hint)
+pub type Advice = rub_out(Cell, Mistake) | deduce(Hint)
 
 // The cells that following the advice would change.
 pub fn Advice.cells(self) -> List<Cell> {
   match self {
-    :rub_out(cell) => [cell]
+    :rub_out(cell, _) => [cell]
     :deduce(:place(placing)) => [placing.cell]
     :deduce(:force(forcing)) => forcing.cells
   }
@@ -29,15 +29,15 @@ pub fn Advice.grounds(self, width: Width) -> List<Cell> {
       :only_place_for_hoofprint(patch) => patch.cells
       :last_option => [placing.cell]
     }
-    :rub_out(cell) => [cell]
+    :rub_out(cell, _) => [cell]
   }
 }
 
 // What a cell's note is to be once the advice has been followed.
 pub spec fn Advice.effect_on(self, cell: Cell, note: Note) -> Note {
   match self {
-    :rub_out(wrong) if cell == wrong => rubbed_out(note)
-    :rub_out(_) => note
+    :rub_out(wrong, mistake) if cell == wrong => note.without(mistake)
+    :rub_out(_, _) => note
     :deduce(hint) => hint.effect_on(cell, note)
   }
 }
@@ -130,12 +130,17 @@ pub fn Game.advice(self) -> Advice? {
       and hint.is_new(@notes)
   }
 
-  claim (result is some(:rub_out(_))) == not notes.agree_with(@notes, @pasture.answer)
+  claim (result is some(:rub_out(_, _))) == not notes.agree_with(@notes, @pasture.answer)
 
-  claim if result is some(:rub_out(cell)) { not @notes[cell].allows(@pasture.answer[cell]) }
+  claim if result is some(:rub_out(cell, mistake)) {
+    not @notes[cell].allows(@pasture.answer[cell])
+      and @notes[cell].mistake(@pasture.answer[cell]) == mistake
+  }
 
   for cell in 0..@notes.size {
-    if not @notes[cell].allows(@pasture.answer[cell]) { return :rub_out(cell) }
+    if @notes[cell].mistake(@pasture.answer[cell]) is some(mistake) {
+      return :rub_out(cell, mistake)
+    }
   }
 
   hint = try next_hint(@pasture.puzzle, @notes)
@@ -176,7 +181,9 @@ pub fn Game.follow(edit self, advice: Advice) {
   }
 
   match advice {
-    :rub_out(cell) => @play(cell, :erase)
+    :rub_out(cell, mistake) => if not @is_given(cell) {
+      @notes[cell] = @notes[cell].without(mistake)
+    }
     :deduce(hint) => {
       var notes = @notes
       hint.apply(edit notes)

@@ -41,8 +41,13 @@ test "making the same mark twice takes it off" {
 
 test "a wrong number or a wrong mark is pointed out before any hint" {
   var game = first_game()
-  game.play(10, each(Move.write(3), Move.mark(:thicker, 2)))
-  expect game.advice() == :rub_out(10)
+  (move, mistake) = each(
+    (Move.write(3), Mistake.number(3)),
+    (Move.mark(:thicker, 2), Mistake.mark(:thicker)),
+    (Move.mark(:thinner, 1), Mistake.mark(:thinner)),
+  )
+  game.play(10, move)
+  expect game.advice() == :rub_out(10, mistake)
 }
 
 test "following the advice wins, whatever was played before" (

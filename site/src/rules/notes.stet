@@ -74,8 +74,35 @@ pub fn Note.toggled(self, side: Side, threshold: Threshold) -> Note {
     }
   }
 
-  if not @has_mark(side, threshold) { return @marked(side, threshold) }
+  if @has_mark(side, threshold) { @unmarked(side) } else { @marked(side, threshold) }
+}
+
+fn Note.unmarked(self, side: Side) -> Note {
   if side == :thinner { Note { ..self, most: thickest } } else { Note { ..self, least: thinnest } }
+}
+
+// The part of a note that's wrong.
+pub type Mistake = number(Int) | mark(Side)
+
+pub fn Note.mistake(self, truth: Int) -> Mistake? {
+  claim (result is none) == @allows(truth)
+  claim if result is some(:number(number)) { @written == number }
+  claim if result is some(:mark(side)) {
+    @written is none and every threshold: Threshold {
+      if @has_mark(side, threshold) { side_of(truth, threshold) != side }
+    }
+  }
+
+  if @allows(truth) { return none }
+  if @written is some(number) { return :number(number) }
+  :mark(if truth < @least { :thicker } else { :thinner })
+}
+
+pub fn Note.without(self, mistake: Mistake) -> Note {
+  match mistake {
+    :number(_) => Note { ..self, written: none }
+    :mark(side) => @unmarked(side)
+  }
 }
 
 pub fn first_notes(puzzle: Puzzle) -> List<Note> {

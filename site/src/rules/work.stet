@@ -10,14 +10,15 @@ pub spec fn work_left(notes: [Note], answer: [Int]) -> Int {
   work_in(notes[0], answer[0]) + work_left(notes[1..], answer[1..])
 }
 
-// A wrong number has to be erased, and then any wrong marks. After that each mark rules out a
+// A wrong number has to be erased, and then each wrong mark. After that each mark rules out a
 // thickness, until the right number is written.
 spec fn work_in(note: Note, truth: Int) -> Int {
   if note.written is some(number) {
     return if number == truth { 0 } else { 10 }
   }
 
-  if note.allows(truth) { 1 + max(0, min(note.most, 7) - max(note.least, 1)) } else { 9 }
+  if note.allows(truth) { return 1 + max(0, min(note.most, 7) - max(note.least, 1)) }
+  if note.most < truth < note.least { 9 } else { 8 }
 }
 
 pub proof fn advice_helps(game: Game, advice: Advice, after: [Note]) {

@@ -98,6 +98,23 @@ test "a damaged journal gives a fresh game" {
   expect contents(tab, 1, 1) == "could be 1 3"
 }
 
+const unread_notice = "Your saved progress couldn't be read, so the pastures start afresh."
+
+test "an unreadable journal gets a notice on that visit alone, and play goes on" {
+  tab = open_blank_tab()
+  tab.store(:local, "journal", "not JSON")
+  tab.visit("/")
+  expect tab.is_visible(unread_notice) and contents(tab, 1, 1) == "could be 1 3"
+  expect tab.stored(:local, "journal.unread") == "not JSON"
+  write(tab, 1, 1, 1)
+  expect tab.is_visible(unread_notice)
+  tab.reload()
+  expect contents(tab, 1, 1) == "written 1" and not tab.is_visible(unread_notice)
+  expect tab.stored(:local, "journal.unread") == "not JSON"
+}
+
+test "a first visit has no notice" { expect not open_tab("/").is_visible(unread_notice) }
+
 test "the game goes on when nothing can be saved" {
   tab = open_tab("/")
   tab.set_storage_full(true)

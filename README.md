@@ -65,6 +65,7 @@ Only tested:
 - `/` stands for the last pasture that any tab opened. So reloading it can bring up a different one, though nothing is lost.
 - Starting a solved pasture over asks first, since it takes away its tick and resets its count of hints.
 - Tabs in the same pasture share one game. Another tab's move empties this one's Undo. If a tab has missed a save in its pasture, its next move is dropped, and it shows the saved game.
+- If any part of the journal can't be read, every pasture starts afresh, and nothing is salvaged. The old text is kept under `journal.unread`, and a notice says what happened until it's dismissed or the page is reloaded. A tab that's already open keeps the game on its board.
 - If a save fails, the page says so and play goes on. If another tab saves meanwhile, this one can't save again until it's reloaded, which loses its unsaved moves. A browser that's killed can lose its last minute of saves.
 - The scene is the same in light and dark mode, and stands still for someone who asks for less motion.
 
@@ -76,4 +77,4 @@ Saved games and links name a pasture by its number, so a change to the generator
 
 onlooker.tests reads digits from the canvas by their likeness to small pictures of them. It has been tried with DejaVu Sans and Liberation Sans, so a machine with a very different font may need other pictures.
 
-The page uses Stet's look, icons, dialog, shortcuts and undo. It leaves out tabs, since the size buttons go to another address and not to a panel; toasts, since a hint or a warning has to stay beside the board for as long as it applies; and tooltips, since the controls say what they do.
+The page uses Stet's look, icons, dialog, toasts, shortcuts and undo. It leaves out tabs, since the size buttons go to another address and not to a panel, and tooltips, since the controls say what they do. A hint or a warning about the grid isn't a toast, since it has to stay beside the board for as long as it applies.

@@ -51,6 +51,9 @@ main > header p { margin: 0.25rem 0 0 }
 
 .corner { grid-area: corner; justify-self: end; padding-top: 1rem }
 
+/* A notice lies over the title, where it hides neither the board nor any button. */
+.toasts { --toasts-inset: 0 auto auto 0.375rem; max-width: calc(100vw - 3.5rem) }
+
 /* The middle card takes up the slack, so the one below stays put as its words change. */
 .panel { grid-area: panel; display: grid; grid-template-columns: minmax(0, 1fr); gap: 0.75rem }
 .panel:has(.coach) { grid-template-rows: auto 1fr auto; min-height: min(var(--board), 38rem) }

@@ -1,4 +1,5 @@
 import widgets/dialog
+import widgets/toasts
 import ./journal { Journal }
 import ./keyboard
 import ./session
@@ -27,5 +28,6 @@ view Page() {
       <Picker/>
     </div>
     <dialog.ConfirmDialog/>
+    <toasts.ToastList/>
   </main>
 }

@@ -3,6 +3,7 @@ import router
 import storage
 import extra/undo
 import widgets/dialog
+import widgets/toasts
 import ./journal as journals { Entry, Journal, PastureId }
 import ./rules/clashes { find_clashes }
 import ./rules/game { Advice, Game, Move }
@@ -32,6 +33,8 @@ pub var advice: Advice? = none
 // This pasture's entry in the journal, as this tab last read or saved it.
 var seen = @journal.entry(@id)
 
+var was_unreadable = false
+
 var history = undo.History<Snapshot>.new()
 
 pub live width = @game.width()
@@ -51,12 +54,22 @@ tested claim @advice is none or @advice == @game.advice()
 tested claim @game.width() == @id.width
 tested claim 0 <= @selected < @game.notes.size and @threshold < @game.width()
 
+task tell_of_damage {
+  run while @saved.is_unreadable or @was_unreadable
+
+  toasts.show(
+    "Your saved progress couldn't be read, so the pastures start afresh.",
+    kind: :warning,
+    duration: 0s,
+  )
+}
+
 task follow_address {
   restart on @addressed
 
   opened = @addressed
   if opened != @id { open(opened) }
-  @saved.change(it => it.visit(opened))
+  change_journal(it => it.visit(opened))
 }
 
 // A tab that's frozen, or in the back/forward cache, isn't told what other tabs save.
@@ -130,7 +143,7 @@ action ask_to_forget_win(solved: PastureId) {
   )
 
   if not is_agreed { return }
-  @saved.change(it => it.forget_win(solved))
+  change_journal(it => it.forget_win(solved))
   open(solved)
 }
 
@@ -181,7 +194,14 @@ fn first_threshold(shown: Game) -> Threshold {
 // If another tab has played here unnoticed, its game stands and this tab's move is dropped.
 fn save() {
   (played, before, after) = (@id, @seen, Entry.of(@game, @hints_used))
-  if @saved.change(it => it.record(played, before, after)) { @seen = after } else { catch_up() }
+  if change_journal(it => it.record(played, before, after)) { @seen = after } else { catch_up() }
+}
+
+// A change replaces a damaged journal, so this is the last chance to notice one.
+fn change_journal<R: Owned>(make_change: pure fn(edit Journal) -> R) -> R {
+  @saved.read_again()
+  if @saved.is_unreadable { @was_unreadable = true }
+  @saved.change(make_change)
 }
 
 // Takes in what another tab has done in this pasture.

@@ -61,14 +61,34 @@ test "a solved pasture is ticked off, and leads to the next" {
   expect tab.address() == "/?pasture=5-1" and tab.count(css(".trail .solved")) == 0
 }
 
-test "starting over halfway can be undone" {
+test "starting over halfway asks first, and can be undone" {
   tab = open_tab("/")
   expect tab.is_disabled("Start over")
   write(tab, 1, 1, 1)
   tab.click("Start over")
+  expect tab.has_text(css("dialog"), "Your numbers and marks will go.")
+  tab.click("Keep it")
+  expect contents(tab, 1, 1) == "written 1"
+  tab.click("Start over")
+  tab.reload()
+  expect contents(tab, 1, 1) == "written 1"
+  tab.click("Start over")
+  tab.click("Clear it")
   expect contents(tab, 1, 1) == "could be 1 3"
   tab.click("Undo")
   expect contents(tab, 1, 1) == "written 1"
+}
+
+test "agreeing to start over spares a game that another tab has added to meanwhile" {
+  (first, second) = (open_tab("/"), open_tab("/"))
+  write(first, 1, 1, 1)
+  first.click("Start over")
+  write(second, 2, 2, 2)
+  first.click("Clear it")
+  for tab in [first, second, first, second] {
+    expect [contents(tab, 1, 1), contents(tab, 2, 2)] == ["written 1", "written 2"]
+    tab.reload()
+  }
 }
 
 test "two tabs in one pasture share their moves, and neither can undo the other's" {

@@ -2,6 +2,7 @@ import widgets/dialog
 import widgets/toasts
 import ./journal { Journal }
 import ./keyboard
+import ./rules/game { Game }
 import ./session
 import ./views/backdrop { Backdrop }
 import ./views/coach { Coach }
@@ -11,7 +12,8 @@ import ./views/help { Help }
 import ./views/picker { Picker }
 import ./views/field { Field }
 
-// Undo can't bring a win back, so it only goes once the player has agreed to that.
+// Undo doesn't last, and can't bring a win back, so a game only goes once the player has agreed.
+claim before Game.clear() { dialog.confirm returned true }
 claim before Journal.forget_win(_) { dialog.confirm returned true }
 
 view Page() {

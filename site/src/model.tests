@@ -12,7 +12,7 @@ import ./words
 
 with test_tabs
 
-type Step = write | mark | erase | hint | follow | undo | redo | start_over | reload | other_size
+type Step = write | mark | erase | hint | follow | undo | redo | start_over | keep_it | reload | other_size
 
 // The usual steps come up more often.
 const steps =
@@ -91,10 +91,12 @@ fn take_step(tab: BrowserTab, edit sitting: Sitting, step: Step, edit rng: Rng) 
       sitting.past.push(replace(edit sitting.game, later))
       sitting.shown = none
     }
-    :start_over => {
+    :start_over | :keep_it => {
       fresh = Game(sitting.game.pasture)
-      if sitting.game != fresh { tab.click("Start over") }
-      sitting.change_to(fresh)
+      if sitting.game == fresh { return }
+      tab.click("Start over")
+      tab.click(if step == :start_over { "Clear it" } else { "Keep it" })
+      if step == :start_over { sitting.change_to(fresh) }
     }
     :reload => {
       tab.reload()

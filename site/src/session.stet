@@ -126,7 +126,7 @@ pub fn start_over() {
     ask_to_forget_win(@id)
   } else {
     before = snapshot()
-    @game.restore(first_notes(@game.pasture.puzzle))
+    @game.clear()
     finish_step(before)
   }
 }

@@ -370,3 +370,57 @@ test "Back withdraws the question about a win, and clears neither pasture" {
   tab.forward()
   expect tab.texts(css(".trail .solved")) == ["1"]
 }
+
+test "a yes to Start over clears the game just if no note has changed since the question" {
+  set_time_limit(120s)
+
+  // These are pressed in the other tab, whose selection is on the 1.
+  (keys, is_heard, expected) = each(
+    ("3", true, "written 3"),
+    ("3", false, "written 3"),
+    ("down s", true, "written 1"),
+    ("down s", false, "written 1"),
+    ("h h", true, "written 1"),
+    ("3 ctrl+z", true, "written 1"),
+    ("h", true, "could be 1 3"),
+    ("h", false, "could be 1 3"),
+  )
+  (asking, other) = (open_tab("/"), open_tab("/", browser: if is_heard { "tab" } else { "other" }))
+  for tab in [asking, other] { write(tab, 1, 1, 1) }
+  asking.click("Start over")
+  for key in keys.words() { other.press(key) }
+  stored = other.stored(:local, "journal")
+  if not is_heard { miss_what_was_saved(asking, other) }
+  asking.click("Clear it")
+
+  is_spared = keys != "h"
+  expect contents(asking, 1, 1) == expected
+  expect (asking.stored(:local, "journal") == stored) == is_spared
+  expect asking.is_visible("The game has changed, so it wasn't cleared.") == is_spared
+}
+
+test "agreeing to clear a win spares one that another tab has earned since" {
+  (first, second) = (open_tab("/"), open_tab("/"))
+  solve_first_pasture(first)
+  wait(100ms)
+  for tab in [first, second] { tab.click("Start over") }
+  second.click("Clear it")
+  solve_first_pasture(second)
+  first.click("Clear it")
+  first.reload()
+  expect first.texts(css(".trail .solved")) == ["1"]
+}
+
+test "no key plays behind the question, and Back withdraws it without clearing either game" {
+  tab = open_tab("/?pasture=5-1")
+  write(tab, 1, 1, 2)
+  tab.click("4×4")
+  write(tab, 1, 1, 1)
+  tab.click("Start over")
+  for key in ["3", "h", "h"] { tab.press(key) }
+  expect tab.is_visible("Clear it")
+  tab.back()
+  expect not tab.is_visible("Clear it") and contents(tab, 1, 1) == "written 2"
+  tab.forward()
+  expect contents(tab, 1, 1) == "written 1"
+}

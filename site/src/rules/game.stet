@@ -87,6 +87,13 @@ pub fn Game.restore(edit self, take notes: List<Note>) {
   if are_in_range and keeps_givens(notes, @pasture.puzzle) { @notes = notes }
 }
 
+pub fn Game.clear(edit self) {
+  claim @pasture == old @pasture
+  claim every cell, note in @notes { note == Note { written: @pasture.puzzle.givens[cell] } }
+
+  @notes = first_notes(@pasture.puzzle)
+}
+
 // Does nothing to a given cell, or with a number that's too large for the pasture.
 pub fn Game.play(edit self, cell: Cell, move: Move) {
   spec is_free = old @pasture.puzzle.givens.get(cell) is some(none)

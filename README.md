@@ -36,7 +36,8 @@ Proved:
 - The game is won just when the grid is full and keeps the rules.
 - Writing, marking and erasing do what they say, and no move changes another cell. No move, Undo or saved game can change a given number.
 - The journal's entry for an unfinished game puts its notes back on the same pasture, and a solved one's comes back solved.
-- Saving a move replaces only the entry that the tab says it last saw, and never a solved one. The one call that clears a solved entry is only made after a yes to a question.
+- Saving a move replaces only the entry that the tab says it last saw, and never a solved one.
+- The two calls that Start over clears with, one for an unfinished game and one for a solved entry, are only made after a yes to a question.
 - The digging spots are exactly the thinnest cells.
 
 But for that question, these proofs are about the values in rules/ and journal.stet. They stop before anything is painted, put into words or stored. Most are about calls that return, so they don't rule out a panic. Working out a hint is proved not to panic, though counting it and showing it aren't.
@@ -54,6 +55,7 @@ Only tested:
 - What's painted. On one pasture of each size, tests read the pixels for the patches, hoofprints, numbers and options, for the tints and dots at every threshold, and for where the herd digs. Hints' rings, marks and red warnings are read back on one or two sizes.
 - What the page says and stores, and Undo. Random play in each size is compared with a plain model.
 - Tabs that share a pasture, including that a tab names the right entry when it saves, and catches up on saves that it slept through.
+- A yes to Start over clears only the game that it was asked about.
 - A cell that has the keyboard's focus is the selected one.
 
 ## Choices that the brief left open
@@ -63,7 +65,7 @@ Only tested:
 - Only a full patch gives a thinner-or-thicker hint. The other hints write a number: a cell's last option, the only place for a number in a row or column, or the only place for a hoofprint's own value. You may count along a row too, but no pasture needs it.
 - A pasture needn't call for a thinner-or-thicker hint. Four don't: 4-54044, 4-59030, 4-62255 and 4-74364. They stay, so that their links open what they always have.
 - `/` stands for the last pasture that any tab opened. So reloading it can bring up a different one, though nothing is lost.
-- Starting a solved pasture over asks first, since it takes away its tick and resets its count of hints.
+- Start over always asks first. An unfinished game keeps its count of hints, and Undo brings back its numbers and marks. A solved one loses its tick and its count for good. If the game changes behind the question, even if it's changed back, a yes clears nothing, and the page says so.
 - Tabs in the same pasture share one game. Another tab's move empties this one's Undo. If a tab has missed a save in its pasture, its next move is dropped, and it shows the saved game.
 - If any part of the journal can't be read, every pasture starts afresh, and nothing is salvaged. The old text is kept under `journal.unread`, and a notice says what happened until it's dismissed or the page is reloaded. A tab that's already open keeps the game on its board.
 - If a save fails, the page says so and play goes on. If another tab saves meanwhile, this one can't save again until it's reloaded, which loses its unsaved moves. A browser that's killed can lose its last minute of saves.

@@ -12,7 +12,18 @@ import ./words
 
 with test_tabs
 
-type Step = write | mark | erase | hint | follow | undo | redo | start_over | keep_it | reload | other_size
+type Step =
+  | write
+  | mark
+  | erase
+  | hint
+  | follow
+  | undo
+  | redo
+  | start_over
+  | keep_it
+  | reload
+  | other_size
 
 // The usual steps come up more often.
 const steps =

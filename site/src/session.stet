@@ -33,6 +33,10 @@ pub var advice: Advice? = none
 // This pasture's entry in the journal, as this tab last read or saved it.
 var seen = @journal.entry(@id)
 
+// Whether the game has changed since Start over last asked about it.
+var is_question_stale = false
+
+// Whether this page has saved over a journal that it couldn't read.
 var was_unreadable = false
 
 var history = undo.History<Snapshot>.new()
@@ -121,30 +125,35 @@ pub fn follow_hint() {
 }
 
 // Undo brings back a game that was cleared halfway, but not a win.
-pub fn start_over() {
-  if @is_won {
-    ask_to_forget_win(@id)
-  } else {
-    before = snapshot()
-    @game.clear()
-    finish_step(before)
-  }
-}
-
-action ask_to_forget_win(solved: PastureId) {
+pub action start_over() {
   skip if running
 
+  @is_question_stale = false
   is_agreed = await dialog.confirm(
     "Start this pasture over?",
-    detail: "It will lose its tick and its count of hints. You can't undo that.",
+    detail: if @is_won {
+      "It will lose its tick and its count of hints. You can't undo that."
+    } else {
+      "Your numbers and marks will go."
+    },
     accept: "Clear it",
     decline: "Keep it",
     is_destructive: true,
   )
 
   if not is_agreed { return }
-  change_journal(it => it.forget_win(solved))
-  open(solved)
+  @saved.read_again()
+  if @is_question_stale {
+    toasts.show("The game has changed, so it wasn't cleared.")
+  } else if @is_won {
+    solved = @id
+    change_journal(it => it.forget_win(solved))
+    open(solved)
+  } else {
+    before = snapshot()
+    @game.clear()
+    finish_step(before)
+  }
 }
 
 pub fn undo_step() {
@@ -160,10 +169,16 @@ pub fn redo_step() {
 
 fn snapshot() -> Snapshot { Snapshot { notes: @game.notes, selected: @selected } }
 
+// A hint, or the question that Start over asks, is only about the notes that it was offered for.
+fn outdate_offers() {
+  @advice = none
+  @is_question_stale = true
+}
+
 fn finish_step(before: Snapshot) {
   if @game.notes == before.notes { return }
   @history.record(before)
-  @advice = none
+  outdate_offers()
   if @is_won { @threshold = first_threshold(@game) }
   save()
 }
@@ -171,7 +186,7 @@ fn finish_step(before: Snapshot) {
 fn go_back_to(state: Snapshot) {
   @game.restore(state.notes)
   @selected = state.selected
-  @advice = none
+  outdate_offers()
   save()
 }
 
@@ -182,7 +197,7 @@ fn open(opened: PastureId) {
   @hints_used = @seen.hints_used
   @selected = 0
   @threshold = first_threshold(@game)
-  @advice = none
+  outdate_offers()
   @history.clear()
 }
 
@@ -215,6 +230,6 @@ fn catch_up() {
   // It has moved, so the history goes, or Undo would erase those moves.
   @game = entry.resume(@id)
   @history.clear()
-  @advice = none
+  outdate_offers()
   if @is_won { @threshold = first_threshold(@game) }
 }

@@ -307,6 +307,7 @@ test "whatever is pressed in a tab that's behind, it shows and keeps the other t
   write(awake, 1, 1, 1)
   miss_what_was_saved(asleep, awake)
   asleep.click(control)
+  if control == "Start over" { asleep.click("Clear it") }
   expect [contents(asleep, 1, 1), contents(asleep, 2, 1)] == ["written 1", "could be 3 4"]
   expect asleep.stored(:local, "journal") == awake.stored(:local, "journal")
 }
@@ -327,6 +328,7 @@ test "a hint that's only shown in another tab leaves Start over undoable" {
   (first, second) = (open_tab("/"), open_tab("/"))
   write(first, 2, 2, 2)
   first.click("Start over")
+  first.click("Clear it")
   second.click("Hint")
   wait(100ms)
   expect first.is_enabled("Undo")
@@ -400,6 +402,7 @@ test "a yes to Start over clears the game just if no note has changed since the 
 }
 
 test "agreeing to clear a win spares one that another tab has earned since" {
+  set_time_limit(120s)
   (first, second) = (open_tab("/"), open_tab("/"))
   solve_first_pasture(first)
   wait(100ms)

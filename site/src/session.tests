@@ -427,3 +427,26 @@ test "no key plays behind the question, and Back withdraws it without clearing e
   tab.forward()
   expect contents(tab, 1, 1) == "written 1"
 }
+
+fn open_saved_game(entry: Str) -> BrowserTab {
+  tab = open_blank_tab()
+  tab.store(:local, "journal", `{"entries":{"4-1":` + entry + "}}")
+  tab.visit("/")
+  tab
+}
+
+test "a game that was saved with a huge count of hints plays on, and the count stops at 9,999" {
+  notes = `{"written":1},{"written":4},{},{},{},{},{},{},{},{},{},{},{"written":2},{},{},{}`
+  tab = open_saved_game(`{"notes":[` + notes + `],"hints_used":9223372036854775807}`)
+  expect contents(tab, 1, 1) == "written 1"
+  tab.click("Hint")
+  expect tab.count(css(".advice")) == 1
+  solve_first_pasture(tab)
+  tab.reload()
+  expect tab.has_text(css(".finale"), "with 9,999 hints.")
+}
+
+test "a win that was saved with a negative count of hints took none" {
+  tab = open_saved_game(`{"is_solved":true,"hints_used":-3}`)
+  expect tab.has_text(css(".finale"), "without a hint.")
+}

@@ -1,5 +1,6 @@
 // What's kept in the browser: how far the player has got in each pasture.
 import json { Json }
+import ./hint_count { HintCount }
 import ./rules/game { Game }
 import ./rules/grid { Width }
 import ./rules/notes { Note }
@@ -24,10 +25,15 @@ pub fn PastureId.plus(self, steps: Int) -> PastureId? {
 }
 
 // A solved pasture needs no notes, which keeps the journal small.
-pub data Entry { notes: List<Note> = [], is_solved: Bool = false, hints_used: Int = 0 }
+pub data Entry {
+  notes: List<Note> = [],
+  is_solved: Bool = false,
+  hints_used: HintCount = HintCount(0),
+}
+
 Entry is Json
 
-pub fn Entry.of(game: Game, hints_used: Int) -> Entry {
+pub fn Entry.of(game: Game, hints_used: HintCount) -> Entry {
   claim result.is_solved == game.is_won() and result.hints_used == hints_used
   claim result.is_solved or result.notes == game.notes
 

@@ -14,11 +14,28 @@ test "a game comes back as it was left" {
     if game.advice() is some(advice) { game.follow(advice) }
   }
 
-  expect Entry.of(game, 0).resume(id).options() == game.options()
+  expect Entry.of(game, HintCount(0)).resume(id).options() == game.options()
 }
 
 test "a code opens the pasture of that size and number" {
   width: Width = each(4, 5, 6, 7)
   id = PastureId.parse("{width}-{pinned_number(width)}") else panic("it's a code")
   expect sketch_of(Entry {}.resume(id).pasture) == pinned(width)
+}
+
+test "a saved count of hints is read however large it is, and so is the rest of its entry" {
+  (saved, expected) = each(
+    ("-99999999999999999999", 0),
+    ("-9223372036854775808", 0),
+    ("-1", 0),
+    ("0", 0),
+    ("1", 1),
+    ("9999", 9999),
+    ("10000", 9999),
+    ("9223372036854775807", 9999),
+    ("9223372036854775808", 9999),
+    ("1e+21", 9999),
+  )
+  entry = json.decode<Entry>(`{"is_solved":true,"hints_used":` + saved + "}")
+  expect json.encode(entry) == `{"notes":[],"is_solved":true,"hints_used":` + "{expected}}"
 }

@@ -3,7 +3,7 @@
 import json
 import random { Rng }
 import test_tabs { BrowserTab, css, open_blank_tab, wait }
-import ./journal { Entry, Journal, PastureId }
+import ./journal { Journal, PastureId }
 import ./player { contents }
 import ./rules/game { Advice, Game, Move }
 import ./rules/grid { Cell, Width }
@@ -149,7 +149,8 @@ test "whatever is played, the page shows and saves what the model has" {
 
     stored = json.decode<Journal>(tab.stored(:local, "journal") else "")
     if stored.find(PastureId { width, number: 2 }) is some(entry) {
-      expect entry == Entry { notes: sitting.game.notes, hints_used: sitting.hints_used }
+      expect entry.notes == sitting.game.notes and not entry.is_solved
+      expect entry.hints_used.number == sitting.hints_used
     } else {
       expect sitting.game == Game(sitting.game.pasture) and sitting.hints_used == 0
     }
@@ -188,7 +189,7 @@ test "whatever two tabs play in one pasture, each keeps its own place and all th
     expect place_in(tabs[watcher]) == place
     for index, tab in tabs { expect_controls_to_match(tab, sittings[index]) }
     expect json.decode<Journal>(tabs[0].stored(:local, "journal") else "")
-        .entry(PastureId { width: 5, number: 2 }).hints_used
+        .entry(PastureId { width: 5, number: 2 }).hints_used.number
       == sittings[0].hints_used
   }
 }

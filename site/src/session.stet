@@ -110,7 +110,7 @@ pub fn play(move: Move) {
 // Selects the hint's cell and moves the slider to its threshold, but leaves the move to the player.
 pub fn show_hint() {
   next = @game.advice() else return
-  if @advice is none { @hints_used += 1 }
+  if @advice is none { @hints_used.add_one() }
   @selected = next.cells()[0]
   if next is :deduce(:force(forcing)) { @threshold = forcing.threshold }
   @advice = next

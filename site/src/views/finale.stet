@@ -3,10 +3,10 @@ import ../rules/grid { Width }
 import ../session
 
 pub view Finale() {
-  live help = if session.hints_used == 0 {
+  live help = if session.hints_used.number == 0 {
     "without a hint"
   } else {
-    "with {session.hints_used.with_noun("hint", "hints")}"
+    "with {session.hints_used.number.with_noun("hint", "hints")}"
   }
 
   <section class="finale" aria-label="Solved">

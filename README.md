@@ -38,9 +38,10 @@ Proved:
 - The journal's entry for an unfinished game puts its notes back on the same pasture, and a solved one's comes back solved.
 - Saving a move replaces only the entry that the tab says it last saw, and never a solved one.
 - The two calls that Start over clears with, one for an unfinished game and one for a solved entry, are only made after a yes to a question.
+- The count of hints is always from 0 to 9,999. Adding a hint raises it by one until it gets there.
 - The digging spots are exactly the thinnest cells.
 
-But for that question, these proofs are about the values in rules/ and journal.stet. They stop before anything is painted, put into words or stored. Most are about calls that return, so they don't rule out a panic. Working out a hint is proved not to panic, though counting it and showing it aren't.
+But for Start over's question, these proofs are about the values in rules/, journal.stet and hint_count.stet. They stop before anything is painted, put into words or stored. Most are about calls that return, so they don't rule out a panic. Working out a hint and counting it are proved not to panic, though showing it isn't.
 
 Checked as a pasture is made, which panics otherwise:
 
@@ -67,6 +68,7 @@ Only tested:
 - `/` stands for the last pasture that any tab opened. So reloading it can bring up a different one, though nothing is lost.
 - Start over always asks first. An unfinished game keeps its count of hints, and Undo brings back its numbers and marks. A solved one loses its tick and its count for good. If the game changes behind the question, even if it's changed back, a yes clears nothing, and the page says so.
 - Tabs in the same pasture share one game. Another tab's move empties this one's Undo. If a tab has missed a save in its pasture, its next move is dropped, and it shows the saved game.
+- The count of hints stops at 9,999. A saved count above that reads as 9,999, and one below 0 as 0.
 - If any part of the journal can't be read, every pasture starts afresh, and nothing is salvaged. The old text is kept under `journal.unread`, and a notice says what happened until it's dismissed or the page is reloaded. A tab that's already open keeps the game on its board.
 - If a save fails, the page says so and play goes on. If another tab saves meanwhile, this one can't save again until it's reloaded, which loses its unsaved moves. A browser that's killed can lose its last minute of saves.
 - The scene is the same in light and dark mode, and stands still for someone who asks for less motion.

@@ -1,4 +1,6 @@
 // How many hints a game has taken.
+import format
+import json { Json }
 
 const most_counted = 9_999
 
@@ -11,7 +13,7 @@ pub fn HintCount.new(number: Int) -> HintCount {
   claim if number > 9_999 { result.number == 9_999 }
   claim if number < 0 { result.number == 0 }
 
-  HintCount { number }
+  HintCount { number: number.clamp(0, most_counted) }
 }
 
 pub fn HintCount.add_one(edit self) {
@@ -21,9 +23,12 @@ pub fn HintCount.add_one(edit self) {
   self = HintCount(@number + 1)
 }
 
-// It's saved as a bare number.
-pub HintCount is StandIn {
-  fn stand_in(self) -> Int { @number }
+// It's saved as a bare number. That's read as an F64, so that one too large for an Int doesn't cost
+// the whole journal.
+pub HintCount is Json {
+  fn put_to(self, edit out: json.Out, _: format.Levels) { out.put_int(@number) }
 
-  fn from_stand_in(take saved: Int) -> HintCount? { HintCount(saved) }
+  fn get_from<I: format.Reader of json.In>(edit input: I, _: format.Levels) -> HintCount? {
+    HintCount((try input.float()).to_int_clamped())
+  }
 }

@@ -39,3 +39,8 @@ test "a saved count of hints is read however large it is, and so is the rest of 
   entry = json.decode<Entry>(`{"is_solved":true,"hints_used":` + saved + "}")
   expect json.encode(entry) == `{"notes":[],"is_solved":true,"hints_used":` + "{expected}}"
 }
+
+test "every count that the page can reach reads back, and a missing one is 0" {
+  for number in 0..=9_999 { expect json.decode<HintCount>("{number}").number == number }
+  expect json.decode<Entry>(`{}`).hints_used.number == 0
+}

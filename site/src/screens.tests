@@ -32,3 +32,35 @@ test "a phone on its side shows the board with the controls, and then with a hin
     expect is_in_view(tab, "{the_board}, {the_hint}", 844, 390)
   }
 }
+
+test "on any phone on its side, in every size, the board stays in view however far it's scrolled" {
+  set_time_limit(120s)
+  (width, height) = each((640, 320), (740, 360), (844, 390), (932, 430))
+  tab = open_phone(width, height)
+  tab.visit("/")
+  for size in [7, 6, 5, 4] {
+    tab.tap("{size}×{size}")
+    wait(500ms)
+    expect is_in_view(tab, "{the_board}, {the_controls}", width, height)
+    expect not tab.overflows_horizontally(css("html, .marks button, .tools, .seat"))
+
+    tab.tap("Hint")
+    wait(500ms)
+    expect is_in_view(tab, "{the_board}, {the_hint}", width, height)
+
+    tab.scroll_by(css("#coach"), 0.0, 2000.0)
+    wait(500ms)
+    expect is_in_view(tab, "{the_board}, .picker", width, height)
+  }
+}
+
+test "a notice hides neither the board nor a button, whichever way the screen is" {
+  (width, height) = each((360, 740), (844, 390), (1280, 800))
+  tab = open_phone(width, height)
+  tab.store(:local, "journal", "not JSON")
+  tab.visit("/")
+  notice = tab.bounding_box(css(".toast"))
+  for box in tab.bounding_boxes(css("{the_board}, {the_controls}, .opener")) {
+    expect box.x >= notice.x + notice.width or box.y >= notice.y + notice.height
+  }
+}

@@ -54,6 +54,7 @@ Only tested:
 - A number goes on giving the same pasture. One of each size is written out in full, and 25 of each size are pinned by a checksum.
 - The hint on show is the one that the game would give now, which the proof about following it needs. session.stet has that as a `tested claim`.
 - What's painted. On one pasture of each size, tests read the pixels for the patches, hoofprints, numbers and options, for the tints and dots at every threshold, and for where the herd digs. Hints' rings, marks and red warnings are read back on one or two sizes.
+- What's in view on a phone on its side, in each size, on five screens from 568×320 to 932×430.
 - What the page says and stores, and Undo. Random play in each size is compared with a plain model.
 - Tabs that share a pasture, including that a tab names the right entry when it saves, and catches up on saves that it slept through.
 - A yes to Start over clears only the game that it was asked about.
@@ -71,6 +72,7 @@ Only tested:
 - The count of hints stops at 9,999. A saved count above that reads as 9,999, and one below 0 as 0.
 - If any part of the journal can't be read, every pasture starts afresh, and nothing is salvaged. The old text is kept under `journal.unread`, and a notice says what happened until it's dismissed or the page is reloaded. A tab that's already open keeps the game on its board.
 - If a save fails, the page says so and play goes on. If another tab saves meanwhile, this one can't save again until it's reloaded, which loses its unsaved moves. A browser that's killed can lose its last minute of saves.
+- On a phone on its side, the whole board and the controls show side by side. The cards scroll, for a hint or the choice of pasture, while the board stays put.
 - The scene is the same in light and dark mode, and stands still for someone who asks for less motion.
 
 ## The code

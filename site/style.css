@@ -52,7 +52,7 @@ main > header p { margin: 0.25rem 0 0 }
 .corner { grid-area: corner; justify-self: end; padding-top: 1rem }
 
 /* A notice lies over the title, where it hides neither the board nor any button. */
-.toasts { --toasts-inset: 0 auto auto 0.375rem; max-width: calc(100vw - 3.5rem) }
+.toasts { --toasts-inset: 0 auto auto 0.375rem; max-width: calc(100vw - 3.875rem) }
 
 /* The middle card takes up the slack, so the one below stays put as its words change. */
 .panel { grid-area: panel; display: grid; grid-template-columns: minmax(0, 1fr); gap: 0.75rem }
@@ -75,4 +75,28 @@ main > header p { margin: 0.25rem 0 0 }
   h1 { font-size: 1.45rem }
   .panel { gap: 0.5rem; margin-top: 0.75rem }
   .panel > section { padding: 0.625rem }
+}
+
+/* On a phone on its side, the cards scroll past a board that stays put under the herd. */
+@media (orientation: landscape) and (max-height: 34rem) and (min-width: 35rem) {
+  :root { --board: min(85dvh - 0.25rem, 100vw - 21.75rem); --sky: max(var(--board) * 0.16, 3.125rem) }
+
+  main {
+    grid-template:
+      "header ." var(--sky)
+      "panel field" 1fr / minmax(0, 28rem) var(--board);
+    column-gap: 0.75rem;
+    padding: 0 0.5rem;
+  }
+
+  #sky { height: calc(var(--sky) * 1.2) }
+  main > header { padding-top: 0.5rem }
+  main > header p { display: none }
+  .corner { grid-area: header; padding-top: 0.25rem }
+  h1 { font-size: 1.3rem }
+  .panel { gap: 0.5rem; margin: 0.5rem 0 }
+  .panel > section { padding: 0.625rem }
+  .panel .controls .marks button { font-size: min(0.875rem, 2.1vw) }
+  .toast { padding-block: 0.125rem }
+  main > div.field { position: sticky; top: var(--sky) }
 }

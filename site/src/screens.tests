@@ -35,7 +35,7 @@ test "a phone on its side shows the board with the controls, and then with a hin
 
 test "on any phone on its side, in every size, the board stays in view however far it's scrolled" {
   set_time_limit(120s)
-  (width, height) = each((640, 320), (740, 360), (844, 390), (932, 430))
+  (width, height) = each((568, 320), (640, 320), (740, 360), (844, 390), (932, 430))
   tab = open_phone(width, height)
   tab.visit("/")
   for size in [7, 6, 5, 4] {
@@ -47,6 +47,10 @@ test "on any phone on its side, in every size, the board stays in view however f
     tab.tap("Hint")
     wait(500ms)
     expect is_in_view(tab, "{the_board}, {the_hint}", width, height)
+
+    tab.tap(css("#coach button"))
+    wait(500ms)
+    expect is_in_view(tab, "{the_board}, {the_controls}", width, height)
 
     tab.scroll_by(css("#coach"), 0.0, 2000.0)
     wait(500ms)

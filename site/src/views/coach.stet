@@ -41,7 +41,11 @@ view Reading(patch: Patch) {
 view Explanation(advice: Advice) {
   fn follow() {
     session.follow_hint()
-    if not session.is_won { Window.focus("hint") }
+    if session.is_won { return }
+    Window.focus("hint")
+
+    // On a phone on its side, reading the hint may have scrolled the number keys away.
+    Window.scroll_into_view("controls")
   }
 
   if advice is :deduce(:force(forcing)) {

@@ -1,4 +1,4 @@
-.controls { display: grid; gap: 0.5rem }
+.controls { display: grid; gap: 0.5rem; scroll-margin: 0.5rem }
 
 button { touch-action: manipulation }
 

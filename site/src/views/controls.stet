@@ -6,7 +6,7 @@ import ../session
 import ../words
 
 pub view Controls() {
-  <section class="controls" aria-label="Controls" style.--width="{session.width}">
+  <section id="controls" class="controls" aria-label="Controls" style.--width="{session.width}">
     <div class="keys">
       for number in thicknesses(session.width) {
         <button

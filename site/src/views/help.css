@@ -7,6 +7,6 @@ h2 { font-family: var(--font-heading); font-size: 1.7rem; font-weight: 500; outl
 p, li { line-height: 1.5 }
 .help :global(.lineup) { margin-bottom: 0.75rem }
 
-@media (max-width: 56rem) {
+@media (max-width: 56rem), (max-height: 34rem) {
   .opener span { display: none }
 }

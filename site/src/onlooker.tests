@@ -9,14 +9,18 @@ pub data Board { tab: BrowserTab, width: Int, unit: F64 }
 
 // Opens the pinned pasture of this size, on a screen that's sharp enough for the smallest numbers.
 pub fn open_board(width: Width) -> Board {
+  open_board_at(width, pinned_number(width), 1280, 800, pixel_ratio: 2.0)
+}
+
+pub fn open_board_at(width: Width, number: Int, across: Int, down: Int, pixel_ratio: F64) -> Board {
   tab = open_blank_tab()
   tab.set_reduced_motion(true)
-  tab.resize(1280, 800, pixel_ratio: 2.0)
-  tab.visit("/?pasture={width}-{pinned_number(width)}")
+  tab.resize(across, down, pixel_ratio: pixel_ratio)
+  tab.visit("/?pasture={width}-{number}")
   Board { tab, width, unit: tab.bounding_box(css(".cells")).width / F64(width * 100) }
 }
 
-fn Board.pixel(self, cell: Cell, x: F64, y: F64) -> TestColor {
+pub fn Board.pixel(self, cell: Cell, x: F64, y: F64) -> TestColor {
   (left, top) = (F64(cell % @width * 100), F64(cell / @width * 100))
   @tab.color_at(css("#board"), (left + x) * @unit, (top + y) * @unit)
 }

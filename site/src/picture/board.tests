@@ -1,0 +1,80 @@
+// Finds a cell's small numbers by their ink, wherever they've been put. Lengths are in hundredths
+// of a cell.
+import test_tabs
+import ../onlooker { Board, open_board_at }
+import ../player { mark }
+
+with test_tabs
+
+// The box round some ink that's all in one piece.
+data Blot { left: Int, top: Int, right: Int, bottom: Int }
+
+fn Blot.height(self) -> Int { @bottom - @top + 1 }
+
+fn Blot.is_near(self, x: Int, y: Int, across: Int, down: Int) -> Bool {
+  @left - across <= x <= @right + across and @top - down <= y <= @bottom + down
+}
+
+fn take_piece(edit ink: Set<(Int, Int)>, start: (Int, Int)) -> List<(Int, Int)> {
+  var piece = List<(Int, Int)>(), waiting: List<(Int, Int)> = [start]
+  while waiting.pop() is some((x, y)) {
+    if not ink.has((x, y)) { continue }
+    _ = ink.swap_remove((x, y))
+    piece.push((x, y))
+    for step in 0..9 { waiting.push((x + step % 3 - 1, y + step / 3 - 1)) }
+  }
+
+  piece
+}
+
+// The pieces of penciled ink, in reading order. Expects clear snow all round each of them, and a
+// third of its height to either side.
+fn small_numbers(board: Board, cell: Cell) -> List<Blot> {
+  var inked = List<(Int, Int)>()
+  for y in 24..93 {
+    for x in 7..94 {
+      if board.pixel(cell, F64(x), F64(y)).g < 170 { inked.push((x, y)) }
+    }
+  }
+
+  var left_over = Set.of(inked), blots = List<Blot>()
+  for point in inked {
+    if not left_over.has(point) or board.color(cell, F64(point.0), F64(point.1)) != colors.pencil {
+      continue
+    }
+
+    piece = take_piece(edit left_over, point)
+    (xs, ys) = (piece.map(it => it.0).sorted(), piece.map(it => it.1).sorted())
+    blot = Blot { left: xs[0], top: ys[0], right: xs[xs.size - 1], bottom: ys[ys.size - 1] }
+    expect piece.size == inked.count(((x, y)) => {
+      blot.is_near(x, y, 2, 2) or blot.is_near(x, y, blot.height() / 3, 0)
+    })
+
+    blots.push(blot)
+  }
+
+  blots.sorted_by(blot => (blots.count(other => other.bottom < blot.top), blot.left))
+}
+
+fn read_digits(board: Board, cell: Cell, blots: [Blot]) -> Text {
+  digits = blots.map(blot => {
+    (x, y) = (F64(blot.left + blot.right) / 2.0, F64(blot.top + blot.bottom) / 2.0)
+    board.digit(cell, x, y, size: type_size(blot))
+  })
+
+  digits.join("")
+}
+
+// In a plain font, a digit is about this much of its type's height.
+fn type_size(digit: Blot) -> F64 { F64(digit.height()) / 0.73 }
+
+test "seven small numbers stand apart, and keep their places clear of a mark" {
+  set_time_limit(120s)
+  (width, height) = each((360, 740), (1280, 800))
+  board = open_board_at(7, 3, width, height, pixel_ratio: 3.0)
+  before = small_numbers(board, 14)
+  expect read_digits(board, 14, before) == "1234567" and board.color(14, 28.0, 27.0) == colors.ink
+
+  mark(board.tab, 3, 1, :thinner, 6)
+  expect small_numbers(board, 14) == before[..6] and board.mark(14) == "<6"
+}

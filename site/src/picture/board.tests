@@ -1,6 +1,6 @@
 // Finds a cell's small numbers by their ink, wherever they've been put. Lengths are in hundredths
 // of a cell.
-import test_tabs
+import test_tabs { css }
 import ../onlooker { Board, open_board_at }
 import ../player { mark }
 
@@ -77,4 +77,25 @@ test "seven small numbers stand apart, and keep their places clear of a mark" {
 
   mark(board.tab, 3, 1, :thinner, 6)
   expect small_numbers(board, 14) == before[..6] and board.mark(14) == "<6"
+}
+
+test "on a phone, in every size, small numbers are 11 px or more and clear of all else in a cell" {
+  set_time_limit(120s)
+
+  // Each of these cells has a hoofprint and every option, and the first hint rings it.
+  (width, number, cell) = each((4, 60, 2), (5, 41, 5), (6, 1, 2), (7, 265, 29))
+  board = open_board_at(Width(width), number, 360, 740, pixel_ratio: 3.0)
+  board.tab.click("Hint")
+  expect board.tab.name_of(css("#cell-{cell}")).contains("ringed")
+  ringed = small_numbers(board, cell)
+  expect read_digits(board, cell, ringed) == "1234567".first_bytes(width)
+  expect ringed.sum(blot => type_size(blot)) / F64(width) * board.unit >= 11.0
+
+  (row, column) = (cell / width + 1, cell % width + 1)
+  mark(board.tab, row, column, :thicker, 1)
+  mark(board.tab, row, column, :thinner, width - 1)
+
+  // This leaves the cell white again, since a tint would darken the edges of its ink.
+  board.tab.type("Threshold", "2")
+  expect small_numbers(board, cell) == ringed[1..width - 1]
 }

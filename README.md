@@ -11,7 +11,7 @@ It's a web page, written in Stet and drawn on 2D canvases. Stet's pages are expe
 
 ## How to play
 
-- **Pick a cell and write a number.** An empty cell's small numbers are what its row, its column and your marks still allow.
+- **Pick a cell and write a number.** An empty cell's small numbers are what its row, its column and your marks still allow. Each has its own place, in two rows from 5×5 up.
 - **Slide the threshold.** Cells that are sure to be thinner turn yellow, thicker ones blue, and undecided ones stay white.
 - **Count.** Fewer than half of a patch can be across the threshold from its hoofprint. The dots beside the hoofprint fill as that room is taken. Once it's gone, mark the rest thinner or thicker.
 - **Hint** explains one step and lets you take it. If you've made a mistake, it names the wrong number or mark first, and offers to erase just that.
@@ -54,8 +54,10 @@ Only tested:
 - A number goes on giving the same pasture. One of each size is written out in full, and 25 of each size are pinned by a checksum.
 - The hint on show is the one that the game would give now, which the proof about following it needs. session.stet has that as a `tested claim`.
 - What's painted. On one pasture of each size, tests read the pixels for the patches, hoofprints, numbers and options, for the tints and dots at every threshold, and for where the herd digs. Hints' rings, marks and red warnings are read back on one or two sizes.
+- On a 360 px phone, in one cell of each size, the small numbers are 11 px or more, keep their places, and stand clear of each other, the hoofprint, the marks and a hint's ring.
 - What's in view on a phone on its side, in each size, on five screens from 568×320 to 932×430.
 - What the page says and stores, and Undo. Random play in each size is compared with a plain model.
+- The notice about a damaged journal, and reading a saved count of hints.
 - Tabs that share a pasture, including that a tab names the right entry when it saves, and catches up on saves that it slept through.
 - A yes to Start over clears only the game that it was asked about.
 - A cell that has the keyboard's focus is the selected one.
@@ -81,6 +83,6 @@ In site/src, rules/ has the puzzle, its hints and its proofs, with no vars or vi
 
 Saved games and links name a pasture by its number, so a change to the generator or to the hints changes what they refer to. The pins in rules/pasture.tests are there to catch that, so don't update them to get a test to pass.
 
-onlooker.tests reads digits from the canvas by their likeness to small pictures of them. It has been tried with DejaVu Sans and Liberation Sans, so a machine with a very different font may need other pictures.
+onlooker.tests reads digits from the canvas by their likeness to small pictures of them. It has been tried with DejaVu Sans and Liberation Sans, so a machine with a very different font may need other pictures. picture/board.tests measures type by the height of DejaVu Sans's digits.
 
 The page uses Stet's look, icons, dialog, toasts, shortcuts and undo. It leaves out tabs, since the size buttons go to another address and not to a panel, and tooltips, since the controls say what they do. A hint or a warning about the grid isn't a toast, since it has to stay beside the board for as long as it applies.

@@ -110,7 +110,7 @@ test "the small numbers that are painted in a cell are its options" {
   tab = open_tab("/")
   for (row, column, options) in [(2, 1, "1.34"), (2, 2, "123."), (4, 2, "1.3.")] {
     painted = [1, 2, 3, 4].map(number => {
-      if strokes(tab, row, column, 6 + number * 16, 57, colors.snow).has(true) {
+      if strokes(tab, row, column, number * 20 - 4, 57, colors.snow).has(true) {
         "{number}"
       } else {
         "."

@@ -139,20 +139,27 @@ pub fn Board.dots(self, cell: Cell) -> Text {
   dots.join("")
 }
 
-fn Board.place_of_option(self, option: Int) -> F64 {
-  50.0 + F64(2 * option - @width - 1) * min(8.0, 40.0 / F64(@width))
+fn Board.place_of_option(self, option: Int) -> (F64, F64) {
+  rows = ["1234", "123 45", "123 456", "1234 567"][@width - 4].words().list()
+  for index, row in rows {
+    at = row.find(u8('0') + u8(option)) else continue
+    return (50.0 + F64(2 * at + 1 - row.size) * 9.75, 55.5 + F64(2 * index + 1 - rows.size) * 10.0)
+  }
+
+  panic("every option has a place")
 }
 
 // Which of the places for a cell's small numbers have something in them.
 pub fn Board.options(self, cell: Cell) -> List<Int> {
   thicknesses(@width).filter(option => {
-    x = @place_of_option(option)
-    List.filled_by(7, step => step).any(step => @pixel(cell, x + F64(step - 3), 57.0).g < 170)
+    (x, y) = @place_of_option(option)
+    List.filled_by(11, step => step).any(step => @pixel(cell, x + F64(step - 5), y + 1.5).g < 170)
   })
 }
 
 pub fn Board.small_number(self, cell: Cell, option: Int) -> Text {
-  @digit(cell, @place_of_option(option), 56.0, size: 17.5)
+  (x, y) = @place_of_option(option)
+  @digit(cell, x, y, size: [17.5, 17.5, 19.8, 23.1][@width - 4])
 }
 
 // Has an "x" for each cell that has this color at this point.
@@ -167,7 +174,7 @@ pub fn Board.grid_of(self, cells: [Cell]) -> Text {
 // The sign and the digit of a cell's one mark, such as ">2" for "> 2½".
 pub fn Board.mark(self, cell: Cell) -> Text {
   columns = List.filled_by(40, step => {
-    List.filled_by(13, down => @pixel(cell, 25.0 + F64(step), 74.0 + F64(down)).g < 150)
+    List.filled_by(13, down => @pixel(cell, 25.0 + F64(step), 80.0 + F64(down)).g < 150)
   })
 
   heights = columns.map(column => column.count(is_inked => is_inked))
@@ -177,7 +184,7 @@ pub fn Board.mark(self, cell: Cell) -> Text {
 
   // A sign is wider at its open end.
   sign = if spread(columns[start + 1]) > spread(columns[end - 2]) { ">" } else { "<" }
-  sign + @digit(cell, 28.8 + F64(next), 80.0, size: 15.0)
+  sign + @digit(cell, 28.8 + F64(next), 86.0, size: 15.0)
 }
 
 fn spread(column: [Bool]) -> Int {

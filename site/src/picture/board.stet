@@ -9,7 +9,7 @@ import ../rules/puzzle { Patch }
 import ../rules/tally { Tally, count_up }
 import ../words
 import ./colors
-import ./outline { cell_size, corners, top_left }
+import ./outline { Point, cell_size, corners, top_left }
 import ./pen { Lettering, fill_oval, fill_with, fresh_pen, stroke_with, trace_rounded, write }
 
 // A cloven hoof and its two dewclaws, as an SVG path in a square of 24.
@@ -74,7 +74,7 @@ fn paint_advice(pen: CanvasRenderingContext2D, advice: Advice, width: Width) {
   for cell in advice.cells() {
     at = top_left(cell, width)
     pen.begin_path()
-    pen.round_rect(at.x + 8.0, at.y + 41.0, 84, 30, [15.0])
+    pen.round_rect(at.x + 8.0, at.y + 33.0, 84, 45, [6.0])
     stroke_with(pen, colors.hint, 2.5)
   }
 }
@@ -92,7 +92,7 @@ fn paint_contents(pen: CanvasRenderingContext2D, cell: Cell, scene: Scene) {
     )
   } else {
     paint_options(pen, scene.options[cell], scene.game.width())
-    write(pen, words.marks(scene.game.notes[cell]), 50.0, 80.0, Lettering {
+    write(pen, words.marks(scene.game.notes[cell]), 50.0, 86.0, Lettering {
       size: 15.0,
       weight: 700,
       color: colors.written,
@@ -113,17 +113,32 @@ fn paint_number(pen: CanvasRenderingContext2D, number: Int, is_given: Bool, is_r
   if is_repeated { pen.fill_rect(35, 78, 30, 4) }
 }
 
-// Each option has its own place, from thin on the left to thick on the right.
+// Each option has its own place, from thin to thick in reading order. More than four take two rows,
+// which just fit in a hint's ring, between the hoofprint and the marks.
 fn paint_options(pen: CanvasRenderingContext2D, options: [Int], width: Width) {
   if options.is_empty() {
     write(pen, "×", 50.0, 54.0, Lettering { size: 44.0, weight: 500, color: colors.clash })
   }
 
-  spacing = min(16.0, 80.0 / F64(width))
+  // A small phone's board is 340 px wide, where this comes to over 11 px however many cells it has.
+  size = max(17.5, 3.3 * F64(width))
   for option in options {
-    x = 50.0 + (F64(option) - F64(width + 1) / 2.0) * spacing
-    write(pen, "{option}", x, 56.0, Lettering { size: 17.5, weight: 500, color: colors.pencil })
+    at = place_of_option(option, width)
+    write(pen, "{option}", at.x, at.y, Lettering { size, weight: 500, color: colors.pencil })
   }
+}
+
+fn place_of_option(option: Int, width: Width) -> Point {
+  in_top_row = (width + 1) / 2
+  (first, last, y) = if width == 4 {
+    (1, 4, 56.0)
+  } else if option <= in_top_row {
+    (1, in_top_row, 45.5)
+  } else {
+    (in_top_row + 1, Int(width), 65.5)
+  }
+
+  Point { x: 50.0 + (F64(option) - F64(first + last) / 2.0) * 19.5, y }
 }
 
 // The hoofprint goes in the corner of the patch's first cell.

@@ -76,6 +76,9 @@ test "seven small numbers stand apart, and keep their places clear of a mark" {
   expect read_digits(board, 14, before) == "1234567" and board.color(14, 28.0, 27.0) == colors.ink
 
   mark(board.tab, 3, 1, :thinner, 6)
+
+  // This leaves the cell white again, since a tint would darken the edges of its ink.
+  board.tab.type("Threshold", "3")
   expect small_numbers(board, 14) == before[..6] and board.mark(14) == "<6"
 }
 
@@ -94,8 +97,6 @@ test "on a phone, in every size, small numbers are 11 px or more and clear of al
   (row, column) = (cell / width + 1, cell % width + 1)
   mark(board.tab, row, column, :thicker, 1)
   mark(board.tab, row, column, :thinner, width - 1)
-
-  // This leaves the cell white again, since a tint would darken the edges of its ink.
   board.tab.type("Threshold", "2")
   expect small_numbers(board, cell) == ringed[1..width - 1]
 }

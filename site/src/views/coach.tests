@@ -61,7 +61,7 @@ test "a hint moves the slider and explains itself, but changes nothing until it'
   expect paint_at(tab, 4, 1, 50, 96) == colors.hint and paint_at(tab, 4, 2, 50, 96) != colors.hint
   expect tab.count(css(".cells [aria-label*='ringed']")) == 2
   expect [(3, 1), (3, 2), (4, 1)].map(
-    ((row, column)) => paint_at(tab, row, column, 25, 41) == colors.hint
+    ((row, column)) => paint_at(tab, row, column, 25, 33) == colors.hint
   ) == [true, true, false]
 
   tab.click("Mark them thicker")
@@ -111,7 +111,7 @@ test "a hint names the wrong one of two marks, and takes off that one alone" {
   tab.click("Hint")
   expect tab.texts(css(".advice")) == ["The mark “thinner than 2½” in row 1, column 3 is wrong."]
   expect board.showing(colors.clash, 50.0, 96.0) == board.grid_of([2])
-  expect board.showing(colors.hint, 25.0, 41.0) == board.grid_of([])
+  expect board.showing(colors.hint, 25.0, 33.0) == board.grid_of([])
   tab.click("Erase it")
   expect contents(tab, 1, 3) == "could be 2 3" and board.mark(2) == ">1"
   tab.click("Undo")
@@ -172,7 +172,7 @@ test "each kind of hint outlines what it reasons about, and rings what it would 
     }
 
     board.tab.click("Hint")
-    expect board.showing(colors.hint, 25.0, 41.0) == board.grid_of(ringed)
+    expect board.showing(colors.hint, 25.0, 33.0) == board.grid_of(ringed)
     expect board.showing(colors.hint, 50.0, 96.0)
       == board.grid_of(outlined.filter(at => not outlined.has(at + 6)))
     expect board.tab.attribute(css("#cell-{ringed[0]}"), "aria-current") == "true"

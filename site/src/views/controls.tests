@@ -74,8 +74,8 @@ test "a mark is painted in its own cell" {
   tab = open_tab("/")
   tab.click(cell(2, 3))
   tab.click("Mark thicker than 2½")
-  expect List.filled_by(20, step => paint_at(tab, 2, 3, 30 + step * 2, 80)).has(colors.written)
-  expect not List.filled_by(20, step => paint_at(tab, 2, 4, 30 + step * 2, 80)).has(colors.written)
+  expect List.filled_by(20, step => paint_at(tab, 2, 3, 30 + step * 2, 86)).has(colors.written)
+  expect not List.filled_by(20, step => paint_at(tab, 2, 4, 30 + step * 2, 86)).has(colors.written)
 }
 
 test "on the largest pasture, the keys follow the slider to its end, and each writes its number" {

@@ -99,6 +99,13 @@ pub fn Note.mistake(self, truth: Int) -> Mistake? {
 }
 
 pub fn Note.without(self, mistake: Mistake) -> Note {
+  claim result.written == if mistake is :number(_) { none } else { @written }
+  claim every side: Side {
+    every threshold: Threshold {
+      result.has_mark(side, threshold) == (@has_mark(side, threshold) and mistake != :mark(side))
+    }
+  }
+
   match mistake {
     :number(_) => Note { ..self, written: none }
     :mark(side) => @unmarked(side)

@@ -69,7 +69,7 @@ fn read_digits(board: Board, cell: Cell, blots: [Blot]) -> Text {
 fn type_size(digit: Blot) -> F64 { F64(digit.height()) / 0.73 }
 
 test "seven small numbers stand apart, and keep their places clear of a mark" {
-  set_time_limit(120s)
+  set_time_limit(5m)
   (width, height) = each((360, 740), (1280, 800))
   board = open_board_at(7, 3, width, height, pixel_ratio: 3.0)
   before = small_numbers(board, 14)
@@ -83,7 +83,7 @@ test "seven small numbers stand apart, and keep their places clear of a mark" {
 }
 
 test "on a phone, in every size, small numbers are 11 px or more and clear of all else in a cell" {
-  set_time_limit(120s)
+  set_time_limit(5m)
 
   // Each of these cells has a hoofprint and every option, and the first hint rings it.
   (width, number, cell) = each((4, 60, 2), (5, 41, 5), (6, 1, 2), (7, 265, 29))

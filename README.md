@@ -11,12 +11,18 @@ It's a web page, written in Stet and drawn on 2D canvases. Stet's pages are expe
 
 ## How to play
 
-- **Pick a cell and write a number.** An empty cell's small numbers are what its row, its column and your marks still allow. Each has its own place, in two rows from 5×5 up.
+- **Pick a cell and write a number.** An empty cell's small numbers are what its row, its column, your marks and your strikes still allow. Each has its own place, in two rows from 5×5 up.
 - **Slide the threshold.** Cells that are sure to be thinner turn yellow, thicker ones blue, and undecided ones stay white.
 - **Count.** Fewer than half of a patch can be across the threshold from its hoofprint. The dots beside the hoofprint fill as that room is taken. Once it's gone, mark the rest thinner or thicker.
-- **Hint** explains one step and lets you take it. If you've made a mistake, it names the wrong number or mark first, and offers to erase just that.
+- **Strike out** a number to note "not 3". While that switch is on, a number key strikes its number in an empty cell, or restores it. A written number hides marks and strikes. Erase takes the number first, and then the marks and strikes together.
+- **Hint** explains one step and lets you take it. If you've made a mistake, it first names the wrong number, mark or strike, in that order within a cell, and offers to take off just that.
 
-There are numbered pastures in four sizes, from 4×4 to 7×7. An address such as `?pasture=6-12` is the same pasture for everyone, and your progress in each is kept in the browser. "How to play" lists the keys.
+Hard pastures need two more steps. Hint gives them only when no gentle step applies, and in this order. A line is a row or a column.
+
+- **Confined.** All the cells of a patch that could be its hoofprint's value lie in one line. So that value is struck from the rest of the line.
+- **Spoken for.** A patch has room for just one more cell across a threshold next to its hoofprint. A line needs a number from across it, and its only places for that number are undecided cells of the patch. So the patch's other undecided cells are marked to the hoofprint's side.
+
+There are 99,999 pastures in each of two levels, Gentle and Hard, and four sizes, from 4×4 to 7×7. Following Hint through a hard one takes at least one hard step in a 4×4, two in a 5×5, and three in a 6×6 or 7×7. An address such as `?pasture=6-12` or `?pasture=6-12-hard` is the same pasture for everyone, and your progress in each is kept in the browser. Choosing a level or a size opens the last pasture that you opened there. "How to play" lists the keys.
 
 ## The rules, and how they're kept
 

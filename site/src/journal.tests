@@ -44,3 +44,9 @@ test "every count that the page can reach reads back, and a missing one is 0" {
   for number in 0..=9_999 { expect json.decode<HintCount>("{number}").number == number }
   expect json.decode<Entry>(`{}`).hints_used.number == 0
 }
+
+test "a note is saved with its strikes, and takes no room for them if it has none" {
+  notes: List<Note> = [Note { least: 2, struck: [3, 2] }, Note { written: 4 }, Note {}]
+  expect json.encode(notes) == `[{"least":2,"struck":[3,2]},{"written":4},{}]`
+  expect json.decode<List<Note>>(json.encode(notes)) == notes
+}

@@ -63,12 +63,13 @@ pub fn explain(advice: Advice, game: Game) -> Text {
   match advice {
     :rub_out(cell, mistake) => {
       what = match mistake {
-        :number(number) => "The {number}"
+        :number(number) | :strike(number) => "The {number}"
         :mark(:thinner) => "The mark “thinner than {half(game.notes[cell].most)}”"
         :mark(:thicker) => "The mark “thicker than {half(game.notes[cell].least - 1)}”"
       }
 
-      "{what} in {cell_name(cell, game.width())} is wrong."
+      fault = if mistake is :strike(_) { "shouldn't be struck out" } else { "is wrong" }
+      "{what} in {cell_name(cell, game.width())} {fault}."
     }
     :deduce(:place(placing)) => explain_placing(placing, game.width())
     :deduce(:force(forcing)) => explain_forcing(forcing)
@@ -99,6 +100,7 @@ fn explain_forcing(forcing: Forcing) -> Text {
 // What the button that follows the advice says.
 pub fn offer(advice: Advice) -> Text {
   match advice {
+    :rub_out(_, :strike(_)) => "Restore it"
     :rub_out(_, _) => "Erase it"
     :deduce(:place(placing)) => "Write the {placing.thickness}"
     :deduce(:force(forcing)) =>

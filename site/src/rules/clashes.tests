@@ -27,8 +27,8 @@ test "a cell whose only option is taken is stuck" {
     == Clashes { ..no_clashes, stuck: [0] }
 }
 
-test "a patch is crowded by too many cells on either side, whether written or marked" {
-  note = each(Note { written: 1 }, Note { least: 3 })
+test "a patch is crowded by too many cells on either side, whether written, marked or struck" {
+  note = each(Note { written: 1 }, Note { least: 3 }, Note { struck: [2, 1] })
   expect clashes_after([(1, note), (4, note)])
     == Clashes { ..no_clashes, crowded: [sample_puzzle().patches[0]] }
 }

@@ -42,12 +42,12 @@ pub spec fn Advice.effect_on(self, cell: Cell, note: Note) -> Note {
   }
 }
 
-// The number goes first, and then the marks that were under it.
+// The number goes first, and then the marks and strikes that were under it.
 spec fn rubbed_out(note: Note) -> Note {
   if note.written is none { Note {} } else { Note { ..note, written: none } }
 }
 
-pub type Move = write(Int) | mark(Side, Threshold) | erase
+pub type Move = write(Int) | strike(Int) | mark(Side, Threshold) | erase
 
 pub type Game { pub readonly pasture: Pasture, pub readonly notes: List<Note> }
   claim keeps_givens(@notes, @pasture.puzzle)
@@ -113,10 +113,22 @@ pub fn Game.play(edit self, cell: Cell, move: Move) {
       }
   }
 
+  // A strike comes off when it's made again, and does nothing in a cell that holds a number.
+  claim if move is :strike(number) and is_free {
+    @notes[cell]
+      == if old @notes[cell].written is none and 1 <= number <= @width() {
+        (old @notes[cell]).with_strike(number, not old @notes[cell].struck.has(number))
+      } else {
+        old @notes[cell]
+      }
+  }
+
   if @is_given(cell) { return }
-  note = @notes[cell]
+  note = copy @notes[cell]
   @notes[cell] = match move {
     :write(number) if 1 <= number <= @width() => Note { ..note, written: number }
+    :strike(number) if 1 <= number <= @width() and note.written is none =>
+      note.with_strike(number, not note.struck.has(number))
     :mark(side, threshold) if note.written is none => note.toggled(side, threshold)
     :erase if note.written is not none => Note { ..note, written: none }
     :erase => Note {}
@@ -201,11 +213,14 @@ pub fn Game.follow(edit self, advice: Advice) {
   proof advice_helps(old self, advice, @notes)
 }
 
-// A right number is still there, and a right mark is at least as tight, even one under a number.
+// A right number or strike is still there, and a right mark is at least as tight, even one under a
+// number. The real thickness hasn't been struck.
 spec fn keeps_good_work(before: Note, after: Note, truth: Int) -> Bool {
   (before.written != truth or after.written == truth)
     and (before.least > truth or after.least >= before.least)
     and (before.most < truth or after.most <= before.most)
+    and (before.struck.has(truth) or not after.struck.has(truth))
+    and every number in before.struck { number == truth or after.struck.has(number) }
 }
 
 // The game is won by any full grid that keeps the rules, and by nothing else.

@@ -14,9 +14,10 @@ test "a given cell can't be changed" (move: Move) {
   expect game == first_game()
 }
 
-test "a number that the pasture doesn't have isn't written" {
+test "a number that the pasture doesn't have isn't written or struck" {
   var game = first_game()
   game.play(0, :write(each(0, 5)))
+  game.play(0, :strike(each(0, 5)))
   expect game == first_game()
 }
 
@@ -28,6 +29,43 @@ test "erasing takes the number first, and then the marks under it" {
   expect game.notes[0] == Note { most: 2 }
   game.play(0, :erase)
   expect game == first_game()
+}
+
+test "a written number hides strikes, and erasing takes them with the marks" {
+  var game = first_game()
+  for move in [Move.strike(3), :mark(:thinner, 3), :write(3), :strike(1)] { game.play(0, move) }
+  expect game.options()[0] == [3]
+  game.play(0, :erase)
+  expect game.notes[0] == Note { most: 3, struck: [3] } and game.options()[0] == [1]
+  game.play(0, :erase)
+  expect game == first_game()
+}
+
+test "striking a number twice restores it, even one that wasn't an option" {
+  var game = first_game()
+  number = each(3, 4)
+  game.play(0, :strike(number))
+  expect game.notes[0].struck == [number]
+  game.play(0, :strike(number))
+  expect game == first_game()
+}
+
+test "a wrong number is pointed out first, then a wrong mark, and then a wrong strike alone" {
+  var game = first_game()
+  for move in [Move.strike(1), :strike(3), :mark(:thicker, 1), :write(2)] { game.play(6, move) }
+  for mistake in [Mistake.number(2), :mark(:thicker), :strike(1)] {
+    expect game.advice() == :rub_out(6, mistake)
+    game.follow(:rub_out(6, mistake))
+  }
+
+  expect game.notes[6] == Note { struck: [3] }
+}
+
+test "a wrong strike under the right number is no mistake" {
+  var game = first_game()
+  game.play(0, :strike(1))
+  game.play(0, :write(1))
+  expect game.advice() is some(:deduce(_))
 }
 
 test "making the same mark twice takes it off" {

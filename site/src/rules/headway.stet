@@ -32,7 +32,7 @@ pub spec fn is_stuck_beyond(stuck: [Note], notes: [Note], puzzle: Puzzle, crust:
 spec fn knows(stuck: [Note], cell: Cell, note: Note, puzzle: Puzzle) -> Bool {
   if note.written is not none { return stuck[cell].written is not none }
   every thickness in 1..=puzzle.width {
-    if could_be(thickness, cell, stuck, puzzle.width) { note.marks_allow(thickness) }
+    if could_be(thickness, cell, stuck, puzzle.width) { note.allows(thickness) }
   }
 }
 

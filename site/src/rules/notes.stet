@@ -8,12 +8,20 @@ const thinnest = 1
 const thickest = 7
 
 // Marking a cell thinner lowers `most`, and marking it thicker raises `least`. A written number
-// hides the marks, which count again if it's erased.
-pub data Note { written: Int? = none, least: Int = thinnest, most: Int = thickest }
-Note is Json
+// hides the marks and the strikes, which count again if it's erased.
+pub data Note {
+  written: Int? = none,
+  least: Int = thinnest,
+  most: Int = thickest,
+  struck: List<Int> = [],
+}
+
+// Most notes have no strikes, and an empty list in each could overfill the browser's storage.
+Note is Json { omits_defaults = true }
 
 pub fn Note.allows(self, thickness: Int) -> Bool {
-  if @written is some(number) { thickness == number } else { @least <= thickness <= @most }
+  if @written is some(number) { return thickness == number }
+  @least <= thickness <= @most and not @struck.has(thickness)
 }
 
 pub spec fn Note.marks_allow(self, thickness: Int) -> Bool { @least <= thickness <= @most }
@@ -26,7 +34,7 @@ spec fn Note.leaves_some(self, side: Side, threshold: Threshold) -> Bool {
 
 // A tighter mark on the same side stays. A mark on the other side goes if the two contradict.
 pub fn Note.marked(self, side: Side, threshold: Threshold) -> Note {
-  claim result.written == @written
+  claim result.written == @written and result.struck == @struck
   claim every thickness in thinnest..=thickest {
     if side_of(thickness, threshold) == side {
       not @marks_allow(thickness) or result.marks_allow(thickness)
@@ -62,7 +70,7 @@ pub fn Note.has_mark(self, side: Side, threshold: Threshold) -> Bool {
 
 // Making the same mark twice takes it off again.
 pub fn Note.toggled(self, side: Side, threshold: Threshold) -> Note {
-  claim result.written == @written
+  claim result.written == @written and result.struck == @struck
   claim if not @has_mark(side, threshold) { result == @marked(side, threshold) }
   claim if Note {}.marked(side, threshold) == self { result == Note {} }
 
@@ -81,8 +89,22 @@ fn Note.unmarked(self, side: Side) -> Note {
   if side == :thinner { Note { ..self, most: thickest } } else { Note { ..self, least: thinnest } }
 }
 
+// Strikes a number out, or restores it.
+pub fn Note.with_strike(self, number: Int, is_struck: Bool) -> Note {
+  claim result == Note { ..self, struck: result.struck }
+  claim every other: Int {
+    result.struck.has(other) == if other == number { is_struck } else { @struck.has(other) }
+  }
+
+  if @struck.has(number) == is_struck { return self }
+  Note {
+    ..self,
+    struck: if is_struck { @struck + [number] } else { @struck.filter(other => other != number) },
+  }
+}
+
 // The part of a note that's wrong.
-pub type Mistake = number(Int) | mark(Side)
+pub type Mistake = number(Int) | mark(Side) | strike(Int)
 
 pub fn Note.mistake(self, truth: Int) -> Mistake? {
   claim (result is none) == @allows(truth)
@@ -93,8 +115,14 @@ pub fn Note.mistake(self, truth: Int) -> Mistake? {
     }
   }
 
+  // A wrong number comes first, and then a wrong mark.
+  claim if result is some(:strike(number)) {
+    @written is none and @marks_allow(truth) and number == truth and @struck.has(truth)
+  }
+
   if @allows(truth) { return none }
   if @written is some(number) { return :number(number) }
+  if @least <= truth <= @most { return :strike(truth) }
   :mark(if truth < @least { :thicker } else { :thinner })
 }
 
@@ -106,9 +134,14 @@ pub fn Note.without(self, mistake: Mistake) -> Note {
     }
   }
 
+  claim every number: Int {
+    result.struck.has(number) == (@struck.has(number) and mistake != :strike(number))
+  }
+
   match mistake {
     :number(_) => Note { ..self, written: none }
     :mark(side) => @unmarked(side)
+    :strike(number) => @with_strike(number, false)
   }
 }
 
@@ -149,6 +182,7 @@ pub fn options_at(cell: Cell, notes: [Note], width: Width) -> List<Int> {
 
 pub spec fn could_be(thickness: Int, cell: Cell, notes: [Note], width: Width) -> Bool {
   if notes[cell].written is some(number) { return thickness == number }
+  if notes[cell].struck.has(thickness) { return false }
   1 <= thickness <= width and notes[cell].marks_allow(thickness) and every other in 0..notes.size {
     if share_a_line(cell, other, width) { notes[other].written != thickness }
   }

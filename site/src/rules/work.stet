@@ -4,21 +4,28 @@ import ./median { side_of }
 import ./notes { Note }
 
 pub spec fn work_left(notes: [Note], answer: [Int]) -> Int {
-  claim 0 <= result <= 10 * notes.size
+  claim 0 <= result <= 12 * notes.size
 
   if notes.size == 0 or answer.size == 0 { return 0 }
   work_in(notes[0], answer[0]) + work_left(notes[1..], answer[1..])
 }
 
-// A wrong number has to be erased, and then each wrong mark. After that each mark rules out a
-// thickness, until the right number is written.
+// A wrong number has to be erased, then each wrong mark, and then a wrong strike. After that each
+// mark or strike rules out a thickness, until the right number is written.
 spec fn work_in(note: Note, truth: Int) -> Int {
   if note.written is some(number) {
-    return if number == truth { 0 } else { 10 }
+    return if number == truth { 0 } else { 12 }
   }
 
-  if note.allows(truth) { return 1 + max(0, min(note.most, 7) - max(note.least, 1)) }
-  if note.most < truth < note.least { 9 } else { 8 }
+  if note.allows(truth) {
+    return 1 + range_list(1, 8).count(thickness => note.allows(thickness))
+  }
+
+  8 + one_if(truth < note.least) + one_if(note.most < truth) + one_if(note.struck.has(truth))
+}
+
+spec fn one_if(is_so: Bool) -> Int {
+  if is_so { 1 } else { 0 }
 }
 
 pub proof fn advice_helps(game: Game, advice: Advice, after: [Note]) {

@@ -6,7 +6,8 @@ import ./views/field
 
 pub type Action =
   | step(down: Int, across: Int)
-  | write(Int)
+  | enter(Int)
+  | switch_striking
   | slide(Int)
   | mark(Side)
   | hint
@@ -20,6 +21,7 @@ pub const listed: List<Command<Action>> = [
   Command { id: :slide(1), label: "Raise the threshold", keys: "w" },
   Command { id: :mark(:thinner), label: "Mark thinner", keys: "a" },
   Command { id: :mark(:thicker), label: "Mark thicker", keys: "s" },
+  Command { id: :switch_striking, label: "Turn Strike out on or off", keys: "x" },
   Command { id: :hint, label: "Show a hint, and then follow it", keys: "h" },
   Command { id: :erase, label: "Erase", keys: "backspace" },
   Command { id: :undo, label: "Undo", keys: "mod+z" },
@@ -34,7 +36,7 @@ const unlisted: List<Command<Action>> = [
   Command { id: :erase, label: "Erase", keys: "delete" },
 ]
   + List.filled_by(7, index => Command {
-    id: Action.write(index + 1),
+    id: Action.enter(index + 1),
     label: "Write",
     keys: "{index + 1}",
   })
@@ -48,10 +50,12 @@ pub fn press(event: KeyEvent) {
       session.move_selection(down, across)
       field.focus_selected()
     }
-    :write(number) => session.play(:write(number))
     :slide(change) => session.move_threshold(session.threshold + change)
     // A key that's held down mustn't run through the whole puzzle, or flicker a mark on and off.
-    :hint | :mark(_) if event.repeat => {}
+    :hint | :mark(_) | :switch_striking if event.repeat => {}
+    :enter(_) if event.repeat and session.is_striking => {}
+    :enter(number) => session.enter(number)
+    :switch_striking => session.set_striking(not session.is_striking)
     :hint => if session.advice is none { session.show_hint() } else { session.follow_hint() }
     :mark(side) => session.mark(side)
     :erase => session.play(:erase)

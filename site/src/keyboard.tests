@@ -3,7 +3,7 @@ import test_tabs { css, open_blank_tab }
 
 with test_tabs
 
-const keys = "up down left right 1 2 a s h h backspace ctrl+z ctrl+z ctrl+shift+z tab shift+tab"
+const keys = "up down left right 1 2 a s x h h backspace ctrl+z ctrl+z ctrl+shift+z tab shift+tab"
 
 test "whatever moves the focus or the selection, a cell that has the focus is the selected one" {
   set_time_limit(120s)

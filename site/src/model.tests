@@ -15,6 +15,7 @@ with test_tabs
 type Step =
   | write
   | mark
+  | switch_striking
   | erase
   | hint
   | follow
@@ -26,13 +27,15 @@ type Step =
   | other_size
 
 // The usual steps come up more often.
-const steps =
-  Step.all[..] + [Step.write, :write, :mark, :mark, :hint, :follow, :follow, :undo, :undo, :redo]
+const steps = Step.all[..]
+  + [Step.write, :write, :write, :write, :switch_striking, :mark, :mark]
+  + [Step.hint, :follow, :follow, :undo, :undo, :redo]
 
 data Sitting {
   game: Game,
   hints_used: Int = 0,
   shown: Advice? = none,
+  is_striking: Bool = false,
   past: List<Game> = [],
   future: List<Game> = [],
 }
@@ -52,7 +55,11 @@ fn Sitting.play(edit self, cell: Cell, move: Move) {
 
 // Another tab's move takes this one's history and its hint. Nothing else that it does may.
 fn Sitting.hear_of(edit self, other: Sitting) {
-  if other.game != @game { self = other.reopened() } else { @hints_used = other.hints_used }
+  if other.game != @game {
+    self = Sitting { game: other.game, is_striking: @is_striking }
+  }
+
+  @hints_used = other.hints_used
 }
 
 // Only the notes and the count of hints outlast a reload, or a visit to another pasture.
@@ -66,7 +73,11 @@ fn take_step(tab: BrowserTab, edit sitting: Sitting, step: Step, edit rng: Rng) 
     :write => {
       number = rng.between(1, width)
       tab.press("{number}")
-      sitting.play(cell, :write(number))
+      sitting.play(cell, if sitting.is_striking { :strike(number) } else { :write(number) })
+    }
+    :switch_striking => {
+      if rng.chance(0.5) { tab.press("x") } else { tab.click("Strike out") }
+      sitting.is_striking = not sitting.is_striking
     }
     :mark => {
       (threshold, is_thinner) = (rng.between(1, width - 1), rng.chance(0.5))
@@ -132,6 +143,7 @@ fn open_still_tab(width: Width) -> BrowserTab {
 }
 
 fn expect_controls_to_match(tab: BrowserTab, sitting: Sitting) {
+  expect tab.is_checked("Strike out") == sitting.is_striking
   expect tab.is_enabled("Undo") == (sitting.past.size > 0)
   expect tab.is_enabled("Redo") == (sitting.future.size > 0)
   expect tab.texts(css(".advice"))

@@ -157,6 +157,17 @@ pub fn Board.options(self, cell: Cell) -> List<Int> {
   })
 }
 
+// Which of those places have a slash from corner to corner.
+pub fn Board.slashes(self, cell: Cell) -> List<Int> {
+  thicknesses(@width).filter(option => {
+    (x, y) = @place_of_option(option)
+    [-4.0, 0.0, 4.0].all(step => {
+      color = @pixel(cell, x + step, y - step)
+      Int(color.b) - color.r > 90
+    })
+  })
+}
+
 pub fn Board.small_number(self, cell: Cell, option: Int) -> Text {
   (x, y) = @place_of_option(option)
   @digit(cell, x, y, size: [17.5, 17.5, 19.8, 23.1][@width - 4])

@@ -25,6 +25,19 @@ pub fn mark(tab: BrowserTab, row: Int, column: Int, side: Side, threshold: Int) 
   tab.click("Mark {side.name} than {threshold}½")
 }
 
+// Leaves the switch off.
+pub fn strike(tab: BrowserTab, row: Int, column: Int, number: Int) {
+  tab.click(cell(row, column))
+  tab.click("Strike out")
+  tab.click("Strike out {number}")
+  tab.click("Strike out")
+}
+
+// The numbers that a screen reader says are struck out in a cell, such as "2 3".
+pub fn struck(tab: BrowserTab, row: Int, column: Int) -> Text {
+  tab.name_of(cell(row, column)).split_text("; ").list()[2].strip_prefix("struck out ") else ""
+}
+
 // What a screen reader says is in a cell, such as "written 3" or "could be 1 2".
 pub fn contents(tab: BrowserTab, row: Int, column: Int) -> Text {
   tab.name_of(cell(row, column)).split_text("; ").list()[1]

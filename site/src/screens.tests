@@ -4,7 +4,10 @@ import test_tabs { BrowserTab, css, open_blank_tab, wait }
 with test_tabs
 
 const the_board = "#board, .cells button"
-const the_controls = ".keys button, .slider input, .thumb, .marks button, .tools button"
+
+const the_controls =
+  ".strike-out, .keys button, .slider input, .thumb, .marks button, .tools button"
+
 const the_hint = "#coach .advice, #coach button"
 
 fn open_phone(width: Int, height: Int) -> BrowserTab {

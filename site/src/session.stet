@@ -27,6 +27,9 @@ pub var selected: Cell = 0
 pub var threshold = first_threshold(@game)
 pub var hints_used = @journal.entry(@id).hints_used
 
+// While this is on, the number keys strike out instead of writing.
+pub var is_striking = false
+
 // The hint that's on show. It goes as soon as the notes change, since it may no longer follow.
 pub var advice: Advice? = none
 
@@ -98,6 +101,14 @@ pub fn move_threshold(to: Int) {
   if to < @width and Threshold.of(to) is some(threshold) { @threshold = threshold }
 }
 
+pub fn set_striking(is_on: Bool) {
+  if not @is_won { @is_striking = is_on }
+}
+
+pub fn enter(number: Int) {
+  play(if @is_striking { :strike(number) } else { :write(number) })
+}
+
 pub fn mark(side: Side) { play(:mark(side, @threshold)) }
 
 pub fn play(move: Move) {
@@ -133,6 +144,8 @@ pub action start_over() {
     "Start this pasture over?",
     detail: if @is_won {
       "It will lose its tick and its count of hints. You can't undo that."
+    } else if @game.notes.any(note => not note.struck.is_empty()) {
+      "Your numbers, marks and strikes will go."
     } else {
       "Your numbers and marks will go."
     },
@@ -196,6 +209,7 @@ fn open(opened: PastureId) {
   @game = @seen.resume(opened)
   @hints_used = @seen.hints_used
   @selected = 0
+  @is_striking = false
   @threshold = first_threshold(@game)
   outdate_offers()
   @history.clear()

@@ -17,6 +17,10 @@ pub fn options(numbers: [Int]) -> Text {
   "could be {numbers.map(number => "{number}").join(" ")}"
 }
 
+pub fn strikes(numbers: [Int]) -> Text {
+  "struck out {numbers.map(number => "{number}").join(" ")}"
+}
+
 pub fn half(threshold: Int) -> Text { "{threshold}½" }
 
 pub fn beyond(side: Side, threshold: Threshold) -> Text { "{side.name} than {half(threshold)}" }

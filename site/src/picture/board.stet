@@ -91,6 +91,7 @@ fn paint_contents(pen: CanvasRenderingContext2D, cell: Cell, scene: Scene) {
       is_repeated: scene.clashes.repeated.has(cell),
     )
   } else {
+    paint_strikes(pen, scene.game.notes[cell].strikes(scene.game.width()), scene.game.width())
     paint_options(pen, scene.options[cell], scene.game.width())
     write(pen, words.marks(scene.game.notes[cell]), 50.0, 86.0, Lettering {
       size: 15.0,
@@ -120,13 +121,28 @@ fn paint_options(pen: CanvasRenderingContext2D, options: [Int], width: Width) {
     write(pen, "×", 50.0, 54.0, Lettering { size: 44.0, weight: 500, color: colors.clash })
   }
 
-  // A small phone's board is 340 px wide, where this comes to over 11 px however many cells it has.
-  size = max(17.5, 3.3 * F64(width))
+  size = size_of_option(width)
   for option in options {
     at = place_of_option(option, width)
     write(pen, "{option}", at.x, at.y, Lettering { size, weight: 500, color: colors.pencil })
   }
 }
+
+// A struck number keeps its place. Its slash slants, so that it isn't taken for the bar of a 4.
+fn paint_strikes(pen: CanvasRenderingContext2D, struck: [Int], width: Width) {
+  size = size_of_option(width)
+  for number in struck {
+    at = place_of_option(number, width)
+    write(pen, "{number}", at.x, at.y, Lettering { size, weight: 500, color: colors.struck })
+    pen.begin_path()
+    pen.move_to(at.x - size * 0.3, at.y + size * 0.3)
+    pen.line_to(at.x + size * 0.3, at.y - size * 0.3)
+    stroke_with(pen, colors.written, size * 0.09)
+  }
+}
+
+// A small phone's board is 340 px wide, where this comes to over 11 px however many cells it has.
+fn size_of_option(width: Width) -> F64 { max(17.5, 3.3 * F64(width)) }
 
 fn place_of_option(option: Int, width: Width) -> Point {
   in_top_row = (width + 1) / 2

@@ -2,7 +2,7 @@
 // of a cell.
 import test_tabs { css }
 import ../onlooker { Board, open_board_at }
-import ../player { mark }
+import ../player { mark, strike }
 
 with test_tabs
 
@@ -99,4 +99,20 @@ test "on a phone, in every size, small numbers are 11 px or more and clear of al
   mark(board.tab, row, column, :thinner, width - 1)
   board.tab.type("Threshold", "2")
   expect small_numbers(board, cell) == ringed[1..width - 1]
+}
+
+test "on a phone, struck numbers are faint and slashed, and the others keep their places" {
+  set_time_limit(5m)
+  board = open_board_at(7, 3, 360, 740, pixel_ratio: 3.0)
+  board.tab.click(css("#cell-14"))
+  before = small_numbers(board, 14)
+  for number in [2, 6] { strike(board.tab, 3, 1, number) }
+  expect small_numbers(board, 14) == [0, 2, 3, 4, 6].map(index => before[index])
+  expect board.slashes(14) == [2, 6] and not board.tab.overflows_horizontally(css("html"))
+
+  // These are the 2's foot and the 6's back, which the slashes miss.
+  (two, six) = (before[1], before[5])
+  for (x, y) in [(two.right - 2, two.bottom - 1), (six.left + 1, six.top + 7)] {
+    expect 140 < board.pixel(14, F64(x), F64(y)).g < 200
+  }
 }

@@ -3,6 +3,7 @@ import ../rules/median { Side }
 
 pub const ink = "#1b2a4a"
 pub const pencil = "#46557a"
+pub const struck = "rgb(70 85 122 / 0.55)"
 pub const snow = "#fbfdff"
 pub const written = "#2848b8"
 pub const selection = "#2848b8"

@@ -89,6 +89,11 @@ fn Note.unmarked(self, side: Side) -> Note {
   if side == :thinner { Note { ..self, most: thickest } } else { Note { ..self, least: thinnest } }
 }
 
+// The struck numbers, from thin to thick.
+pub fn Note.strikes(self, width: Width) -> List<Int> {
+  thicknesses(width).filter(number => @struck.has(number))
+}
+
 // Strikes a number out, or restores it.
 pub fn Note.with_strike(self, number: Int, is_struck: Bool) -> Note {
   claim result == Note { ..self, struck: result.struck }

@@ -2,6 +2,8 @@
 
 button { touch-action: manipulation }
 
+.strike-out { justify-self: start; margin: -0.375rem 0; padding: 0.375rem 3px; font-size: 0.875rem; touch-action: manipulation }
+
 .keys { display: grid; grid-template-columns: repeat(var(--width), 1fr) }
 .keys button { min-width: 0; height: 3rem; margin: 0 3px; padding: 0; font-size: 1.4rem; font-weight: 600 }
 
@@ -20,7 +22,17 @@ button { touch-action: manipulation }
 
 .marks { display: grid; grid-template-columns: 1fr 1fr; gap: 6px; margin: 0 3px }
 .marks button { min-width: 0; min-height: 2.6rem; padding-inline: 0.25rem; font-size: min(0.875rem, 3.4vw) }
-.marks button[aria-pressed="true"] { box-shadow: inset 0 0 0 2.5px var(--deep) }
+:is(.keys, .marks) button[aria-pressed="true"] { box-shadow: inset 0 0 0 2.5px var(--deep) }
+
+/* A key that strikes has a slash through it, as its number will on the board. */
+.controls .keys.striking button {
+  border: 1px dashed var(--ink);
+  background-image: linear-gradient(135deg, transparent calc(50% - 1.5px), var(--pencil) 0 calc(50% + 1px), transparent 0);
+  background-position: center;
+  background-size: 1.4rem 1.4rem;
+  background-repeat: no-repeat;
+  font-weight: 400;
+}
 
 /* The real slider is clear, and lies over a track and a thumb that are drawn to match it. */
 .slider {

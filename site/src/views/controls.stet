@@ -7,17 +7,17 @@ import ../words
 
 pub view Controls() {
   <section id="controls" class="controls" aria-label="Controls" style.--width="{session.width}">
-    <div class="keys">
-      for number in thicknesses(session.width) {
-        <button
-          class={side_of(number, session.threshold).name}
-          aria-label="Write {number}"
-          disabled={not session.can_write}
-          on.click={session.play(:write(number))}
-        >
-          "{number}"
-        </button>
-      }
+    <label class="strike-out">
+      <input
+        type="checkbox"
+        role="switch"
+        checked={session.is_striking}
+        on.change={session.set_striking(checked)}
+      />
+      "Strike out"
+    </label>
+    <div class="keys" class.striking={session.is_striking}>
+      for number in thicknesses(session.width) { <NumberKey number={number}/> }
     </div>
     <Slider/>
     <div class="marks"><Mark side={:thinner}/><Mark side={:thicker}/></div>
@@ -36,6 +36,20 @@ pub view Controls() {
       </button>
     </div>
   </section>
+}
+
+view NumberKey(number: Int) {
+  live is_struck = session.can_mark and session.selected_note.struck.has(number)
+
+  <button
+    class={side_of(number, session.threshold).name}
+    aria-label={if session.is_striking { "Strike out {number}" } else { "Write {number}" }}
+    aria-pressed={if session.is_striking { some(@is_struck) } else { none }}
+    disabled={not if session.is_striking { session.can_mark } else { session.can_write }}
+    on.click={session.enter(number)}
+  >
+    "{number}"
+  </button>
 }
 
 // On a phone, the card that explains the hint may be below the window.

@@ -62,6 +62,8 @@ fn describe(cell: Cell) -> Text {
     parts.push(if session.game.is_given(cell) { "given {number}" } else { "written {number}" })
   } else {
     parts.push(words.options(session.options[cell]))
+    struck = session.game.notes[cell].strikes(session.width)
+    if not struck.is_empty() { parts.push(words.strikes(struck)) }
   }
 
   side = tint(session.options[cell], session.threshold)

@@ -1,8 +1,8 @@
 // How the page puts things into words.
 import ./rules/clashes { Clashes }
 import ./rules/game { Advice, Game }
-import ./rules/grid { Cell, Width }
-import ./rules/hints { Forcing, Placing }
+import ./rules/grid { Cell, Line, Width }
+import ./rules/hints { Confining, Forcing, Placing }
 import ./rules/median { Side, Threshold }
 import ./rules/notes { Note }
 import ./rules/puzzle { Patch }
@@ -11,6 +11,8 @@ import ./rules/tally { Tally }
 pub fn cell_name(cell: Cell, width: Width) -> Text {
   "row {cell / width + 1}, column {cell % width + 1}"
 }
+
+fn line_name(line: Line) -> Text { "{line.direction.name} {line.index + 1}" }
 
 pub fn options(numbers: [Int]) -> Text {
   if numbers.is_empty() { return "nothing fits" }
@@ -77,6 +79,7 @@ pub fn explain(advice: Advice, game: Game) -> Text {
     }
     :deduce(:place(placing)) => explain_placing(placing, game.width())
     :deduce(:force(forcing)) => explain_forcing(forcing)
+    :deduce(:confine(confining)) => explain_confining(confining)
   }
 }
 
@@ -84,7 +87,7 @@ fn explain_placing(placing: Placing, width: Width) -> Text {
   (number, place) = (placing.thickness, cell_name(placing.cell, width))
   match placing.reason {
     :last_option => "Everything but {number} has been ruled out in {place}."
-    :only_place_in(line) => "Every {line.direction.name} needs a {number}. In {line.direction.name} {line.index + 1}, only the ringed cell can take it."
+    :only_place_in(line) => "Every {line.direction.name} needs a {number}. In {line_name(line)}, only the ringed cell can take it."
     :only_place_for_hoofprint(_) =>
       "A patch always holds its own middle value. Here, only {place} can be the {number}."
   }
@@ -97,8 +100,17 @@ fn explain_forcing(forcing: Forcing) -> Text {
     "{forcing.patch.room()} already are"
   }
 
-  forced = if forcing.cells.size == 1 { "cell" } else { "cells" }
-  "{limit(forcing.patch, forcing.threshold)} {taken}, so the ringed {forced} must be {forcing.side.name}."
+  "{limit(forcing.patch, forcing.threshold)} {taken}, so {ringed(forcing.cells)} must be {forcing.side.name}."
+}
+
+fn explain_confining(confining: Confining) -> Text {
+  number = confining.patch.hoofprint
+  "A patch always holds its own middle value. This patch's {number} must be in {line_name(confining.line)}, "
+    + "so {ringed(confining.cells)} can't be {number}."
+}
+
+fn ringed(cells: [Cell]) -> Text {
+  if cells.size == 1 { "the ringed cell" } else { "the ringed cells" }
 }
 
 // What the button that follows the advice says.
@@ -109,5 +121,6 @@ pub fn offer(advice: Advice) -> Text {
     :deduce(:place(placing)) => "Write the {placing.thickness}"
     :deduce(:force(forcing)) =>
       "Mark {if forcing.cells.size == 1 { "it" } else { "them" }} {forcing.side.name}"
+    :deduce(:confine(confining)) => "Strike out the {confining.patch.hoofprint}"
   }
 }

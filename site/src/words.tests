@@ -1,5 +1,6 @@
 import ./rules/grid { Line }
-import ./rules/pasture { numbered }
+import ./rules/pasture { Pasture, numbered }
+import ./rules/sketch { Sketch, confined_board, puzzle_of, sketch_of }
 
 test "marks are written as limits" {
   expect marks(Note {}) == ""
@@ -42,4 +43,22 @@ test "a wrong mark is named as it was made, on either side of every threshold" {
   game.play(cell, :mark(side, threshold))
   expect explain(game.advice() else panic("there's a hint"), game)
     == "The mark “{side.name} than {threshold}½” in row 1, column {cell + 1} is wrong."
+}
+
+// Follows the hints to the end of a board, and returns the first one's words and its button's.
+fn first_words(board: Sketch) -> (Text, Text) {
+  var game = Game(Pasture.of(puzzle_of(board)) else panic("hints can solve it"))
+  first = game.advice() else panic("there's a hint")
+  said = (explain(first, game), offer(first))
+  while game.advice() is some(advice) { game.follow(advice) }
+  expect game.is_won() and sketch_of(game.pasture) == board
+  said
+}
+
+test "a hint about a confined value names the number and the line" {
+  expect first_words(confined_board)
+    == (
+      "A patch always holds its own middle value. This patch's 2 must be in row 2, so the ringed cell can't be 2.",
+      "Strike out the 2",
+    )
 }

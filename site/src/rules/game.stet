@@ -1,5 +1,5 @@
 // A pasture that's being played, and the moves that can be made on it.
-import ./grid { Cell, Width, all_cells }
+import ./grid { Cell, Line, Width, all_cells }
 import ./hints { Hint, next_hint }
 import ./median { Side, Threshold }
 import ./notes { Mistake, Note, all_options, first_notes, keeps_givens }
@@ -17,6 +17,7 @@ pub fn Advice.cells(self) -> List<Cell> {
     :rub_out(cell, _) => [cell]
     :deduce(:place(placing)) => [placing.cell]
     :deduce(:force(forcing)) => forcing.cells
+    :deduce(:confine(confining)) => confining.cells
   }
 }
 
@@ -24,12 +25,21 @@ pub fn Advice.cells(self) -> List<Cell> {
 pub fn Advice.grounds(self, width: Width) -> List<Cell> {
   match self {
     :deduce(:force(forcing)) => forcing.patch.cells
+    :deduce(:confine(confining)) => confining.patch.cells
     :deduce(:place(placing)) => match placing.reason {
       :only_place_in(line) => line.cells(width)
       :only_place_for_hoofprint(patch) => patch.cells
       :last_option => [placing.cell]
     }
     :rub_out(cell, _) => [cell]
+  }
+}
+
+// The row or column that a hard step reasons about, beside its patch.
+pub fn Advice.crossing_line(self) -> Line? {
+  match self {
+    :deduce(:confine(confining)) => confining.line
+    else => none
   }
 }
 
@@ -162,12 +172,13 @@ pub fn Game.advice(self) -> Advice? {
     }
   }
 
-  hint = try next_hint(@pasture.puzzle, @notes)
+  hint = try next_hint(@pasture.puzzle, @notes, :hard)
   proof solver.hint_is_right(@pasture.puzzle, @notes, @pasture.answer, hint)
   prove any cell in 0..@notes.size { @notes[cell].written is none } by {
     match hint {
       :place(placing) => { prove @notes[placing.cell].written is none }
       :force(forcing) => { prove @notes[forcing.cells[0]].written is none }
+      :confine(confining) => { prove @notes[confining.cells[0]].written is none }
     }
   }
 

@@ -4,27 +4,34 @@
 // follow the hints. Each of them can only tell you what that player already knows, or it would be a
 // hint for them too. So if the hints fill your grid, the player's was already full.
 import ./grid { Cell }
-import ./hints { Forcing, Hint, Placing, leaves_no_hint }
+import ./hints { Confining, Forcing, Hint, Placing, leaves_no_hint }
+import ./level { Level }
 import ./notes { Note, all_options, could_be, first_notes, is_true_to, keeps_givens, tint }
 import ./puzzle { Puzzle }
 import ./solver
 import ./tally { holds_truth }
 
-pub spec fn hints_never_run_out(puzzle: Puzzle, answer: [Int]) -> Bool {
+pub spec fn hints_never_run_out(puzzle: Puzzle, answer: [Int], level: Level) -> Bool {
   every stuck: List<Note> {
-    if is_stuck(stuck, puzzle, answer) and keeps_givens(stuck, puzzle) {
+    if is_stuck(stuck, puzzle, answer, level) and keeps_givens(stuck, puzzle) {
       every note in stuck { note.written is not none }
     }
   }
 }
 
-pub spec fn is_stuck(notes: [Note], puzzle: Puzzle, crust: [Int]) -> Bool {
-  is_true_to(notes, puzzle, crust) and leaves_no_hint(puzzle, notes)
+pub spec fn is_stuck(notes: [Note], puzzle: Puzzle, crust: [Int], level: Level) -> Bool {
+  is_true_to(notes, puzzle, crust) and leaves_no_hint(puzzle, notes, level)
 }
 
 // Whether `stuck` is stuck, and has all that `notes` has written or ruled out.
-pub spec fn is_stuck_beyond(stuck: [Note], notes: [Note], puzzle: Puzzle, crust: [Int]) -> Bool {
-  is_stuck(stuck, puzzle, crust)
+pub spec fn is_stuck_beyond(
+  stuck: [Note],
+  notes: [Note],
+  puzzle: Puzzle,
+  crust: [Int],
+  level: Level,
+) -> Bool {
+  is_stuck(stuck, puzzle, crust, level)
     and is_true_to(notes, puzzle, crust)
     and every cell in 0..stuck.size { knows(stuck, cell, notes[cell], puzzle) }
 }
@@ -36,9 +43,9 @@ spec fn knows(stuck: [Note], cell: Cell, note: Note, puzzle: Puzzle) -> Bool {
   }
 }
 
-pub proof fn starts_behind(stuck: [Note], puzzle: Puzzle, crust: [Int]) {
-  require is_stuck(stuck, puzzle, crust), keeps_givens(stuck, puzzle)
-  claim is_stuck_beyond(stuck, first_notes(puzzle), puzzle, crust)
+pub proof fn starts_behind(stuck: [Note], puzzle: Puzzle, crust: [Int], level: Level) {
+  require is_stuck(stuck, puzzle, crust, level), keeps_givens(stuck, puzzle)
+  claim is_stuck_beyond(stuck, first_notes(puzzle), puzzle, crust, level)
 }
 
 pub proof fn stays_behind(
@@ -47,17 +54,18 @@ pub proof fn stays_behind(
   after: [Note],
   puzzle: Puzzle,
   crust: [Int],
+  level: Level,
   hint: Hint,
 ) {
-  require is_stuck_beyond(stuck, before, puzzle, crust), is_true_to(after, puzzle, crust)
-  require hint.is_justified(puzzle, all_options(before, puzzle.width))
+  require is_stuck_beyond(stuck, before, puzzle, crust, level), is_true_to(after, puzzle, crust)
+  require hint.is_offered(puzzle, before, level)
   require every cell in 0..after.size { after[cell] == hint.effect_on(cell, before[cell]) }
-  claim is_stuck_beyond(stuck, after, puzzle, crust)
+  claim is_stuck_beyond(stuck, after, puzzle, crust, level)
 
   spec wide = all_options(before, puzzle.width)
   spec narrow = all_options(stuck, puzzle.width)
   tally.all_options_hold_the_truth(puzzle, stuck, crust)
-  has_no_more_options(stuck, before, puzzle, crust)
+  has_no_more_options(stuck, before, puzzle, crust, level)
   match hint {
     :place(placing) => {
       placing_still_holds(placing, narrow, wide, puzzle, crust)
@@ -76,6 +84,12 @@ pub proof fn stays_behind(
         }
       }
     }
+    :confine(confining) => {
+      prove every cell in confining.cells { not narrow[cell].has(confining.patch.hoofprint) } by {
+        spec theirs = Hint.confine(Confining { ..confining, cells: [cell] })
+        prove not theirs.is_offered(puzzle, stuck, level)
+      }
+    }
   }
 }
 
@@ -86,8 +100,14 @@ spec fn is_within(narrow: [List<Int>], wide: [List<Int>]) -> Bool {
   }
 }
 
-proof fn has_no_more_options(stuck: [Note], before: [Note], puzzle: Puzzle, crust: [Int]) {
-  require is_stuck_beyond(stuck, before, puzzle, crust)
+proof fn has_no_more_options(
+  stuck: [Note],
+  before: [Note],
+  puzzle: Puzzle,
+  crust: [Int],
+  level: Level,
+) {
+  require is_stuck_beyond(stuck, before, puzzle, crust, level)
   claim is_within(all_options(stuck, puzzle.width), all_options(before, puzzle.width))
 
   prove every cell in 0..stuck.size {

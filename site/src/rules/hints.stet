@@ -1,5 +1,6 @@
 // The steps of reasoning that the page can offer. None of them looks at the answer.
 import ./grid { Cell, Line, all_cells, all_lines, thicknesses }
+import ./level { Level }
 import ./median { Side, Threshold }
 import ./notes { Note, agree_with, all_options }
 import ./puzzle { Patch, Puzzle }
@@ -13,25 +14,53 @@ pub data Placing { cell: Cell, thickness: Int, reason: Reason }
 // The patch has no room left on the other side of the threshold, so `cells` are on this side.
 pub data Forcing { patch: Patch, threshold: Threshold, side: Side, cells: List<Cell> }
 
-pub type Hint = place(Placing) | force(Forcing)
+// The patch can only have its hoofprint's value in `line`, so that's struck from `cells`, which are
+// in the line and outside the patch.
+pub data Confining { patch: Patch, line: Line, cells: List<Cell> }
 
-// Finds the simplest step that follows from the notes.
-pub fn next_hint(puzzle: Puzzle, notes: [Note]) -> Hint? {
+pub type Hint = place(Placing) | force(Forcing) | confine(Confining)
+
+// The level of pasture that may call for this kind of step.
+pub fn Hint.level(self) -> Level {
+  if self is :confine(_) { :hard } else { :gentle }
+}
+
+// Finds the simplest step that follows from the notes, and that's no harder than `level`.
+pub fn next_hint(puzzle: Puzzle, notes: [Note], level: Level) -> Hint? {
   require notes.size == puzzle.givens.size
-  claim if result is some(hint) { hint.is_justified(puzzle, all_options(notes, puzzle.width)) }
-  claim if result is some(hint) { hint.is_new(notes) }
-  claim if result is none { leaves_no_hint(puzzle, notes) }
+  claim if result is some(hint) { hint.is_offered(puzzle, notes, level) }
+  claim if result is none { leaves_no_hint(puzzle, notes, level) }
+  claim if result is some(hint) and hint.level() == :hard { leaves_no_hint(puzzle, notes, :gentle) }
 
   options = all_options(notes, puzzle.width)
+  if find_gentle_hint(puzzle, notes, options) is some(hint) { return hint }
+  if level == :gentle { return none }
+  if find_confined(puzzle, options) is some(confining) { return :confine(confining) }
+  none
+}
+
+fn find_gentle_hint(puzzle: Puzzle, notes: [Note], options: [List<Int>]) -> Hint? {
+  require notes.size == puzzle.givens.size, options.size == notes.size
+  claim if result is some(hint) {
+    hint.level() == :gentle and hint.is_justified(puzzle, options) and hint.is_new(notes)
+  }
+
+  claim if result is none {
+    every hint: Hint {
+      if hint.level() == :gentle and hint.is_justified(puzzle, options) { not hint.is_new(notes) }
+    }
+  }
+
   if find_last_option(puzzle, notes, options) is some(placing) { return :place(placing) }
   if find_full_patch(puzzle, options) is some(forcing) { return :force(forcing) }
   if find_place_for_hoofprint(puzzle, notes, options) is some(placing) { return :place(placing) }
   if find_place_in_line(puzzle, notes, options) is some(placing) { return :place(placing) }
 
   prove every hint: Hint {
-    if hint.is_justified(puzzle, options) { not hint.is_new(notes) }
+    if hint.level() == :gentle and hint.is_justified(puzzle, options) { not hint.is_new(notes) }
   } by {
     match hint {
+      :confine(_) => {}
       :force(forcing) => {
         if forcing.cells.size > 0 {
           prove count_up(forcing.patch, options, forcing.threshold).undecided.has(forcing.cells[0])
@@ -154,6 +183,36 @@ fn only_place(thickness: Int, cells: [Cell], options: [List<Int>]) -> Cell? {
   if cells.all(other => other == cell or not options[other].has(thickness)) { cell } else { none }
 }
 
+fn find_confined(puzzle: Puzzle, options: [List<Int>]) -> Confining? {
+  require options.size == puzzle.givens.size
+  claim if result is some(confining) {
+    confining.is_justified(puzzle, options) and confining.cells.size > 0
+  }
+
+  claim if result is none {
+    every confining: Confining {
+      if confining.is_justified(puzzle, options) { confining.cells.size == 0 }
+    }
+  }
+
+  for patch in puzzle.patches {
+    inside = places_for(patch.hoofprint, patch.cells, options)
+    for line in all_lines(puzzle.width) {
+      along = line.cells(puzzle.width)
+      if not inside.all(cell => along.has(cell)) { continue }
+      cells = places_for(patch.hoofprint, along, options).filter(cell => not patch.cells.has(cell))
+      if not cells.is_empty() { return Confining { patch, line, cells } }
+    }
+  }
+
+  none
+}
+
+// Those of the cells that could have this thickness.
+fn places_for(thickness: Int, cells: [Cell], options: [List<Int>]) -> List<Cell> {
+  cells.filter(cell => options[cell].has(thickness))
+}
+
 pub fn Hint.apply(self, edit notes: [Note]) {
   claim every crust: List<Int> {
     if agree_with(old notes, crust) and @is_true_of(crust) { agree_with(notes, crust) }
@@ -177,6 +236,20 @@ pub fn Hint.apply(self, edit notes: [Note]) {
         notes[cell] = notes[cell].marked(forcing.side, forcing.threshold)
       }
     }
+    :confine(confining) => {
+      for done, cell in confining.cells {
+        invariant every other in 0..notes.size {
+          notes[other]
+            == if confining.cells[..done].has(other) {
+              (old notes)[other].with_strike(confining.patch.hoofprint, true)
+            } else {
+              (old notes)[other]
+            }
+        }
+
+        notes[cell] = notes[cell].with_strike(confining.patch.hoofprint, true)
+      }
+    }
   }
 }
 
@@ -185,6 +258,8 @@ pub spec fn Hint.effect_on(self, cell: Cell, note: Note) -> Note {
   match self {
     :place(placing) if cell == placing.cell => Note { ..note, written: placing.thickness }
     :force(forcing) if forcing.cells.has(cell) => note.marked(forcing.side, forcing.threshold)
+    :confine(confining) if confining.cells.has(cell) =>
+      note.with_strike(confining.patch.hoofprint, true)
     else => note
   }
 }
@@ -195,17 +270,27 @@ pub spec fn Hint.is_true_of(self, crust: [Int]) -> Bool {
     :force(forcing) => every cell in forcing.cells {
       0 <= cell < crust.size and median.side_of(crust[cell], forcing.threshold) == forcing.side
     }
+    :confine(confining) => every cell in confining.cells {
+      0 <= cell < crust.size and crust[cell] != confining.patch.hoofprint
+    }
   }
 }
 
 // What follows says when a hint may be given. It only speaks of what the player can see.
 
-// A hint has to tell the player something. A justified forcing only names undecided cells, so it's
-// enough that it names one.
+pub spec fn Hint.is_offered(self, puzzle: Puzzle, notes: [Note], level: Level) -> Bool {
+  (level == :hard or @level() == :gentle)
+    and @is_justified(puzzle, all_options(notes, puzzle.width))
+    and @is_new(notes)
+}
+
+// A hint has to tell the player something. A justified forcing or confining only names cells that
+// would lose an option, so it's enough that it names one.
 pub spec fn Hint.is_new(self, notes: [Note]) -> Bool {
   match self {
     :place(placing) => placing.is_new(notes)
     :force(forcing) => forcing.cells.size > 0
+    :confine(confining) => confining.cells.size > 0
   }
 }
 
@@ -217,6 +302,7 @@ pub spec fn Hint.is_justified(self, puzzle: Puzzle, options: [List<Int>]) -> Boo
   match self {
     :place(placing) => placing.is_justified(puzzle, options)
     :force(forcing) => forcing.is_justified(puzzle, options)
+    :confine(confining) => confining.is_justified(puzzle, options)
   }
 }
 
@@ -251,11 +337,24 @@ pub spec fn Forcing.is_justified(self, puzzle: Puzzle, options: [List<Int>]) -> 
     }
 }
 
-// Whether there's no hint of any kind that's both justified and new.
-pub spec fn leaves_no_hint(puzzle: Puzzle, notes: [Note]) -> Bool {
-  every hint: Hint {
-    not (hint.is_justified(puzzle, all_options(notes, puzzle.width)) and hint.is_new(notes))
+pub spec fn Confining.is_justified(self, puzzle: Puzzle, options: [List<Int>]) -> Bool {
+  if not puzzle.patches.has(@patch) or not all_lines(puzzle.width).has(@line) { return false }
+  along = @line.cells(puzzle.width)
+  lies_within(@patch.hoofprint, @patch.cells, along, options) and every cell in @cells {
+    along.has(cell) and not @patch.cells.has(cell) and options[cell].has(@patch.hoofprint)
   }
+}
+
+// Whether all of `cells` that could have this thickness are among `others`.
+spec fn lies_within(thickness: Int, cells: [Cell], others: [Cell], options: [List<Int>]) -> Bool {
+  every cell in cells {
+    if options[cell].has(thickness) { others.has(cell) }
+  }
+}
+
+// Whether there's no hint up to this level that's both justified and new.
+pub spec fn leaves_no_hint(puzzle: Puzzle, notes: [Note], level: Level) -> Bool {
+  every hint: Hint { not hint.is_offered(puzzle, notes, level) }
 }
 
 spec fn is_full_and_undecided(patch: Patch, options: [List<Int>], threshold: Threshold) -> Bool {

@@ -1,11 +1,12 @@
 import ./notes { first_notes }
 import ./sample { sample_puzzle }
+import ./sketch { confined_board, puzzle_of }
 
 fn hint_after(changes: [(Cell, Note)]) -> Hint? {
   puzzle = sample_puzzle()
   var notes = first_notes(puzzle)
   for (cell, note) in changes { notes[cell] = note }
-  next_hint(puzzle, notes)
+  next_hint(puzzle, notes, :gentle)
 }
 
 fn written(number: Int) -> Note { Note { written: number } }
@@ -49,4 +50,15 @@ test "a forcing marks its cells, and leaves the rest alone" {
   patch = Patch { cells: [0, 1, 2], hoofprint: 2 }
   Hint.force(Forcing { patch, threshold: 1, side: :thicker, cells: [0, 2] }).apply(edit notes)
   expect notes == [Note { least: 2, most: 3 }, Note { most: 3 }, Note { least: 2, most: 3 }]
+}
+
+test "a hoofprint's value that's confined to a line is struck from the rest of it" {
+  puzzle = puzzle_of(confined_board)
+  var notes = first_notes(puzzle)
+  row = Line { direction: :row, index: 1 }
+  hint = Hint.confine(Confining { patch: puzzle.patches[2], line: row, cells: [4] })
+  expect next_hint(puzzle, notes, :gentle) is none and next_hint(puzzle, notes, :hard) == hint
+  hint.apply(edit notes)
+  expect notes[4] == Note { struck: [2] } and all_options(notes, 4)[4] == [3]
+  expect notes[..4] + [Note {}] + notes[5..] == first_notes(puzzle)
 }

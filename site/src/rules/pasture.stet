@@ -12,11 +12,11 @@ const drafts_per_pasture = 6
 
 pub type Pasture { pub readonly puzzle: Puzzle, pub readonly answer: List<Int> }
   claim has_only_answer(@puzzle, @answer)
-  claim hints_never_run_out(@puzzle, @answer)
+  claim hints_never_run_out(@puzzle, @answer, :hard)
 
 // Returns none unless hints alone can solve the puzzle.
 pub fn Pasture.of(take puzzle: Puzzle) -> Pasture? {
-  answer = try solve(puzzle)
+  answer = try solve(puzzle, :hard)
   Pasture { puzzle, answer }
 }
 
@@ -30,7 +30,7 @@ pub fn numbered(width: Width, number: Int) -> Pasture {
 // The best puzzles give little away, and often have the player count across a threshold.
 fn interest(puzzle: Puzzle) -> Int {
   var notes = first_notes(puzzle)
-  forcings = follow_hints(puzzle, edit notes).count(hint => hint is :force(_))
+  forcings = follow_hints(puzzle, edit notes, :gentle).count(hint => hint is :force(_))
   forcings - puzzle.givens.count(given => given is not none)
 }
 
@@ -47,7 +47,7 @@ fn draft(width: Width, edit rng: Rng) -> Puzzle {
   // A later given often makes an earlier one needless.
   for cell in copy given {
     others = given.filter(other => other != cell)
-    if solve(showing(blank, crust, others)) is not none { given = others }
+    if solve(showing(blank, crust, others), :gentle) is not none { given = others }
   }
 
   showing(blank, crust, given)
@@ -60,7 +60,7 @@ fn enough_givens(blank: Puzzle, crust: [Int], order: [Cell]) -> List<Cell> {
     if notes[cell].written is not none { continue }
     given.push(cell)
     notes[cell].written = crust[cell]
-    follow_hints(blank, edit notes)
+    follow_hints(blank, edit notes, :gentle)
   }
 
   given

@@ -24,7 +24,7 @@ test "a pasture gives little away, and calls for the threshold" {
   width: Width = each(4, 5, 6, 7)
   puzzle = numbered(width, each(1..=12)).puzzle
   var notes = first_notes(puzzle)
-  expect follow_hints(puzzle, edit notes).any(hint => hint is :force(_))
+  expect follow_hints(puzzle, edit notes, :gentle).any(hint => hint is :force(_))
   expect puzzle.givens.count(given => given is not none) * 4 <= width * width
 }
 
@@ -74,6 +74,6 @@ test "whatever right notes the player has made, the hints go on to the end" (
     }
   }
 
-  follow_hints(pasture.puzzle, edit notes)
+  follow_hints(pasture.puzzle, edit notes, :gentle)
   expect notes.filter_map(note => note.written) == pasture.answer
 }

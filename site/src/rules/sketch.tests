@@ -2,6 +2,7 @@
 // between the rows and a dot for a cell that has nothing.
 import ./grid { Cell, Width }
 import ./pasture { Pasture }
+import ./puzzle { Patch, Puzzle }
 
 // Patches are lettered in reading order, and a hoofprint stands in its patch's first cell.
 pub data Sketch { patches: Text, hoofprints: Text, givens: Text, answer: Text }
@@ -42,6 +43,14 @@ pub fn pinned(width: Width) -> Sketch {
   }
 }
 
+// No gentle hint applies to this board at the start.
+pub const confined_board = Sketch {
+  patches: "aaaa abcc bbcd bbdd",
+  hoofprints: "3... .32. ...2 ....",
+  givens: ".... .1.. 4.1. ....",
+  answer: "1243 3124 4312 2431",
+}
+
 pub fn draw_grid(width: Int, symbol: fn(Cell) -> Text) -> Text {
   var rows = List<Text>()
   for row in 0..width {
@@ -67,6 +76,18 @@ pub fn sketch_of(pasture: Pasture) -> Sketch {
     givens: draw_grid(width, cell => if givens[cell] is some(given) { "{given}" } else { "." }),
     answer: draw_grid(width, cell => "{pasture.answer[cell]}"),
   }
+}
+
+pub fn puzzle_of(sketch: Sketch) -> Puzzle {
+  (width, letters) = (Width(sketch.patches.words().list().size), symbols(sketch.patches))
+  var patches = List<Patch>()
+  for first, symbol in symbols(sketch.hoofprints) {
+    hoofprint = symbol.to_int() else continue
+    cells = grid.all_cells(width).filter(cell => letters[cell] == letters[first])
+    patches.push(Patch { cells, hoofprint })
+  }
+
+  Puzzle { width, patches, givens: symbols(sketch.givens).map(symbol => symbol.to_int()) }
 }
 
 // A grid's symbols, with one for each cell.

@@ -2,33 +2,34 @@
 // finished this way has just one answer.
 import ./grid
 import ./headway { hints_never_run_out, is_stuck_beyond }
-import ./hints { Forcing, Hint, Placing, next_hint }
+import ./hints { Confining, Forcing, Hint, Placing, next_hint }
+import ./level { Level }
 import ./median
 import ./notes { Note, all_options, first_notes, is_true_to, keeps_givens }
-import ./puzzle { Puzzle }
+import ./puzzle { Puzzle, never_repeats }
 import ./tally { holds_truth, no_room_decides }
 
-// Returns the puzzle's one answer, or none if the hints run out before the grid is full.
-pub fn solve(puzzle: Puzzle) -> List<Int>? {
+// Returns the puzzle's one answer, or none if this level's hints run out before the grid is full.
+pub fn solve(puzzle: Puzzle, level: Level) -> List<Int>? {
   claim if result is some(answer) { has_only_answer(puzzle, answer) }
-  claim if result is some(answer) { hints_never_run_out(puzzle, answer) }
+  claim if result is some(answer) { hints_never_run_out(puzzle, answer, level) }
 
   var notes = first_notes(puzzle)
-  follow_hints(puzzle, edit notes)
+  follow_hints(puzzle, edit notes, level)
   if notes.any(note => note.written is none) { return none }
   answer = notes.map(note => note.written else panic("every cell is written"))
   if not puzzle.is_solved_by(answer) { return none }
 
   // A player who was stuck would be at least as far on as this, and this is the end.
   prove every stuck: List<Note> {
-    if headway.is_stuck(stuck, puzzle, answer) and keeps_givens(stuck, puzzle) {
+    if headway.is_stuck(stuck, puzzle, answer, level) and keeps_givens(stuck, puzzle) {
       every note in stuck { note.written is not none }
     }
   } by {
-    headway.starts_behind(stuck, puzzle, answer)
+    headway.starts_behind(stuck, puzzle, answer, level)
 
     // None of the hints that were followed got past them.
-    prove is_stuck_beyond(stuck, notes, puzzle, answer)
+    prove is_stuck_beyond(stuck, notes, puzzle, answer, level)
   }
 
   answer
@@ -41,7 +42,7 @@ pub spec fn has_only_answer(puzzle: Puzzle, answer: [Int]) -> Bool {
 }
 
 // Applies hints until there are no more, and returns them.
-pub fn follow_hints(puzzle: Puzzle, edit notes: [Note]) -> ignorable List<Hint> {
+pub fn follow_hints(puzzle: Puzzle, edit notes: [Note], level: Level) -> ignorable List<Hint> {
   require notes.size == puzzle.givens.size
   claim every crust: List<Int> {
     if is_true_to(old notes, puzzle, crust) { is_true_to(notes, puzzle, crust) }
@@ -49,8 +50,8 @@ pub fn follow_hints(puzzle: Puzzle, edit notes: [Note]) -> ignorable List<Hint> 
 
   claim every stuck: List<Note> {
     every crust: List<Int> {
-      if is_stuck_beyond(stuck, old notes, puzzle, crust) {
-        is_stuck_beyond(stuck, notes, puzzle, crust)
+      if is_stuck_beyond(stuck, old notes, puzzle, crust, level) {
+        is_stuck_beyond(stuck, notes, puzzle, crust, level)
       }
     }
   }
@@ -67,13 +68,13 @@ pub fn follow_hints(puzzle: Puzzle, edit notes: [Note]) -> ignorable List<Hint> 
     // Nor do the hints ever get past a player who's stuck.
     invariant every stuck: List<Note> {
       every crust: List<Int> {
-        if is_stuck_beyond(stuck, old notes, puzzle, crust) {
-          is_stuck_beyond(stuck, notes, puzzle, crust)
+        if is_stuck_beyond(stuck, old notes, puzzle, crust, level) {
+          is_stuck_beyond(stuck, notes, puzzle, crust, level)
         }
       }
     }
 
-    hint = next_hint(puzzle, notes) else break
+    hint = next_hint(puzzle, notes, level) else break
     spec before = notes
     hint.apply(edit notes)
     prove every crust: List<Int> {
@@ -84,12 +85,12 @@ pub fn follow_hints(puzzle: Puzzle, edit notes: [Note]) -> ignorable List<Hint> 
 
     prove every stuck: List<Note> {
       every crust: List<Int> {
-        if is_stuck_beyond(stuck, before, puzzle, crust) {
-          is_stuck_beyond(stuck, notes, puzzle, crust)
+        if is_stuck_beyond(stuck, before, puzzle, crust, level) {
+          is_stuck_beyond(stuck, notes, puzzle, crust, level)
         }
       }
     } by {
-      headway.stays_behind(stuck, before, notes, puzzle, crust, hint)
+      headway.stays_behind(stuck, before, notes, puzzle, crust, level, hint)
     }
 
     followed.push(hint)
@@ -109,6 +110,7 @@ pub proof fn hint_is_right(puzzle: Puzzle, notes: [Note], crust: [Int], hint: Hi
   match hint {
     :place(placing) => placing_is_right(puzzle, options, crust, placing)
     :force(forcing) => forcing_is_right(puzzle, options, crust, forcing)
+    :confine(confining) => confining_is_right(puzzle, options, crust, confining)
   }
 }
 
@@ -148,5 +150,24 @@ proof fn forcing_is_right(puzzle: Puzzle, options: [List<Int>], crust: [Int], fo
     0 <= cell < crust.size and median.side_of(crust[cell], forcing.threshold) == forcing.side
   } by {
     no_room_decides(forcing.patch, options, crust, forcing.threshold, cell)
+  }
+}
+
+proof fn confining_is_right(
+  puzzle: Puzzle,
+  options: [List<Int>],
+  crust: [Int],
+  confining: Confining,
+) {
+  require puzzle.is_solved_by(crust),
+    holds_truth(options, crust),
+    confining.is_justified(puzzle, options)
+  claim Hint.confine(confining).is_true_of(crust)
+
+  // The patch has its median somewhere in the line, which only has it once.
+  spec patch = confining.patch
+  prove any cell in patch.cells { crust[cell] == patch.hoofprint }
+  if patch.cells.first_where(cell => crust[cell] == patch.hoofprint) is some(middle) {
+    never_repeats(puzzle, crust, confining.line, middle)
   }
 }

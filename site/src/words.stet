@@ -2,7 +2,7 @@
 import ./rules/clashes { Clashes }
 import ./rules/game { Advice, Game }
 import ./rules/grid { Cell, Line, Width }
-import ./rules/hints { Confining, Forcing, Placing }
+import ./rules/hints { Confining, Forcing, Need, Placing }
 import ./rules/median { Side, Threshold }
 import ./rules/notes { Note }
 import ./rules/puzzle { Patch }
@@ -78,7 +78,10 @@ pub fn explain(advice: Advice, game: Game) -> Text {
       "{what} in {cell_name(cell, game.width())} {fault}."
     }
     :deduce(:place(placing)) => explain_placing(placing, game.width())
-    :deduce(:force(forcing)) => explain_forcing(forcing)
+    :deduce(:force(forcing)) => match forcing.spoken_for {
+      some(need) => explain_spoken_for(forcing, need, game.width())
+      none => explain_forcing(forcing)
+    }
     :deduce(:confine(confining)) => explain_confining(confining)
   }
 }
@@ -101,6 +104,28 @@ fn explain_forcing(forcing: Forcing) -> Text {
   }
 
   "{limit(forcing.patch, forcing.threshold)} {taken}, so {ringed(forcing.cells)} must be {forcing.side.name}."
+}
+
+fn explain_spoken_for(forcing: Forcing, need: Need, width: Width) -> Text {
+  (line, crossing) = match need.line.direction {
+    :row => ("Row", "column")
+    :column => ("Column", "row")
+  }
+
+  steps = need.places.map(cell => {
+    "{(if need.line.direction == :row { cell % width } else { cell / width }) + 1}"
+  })
+
+  room = if forcing.patch.room() == 1 { "only" } else { "last" }
+  across = if forcing.side == :thinner { "above" } else { "below" }
+  "{line} {need.line.index + 1}'s {need.thickness} must be in {crossing} {one_of(steps)}, "
+    + "and takes this patch's {room} room {across} {half(forcing.threshold)}. "
+    + "So {ringed(forcing.cells)} must be {forcing.side.name}."
+}
+
+fn one_of(choices: [Text]) -> Text {
+  last = choices.size - 1
+  if last <= 0 { choices.join("") } else { "{choices[..last].join(", ")} or {choices[last]}" }
 }
 
 fn explain_confining(confining: Confining) -> Text {

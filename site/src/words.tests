@@ -1,6 +1,6 @@
 import ./rules/grid { Line }
 import ./rules/pasture { Pasture, numbered }
-import ./rules/sketch { Sketch, confined_board, puzzle_of, sketch_of }
+import ./rules/sketch { Sketch, confined_board, puzzle_of, sketch_of, spoken_for_board }
 
 test "marks are written as limits" {
   expect marks(Note {}) == ""
@@ -61,4 +61,21 @@ test "a hint about a confined value names the number and the line" {
       "A patch always holds its own middle value. This patch's 2 must be in row 2, so the ringed cell can't be 2.",
       "Strike out the 2",
     )
+}
+
+test "a hint about room that's spoken for names the line, the number and its places" {
+  expect first_words(spoken_for_board)
+    == (
+      "Row 2's 4 must be in column 3 or 4, and takes this patch's only room above 2½. So the ringed cell must be thinner.",
+      "Mark it thinner",
+    )
+}
+
+test "a column's places are named by their rows, and a patch of five has a last room" {
+  patch = Patch { cells: [2, 7, 11, 12, 13], hoofprint: 4 }
+  need = Need { line: Line { direction: :column, index: 2 }, thickness: 1, places: [2, 7, 12] }
+  forcing = Forcing { patch, threshold: 3, side: :thicker, cells: [11, 13], spoken_for: need }
+  expect explain_spoken_for(forcing, need, 5)
+    == "Column 3's 1 must be in row 1, 2 or 3, and takes this patch's last room below 3½. "
+      + "So the ringed cells must be thicker."
 }

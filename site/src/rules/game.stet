@@ -39,6 +39,7 @@ pub fn Advice.grounds(self, width: Width) -> List<Cell> {
 pub fn Advice.crossing_line(self) -> Line? {
   match self {
     :deduce(:confine(confining)) => confining.line
+    :deduce(:force(forcing)) => forcing.spoken_for?.line
     else => none
   }
 }

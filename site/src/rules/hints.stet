@@ -1,18 +1,28 @@
 // The steps of reasoning that the page can offer. None of them looks at the answer.
-import ./grid { Cell, Line, all_cells, all_lines, thicknesses }
+import ./grid { Cell, Line, Width, all_cells, all_lines, thicknesses }
 import ./level { Level }
-import ./median { Side, Threshold }
+import ./median { Side, Threshold, side_of }
 import ./notes { Note, agree_with, all_options }
 import ./puzzle { Patch, Puzzle }
-import ./tally { count_up }
+import ./tally { Tally, count_up }
 
 // Why a number has to go in a cell.
 pub type Reason = last_option | only_place_in(Line) | only_place_for_hoofprint(Patch)
 
 pub data Placing { cell: Cell, thickness: Int, reason: Reason }
 
-// The patch has no room left on the other side of the threshold, so `cells` are on this side.
-pub data Forcing { patch: Patch, threshold: Threshold, side: Side, cells: List<Cell> }
+// A line has to have this thickness in one of `places`.
+pub data Need { line: Line, thickness: Int, places: List<Cell> }
+
+// The patch has no room left on the other side of the threshold, or the last of it is spoken for.
+// So `cells` are on this side.
+pub data Forcing {
+  patch: Patch,
+  threshold: Threshold,
+  side: Side,
+  cells: List<Cell>,
+  spoken_for: Need? = none,
+}
 
 // The patch can only have its hoofprint's value in `line`, so that's struck from `cells`, which are
 // in the line and outside the patch.
@@ -22,7 +32,11 @@ pub type Hint = place(Placing) | force(Forcing) | confine(Confining)
 
 // The level of pasture that may call for this kind of step.
 pub fn Hint.level(self) -> Level {
-  if self is :confine(_) { :hard } else { :gentle }
+  match self {
+    :place(_) => :gentle
+    :force(forcing) => if forcing.spoken_for is none { :gentle } else { :hard }
+    :confine(_) => :hard
+  }
 }
 
 // Finds the simplest step that follows from the notes, and that's no harder than `level`.
@@ -30,13 +44,18 @@ pub fn next_hint(puzzle: Puzzle, notes: [Note], level: Level) -> Hint? {
   require notes.size == puzzle.givens.size
   claim if result is some(hint) { hint.is_offered(puzzle, notes, level) }
   claim if result is none { leaves_no_hint(puzzle, notes, level) }
+
+  // A hard step waits until there's no gentle one, and Spoken for until there's no Confined.
   claim if result is some(hint) and hint.level() == :hard { leaves_no_hint(puzzle, notes, :gentle) }
+  claim if result is some(:force(forcing)) and forcing.spoken_for is not none {
+    every confining: Confining { not Hint.confine(confining).is_offered(puzzle, notes, :hard) }
+  }
 
   options = all_options(notes, puzzle.width)
   if find_gentle_hint(puzzle, notes, options) is some(hint) { return hint }
   if level == :gentle { return none }
   if find_confined(puzzle, options) is some(confining) { return :confine(confining) }
-  none
+  :force(try find_spoken_for(puzzle, options))
 }
 
 fn find_gentle_hint(puzzle: Puzzle, notes: [Note], options: [List<Int>]) -> Hint? {
@@ -62,7 +81,7 @@ fn find_gentle_hint(puzzle: Puzzle, notes: [Note], options: [List<Int>]) -> Hint
     match hint {
       :confine(_) => {}
       :force(forcing) => {
-        if forcing.cells.size > 0 {
+        if forcing.cells.size > 0 and forcing.spoken_for is none {
           prove count_up(forcing.patch, options, forcing.threshold).undecided.has(forcing.cells[0])
         }
       }
@@ -104,7 +123,7 @@ fn find_last_option(puzzle: Puzzle, notes: [Note], options: [List<Int>]) -> Plac
 fn find_full_patch(puzzle: Puzzle, options: [List<Int>]) -> Forcing? {
   require options.size == puzzle.givens.size
   claim if result is some(forcing) {
-    forcing.is_justified(puzzle, options) and forcing.cells.size > 0
+    forcing.is_justified(puzzle, options) and forcing.cells.size > 0 and forcing.spoken_for is none
   }
 
   claim if result is none {
@@ -208,6 +227,59 @@ fn find_confined(puzzle: Puzzle, options: [List<Int>]) -> Confining? {
   none
 }
 
+fn find_spoken_for(puzzle: Puzzle, options: [List<Int>]) -> Forcing? {
+  require options.size == puzzle.givens.size
+  claim if result is some(forcing) {
+    forcing.is_justified(puzzle, options)
+      and forcing.cells.size > 0
+      and forcing.spoken_for is not none
+  }
+
+  claim if result is none {
+    every forcing: Forcing {
+      if forcing.is_justified(puzzle, options) and forcing.spoken_for is not none {
+        forcing.cells.size == 0
+      }
+    }
+  }
+
+  needs = all_needs(puzzle.width, options)
+  for patch in puzzle.patches {
+    for threshold in patch.telling_thresholds() {
+      tally = count_up(patch, options, threshold)
+      if tally.room_left() != 1 { continue }
+      need = needs.first_where(it => it.takes_room_from_some(tally, threshold)) else continue
+      cells = tally.undecided.filter(cell => not need.places.has(cell))
+      return Forcing { patch, threshold, side: tally.side, cells, spoken_for: need }
+    }
+  }
+
+  none
+}
+
+fn all_needs(width: Width, options: [List<Int>]) -> List<Need> {
+  require options.size == width * width
+  claim every need: Need { result.has(need) == need.is_real(width, options) }
+
+  var needs = List<Need>()
+  for line in all_lines(width) {
+    along = line.cells(width)
+    for thickness in 1..=width {
+      needs.push(Need { line, thickness, places: places_for(thickness, along, options) })
+    }
+  }
+
+  needs
+}
+
+// Whether this has to be met across the threshold by an undecided cell, and there are others that
+// can't meet it.
+fn Need.takes_room_from_some(self, tally: Tally, threshold: Threshold) -> Bool {
+  side_of(@thickness, threshold) != tally.side
+    and @places.all(cell => tally.undecided.has(cell))
+    and tally.undecided.any(cell => not @places.has(cell))
+}
+
 // Those of the cells that could have this thickness.
 fn places_for(thickness: Int, cells: [Cell], options: [List<Int>]) -> List<Cell> {
   cells.filter(cell => options[cell].has(thickness))
@@ -268,7 +340,7 @@ pub spec fn Hint.is_true_of(self, crust: [Int]) -> Bool {
   match self {
     :place(placing) => 0 <= placing.cell < crust.size and crust[placing.cell] == placing.thickness
     :force(forcing) => every cell in forcing.cells {
-      0 <= cell < crust.size and median.side_of(crust[cell], forcing.threshold) == forcing.side
+      0 <= cell < crust.size and side_of(crust[cell], forcing.threshold) == forcing.side
     }
     :confine(confining) => every cell in confining.cells {
       0 <= cell < crust.size and crust[cell] != confining.patch.hoofprint
@@ -325,16 +397,32 @@ pub spec fn is_only_place(thickness: Int, cell: Cell, cells: [Cell], options: [L
 }
 
 // Cells are forced to the hoofprint's side only when half of the patch, rounded down, is already
-// known to be on the other.
+// known to be on the other, or when it's one short of that and a line needs that one.
 pub spec fn Forcing.is_justified(self, puzzle: Puzzle, options: [List<Int>]) -> Bool {
   puzzle.patches.has(@patch)
     and @patch.telling_thresholds().has(@threshold)
-    and @side == median.side_of(@patch.hoofprint, @threshold)
+    and @side == side_of(@patch.hoofprint, @threshold)
     and @patch.cells.count(cell => notes.tint(options[cell], @threshold) == @side.opposite())
-      == @patch.cells.size / 2
-    and every cell in @cells {
-      @patch.cells.has(cell) and notes.tint(options[cell], @threshold) is none
+      == @patch.cells.size / 2 - (if @spoken_for is none { 0 } else { 1 })
+    and @are_undecided(@cells, options)
+    and if @spoken_for is some(need) {
+      need.is_real(puzzle.width, options)
+        and side_of(need.thickness, @threshold) != @side
+        and @are_undecided(need.places, options)
+        and every cell in @cells { not need.places.has(cell) }
     }
+}
+
+spec fn Forcing.are_undecided(self, cells: [Cell], options: [List<Int>]) -> Bool {
+  every cell in cells {
+    @patch.cells.has(cell) and notes.tint(options[cell], @threshold) is none
+  }
+}
+
+pub spec fn Need.is_real(self, width: Width, options: [List<Int>]) -> Bool {
+  all_lines(width).has(@line)
+    and 1 <= @thickness <= width
+    and @places == @line.cells(width).filter(cell => options[cell].has(@thickness))
 }
 
 pub spec fn Confining.is_justified(self, puzzle: Puzzle, options: [List<Int>]) -> Bool {

@@ -1,12 +1,12 @@
 import ./notes { first_notes }
 import ./sample { sample_puzzle }
-import ./sketch { confined_board, puzzle_of }
+import ./sketch { confined_board, puzzle_of, spoken_for_board }
 
 fn hint_after(changes: [(Cell, Note)]) -> Hint? {
   puzzle = sample_puzzle()
   var notes = first_notes(puzzle)
   for (cell, note) in changes { notes[cell] = note }
-  next_hint(puzzle, notes, :gentle)
+  next_hint(puzzle, notes, :hard)
 }
 
 fn written(number: Int) -> Note { Note { written: number } }
@@ -61,4 +61,22 @@ test "a hoofprint's value that's confined to a line is struck from the rest of i
   hint.apply(edit notes)
   expect notes[4] == Note { struck: [2] } and all_options(notes, 4)[4] == [3]
   expect notes[..4] + [Note {}] + notes[5..] == first_notes(puzzle)
+}
+
+test "once a line's need takes a patch's last room, its other undecided cells are forced" {
+  puzzle = puzzle_of(spoken_for_board)
+  var notes = first_notes(puzzle)
+  need = Need { line: Line { direction: :row, index: 1 }, thickness: 4, places: [6, 7] }
+  hint = Hint.force(Forcing {
+    patch: puzzle.patches[1],
+    threshold: 2,
+    side: :thinner,
+    cells: [3],
+    spoken_for: need,
+  })
+
+  expect next_hint(puzzle, notes, :gentle) is none and next_hint(puzzle, notes, :hard) == hint
+  hint.apply(edit notes)
+  expect notes[3] == Note { most: 2 } and all_options(notes, 4)[3] == [2]
+  expect notes[..3] + [Note {}] + notes[4..] == first_notes(puzzle)
 }

@@ -51,6 +51,9 @@ pub const confined_board = Sketch {
   answer: "1243 3124 4312 2431",
 }
 
+// Nor to this one, where nothing is confined either.
+pub const spoken_for_board = Sketch { ..pinned(4), givens: ".4.. .... 4..1 ...." }
+
 pub fn draw_grid(width: Int, symbol: fn(Cell) -> Text) -> Text {
   var rows = List<Text>()
   for row in 0..width {

@@ -47,7 +47,7 @@ test "a wrong mark is named as it was made, on either side of every threshold" {
 
 // Follows the hints to the end of a board, and returns the first one's words and its button's.
 fn first_words(board: Sketch) -> (Text, Text) {
-  var game = Game(Pasture.of(puzzle_of(board)) else panic("hints can solve it"))
+  var game = Game(Pasture.of(puzzle_of(board), :hard) else panic("hints can solve it"))
   first = game.advice() else panic("there's a hint")
   said = (explain(first, game), offer(first))
   while game.advice() is some(advice) { game.follow(advice) }

@@ -1,3 +1,4 @@
+import ./level { Level }
 import ./pasture { numbered }
 
 // The first small pasture gives the 4 in cell 1 and the 2 in cell 12. This is its answer.
@@ -91,9 +92,10 @@ test "a wrong number or a wrong mark is pointed out before any hint" {
 test "following the advice wins, whatever was played before" (
   width: Width,
   number: u8,
+  level: Level,
   moves: List<(u8, Move)>,
 ) {
-  var game = Game(numbered(width, number))
+  var game = Game(numbered(width, number, level: level))
   for (place, move) in moves { game.play(Int(place) % game.notes.size, move) }
   while game.advice() is some(advice) {
     expect not game.is_won()

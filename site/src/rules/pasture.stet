@@ -1,30 +1,68 @@
-// Makes the pastures. The same width and number always give the same one.
+// Makes the pastures. The same width, number and level always give the same one.
 import random { Rng }
 import ./grid { Cell, Width, all_cells }
 import ./headway { hints_never_run_out }
+import ./level { Level }
 import ./median { median }
 import ./notes { first_notes }
 import ./puzzle { Patch, Puzzle }
-import ./solver { follow_hints, has_only_answer, solve }
+import ./solver { follow_hints, has_only_answer, needs_hard_step, solve }
 import ./terrain { random_crust, random_outlines }
 
 const drafts_per_pasture = 6
 
-pub type Pasture { pub readonly puzzle: Puzzle, pub readonly answer: List<Int> }
-  claim has_only_answer(@puzzle, @answer)
-  claim hints_never_run_out(@puzzle, @answer, :hard)
+// Added to the width, this gives a hard pasture other snow than the gentle one of its number.
+const hard_seed = 100
 
-// Returns none unless hints alone can solve the puzzle.
-pub fn Pasture.of(take puzzle: Puzzle) -> Pasture? {
-  answer = try solve(puzzle, :hard)
-  Pasture { puzzle, answer }
+pub type Pasture {
+  pub readonly puzzle: Puzzle,
+  pub readonly answer: List<Int>,
+  pub readonly level: Level,
+}
+  claim has_only_answer(@puzzle, @answer)
+  claim hints_never_run_out(@puzzle, @answer, @level)
+  claim if @level == :hard { not hints_never_run_out(@puzzle, @answer, :gentle) }
+
+// Returns none unless this level's hints can solve the puzzle, and a gentler level's can't.
+pub fn Pasture.of(take puzzle: Puzzle, level: Level) -> Pasture? {
+  answer = try solve(puzzle, level)
+  if level == :hard and not needs_hard_step(puzzle) { return none }
+  Pasture { puzzle, answer, level }
 }
 
-pub fn numbered(width: Width, number: Int) -> Pasture {
+pub fn numbered(width: Width, number: Int, level: Level = :gentle) -> Pasture {
+  claim result.level == level
+  claim if level == :hard { hard_steps(result.puzzle) >= fewest_hard_steps(width) }
+
+  puzzle = if level == :hard { hard_puzzle(width, number) } else { gentle_puzzle(width, number) }
+  Pasture.of(puzzle, level) else panic("a draft can be solved")
+}
+
+fn gentle_puzzle(width: Width, number: Int) -> Puzzle {
   var rng = random.stream(width, number)
-  drafts = List.filled_by(drafts_per_pasture, _ => draft(width, edit rng))
-  best = copy drafts.max_by(interest) else panic("there are drafts")
-  Pasture.of(best) else panic("a draft can be solved")
+  drafts = List.filled_by(drafts_per_pasture, _ => draft(width, :gentle, edit rng))
+  copy drafts.max_by(interest) else panic("there are drafts")
+}
+
+// In every size, about one draft in three is hard enough, or more.
+fn hard_puzzle(width: Width, number: Int) -> Puzzle {
+  var rng = random.stream(hard_seed + width, number)
+  loop {
+    puzzle = draft(width, :hard, edit rng)
+    if hard_steps(puzzle) >= fewest_hard_steps(width) { return puzzle }
+  }
+}
+
+table fewest_hard_steps(width: Int) -> Int {
+  4    => 1
+  5    => 2
+  else => 3
+}
+
+// How many hard steps a player meets by following Hint from the givens.
+fn hard_steps(puzzle: Puzzle) -> Int {
+  var notes = first_notes(puzzle)
+  follow_hints(puzzle, edit notes, :hard).count(hint => hint.level() == :hard)
 }
 
 // The best puzzles give little away, and often have the player count across a threshold.
@@ -34,7 +72,7 @@ fn interest(puzzle: Puzzle) -> Int {
   forcings - puzzle.givens.count(given => given is not none)
 }
 
-fn draft(width: Width, edit rng: Rng) -> Puzzle {
+fn draft(width: Width, level: Level, edit rng: Rng) -> Puzzle {
   crust = random_crust(width, edit rng)
   patches = random_outlines(width, edit rng)
     .map(cells => Patch { cells, hoofprint: median(cells.map(cell => crust[cell])) })
@@ -42,25 +80,25 @@ fn draft(width: Width, edit rng: Rng) -> Puzzle {
 
   var order = all_cells(width)
   rng.shuffle(edit order)
-  var given = enough_givens(blank, crust, order)
+  var given = enough_givens(blank, crust, order, level)
 
   // A later given often makes an earlier one needless.
   for cell in copy given {
     others = given.filter(other => other != cell)
-    if solve(showing(blank, crust, others), :gentle) is not none { given = others }
+    if solve(showing(blank, crust, others), level) is not none { given = others }
   }
 
   showing(blank, crust, given)
 }
 
 // Follows the hints, and gives away the next empty cell in `order` whenever they run out.
-fn enough_givens(blank: Puzzle, crust: [Int], order: [Cell]) -> List<Cell> {
+fn enough_givens(blank: Puzzle, crust: [Int], order: [Cell], level: Level) -> List<Cell> {
   var notes = first_notes(blank), given = List<Cell>()
   for cell in order {
     if notes[cell].written is not none { continue }
     given.push(cell)
     notes[cell].written = crust[cell]
-    follow_hints(blank, edit notes, :gentle)
+    follow_hints(blank, edit notes, level)
   }
 
   given

@@ -1,8 +1,9 @@
 import crc { crc32 }
+import ./game { Game }
 import ./median { Threshold, side_of }
 import ./sketch { pinned, pinned_number, sketch_of }
 
-// People's saved games and links name a pasture by its number, so what these two tests expect
+// People's saved games and links name a pasture by its number, so what these three tests expect
 // mustn't change.
 test "a number always gives the same patches, hoofprints, givens and answer" {
   width: Width = each(4, 5, 6, 7)
@@ -11,13 +12,40 @@ test "a number always gives the same patches, hoofprints, givens and answer" {
 
 test "so do the first twenty numbers of each size, and a few up to the last" {
   (width, expected) = each((4, 1136033038), (5, 2908241199), (6, 1816016534), (7, 597382572))
+  expect checksum_of(width, :gentle) == expected
+}
+
+test "and so do the same numbers of the hard level" {
+  (width, expected) = each((4, 1814299972), (5, 3248554224), (6, 2662507159), (7, 3740905672))
+  expect checksum_of(width, :hard) == expected
+}
+
+fn checksum_of(width: Width, level: Level) -> u32 {
   var checksum: u32 = 0
   for number in List.filled_by(20, index => index + 1) + [100, 257, 1000, 65_537, 99_999] {
-    sketch = sketch_of(numbered(width, number))
+    sketch = sketch_of(numbered(width, number, level: level))
     checksum = crc32(checksum, sketch.patches + sketch.hoofprints + sketch.givens + sketch.answer)
   }
 
-  expect checksum == expected
+  checksum
+}
+
+test "a player who follows Hint meets enough hard steps in a hard pasture, and none in a gentle one" {
+  (width, fewest) = each((4, 1), (5, 2), (6, 3), (7, 3))
+  level = each(Level.gentle, Level.hard)
+  var game = Game(numbered(width, each(1..=12), level: level)), steps = 0
+  expect (solve(game.pasture.puzzle, :gentle) is none) == (level == :hard)
+  while game.advice() is some(advice) {
+    if advice.crossing_line() is not none { steps += 1 }
+    game.follow(advice)
+  }
+
+  expect game.is_won() and if level == :hard { steps >= fewest } else { steps == 0 }
+}
+
+test "a puzzle is only a pasture of its own level" {
+  expect Pasture.of(numbered(4, 1).puzzle, :hard) is none
+  expect Pasture.of(numbered(4, 1, level: :hard).puzzle, :gentle) is none
 }
 
 test "a pasture gives little away, and calls for the threshold" {
@@ -29,7 +57,7 @@ test "a pasture gives little away, and calls for the threshold" {
 }
 
 test "a blind search finds just the one answer" {
-  pasture = numbered(each(4, 5), each(1..=10))
+  pasture = numbered(each(4, 5), each(1..=10), level: each(Level.gentle, Level.hard))
   expect answers_after([], pasture.puzzle) == [pasture.answer]
 }
 
@@ -60,9 +88,11 @@ fn answers_after(start: [Int], puzzle: Puzzle) -> List<List<Int>> {
 test "whatever right notes the player has made, the hints go on to the end" (
   width: Width,
   number: u8,
+  level: Level,
   steps: List<(u8, Threshold?)>,
+  strikes: List<(u8, Threshold)>,
 ) {
-  pasture = numbered(width, number)
+  pasture = numbered(width, number, level: level)
   var notes = first_notes(pasture.puzzle)
   for (place, mark) in steps {
     cell = Int(place) % notes.size
@@ -74,6 +104,11 @@ test "whatever right notes the player has made, the hints go on to the end" (
     }
   }
 
-  follow_hints(pasture.puzzle, edit notes, :gentle)
+  for (place, steps_on) in strikes {
+    cell = Int(place) % notes.size
+    notes[cell] = notes[cell].with_strike((pasture.answer[cell] + steps_on - 1) % 7 + 1, true)
+  }
+
+  follow_hints(pasture.puzzle, edit notes, level)
   expect notes.filter_map(note => note.written) == pasture.answer
 }

@@ -41,6 +41,19 @@ pub spec fn has_only_answer(puzzle: Puzzle, answer: [Int]) -> Bool {
   }
 }
 
+// Whether the gentle hints come to an end before the grid is full.
+pub fn needs_hard_step(puzzle: Puzzle) -> Bool {
+  claim every crust: List<Int> {
+    if result and puzzle.is_solved_by(crust) { not hints_never_run_out(puzzle, crust, :gentle) }
+  }
+
+  var notes = first_notes(puzzle)
+  follow_hints(puzzle, edit notes, :gentle)
+  keeps_givens(notes, puzzle)
+    and next_hint(puzzle, notes, :gentle) is none
+    and notes.any(note => note.written is none)
+}
+
 // Applies hints until there are no more, and returns them.
 pub fn follow_hints(puzzle: Puzzle, edit notes: [Note], level: Level) -> ignorable List<Hint> {
   require notes.size == puzzle.givens.size

@@ -56,7 +56,7 @@ main > header p { margin: 0.25rem 0 0 }
 
 /* The middle card takes up the slack, so the one below stays put as its words change. */
 .panel { grid-area: panel; display: grid; grid-template-columns: minmax(0, 1fr); gap: 0.75rem }
-.panel:has(.coach) { grid-template-rows: auto 1fr auto; min-height: min(var(--board), 38rem) }
+.panel:has(.coach) { grid-template-rows: auto 1fr auto; min-height: min(var(--board), 42rem) }
 
 .panel > section {
   padding: 1rem;

@@ -3,23 +3,35 @@ import json { Json }
 import ./hint_count { HintCount }
 import ./rules/game { Game }
 import ./rules/grid { Width }
+import ./rules/level { Level }
 import ./rules/notes { Note }
 import ./rules/pasture
 
 pub type Number = Int where 1 <= it <= 99_999
 
-pub data PastureId { width: Width, number: Number }
+pub data PastureId { width: Width, number: Number, level: Level = :gentle }
 PastureId is Json
 
-// This is how a pasture is named in an address, as in "5-12".
-pub fn PastureId.code(self) -> Text { "{@width}-{@number}" }
-
-pub fn PastureId.parse(code: Str) -> PastureId? {
-  (width, some(number)) = code.cut('-') else return none
-  PastureId { width: try Width.of(try width.to_int()), number: try Number.of(try number.to_int()) }
+// This is how a pasture is named in an address, as in "5-12" or "5-12-hard".
+pub fn PastureId.code(self) -> Text {
+  if @level == :hard { "{@width}-{@number}-hard" } else { "{@width}-{@number}" }
 }
 
-// The pasture of the same size that's so many further on, if there is one.
+pub fn PastureId.parse(code: Str) -> PastureId? {
+  (width, some(rest)) = code.cut('-') else return none
+  (number, ending) = rest.cut('-')
+  if ending is some(word) and word != "hard" { return none }
+  PastureId {
+    width: try Width.of(try width.to_int()),
+    number: try Number.of(try number.to_int()),
+    level: if ending is none { :gentle } else { :hard },
+  }
+}
+
+// So no two pastures share an address, or an entry in the journal.
+pub proof fn code_reads_back(id: PastureId) { claim PastureId.parse(id.code()) == id }
+
+// The pasture of the same size and level that's so many further on, if there is one.
 pub fn PastureId.plus(self, steps: Int) -> PastureId? {
   PastureId { ..self, number: try Number.of(@number + steps) }
 }
@@ -54,14 +66,14 @@ pub fn Entry.resume(self, id: PastureId) -> Game {
     }
   }
 
-  var game = Game(pasture.numbered(id.width, id.number))
+  var game = Game(pasture.numbered(id.width, id.number, level: id.level))
   game.restore(
     if @is_solved { game.pasture.answer.map(number => Note { written: number }) } else { @notes }
   )
   game
 }
 
-// `recent` has the last pasture that was opened in each size, with the latest at the end.
+// `recent` has the last pasture that was opened in each size and level, with the latest at the end.
 pub type Journal { entries: Map<Text, Entry> = Map(), recent: List<PastureId> = [] }
   // Only these two change what's saved of a pasture, and only `forget_win` takes away a tick.
   claim every method except [record, forget_win] { identical(@entries, old @entries) }
@@ -107,14 +119,17 @@ pub fn Journal.forget_win(edit self, id: PastureId) {
 }
 
 pub fn Journal.visit(edit self, id: PastureId) {
-  claim @latest() == id and @latest_of(id.width) == id
+  claim @latest() == id and @latest_of(id.width, id.level) == id
 
-  @recent.retain(other => other.width != id.width)
+  @recent.retain(other => other.width != id.width or other.level != id.level)
   @recent.push(id)
 }
 
 pub fn Journal.latest(self) -> PastureId { @recent.last() else PastureId { width: 4, number: 1 } }
 
-pub fn Journal.latest_of(self, width: Width) -> PastureId {
-  @recent.first_where(id => id.width == width) else PastureId { width, number: 1 }
+pub fn Journal.latest_of(self, width: Width, level: Level) -> PastureId {
+  claim result.width == width and result.level == level
+
+  @recent.first_where(id => id.width == width and id.level == level)
+    else PastureId { width, number: 1, level }
 }

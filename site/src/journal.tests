@@ -5,10 +5,22 @@ test "a pasture's code reads back" (id: PastureId) { expect PastureId.parse(id.c
 test "a code that names no pasture is refused" {
   expect PastureId.parse(each("", "5", "3-1", "8-1", "5-0", "5--1", "5-100000", "5-1-2", "five-1"))
     is none
+  expect PastureId.parse(
+    each(
+      "4-1-harder",
+      "4-0-hard",
+      "4-100000-hard",
+      "9-1-hard",
+      "4-1-",
+      "4-1-gentle",
+      "4-hard",
+      "4-1-hard-hard",
+    )
+  ) is none
 }
 
 test "a game comes back as it was left" {
-  id = PastureId { width: 5, number: 2 }
+  id = PastureId { width: 5, number: 2, level: each(Level.gentle, Level.hard) }
   var game = Entry {}.resume(id)
   for _ in 0..each(0, 3, 99) {
     if game.advice() is some(advice) { game.follow(advice) }

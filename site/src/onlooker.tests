@@ -2,6 +2,7 @@
 // hundredths of it, and grids are written as in rules/sketch.tests.
 import test_tabs { BrowserTab, TestColor, css, open_blank_tab }
 import ./rules/grid { Cell, Width, thicknesses }
+import ./rules/level { Level }
 import ./rules/sketch { draw_grid, letter, pinned_number }
 
 // `unit` is how many of the page's pixels there are in a hundredth of a cell.
@@ -12,11 +13,11 @@ pub fn open_board(width: Width) -> Board {
   open_board_at(width, pinned_number(width), 1280, 800, pixel_ratio: 2.0)
 }
 
-pub fn open_board_at(width: Width, number: Int, across: Int, down: Int, pixel_ratio: F64) -> Board {
+pub fn open_board_at(width: Width, number: Int, across: Int, down: Int, pixel_ratio: F64, level: Level = :gentle) -> Board {
   tab = open_blank_tab()
   tab.set_reduced_motion(true)
   tab.resize(across, down, pixel_ratio: pixel_ratio)
-  tab.visit("/?pasture={width}-{number}")
+  tab.visit("/?pasture={width}-{number}{if level == :hard { "-hard" } else { "" }}")
   Board { tab, width, unit: tab.bounding_box(css(".cells")).width / F64(width * 100) }
 }
 

@@ -26,7 +26,7 @@ fn is_in_view(tab: BrowserTab, selector: Str, width: Int, height: Int) -> Bool {
 
 test "a phone on its side shows the board with the controls, and then with a hint" {
   tab = open_phone(844, 390)
-  for code in ["7-3", "4-1"] {
+  for code in ["7-3", "4-1", "7-99999-hard", "4-3-hard"] {
     tab.visit("/?pasture={code}")
     expect is_in_view(tab, "{the_board}, {the_controls}", 844, 390)
     expect not tab.overflows_horizontally(css("html"))

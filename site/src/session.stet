@@ -58,7 +58,7 @@ pub live can_redo = @history.can_redo()
 
 // What's proved of following advice is only for the advice that the game would give now.
 tested claim @advice is none or @advice == @game.advice()
-tested claim @game.width() == @id.width
+tested claim @game.width() == @id.width and @game.pasture.level == @id.level
 tested claim 0 <= @selected < @game.notes.size and @threshold < @game.width()
 
 task tell_of_damage {

@@ -45,7 +45,8 @@ test "the page opens where the player left off, in each size" {
   tab.click("4×4")
   tab.click("Pasture 3")
   tab.visit(each("/", "/?pasture=nonsense"))
-  expect tab.texts(css(".picker [aria-pressed=true], .picker [aria-current=true]")) == ["4×4", "3"]
+  expect tab.texts(css(".picker [aria-pressed=true], .picker [aria-current=true]"))
+    == ["4×4", "Gentle", "3"]
   tab.click("5×5")
   expect tab.texts(css(".trail button")) == ["9", "10", "11", "12", "13", "14", "15"]
 }
@@ -197,7 +198,7 @@ test "a hint counts even if the page is reloaded before it's followed" {
   expect tab.has_text(css(".finale"), "with 1 hint.")
 }
 
-// This is what the page saves today, and people will go on having it in their browsers.
+// This is what the page used to save, and people will go on having it in their browsers.
 test "a journal from the first version still opens where it was left" {
   blank = `{"least":1,"most":7}`
   notes = [
@@ -222,6 +223,10 @@ test "a journal from the first version still opens where it was left" {
     == ["written 1", "could be 3", "could be 1 2"]
   tab.click("6×6")
   expect tab.address() == "/?pasture=6-12" and tab.has_text(css(".finale"), "with 3 hints.")
+  expect tab.texts(css(".picker [aria-pressed=true], .trail .solved")) == ["6×6", "Gentle", "12"]
+  expect not tab.is_visible(unread_notice)
+  tab.visit("/?pasture=6-12-hard")
+  expect tab.count(css(".finale, .trail .solved")) == 0
 }
 
 test "a hint goes away when another tab moves, and a win there is a win here" {

@@ -130,7 +130,7 @@ fn one_of(choices: [Text]) -> Text {
 
 fn explain_confining(confining: Confining) -> Text {
   number = confining.patch.hoofprint
-  "A patch always holds its own middle value. This patch's {number} must be in {line_name(confining.line)}, "
+  "A patch always holds its own middle value. The outlined patch's {number} must be in {line_name(confining.line)}, "
     + "so {ringed(confining.cells)} can't be {number}."
 }
 

@@ -58,7 +58,7 @@ fn first_words(board: Sketch) -> (Text, Text) {
 test "a hint about a confined value names the number and the line" {
   expect first_words(confined_board)
     == (
-      "A patch always holds its own middle value. This patch's 2 must be in row 2, so the ringed cell can't be 2.",
+      "A patch always holds its own middle value. The outlined patch's 2 must be in row 2, so the ringed cell can't be 2.",
       "Strike out the 2",
     )
 }

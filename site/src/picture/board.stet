@@ -2,7 +2,7 @@
 import browser
 import ../rules/clashes { Clashes }
 import ../rules/game { Advice, Game }
-import ../rules/grid { Cell, Width }
+import ../rules/grid { Cell, Line, Width }
 import ../rules/median { Threshold }
 import ../rules/notes { tint }
 import ../rules/puzzle { Patch }
@@ -70,6 +70,7 @@ fn paint_advice(pen: CanvasRenderingContext2D, advice: Advice, width: Width) {
   trace_rounded(pen, corners(advice.grounds(width), width, slab_inset), slab_radius)
   stroke_with(pen, if advice is :rub_out(_, _) { colors.clash } else { colors.hint }, 5.5)
   if advice is :rub_out(_, _) { return }
+  if advice.crossing_line() is some(line) { paint_line(pen, line, width) }
 
   for cell in advice.cells() {
     at = top_left(cell, width)
@@ -77,6 +78,15 @@ fn paint_advice(pen: CanvasRenderingContext2D, advice: Advice, width: Width) {
     pen.round_rect(at.x + 8.0, at.y + 33.0, 84, 45, [6.0])
     stroke_with(pen, colors.hint, 2.5)
   }
+}
+
+// This is dashed, so that a patch's outline shows through where they run together.
+fn paint_line(pen: CanvasRenderingContext2D, line: Line, width: Width) {
+  pen.save()
+  trace_rounded(pen, corners(line.cells(width), width, slab_inset), slab_radius)
+  pen.set_line_dash([10.0, 15.0])
+  stroke_with(pen, colors.line, 5.5)
+  pen.restore()
 }
 
 fn paint_contents(pen: CanvasRenderingContext2D, cell: Cell, scene: Scene) {

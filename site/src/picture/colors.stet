@@ -8,6 +8,7 @@ pub const snow = "#fbfdff"
 pub const written = "#2848b8"
 pub const selection = "#2848b8"
 pub const hint = "#0a9a74"
+pub const line = "#8a2be2"
 pub const clash = "#c0263c"
 
 pub table tint(side: Side?) -> Str {

@@ -1,7 +1,7 @@
 import test_tabs { css, open_tab }
-import ../onlooker { open_board }
+import ../onlooker { Board, open_board, open_board_at }
 import ../picture/colors
-import ../player { cell, contents, mark, paint_at, write }
+import ../player { cell, contents, mark, paint_at, struck, write }
 import ../rules/game { Game }
 import ../rules/pasture { numbered }
 import ../rules/sketch { pinned_number }
@@ -192,4 +192,56 @@ test "the card counts a patch at the highest thresholds too" {
   expect tab.texts(css(".reading")) == [
     "The middle value, 5, is thinner than 6½. So at most 2 of these 5 cells can be thicker. There's still room for 1.",
   ]
+}
+
+// Has an "x" for each cell that has this color somewhere along its right edge, or else its foot.
+fn edged(board: Board, color: Str, is_upright: Bool) -> Text {
+  board.grid_of(List.filled_by(board.width * board.width, at => at).filter(at => {
+    [36.0, 44.0, 52.0, 60.0].any(along => {
+      color == if is_upright { board.color(at, 96.0, along) } else { board.color(at, along, 96.0) }
+    })
+  }))
+}
+
+test "Confined shows its patch and its row, and is one hint and one step of Undo" {
+  set_time_limit(120s)
+  board = open_board_at(5, 23, 1280, 800, pixel_ratio: 2.0, level: :hard)
+  tab = board.tab
+  if each(false, true) { tab.click("Strike out") }
+  tab.click("Hint")
+  expect tab.texts(css(".advice")) == [
+    "A patch always holds its own middle value. The outlined patch's 4 must be in row 2, so the ringed cell can't be 4.",
+  ]
+  expect edged(board, colors.hint, false) == "..... .xxx. ..... ..... ....."
+  expect edged(board, colors.line, false) == "..... xxxxx ..... ..... ....."
+  expect board.showing(colors.hint, 25.0, 33.0) == board.grid_of([5])
+
+  tab.click("Strike out the 4")
+  expect contents(tab, 2, 1) == "could be 1 2 5" and struck(tab, 2, 1) == "4"
+  expect edged(board, colors.line, false) == board.grid_of([])
+  tab.click("Undo")
+  expect contents(tab, 2, 1) == "could be 1 2 4 5" and tab.is_disabled("Undo")
+  expect (tab.stored(:local, "journal") else "").contains(`"hints_used":1}`)
+}
+
+test "Spoken for moves the slider, shows its patch and its column, and ignores the switch" {
+  set_time_limit(120s)
+  board = open_board_at(4, 3, 1280, 800, pixel_ratio: 2.0, level: :hard)
+  tab = board.tab
+  tab.click("Strike out")
+  tab.type("Threshold", "1")
+  tab.click("Hint")
+  expect tab.value("Threshold") == "2"
+    and tab.texts(css(".advice")) == [
+      "Column 4's 2 must be in row 1, 2 or 4, and takes this patch's last room below 2½. So the ringed cell must be thicker.",
+    ]
+  expect edged(board, colors.hint, false) == ".... .... .... ..xx"
+  expect edged(board, colors.line, true) == "...x ...x ...x ...x"
+  expect board.showing(colors.hint, 25.0, 33.0) == board.grid_of([14])
+
+  tab.click("Mark it thicker")
+  expect contents(tab, 4, 3) == "could be 3 4" and board.mark(14) == ">2"
+  tab.click("Undo")
+  expect contents(tab, 4, 3) == "could be 1 2 3 4" and tab.is_disabled("Undo")
+  expect (tab.stored(:local, "journal") else "").contains(`"hints_used":1}`)
 }

@@ -19,7 +19,7 @@ pub view Finale() {
         <button class="primary" on.click={session.go_to(next)}>"Next pasture"</button>
       }
       if Width.of(session.width + 1) is some(wider) {
-        <button on.click={session.go_to(session.journal.latest_of(wider))}>
+        <button on.click={session.go_to(session.journal.latest_of(wider, session.id.level))}>
           "Try {wider}×{wider}"
         </button>
       }

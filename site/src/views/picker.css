@@ -1,7 +1,8 @@
 .picker { display: grid; gap: 0.5rem }
 
-.sizes { display: flex; flex-wrap: wrap; align-items: center; justify-content: space-between }
-.sizes button { padding-inline: min(0.6rem, 1.7vw); font-size: min(0.875rem, 3.8vw) }
+.sizes { display: flex; flex-wrap: wrap; align-items: center; justify-content: space-between; gap: 0.25rem }
+.sizes button, .ghost { padding-inline: min(0.6rem, 1.7vw); font-size: min(0.875rem, 3.8vw) }
+.ghost { justify-self: end; margin-block: -0.25rem }
 
 .trail { display: flex; flex-wrap: wrap; align-items: center; gap: 0.25rem }
 .trail > span { margin-right: 0.25rem }

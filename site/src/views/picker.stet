@@ -1,7 +1,8 @@
-// Chooses a pasture, by its size and its number.
+// Chooses a pasture, by its size, its level and its number.
 import icons { Icon }
 import ../journal { PastureId }
 import ../rules/grid { Width }
+import ../rules/level { Level }
 import ../session
 
 const widths: List<Width> = [4, 5, 6, 7]
@@ -16,15 +17,22 @@ pub view Picker() {
         for width in widths {
           <button
             aria-pressed={width == session.id.width}
-            on.click={session.go_to(session.journal.latest_of(width))}
+            on.click={session.go_to(session.journal.latest_of(width, session.id.level))}
           >
             "{width}×{width}"
           </button>
         }
       </div>
-      <button class="ghost" disabled={not session.has_begun} on.click={session.start_over()}>
-        <Icon name={icons.rotate_ccw}/>"Start over"
-      </button>
+      <div class="segmented" role="group" aria-label="Level">
+        for level in Level.all {
+          <button
+            aria-pressed={level == session.id.level}
+            on.click={session.go_to(session.journal.latest_of(session.id.width, level))}
+          >
+            {level.label}
+          </button>
+        }
+      </div>
     </div>
     <div class="trail">
       <span class="muted">"Pasture"</span>
@@ -32,6 +40,9 @@ pub view Picker() {
         if session.id.plus(number - session.id.number) is some(id) { <Stop id={id}/> }
       }
     </div>
+    <button class="ghost" disabled={not session.has_begun} on.click={session.start_over()}>
+      <Icon name={icons.rotate_ccw}/>"Start over"
+    </button>
   </section>
 }
 

@@ -1,4 +1,4 @@
-// The rules, with a worked example.
+// The rules, with worked examples.
 import icons { Icon }
 import widgets/dialog
 import widgets/shortcuts
@@ -16,6 +16,8 @@ pub view Help() {
       <h2 id="help-title" tabindex="-1" autofocus>"How to read the crust"</h2>
       <Rules/>
       <Example/>
+      <Striking/>
+      <HardSteps/>
       <Keys/>
       <footer>
         <button class="primary" on.click={@is_open = false}>"Back to the pasture"</button>
@@ -52,10 +54,55 @@ view Example() {
   </p>
 }
 
+view Striking() {
+  <h3>"Strike out a number"</h3>
+  <p>
+    "To note “not 3”, turn on " <strong>"Strike out"</strong>
+    " and press 3. The cell's small 3 is " <s>"crossed out"</s>
+    ", and no longer counts. Press 3 again to restore it, and turn the switch off to write."
+  </p>
+}
+
+view HardSteps() {
+  <h3>"Two more steps, for hard pastures"</h3>
+  <p>
+    <strong>"Confined."</strong>
+    " A patch always holds its own middle value. If all the cells that could be that value lie in one row or column, strike it from the rest of that line."
+  </p>
+  <TwoRows squares={["2 3", "1", "2 3 4", "2 3 4", "", "", "1", ""]} patch={[2, 3, 6]} ringed={0}/>
+  <p>
+    "This patch's 2 must be in the top row. So strike the 2 in the ringed cell, which leaves 3."
+  </p>
+  <p>
+    <strong>"Spoken for."</strong>
+    " Say a patch has room for just one more cell across the threshold, and a row or column can only put a number from that side in the patch's undecided cells. That number takes the room, so mark the patch's other undecided cells to the hoofprint's side."
+  </p>
+  <TwoRows
+    squares={["", "", "", "2 3", "1 2 3", "1 2 3", "1 2 3 4", "2 3 4"]}
+    patch={[3, 6, 7]}
+    ringed={3}
+  />
+  <p>
+    "The bottom row's 4 must be in this patch, and takes its only room above 2½. So mark the ringed cell thinner, which leaves 2."
+  </p>
+}
+
+// Two rows of a 4×4, with what each square could be, and a patch whose hoofprint is 2.
+view TwoRows(squares: [Str], patch: [Int], ringed: Int) {
+  <div class="two-rows">
+    for place, numbers in squares key place {
+      <div class.patch={patch.has(place)}>
+        if place == patch[0] { <b><Hoof/>"2"</b> }
+        <span class.ringed={place == ringed}>{numbers}</span>
+      </div>
+    }
+  </div>
+}
+
 view Keys() {
   <details>
     <summary>"Keyboard"</summary>
-    <p>"The arrows choose a cell, and the digits write in it."</p>
+    <p>"The arrows choose a cell, and the digits write or strike in it."</p>
     <shortcuts.Sheet commands={keyboard.listed}/>
   </details>
 }

@@ -18,3 +18,17 @@ test "the rules are on the page until the first move" {
   write(tab, 1, 1, 1)
   expect tab.count(css(".welcome")) == 0
 }
+
+test "the help teaches striking and both hard steps, with examples that fit a small phone" {
+  tab = open_tab("/")
+  tab.resize(340, 640)
+  tab.click("How to play")
+  for words in ["turn on Strike out", "Confined.", "Spoken for."] {
+    expect tab.has_text(role(:dialog), words)
+  }
+
+  expect tab.texts(css(".two-rows .ringed")) == ["2 3", "2 3"]
+  expect not tab.overflows_horizontally(css("dialog, .two-rows > div"))
+  tab.click("Keyboard")
+  expect tab.has_text(css(".shortcuts"), "Turn Strike out on or off")
+}

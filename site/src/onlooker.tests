@@ -13,7 +13,14 @@ pub fn open_board(width: Width) -> Board {
   open_board_at(width, pinned_number(width), 1280, 800, pixel_ratio: 2.0)
 }
 
-pub fn open_board_at(width: Width, number: Int, across: Int, down: Int, pixel_ratio: F64, level: Level = :gentle) -> Board {
+pub fn open_board_at(
+  width: Width,
+  number: Int,
+  across: Int,
+  down: Int,
+  pixel_ratio: F64,
+  level: Level = :gentle,
+) -> Board {
   tab = open_blank_tab()
   tab.set_reduced_motion(true)
   tab.resize(across, down, pixel_ratio: pixel_ratio)

@@ -232,7 +232,9 @@ spec fn keeps_good_work(before: Note, after: Note, truth: Int) -> Bool {
     and (before.least > truth or after.least >= before.least)
     and (before.most < truth or after.most <= before.most)
     and (before.struck.has(truth) or not after.struck.has(truth))
-    and every number in before.struck { number == truth or after.struck.has(number) }
+    and every number in 1..=7 {
+      if number != truth and before.struck.has(number) { after.struck.has(number) }
+    }
 }
 
 // The game is won by any full grid that keeps the rules, and by nothing else.

@@ -3,13 +3,14 @@
 // Suppose that a player's notes are right, and leave no hint. Start again from the givens, and
 // follow the hints. Each of them can only tell you what that player already knows, or it would be a
 // hint for them too. So if the hints fill your grid, the player's was already full.
-import ./grid { Cell }
-import ./hints { Confining, Forcing, Hint, Placing, leaves_no_hint }
+import ./grid { Cell, Width }
+import ./hints { Confining, Forcing, Hint, Placing, leaves_no_hint, need_for }
 import ./level { Level }
+import ./median { Side, Threshold }
 import ./notes { Note, all_options, could_be, first_notes, is_true_to, keeps_givens, tint }
 import ./puzzle { Puzzle }
 import ./solver
-import ./tally { holds_truth }
+import ./tally { count_up, holds_truth }
 
 pub spec fn hints_never_run_out(puzzle: Puzzle, answer: [Int], level: Level) -> Bool {
   every stuck: List<Note> {
@@ -78,9 +79,9 @@ pub proof fn stays_behind(
         tint(narrow[cell], forcing.threshold) == forcing.side
       } by {
         if tint(narrow[cell], forcing.threshold) is none {
-          spec theirs = Forcing { ..forcing, cells: [cell] }
-          patch_stays_full(forcing, narrow, wide, puzzle, crust)
-          prove Hint.force(theirs).is_justified(puzzle, narrow) and Hint.force(theirs).is_new(stuck)
+          spec theirs = Hint.force(forcing_for(cell, forcing, narrow, puzzle.width))
+          forcing_still_holds(forcing, cell, narrow, wide, puzzle, crust)
+          prove theirs.is_offered(puzzle, stuck, level)
         }
       }
     }
@@ -139,26 +140,75 @@ proof fn placing_still_holds(
   solver.placing_is_right(puzzle, wide, crust, placing)
 }
 
-proof fn patch_stays_full(
+// How a player who has these options would force the cell. Their patch may be full already.
+spec fn forcing_for(cell: Cell, forcing: Forcing, options: [List<Int>], width: Width) -> Forcing {
+  if forcing.spoken_for is some(need)
+      and count_up(forcing.patch, options, forcing.threshold).room_left() > 0 {
+    return Forcing {
+      ..forcing,
+      cells: [cell],
+      spoken_for: need_for(need.line, need.thickness, width, options),
+    }
+  }
+
+  Forcing { ..forcing, cells: [cell], spoken_for: none }
+}
+
+proof fn forcing_still_holds(
   forcing: Forcing,
+  cell: Cell,
   narrow: [List<Int>],
   wide: [List<Int>],
   puzzle: Puzzle,
   crust: [Int],
 ) {
   require puzzle.is_solved_by(crust), holds_truth(narrow, crust), is_within(narrow, wide)
-  require forcing.is_justified(puzzle, wide)
-  claim Forcing { ..forcing, cells: [] }.is_justified(puzzle, narrow)
+  require forcing.is_justified(puzzle, wide), forcing.cells.has(cell)
+  require tint(narrow[cell], forcing.threshold) is none
+  claim forcing_for(cell, forcing, narrow, puzzle.width).is_justified(puzzle, narrow)
 
   spec cells = forcing.patch.cells
+  spec threshold = forcing.threshold
   spec across = forcing.side.opposite()
-  tally.never_overflows(forcing.patch, narrow, crust, forcing.threshold)
-  prove every cell in cells {
-    if tint(wide[cell], forcing.threshold) == across {
-      tint(narrow[cell], forcing.threshold) == across
+  tally.never_overflows(forcing.patch, narrow, crust, threshold)
+  fills_no_less(cells, narrow, wide, threshold, across)
+  if forcing.spoken_for is some(need)
+      and count_up(forcing.patch, narrow, threshold).room_left() > 0 {
+    // With no more of the room taken, each place that's left is still undecided.
+    spec theirs = need_for(need.line, need.thickness, puzzle.width, narrow)
+    prove every place in theirs.places { need.places.has(place) }
+    prove cells.count(other => tint(narrow[other], threshold) == across)
+      == cells.count(other => tint(wide[other], threshold) == across)
+    prove every place in theirs.places { tint(narrow[place], threshold) is none } by {
+      prove cells.has(place) and tint(wide[place], threshold) is none
+      prove tint(narrow[place], threshold) != across
+      prove narrow[place].has(need.thickness)
+    }
+  }
+}
+
+// Fewer options can only put more cells on a side.
+proof fn fills_no_less(
+  cells: [Cell],
+  narrow: [List<Int>],
+  wide: [List<Int>],
+  threshold: Threshold,
+  side: Side,
+) {
+  require is_within(narrow, wide)
+  require every cell in cells { 0 <= cell < narrow.size and narrow[cell].size > 0 }
+
+  spec before = cells.count(cell => tint(wide[cell], threshold) == side)
+  spec after = cells.count(cell => tint(narrow[cell], threshold) == side)
+  claim before <= after
+  claim every cell in cells {
+    if tint(narrow[cell], threshold) == side and tint(wide[cell], threshold) != side {
+      before < after
     }
   }
 
-  prove cells.count(cell => tint(wide[cell], forcing.threshold) == across)
-    <= cells.count(cell => tint(narrow[cell], forcing.threshold) == across)
+  if cells.size > 0 {
+    prove if tint(wide[cells[0]], threshold) == side { tint(narrow[cells[0]], threshold) == side }
+    fills_no_less(cells[1..], narrow, wide, threshold, side)
+  }
 }

@@ -214,17 +214,42 @@ fn find_confined(puzzle: Puzzle, options: [List<Int>]) -> Confining? {
     }
   }
 
-  for patch in puzzle.patches {
-    inside = places_for(patch.hoofprint, patch.cells, options)
+  for done, patch in puzzle.patches {
+    invariant every earlier in puzzle.patches[..done] {
+      every line in all_lines(puzzle.width) {
+        shut_out(earlier, line.cells(puzzle.width), options).size == 0
+      }
+    }
+
     for line in all_lines(puzzle.width) {
-      along = line.cells(puzzle.width)
-      if not inside.all(cell => along.has(cell)) { continue }
-      cells = places_for(patch.hoofprint, along, options).filter(cell => not patch.cells.has(cell))
+      cells = shut_out(patch, line.cells(puzzle.width), options)
       if not cells.is_empty() { return Confining { patch, line, cells } }
     }
   }
 
+  prove every confining: Confining {
+    if confining.is_justified(puzzle, options) { confining.cells.size == 0 }
+  } by {
+    if confining.cells.size > 0 {
+      spec cells = shut_out(confining.patch, confining.line.cells(puzzle.width), options)
+      prove cells.has(confining.cells[0])
+    }
+  }
+
   none
+}
+
+// The cells along a line that lose the hoofprint's value, if the patch can only have it there.
+fn shut_out(patch: Patch, along: [Cell], options: [List<Int>]) -> List<Cell> {
+  require every cell in patch.cells { 0 <= cell < options.size }
+  require every cell in along { 0 <= cell < options.size }
+  claim never panics
+
+  if patch.cells.any(cell => options[cell].has(patch.hoofprint) and not along.has(cell)) {
+    return []
+  }
+
+  along.filter(cell => options[cell].has(patch.hoofprint) and not patch.cells.has(cell))
 }
 
 fn find_spoken_for(puzzle: Puzzle, options: [List<Int>]) -> Forcing? {
@@ -244,8 +269,18 @@ fn find_spoken_for(puzzle: Puzzle, options: [List<Int>]) -> Forcing? {
   }
 
   needs = all_needs(puzzle.width, options)
-  for patch in puzzle.patches {
-    for threshold in patch.telling_thresholds() {
+  for done, patch in puzzle.patches {
+    invariant every earlier in puzzle.patches[..done] {
+      every threshold in earlier.telling_thresholds() {
+        is_not_spoken_for(count_up(earlier, options, threshold), threshold, needs)
+      }
+    }
+
+    for tried, threshold in patch.telling_thresholds() {
+      invariant every earlier in patch.telling_thresholds()[..tried] {
+        is_not_spoken_for(count_up(patch, options, earlier), earlier, needs)
+      }
+
       tally = count_up(patch, options, threshold)
       if tally.room_left() != 1 { continue }
       need = needs.first_where(it => it.takes_room_from_some(tally, threshold)) else continue
@@ -254,22 +289,43 @@ fn find_spoken_for(puzzle: Puzzle, options: [List<Int>]) -> Forcing? {
     }
   }
 
+  prove every forcing: Forcing {
+    if forcing.is_justified(puzzle, options) and forcing.spoken_for is not none {
+      forcing.cells.size == 0
+    }
+  } by {
+    if forcing.spoken_for is some(need) and forcing.cells.size > 0 {
+      spec tally = count_up(forcing.patch, options, forcing.threshold)
+      room_is_counted(forcing, puzzle, options)
+      prove tally.undecided.has(forcing.cells[0])
+      prove thicknesses(puzzle.width)[need.thickness - 1] == need.thickness
+      prove need == need_for(need.line, need.thickness, puzzle.width, options)
+      prove needs.has(need)
+      prove need.takes_room_from_some(tally, forcing.threshold)
+      prove is_not_spoken_for(tally, forcing.threshold, needs)
+    }
+  }
+
   none
 }
 
 fn all_needs(width: Width, options: [List<Int>]) -> List<Need> {
   require options.size == width * width
-  claim every need: Need { result.has(need) == need.is_real(width, options) }
-
-  var needs = List<Need>()
-  for line in all_lines(width) {
-    along = line.cells(width)
-    for thickness in 1..=width {
-      needs.push(Need { line, thickness, places: places_for(thickness, along, options) })
-    }
+  claim every need in result { need.is_real(width, options) }
+  claim every line in all_lines(width) {
+    every thickness in thicknesses(width) { result.has(need_for(line, thickness, width, options)) }
   }
 
-  needs
+  all_lines(width).flat_map(line => {
+    thicknesses(width).map(thickness => { need_for(line, thickness, width, options) })
+  })
+}
+
+pub fn need_for(line: Line, thickness: Int, width: Width, options: [List<Int>]) -> Need {
+  require options.size == width * width, 0 <= line.index < width
+  claim never panics
+
+  Need { line, thickness, places: line.cells(width).filter(cell => options[cell].has(thickness)) }
 }
 
 // Whether this has to be met across the threshold by an undecided cell, and there are others that
@@ -278,11 +334,6 @@ fn Need.takes_room_from_some(self, tally: Tally, threshold: Threshold) -> Bool {
   side_of(@thickness, threshold) != tally.side
     and @places.all(cell => tally.undecided.has(cell))
     and tally.undecided.any(cell => not @places.has(cell))
-}
-
-// Those of the cells that could have this thickness.
-fn places_for(thickness: Int, cells: [Cell], options: [List<Int>]) -> List<Cell> {
-  cells.filter(cell => options[cell].has(thickness))
 }
 
 pub fn Hint.apply(self, edit notes: [Note]) {
@@ -413,6 +464,12 @@ pub spec fn Forcing.is_justified(self, puzzle: Puzzle, options: [List<Int>]) -> 
     }
 }
 
+pub proof fn room_is_counted(forcing: Forcing, puzzle: Puzzle, options: [List<Int>]) {
+  require options.size == puzzle.givens.size, forcing.is_justified(puzzle, options)
+  claim count_up(forcing.patch, options, forcing.threshold).room_left()
+    == if forcing.spoken_for is none { 0 } else { 1 }
+}
+
 spec fn Forcing.are_undecided(self, cells: [Cell], options: [List<Int>]) -> Bool {
   every cell in cells {
     @patch.cells.has(cell) and notes.tint(options[cell], @threshold) is none
@@ -448,6 +505,10 @@ pub spec fn leaves_no_hint(puzzle: Puzzle, notes: [Note], level: Level) -> Bool 
 spec fn is_full_and_undecided(patch: Patch, options: [List<Int>], threshold: Threshold) -> Bool {
   tally = count_up(patch, options, threshold)
   tally.room_left() == 0 and tally.undecided.size > 0
+}
+
+spec fn is_not_spoken_for(tally: Tally, threshold: Threshold, needs: [Need]) -> Bool {
+  tally.room_left() != 1 or every need in needs { not need.takes_room_from_some(tally, threshold) }
 }
 
 spec fn has_nothing_to_place(

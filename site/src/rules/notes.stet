@@ -96,16 +96,17 @@ pub fn Note.strikes(self, width: Width) -> List<Int> {
 
 // Strikes a number out, or restores it.
 pub fn Note.with_strike(self, number: Int, is_struck: Bool) -> Note {
+  claim never panics
   claim result == Note { ..self, struck: result.struck }
-  claim every other: Int {
+  claim every other in thinnest..=thickest {
     result.struck.has(other) == if other == number { is_struck } else { @struck.has(other) }
   }
 
   if @struck.has(number) == is_struck { return self }
-  Note {
-    ..self,
-    struck: if is_struck { @struck + [number] } else { @struck.filter(other => other != number) },
-  }
+  prove every other in thinnest..=thickest { thicknesses(thickest)[other - 1] == other }
+  struck = thicknesses(thickest)
+    .filter(other => if other == number { is_struck } else { @struck.has(other) })
+  Note { ..self, struck }
 }
 
 // The part of a note that's wrong.
@@ -139,7 +140,7 @@ pub fn Note.without(self, mistake: Mistake) -> Note {
     }
   }
 
-  claim every number: Int {
+  claim every number in thinnest..=thickest {
     result.struck.has(number) == (@struck.has(number) and mistake != :strike(number))
   }
 

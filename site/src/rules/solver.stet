@@ -2,12 +2,12 @@
 // finished this way has just one answer.
 import ./grid
 import ./headway { hints_never_run_out, is_stuck_beyond }
-import ./hints { Confining, Forcing, Hint, Placing, next_hint }
+import ./hints { Confining, Forcing, Hint, Need, Placing, next_hint }
 import ./level { Level }
 import ./median
 import ./notes { Note, all_options, first_notes, is_true_to, keeps_givens }
 import ./puzzle { Puzzle, never_repeats }
-import ./tally { holds_truth, no_room_decides }
+import ./tally { holds_truth, last_room_decides, no_room_decides }
 
 // Returns the puzzle's one answer, or none if this level's hints run out before the grid is full.
 pub fn solve(puzzle: Puzzle, level: Level) -> List<Int>? {
@@ -122,7 +122,10 @@ pub proof fn hint_is_right(puzzle: Puzzle, notes: [Note], crust: [Int], hint: Hi
   tally.all_options_hold_the_truth(puzzle, notes, crust)
   match hint {
     :place(placing) => placing_is_right(puzzle, options, crust, placing)
-    :force(forcing) => forcing_is_right(puzzle, options, crust, forcing)
+    :force(forcing) => match forcing.spoken_for {
+      some(need) => spoken_for_is_right(puzzle, options, crust, forcing, need)
+      none => forcing_is_right(puzzle, options, crust, forcing)
+    }
     :confine(confining) => confining_is_right(puzzle, options, crust, confining)
   }
 }
@@ -154,16 +157,58 @@ pub proof fn placing_is_right(
 proof fn forcing_is_right(puzzle: Puzzle, options: [List<Int>], crust: [Int], forcing: Forcing) {
   require puzzle.is_solved_by(crust),
     holds_truth(options, crust),
-    forcing.is_justified(puzzle, options)
+    forcing.is_justified(puzzle, options),
+    forcing.spoken_for is none
   claim Hint.force(forcing).is_true_of(crust)
 
-  spec counted = tally.count_up(forcing.patch, options, forcing.threshold)
-  prove counted.room_left() == 0
+  hints.room_is_counted(forcing, puzzle, options)
   prove every cell in forcing.cells {
     0 <= cell < crust.size and median.side_of(crust[cell], forcing.threshold) == forcing.side
   } by {
     no_room_decides(forcing.patch, options, crust, forcing.threshold, cell)
   }
+}
+
+proof fn spoken_for_is_right(
+  puzzle: Puzzle,
+  options: [List<Int>],
+  crust: [Int],
+  forcing: Forcing,
+  need: Need,
+) {
+  require puzzle.is_solved_by(crust),
+    holds_truth(options, crust),
+    forcing.is_justified(puzzle, options),
+    forcing.spoken_for == need
+  claim Hint.force(forcing).is_true_of(crust)
+
+  need_is_met(puzzle, options, crust, need)
+  hints.room_is_counted(forcing, puzzle, options)
+  if need.places.first_where(cell => crust[cell] == need.thickness) is some(taker) {
+    prove every cell in forcing.cells {
+      0 <= cell < crust.size and median.side_of(crust[cell], forcing.threshold) == forcing.side
+    } by {
+      spec counted = tally.count_up(forcing.patch, options, forcing.threshold)
+      prove need.places.has(taker) and not need.places.has(cell)
+      prove forcing.patch.cells.has(taker) and notes.tint(options[taker], forcing.threshold) is none
+      prove counted.undecided.has(taker)
+      prove forcing.patch.cells.has(cell) and notes.tint(options[cell], forcing.threshold) is none
+      prove counted.undecided.has(cell)
+      prove puzzle.patches.has(forcing.patch)
+      prove forcing.patch.median_in(crust) == forcing.patch.hoofprint
+      last_room_decides(forcing.patch, options, crust, forcing.threshold, taker, cell)
+    }
+  }
+}
+
+proof fn need_is_met(puzzle: Puzzle, options: [List<Int>], crust: [Int], need: Need) {
+  require puzzle.is_solved_by(crust),
+    holds_truth(options, crust),
+    need.is_real(puzzle.width, options)
+  claim any cell in need.places { crust[cell] == need.thickness }
+
+  prove grid.thicknesses(puzzle.width)[need.thickness - 1] == need.thickness
+  prove any cell in need.line.cells(puzzle.width) { crust[cell] == need.thickness }
 }
 
 proof fn confining_is_right(

@@ -65,6 +65,28 @@ pub proof fn no_room_decides(
   count_strays(patch.cells, options, crust, threshold, side_of(patch.hoofprint, threshold), cell)
 }
 
+// A patch that has room for one more across the threshold can't have two more.
+pub proof fn last_room_decides(
+  patch: Patch,
+  options: [List<Int>],
+  crust: [Int],
+  threshold: Threshold,
+  taker: Cell,
+  cell: Cell,
+) {
+  spec counted = count_up(patch, options, threshold)
+
+  require holds_truth(options, crust), every other in patch.cells { 0 <= other < crust.size }
+  require patch.median_in(crust) == patch.hoofprint
+  require counted.room_left() == 1, counted.undecided.has(taker), counted.undecided.has(cell)
+  require taker != cell, side_of(crust[taker], threshold) != counted.side
+
+  claim side_of(crust[cell], threshold) == counted.side
+
+  few_lie_across(patch.cells.map(other => crust[other]), threshold)
+  count_two_strays(patch.cells, options, crust, threshold, counted.side, taker, cell)
+}
+
 // While every cell's real thickness is among its options, a patch never has too many across.
 pub proof fn never_overflows(
   patch: Patch,
@@ -103,5 +125,35 @@ proof fn count_strays(
 
   if cells.size > 0 {
     count_strays(cells[1..], options, crust, threshold, side, stray)
+  }
+}
+
+proof fn count_two_strays(
+  cells: [Cell],
+  options: [List<Int>],
+  crust: [Int],
+  threshold: Threshold,
+  side: Side,
+  one: Cell,
+  other: Cell,
+) {
+  require holds_truth(options, crust), every cell in cells { 0 <= cell < crust.size }
+
+  spec known = cells.count(cell => tint(options[cell], threshold) == side.opposite())
+  spec real = cells.count(cell => side_of(crust[cell], threshold) != side)
+  claim if one != other
+      and cells.has(one)
+      and cells.has(other)
+      and tint(options[one], threshold) is none
+      and tint(options[other], threshold) is none
+      and side_of(crust[one], threshold) != side
+      and side_of(crust[other], threshold) != side {
+    known + 2 <= real
+  }
+
+  if cells.size > 0 {
+    count_strays(cells[1..], options, crust, threshold, side, one)
+    count_strays(cells[1..], options, crust, threshold, side, other)
+    count_two_strays(cells[1..], options, crust, threshold, side, one, other)
   }
 }

@@ -50,12 +50,31 @@ pub proof fn advice_helps(game: Game, advice: Advice, after: [Note]) {
         prove notes.tint(options, forcing.threshold) is none
         prove any option in options { side_of(option, forcing.threshold) != forcing.side }
         prove before[cell].written is none
+        if options.first_where(option => side_of(option, forcing.threshold) != forcing.side)
+            is some(lost) {
+          narrowing_helps(before[cell], after[cell], answer[cell], lost)
+        }
+      }
+
+      if advice is :deduce(:confine(confining)) {
+        prove before[cell].written is none
+        narrowing_helps(before[cell], after[cell], answer[cell], confining.patch.hoofprint)
       }
     }
 
     prove every cell in 0..after.size { advice.cells().has(cell) or after[cell] == before[cell] }
     adds_up_to_less(before, after, answer, advice.cells()[0])
   }
+}
+
+proof fn narrowing_helps(before: Note, after: Note, truth: Int, lost: Int) {
+  require before.written is none, after.written is none, before.allows(truth), after.allows(truth)
+  require every thickness in 1..=7 {
+    if after.allows(thickness) { before.allows(thickness) }
+  }
+
+  require 1 <= lost <= 7, before.allows(lost), not after.allows(lost)
+  claim work_in(after, truth) < work_in(before, truth)
 }
 
 proof fn adds_up_to_less(before: [Note], after: [Note], answer: [Int], changed: Int) {

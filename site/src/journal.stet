@@ -120,6 +120,13 @@ pub fn Journal.forget_win(edit self, id: PastureId) {
 
 pub fn Journal.visit(edit self, id: PastureId) {
   claim @latest() == id and @latest_of(id.width, id.level) == id
+  claim every width: Width {
+    every level: Level {
+      if (width, level) != (id.width, id.level) {
+        @latest_of(width, level) == (old self).latest_of(width, level)
+      }
+    }
+  }
 
   @recent.retain(other => other.width != id.width or other.level != id.level)
   @recent.push(id)

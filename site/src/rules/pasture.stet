@@ -1,6 +1,7 @@
 // Makes the pastures. The same width, number and level always give the same one.
 import random { Rng }
 import ./grid { Cell, Width, all_cells }
+import ./hardness { gentle_hints_never_finish }
 import ./headway { hints_never_run_out }
 import ./level { Level }
 import ./median { median }
@@ -21,12 +22,16 @@ pub type Pasture {
 }
   claim has_only_answer(@puzzle, @answer)
   claim hints_never_run_out(@puzzle, @answer, @level)
-  claim if @level == :hard { not hints_never_run_out(@puzzle, @answer, :gentle) }
+  claim if @level == :hard { gentle_hints_never_finish(@puzzle) }
 
 // Returns none unless this level's hints can solve the puzzle, and a gentler level's can't.
 pub fn Pasture.of(take puzzle: Puzzle, level: Level) -> Pasture? {
   answer = try solve(puzzle, level)
-  if level == :hard and not needs_hard_step(puzzle) { return none }
+  if level == :hard {
+    if not needs_hard_step(puzzle) { return none }
+    proof hardness.one_dead_end_stops_every_run(puzzle, answer)
+  }
+
   Pasture { puzzle, answer, level }
 }
 

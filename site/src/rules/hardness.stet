@@ -73,6 +73,7 @@ proof fn run_stays_behind(
   claim is_stuck_beyond(stuck, stages[done], puzzle, crust, :gentle)
 
   if done == 0 {
+    // The stuck player has all of the givens.
     headway.starts_behind(stuck, puzzle, crust, :gentle)
   } else {
     run_stays_behind(stuck, stages, hints, done - 1, puzzle, crust)
@@ -93,6 +94,5 @@ proof fn step_stays_behind(
   claim is_stuck_beyond(stuck, after, puzzle, crust, :gentle)
 
   solver.hint_is_right(puzzle, before, crust, hint)
-  prove is_true_to(after, puzzle, crust)
   headway.stays_behind(stuck, before, after, puzzle, crust, :gentle, hint)
 }

@@ -207,8 +207,5 @@ proof fn fills_no_less(
     }
   }
 
-  if cells.size > 0 {
-    prove if tint(wide[cells[0]], threshold) == side { tint(narrow[cells[0]], threshold) == side }
-    fills_no_less(cells[1..], narrow, wide, threshold, side)
-  }
+  if cells.size > 0 { fills_no_less(cells[1..], narrow, wide, threshold, side) }
 }

@@ -276,11 +276,7 @@ fn find_spoken_for(puzzle: Puzzle, options: [List<Int>]) -> Forcing? {
       }
     }
 
-    for tried, threshold in patch.telling_thresholds() {
-      invariant every earlier in patch.telling_thresholds()[..tried] {
-        is_not_spoken_for(count_up(patch, options, earlier), earlier, needs)
-      }
-
+    for threshold in patch.telling_thresholds() {
       tally = count_up(patch, options, threshold)
       if tally.room_left() != 1 { continue }
       need = needs.first_where(it => it.takes_room_from_some(tally, threshold)) else continue

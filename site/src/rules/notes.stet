@@ -103,7 +103,6 @@ pub fn Note.with_strike(self, number: Int, is_struck: Bool) -> Note {
   }
 
   if @struck.has(number) == is_struck { return self }
-  prove every other in thinnest..=thickest { thicknesses(thickest)[other - 1] == other }
   struck = thicknesses(thickest)
     .filter(other => if other == number { is_struck } else { @struck.has(other) })
   Note { ..self, struck }

@@ -194,8 +194,6 @@ proof fn spoken_for_is_right(
       prove counted.undecided.has(taker)
       prove forcing.patch.cells.has(cell) and notes.tint(options[cell], forcing.threshold) is none
       prove counted.undecided.has(cell)
-      prove puzzle.patches.has(forcing.patch)
-      prove forcing.patch.median_in(crust) == forcing.patch.hoofprint
       last_room_decides(forcing.patch, options, crust, forcing.threshold, taker, cell)
     }
   }

@@ -152,8 +152,6 @@ proof fn count_two_strays(
   }
 
   if cells.size > 0 {
-    count_strays(cells[1..], options, crust, threshold, side, one)
-    count_strays(cells[1..], options, crust, threshold, side, other)
     count_two_strays(cells[1..], options, crust, threshold, side, one, other)
   }
 }

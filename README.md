@@ -31,17 +31,20 @@ There are 99,999 pastures in each of two levels, Gentle and Hard, and four sizes
 Proved:
 
 - A median is one of the patch's values, and at most half of them, rounded down, lie on either side of it. Repeats count separately.
-- A hint forces cells thinner or thicker only when the patch has no room left on the other side.
-- Whatever a hint deduces is true of the answer, and is new: it writes in an empty cell, or marks undecided ones. Hint points to a wrong note just when there is one.
+- A hint forces cells thinner or thicker only when the patch has no room left on the other side, or a line's need takes the last of it.
+- A hard step is given only when no gentle one applies, and Spoken for only when Confined doesn't.
+- Whatever a hint deduces is true of the answer, and is new: it writes in an empty cell, marks undecided ones, or strikes a number that's still an option. Hint points to a wrong note just when there is one.
 - There's a hint until the pasture is won, whatever you've played.
-- Following a hint changes the cells that it pointed to, and no others. It writes the number or makes the marks that it gave, or takes off the wrong number or the wrong mark that it pointed to. Each one brings the end nearer, so following them wins.
-- Following a hint never takes away a right number or loosens a right mark.
-- An empty cell's options are just what its row, its column and your marks allow. While your notes are right, they include its real thickness, so it's never tinted to the wrong side.
+- Following a hint changes the cells that it pointed to, and no others. It writes the number or makes the marks or strikes that it gave, or takes off the wrong number, mark or strike that it pointed to. Each one brings the end nearer, so following them wins.
+- Following a hint never takes away a right number or a right strike, loosens a right mark, or strikes a real thickness.
+- An empty cell's options are just what its row, its column, your marks and your strikes allow. While your notes are right, they include its real thickness, so it's never tinted to the wrong side.
 - The cells that are flagged as repeated, or as having no options, are just those that are. A patch is flagged just when more than half of its cells are sure to be below its hoofprint, or above it. While your notes are right, no cell or patch is flagged.
 - A pasture has exactly one answer. What's proved is that a puzzle which the hints can finish has no second one.
+- No run of gentle hints from the givens finishes a hard pasture, in whatever order they're taken.
 - The game is won just when the grid is full and keeps the rules.
-- Writing, marking and erasing do what they say, and no move changes another cell. No move, Undo or saved game can change a given number.
+- Writing, marking, striking and erasing do what they say, and no move changes another cell. No move, Undo or saved game can change a given number.
 - The journal's entry for an unfinished game puts its notes back on the same pasture, and a solved one's comes back solved.
+- No two pastures have the same address or the same key in the journal. Recording a visit to one leaves the last pasture of every other level and size as it was.
 - Saving a move replaces only the entry that the tab says it last saw, and never a solved one.
 - The two calls that Start over clears with, one for an unfinished game and one for a solved entry, are only made after a yes to a question.
 - The count of hints is always from 0 to 9,999. Adding a hint raises it by one until it gets there.
@@ -52,17 +55,21 @@ But for Start over's question, these proofs are about the values in rules/, jour
 Checked as a pasture is made, which panics otherwise:
 
 - Each patch has an odd number of cells.
-- The hints finish it from its givens. The proofs of one answer, and of there always being a hint, start from that.
+- Its level's hints finish it from its givens. The proofs of one answer, and of there always being a hint, start from that.
+- In a hard one, the gentle hints run out first. The proof that they can't finish it starts from that.
+
+A hard pasture's hard steps are also counted as it's made, and drafts are thrown away until one has enough.
 
 Only tested:
 
-- Making a pasture succeeds. Its patches cover each cell once, and are each in one piece. The tests try a sample. All 399,996 pastures have been made once, in a native build, which checked all of that but their being in one piece.
-- A number goes on giving the same pasture. One of each size is written out in full, and 25 of each size are pinned by a checksum.
+- Making a pasture succeeds. Its patches cover each cell once, and are each in one piece. The tests try a sample. All 399,996 pastures of each level have been made once, in a native build, which checked all of that but their being in one piece. Each hard one was also won by following Hint, with enough hard steps. The slowest took 60 ms to make there, and about 140 ms as JavaScript.
+- A number goes on giving the same pasture. One gentle one of each size is written out in full, and 25 of each size and level are pinned by a checksum.
+- A hard step changes every cell that it could. It's compared with a slow model of the two steps.
 - The hint on show is the one that the game would give now, which the proof about following it needs. session.stet has that as a `tested claim`.
-- What's painted. On one pasture of each size, tests read the pixels for the patches, hoofprints, numbers and options, for the tints and dots at every threshold, and for where the herd digs. Hints' rings, marks and red warnings are read back on one or two sizes.
+- What's painted. On one pasture of each size, tests read the pixels for the patches, hoofprints, numbers and options, for the tints and dots at every threshold, and for where the herd digs. Hints' rings, a hard step's patch and line, marks, strikes and red warnings are read back on one or two sizes. How the keys look while they strike has only been checked by eye.
 - On a 360 px phone, in one cell of each size, the small numbers are 11 px or more, keep their places, and stand clear of each other, the hoofprint, the marks and a hint's ring.
 - What's in view on a phone on its side, in each size, on five screens from 568×320 to 932×430.
-- What the page says and stores, and Undo. Random play in each size is compared with a plain model.
+- What the page says and stores, the Strike out switch, where the level and size buttons go, and Undo. Random play in each size is compared with a plain model.
 - The notice about a damaged journal, and reading a saved count of hints.
 - Tabs that share a pasture, including that a tab names the right entry when it saves, and catches up on saves that it slept through.
 - A yes to Start over clears only the game that it was asked about.
@@ -72,23 +79,28 @@ Only tested:
 
 - The threshold sits between two thicknesses, as at 2½, so no cell is level with it.
 - A few numbers are given, since these hints have nothing to count from on an empty grid.
-- Only a full patch gives a thinner-or-thicker hint. The other hints write a number: a cell's last option, the only place for a number in a row or column, or the only place for a hoofprint's own value. You may count along a row too, but no pasture needs it.
-- A pasture needn't call for a thinner-or-thicker hint. Four don't: 4-54044, 4-59030, 4-62255 and 4-74364. They stay, so that their links open what they always have.
+- Of the gentle steps, only a full patch gives a thinner-or-thicker hint. The others write a number: a cell's last option, the only place for a number in a row or column, or the only place for a hoofprint's own value. You may count along a row too, but no pasture needs it.
+- The brief lets a hint force a cell only when its patch has no room left. In Spoken for, the room that a line needs counts as taken. The cells that it marks are all the undecided ones that can't hold the needed number in that line, even those that lie in the line.
+- Any of the pasture's numbers can be struck, even one that's already ruled out, and it shows until it's restored. If nothing fits, the red cross lies over the struck numbers. Like a wrong mark, a wrong strike under the right number isn't a mistake.
+- Each tab has its own Strike out switch, which isn't saved.
+- A hard step's patch has a solid green outline, and its line a dashed purple one.
+- A gentle pasture needn't call for a thinner-or-thicker hint. Four don't: 4-54044, 4-59030, 4-62255 and 4-74364. They stay, so that their links open what they always have.
 - `/` stands for the last pasture that any tab opened. So reloading it can bring up a different one, though nothing is lost.
-- Start over always asks first. An unfinished game keeps its count of hints, and Undo brings back its numbers and marks. A solved one loses its tick and its count for good. If the game changes behind the question, even if it's changed back, a yes clears nothing, and the page says so.
+- Start over always asks first. An unfinished game keeps its count of hints, and Undo brings back its numbers, marks and strikes. A solved one loses its tick and its count for good. If the game changes behind the question, even if it's changed back, a yes clears nothing, and the page says so.
 - Tabs in the same pasture share one game. Another tab's move empties this one's Undo. If a tab has missed a save in its pasture, its next move is dropped, and it shows the saved game.
 - The count of hints stops at 9,999. A saved count above that reads as 9,999, and one below 0 as 0.
 - If any part of the journal can't be read, every pasture starts afresh, and nothing is salvaged. The old text is kept under `journal.unread`, and a notice says what happened until it's dismissed or the page is reloaded. A tab that's already open keeps the game on its board.
+- A tab that's still running the page from before strikes can read today's journal, but its next save drops every strike, and which level each last pasture was in.
 - If a save fails, the page says so and play goes on. If another tab saves meanwhile, this one can't save again until it's reloaded, which loses its unsaved moves. A browser that's killed can lose its last minute of saves.
 - On a phone on its side, the whole board and the controls show side by side. The cards scroll, for a hint or the choice of pasture, while the board stays put.
 - The scene is the same in light and dark mode, and stands still for someone who asks for less motion.
 
 ## The code
 
-In site/src, rules/ has the puzzle, its hints and its proofs, with no vars or views. There, headway.stet proves that hints never run out, and work.stet that following them ends. picture/ paints the canvases, and views/ has the markup. session.stet holds the open game, journal.stet what's saved, and words.stet the explanations.
+In site/src, rules/ has the puzzle, its hints and its proofs, with no vars or views. There, headway.stet proves that hints never run out, work.stet that following them ends, and hardness.stet that gentle ones can't finish a hard pasture. picture/ paints the canvases, and views/ has the markup. session.stet holds the open game, journal.stet what's saved, and words.stet the explanations.
 
 Saved games and links name a pasture by its number, so a change to the generator or to the hints changes what they refer to. The pins in rules/pasture.tests are there to catch that, so don't update them to get a test to pass.
 
 onlooker.tests reads digits from the canvas by their likeness to small pictures of them. It has been tried with DejaVu Sans and Liberation Sans, so a machine with a very different font may need other pictures. picture/board.tests measures type by the height of DejaVu Sans's digits.
 
-The page uses Stet's look, icons, dialog, toasts, shortcuts and undo. It leaves out tabs, since the size buttons go to another address and not to a panel, and tooltips, since the controls say what they do. A hint or a warning about the grid isn't a toast, since it has to stay beside the board for as long as it applies.
+The page uses Stet's look, icons, dialog, toasts, shortcuts and undo. It leaves out tabs, since the size and level buttons go to another address and not to a panel, and tooltips, since the controls say what they do. A hint or a warning about the grid isn't a toast, since it has to stay beside the board for as long as it applies.

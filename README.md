@@ -22,6 +22,10 @@ Hard pastures need two more steps. Hint gives them only when no gentle step appl
 - **Confined.** All the cells of a patch that could be its hoofprint's value lie in one line. So that value is struck from the rest of the line.
 - **Spoken for.** A patch has room for just one more cell across a threshold next to its hoofprint. A line needs a number from across it, and its only places for that number are undecided cells of the patch. So the patch's other undecided cells are marked to the hoofprint's side.
 
+Hint starts from the selected cell. Mistakes come first, then gentle steps, then Confined and then Spoken for, wherever they are. Among those of the first kind that there is, it takes one that changes the selected cell, or else another cell of its patch, or else any. Of several that are equally near, it takes the first in its usual order. The selection stays if the hint changes that cell. Otherwise it moves to the first cell that the hint changes, in the same patch if there is one.
+
+A hint stays on show when you select another cell, and H or its own button still follows it. The Hint button chooses afresh, and adds to the count of hints unless it comes to the one on show.
+
 There are 99,999 pastures in each of two levels, Gentle and Hard, and four sizes, from 4×4 to 7×7. Following Hint through a hard one takes at least one hard step in a 4×4, two in a 5×5, and three in a 6×6 or 7×7. An address such as `?pasture=6-12` or `?pasture=6-12-hard` is the same pasture for everyone, and your progress in each is kept in the browser. Choosing a level or a size opens the last pasture that you opened there. "How to play" lists the keys.
 
 ## The rules, and how they're kept
@@ -81,7 +85,7 @@ Only tested:
 - A few numbers are given, since these hints have nothing to count from on an empty grid.
 - Of the gentle steps, only a full patch gives a thinner-or-thicker hint. The others write a number: a cell's last option, the only place for a number in a row or column, or the only place for a hoofprint's own value. You may count along a row too, but no pasture needs it.
 - The brief lets a hint force a cell only when its patch has no room left. In Spoken for, the room that a line needs counts as taken. The cells that it marks are all the undecided ones that can't hold the needed number in that line, even those that lie in the line.
-- Any of the pasture's numbers can be struck, even one that's already ruled out, and it shows until it's restored. If nothing fits, the red cross lies over the struck numbers. Like a wrong mark, a wrong strike under the right number isn't a mistake.
+- Any of the pasture's numbers can be struck, even one that's already ruled out, and it shows until it's restored. If nothing fits in a cell that has strikes, it turns red and its cross moves to a corner, so that they can be read. Like a wrong mark, a wrong strike under the right number isn't a mistake.
 - Each tab has its own Strike out switch, which isn't saved.
 - A hard step's patch has a solid green outline, and its line a dashed purple one.
 - A gentle pasture needn't call for a thinner-or-thicker hint. Four don't: 4-54044, 4-59030, 4-62255 and 4-74364. They stay, so that their links open what they always have.

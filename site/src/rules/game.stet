@@ -1,6 +1,6 @@
 // A pasture that's being played, and the moves that can be made on it.
 import ./grid { Cell, Line, Width, all_cells }
-import ./hints { Hint, next_hint }
+import ./hints { Area, Hint, hint_in, next_hint }
 import ./median { Side, Threshold }
 import ./notes { Mistake, Note, all_options, first_notes, keeps_givens }
 import ./pasture { Pasture }
@@ -15,9 +15,7 @@ pub type Advice = rub_out(Cell, Mistake) | deduce(Hint)
 pub fn Advice.cells(self) -> List<Cell> {
   match self {
     :rub_out(cell, _) => [cell]
-    :deduce(:place(placing)) => [placing.cell]
-    :deduce(:force(forcing)) => forcing.cells
-    :deduce(:confine(confining)) => confining.cells
+    :deduce(hint) => hint.cells()
   }
 }
 
@@ -147,6 +145,7 @@ pub fn Game.play(edit self, cell: Cell, move: Move) {
   }
 }
 
+// The first advice in the usual order, which takes no notice of the selection.
 pub fn Game.advice(self) -> Advice? {
   claim never panics
   claim (result is none) == @is_won()
@@ -167,12 +166,7 @@ pub fn Game.advice(self) -> Advice? {
       and @notes[cell].mistake(@pasture.answer[cell]) == mistake
   }
 
-  for cell in 0..@notes.size {
-    if @notes[cell].mistake(@pasture.answer[cell]) is some(mistake) {
-      return :rub_out(cell, mistake)
-    }
-  }
-
+  if @mistake_in(:anywhere) is some(advice) { return advice }
   hint = try next_hint(@pasture.puzzle, @notes, :hard)
   proof solver.hint_is_right(@pasture.puzzle, @notes, @pasture.answer, hint)
   prove any cell in 0..@notes.size { @notes[cell].written is none } by {
@@ -184,6 +178,32 @@ pub fn Game.advice(self) -> Advice? {
   }
 
   :deduce(hint)
+}
+
+// Where there's a choice, this takes advice that changes the selected cell, or else its patch.
+pub fn Game.advice_near(self, selected: Cell) -> Advice? {
+  usual = try @advice()
+  @rival_in(:among([selected]), usual)
+    else @rival_in(:among(@pasture.puzzle.patch_cells(selected)), usual)
+    else usual
+}
+
+// The first advice that changes a cell of the area, and that needn't wait for `usual`.
+fn Game.rival_in(self, area: Area, usual: Advice) -> Advice? {
+  match usual {
+    :rub_out(_, _) => @mistake_in(area)
+    :deduce(hint) => :deduce(try hint_in(area, hint.rank(), @pasture.puzzle, @notes))
+  }
+}
+
+fn Game.mistake_in(self, area: Area) -> Advice? {
+  for cell in 0..@notes.size {
+    if area.has(cell) and @notes[cell].mistake(@pasture.answer[cell]) is some(mistake) {
+      return :rub_out(cell, mistake)
+    }
+  }
+
+  none
 }
 
 // These claims are about the advice that the game would give now, and not any that's gone stale.

@@ -8,9 +8,9 @@ import ./pasture { numbered }
 import ./puzzle { Patch }
 
 // `line` and `changed` are lists of cells. A confined value has no threshold.
-data Step { patch: Patch, line: List<Int>, number: Int, threshold: Int?, changed: List<Int> }
+pub data Step { patch: Patch, line: List<Int>, number: Int, threshold: Int?, changed: List<Int> }
 
-fn lines(width: Int) -> List<List<Int>> {
+pub fn lines(width: Int) -> List<List<Int>> {
   cells = List.filled_by(width * width, cell => cell)
   List.filled_by(width, row => cells.filter(cell => cell / width == row))
     + List.filled_by(width, column => cells.filter(cell => cell % width == column))
@@ -56,7 +56,7 @@ fn spoken_for(patch: Patch, options: [List<Int>], width: Int) -> List<Step> {
   steps
 }
 
-fn steps_allowed(game: Game) -> List<Step> {
+pub fn steps_allowed(game: Game) -> List<Step> {
   (patches, options) = (game.pasture.puzzle.patches, game.options())
   first_choice = patches.flat_map(patch => confined(patch, options, game.width()))
   if first_choice.size > 0 { return first_choice }

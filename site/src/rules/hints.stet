@@ -30,6 +30,15 @@ pub data Confining { patch: Patch, line: Line, cells: List<Cell> }
 
 pub type Hint = place(Placing) | force(Forcing) | confine(Confining)
 
+// The cells that following the hint would change.
+pub fn Hint.cells(self) -> List<Cell> {
+  match self {
+    :place(placing) => [placing.cell]
+    :force(forcing) => forcing.cells
+    :confine(confining) => confining.cells
+  }
+}
+
 // The level of pasture that may call for this kind of step.
 pub fn Hint.level(self) -> Level {
   match self {
@@ -38,6 +47,26 @@ pub fn Hint.level(self) -> Level {
     :confine(_) => :hard
   }
 }
+
+// A step waits until there's none of an earlier rank. Within a rank, any step will do.
+pub type Rank = gentle | confined | spoken_for
+
+pub fn Hint.rank(self) -> Rank {
+  if @level() == :gentle { return :gentle }
+  if self is :confine(_) { :confined } else { :spoken_for }
+}
+
+// Where to look for a step. It's enough that the step changes one cell there.
+pub type Area = anywhere | among(List<Cell>)
+
+pub fn Area.has(self, cell: Cell) -> Bool {
+  match self {
+    :anywhere => true
+    :among(cells) => cells.has(cell)
+  }
+}
+
+pub fn Area.has_any(self, cells: [Cell]) -> Bool { cells.any(cell => @has(cell)) }
 
 // Finds the simplest step that follows from the notes, and that's no harder than `level`.
 pub fn next_hint(puzzle: Puzzle, notes: [Note], level: Level) -> Hint? {
@@ -52,13 +81,25 @@ pub fn next_hint(puzzle: Puzzle, notes: [Note], level: Level) -> Hint? {
   }
 
   options = all_options(notes, puzzle.width)
-  if find_gentle_hint(puzzle, notes, options) is some(hint) { return hint }
+  if find_gentle_hint(puzzle, notes, options, :anywhere) is some(hint) { return hint }
   if level == :gentle { return none }
-  if find_confined(puzzle, options) is some(confining) { return :confine(confining) }
-  :force(try find_spoken_for(puzzle, options))
+  if find_confined(puzzle, options, :anywhere) is some(confining) { return :confine(confining) }
+  :force(try find_spoken_for(puzzle, options, :anywhere))
 }
 
-fn find_gentle_hint(puzzle: Puzzle, notes: [Note], options: [List<Int>]) -> Hint? {
+// Finds the first step of this rank that changes a cell of the area.
+pub fn hint_in(area: Area, rank: Rank, puzzle: Puzzle, notes: [Note]) -> Hint? {
+  require notes.size == puzzle.givens.size
+
+  options = all_options(notes, puzzle.width)
+  match rank {
+    :gentle => find_gentle_hint(puzzle, notes, options, area)
+    :confined => :confine(try find_confined(puzzle, options, area))
+    :spoken_for => :force(try find_spoken_for(puzzle, options, area))
+  }
+}
+
+fn find_gentle_hint(puzzle: Puzzle, notes: [Note], options: [List<Int>], area: Area) -> Hint? {
   require notes.size == puzzle.givens.size, options.size == notes.size
   claim if result is some(hint) {
     hint.level() == :gentle and hint.is_justified(puzzle, options) and hint.is_new(notes)
@@ -70,10 +111,13 @@ fn find_gentle_hint(puzzle: Puzzle, notes: [Note], options: [List<Int>]) -> Hint
     }
   }
 
-  if find_last_option(puzzle, notes, options) is some(placing) { return :place(placing) }
-  if find_full_patch(puzzle, options) is some(forcing) { return :force(forcing) }
-  if find_place_for_hoofprint(puzzle, notes, options) is some(placing) { return :place(placing) }
-  if find_place_in_line(puzzle, notes, options) is some(placing) { return :place(placing) }
+  if find_last_option(puzzle, notes, options, area) is some(placing) { return :place(placing) }
+  if find_full_patch(puzzle, options, area) is some(forcing) { return :force(forcing) }
+  if find_place_for_hoofprint(puzzle, notes, options, area) is some(placing) {
+    return :place(placing)
+  }
+
+  if find_place_in_line(puzzle, notes, options, area) is some(placing) { return :place(placing) }
 
   prove every hint: Hint {
     if hint.level() == :gentle and hint.is_justified(puzzle, options) { not hint.is_new(notes) }
@@ -100,7 +144,7 @@ fn find_gentle_hint(puzzle: Puzzle, notes: [Note], options: [List<Int>]) -> Hint
   none
 }
 
-fn find_last_option(puzzle: Puzzle, notes: [Note], options: [List<Int>]) -> Placing? {
+fn find_last_option(puzzle: Puzzle, notes: [Note], options: [List<Int>], area: Area) -> Placing? {
   claim if result is some(placing) {
     placing.is_justified(puzzle, options) and placing.is_new(notes)
   }
@@ -112,7 +156,7 @@ fn find_last_option(puzzle: Puzzle, notes: [Note], options: [List<Int>]) -> Plac
   }
 
   for cell in 0..puzzle.givens.size {
-    if notes[cell].written is none and options[cell] is [thickness] {
+    if notes[cell].written is none and options[cell] is [thickness] and area.has(cell) {
       return Placing { cell, thickness, reason: :last_option }
     }
   }
@@ -120,7 +164,7 @@ fn find_last_option(puzzle: Puzzle, notes: [Note], options: [List<Int>]) -> Plac
   none
 }
 
-fn find_full_patch(puzzle: Puzzle, options: [List<Int>]) -> Forcing? {
+fn find_full_patch(puzzle: Puzzle, options: [List<Int>], area: Area) -> Forcing? {
   require options.size == puzzle.givens.size
   claim if result is some(forcing) {
     forcing.is_justified(puzzle, options) and forcing.cells.size > 0 and forcing.spoken_for is none
@@ -137,7 +181,7 @@ fn find_full_patch(puzzle: Puzzle, options: [List<Int>]) -> Forcing? {
   for patch in puzzle.patches {
     for threshold in patch.telling_thresholds() {
       tally = count_up(patch, options, threshold)
-      if tally.room_left() == 0 and not tally.undecided.is_empty() {
+      if tally.room_left() == 0 and area.has_any(tally.undecided) {
         return Forcing { patch, threshold, side: tally.side, cells: tally.undecided }
       }
     }
@@ -146,7 +190,12 @@ fn find_full_patch(puzzle: Puzzle, options: [List<Int>]) -> Forcing? {
   none
 }
 
-fn find_place_for_hoofprint(puzzle: Puzzle, notes: [Note], options: [List<Int>]) -> Placing? {
+fn find_place_for_hoofprint(
+  puzzle: Puzzle,
+  notes: [Note],
+  options: [List<Int>],
+  area: Area,
+) -> Placing? {
   claim if result is some(placing) {
     placing.is_justified(puzzle, options) and placing.is_new(notes)
   }
@@ -159,7 +208,7 @@ fn find_place_for_hoofprint(puzzle: Puzzle, notes: [Note], options: [List<Int>])
 
   for patch in puzzle.patches {
     cell = only_place(patch.hoofprint, patch.cells, options) else continue
-    if notes[cell].written is none {
+    if notes[cell].written is none and area.has(cell) {
       return Placing { cell, thickness: patch.hoofprint, reason: :only_place_for_hoofprint(patch) }
     }
   }
@@ -167,7 +216,7 @@ fn find_place_for_hoofprint(puzzle: Puzzle, notes: [Note], options: [List<Int>])
   none
 }
 
-fn find_place_in_line(puzzle: Puzzle, notes: [Note], options: [List<Int>]) -> Placing? {
+fn find_place_in_line(puzzle: Puzzle, notes: [Note], options: [List<Int>], area: Area) -> Placing? {
   claim if result is some(placing) {
     placing.is_justified(puzzle, options) and placing.is_new(notes)
   }
@@ -184,7 +233,7 @@ fn find_place_in_line(puzzle: Puzzle, notes: [Note], options: [List<Int>]) -> Pl
     cells = line.cells(puzzle.width)
     for thickness in 1..=puzzle.width {
       cell = only_place(thickness, cells, options) else continue
-      if notes[cell].written is none {
+      if notes[cell].written is none and area.has(cell) {
         return Placing { cell, thickness, reason: :only_place_in(line) }
       }
     }
@@ -202,7 +251,7 @@ fn only_place(thickness: Int, cells: [Cell], options: [List<Int>]) -> Cell? {
   if cells.all(other => other == cell or not options[other].has(thickness)) { cell } else { none }
 }
 
-fn find_confined(puzzle: Puzzle, options: [List<Int>]) -> Confining? {
+fn find_confined(puzzle: Puzzle, options: [List<Int>], area: Area) -> Confining? {
   require options.size == puzzle.givens.size
   claim if result is some(confining) {
     confining.is_justified(puzzle, options) and confining.cells.size > 0
@@ -223,7 +272,7 @@ fn find_confined(puzzle: Puzzle, options: [List<Int>]) -> Confining? {
 
     for line in all_lines(puzzle.width) {
       cells = shut_out(patch, line.cells(puzzle.width), options)
-      if not cells.is_empty() { return Confining { patch, line, cells } }
+      if area.has_any(cells) { return Confining { patch, line, cells } }
     }
   }
 
@@ -252,7 +301,7 @@ fn shut_out(patch: Patch, along: [Cell], options: [List<Int>]) -> List<Cell> {
   along.filter(cell => options[cell].has(patch.hoofprint) and not patch.cells.has(cell))
 }
 
-fn find_spoken_for(puzzle: Puzzle, options: [List<Int>]) -> Forcing? {
+fn find_spoken_for(puzzle: Puzzle, options: [List<Int>], area: Area) -> Forcing? {
   require options.size == puzzle.givens.size
   claim if result is some(forcing) {
     forcing.is_justified(puzzle, options)
@@ -272,14 +321,14 @@ fn find_spoken_for(puzzle: Puzzle, options: [List<Int>]) -> Forcing? {
   for done, patch in puzzle.patches {
     invariant every earlier in puzzle.patches[..done] {
       every threshold in earlier.telling_thresholds() {
-        is_not_spoken_for(count_up(earlier, options, threshold), threshold, needs)
+        is_not_spoken_for(count_up(earlier, options, threshold), threshold, needs, area)
       }
     }
 
     for threshold in patch.telling_thresholds() {
       tally = count_up(patch, options, threshold)
       if tally.room_left() != 1 { continue }
-      need = needs.first_where(it => it.takes_room_from_some(tally, threshold)) else continue
+      need = needs.first_where(it => it.takes_room_from_some(tally, threshold, area)) else continue
       cells = tally.undecided.filter(cell => not need.places.has(cell))
       return Forcing { patch, threshold, side: tally.side, cells, spoken_for: need }
     }
@@ -297,8 +346,8 @@ fn find_spoken_for(puzzle: Puzzle, options: [List<Int>]) -> Forcing? {
       prove thicknesses(puzzle.width)[need.thickness - 1] == need.thickness
       prove need == need_for(need.line, need.thickness, puzzle.width, options)
       prove needs.has(need)
-      prove need.takes_room_from_some(tally, forcing.threshold)
-      prove is_not_spoken_for(tally, forcing.threshold, needs)
+      prove need.takes_room_from_some(tally, forcing.threshold, area)
+      prove is_not_spoken_for(tally, forcing.threshold, needs, area)
     }
   }
 
@@ -324,12 +373,12 @@ pub fn need_for(line: Line, thickness: Int, width: Width, options: [List<Int>]) 
   Need { line, thickness, places: line.cells(width).filter(cell => options[cell].has(thickness)) }
 }
 
-// Whether this has to be met across the threshold by an undecided cell, and there are others that
-// can't meet it.
-fn Need.takes_room_from_some(self, tally: Tally, threshold: Threshold) -> Bool {
+// Whether this has to be met across the threshold by an undecided cell, and the area has others
+// that can't meet it.
+fn Need.takes_room_from_some(self, tally: Tally, threshold: Threshold, area: Area) -> Bool {
   side_of(@thickness, threshold) != tally.side
     and @places.all(cell => tally.undecided.has(cell))
-    and tally.undecided.any(cell => not @places.has(cell))
+    and tally.undecided.any(cell => not @places.has(cell) and area.has(cell))
 }
 
 pub fn Hint.apply(self, edit notes: [Note]) {
@@ -503,8 +552,9 @@ spec fn is_full_and_undecided(patch: Patch, options: [List<Int>], threshold: Thr
   tally.room_left() == 0 and tally.undecided.size > 0
 }
 
-spec fn is_not_spoken_for(tally: Tally, threshold: Threshold, needs: [Need]) -> Bool {
-  tally.room_left() != 1 or every need in needs { not need.takes_room_from_some(tally, threshold) }
+spec fn is_not_spoken_for(tally: Tally, threshold: Threshold, needs: [Need], area: Area) -> Bool {
+  tally.room_left() != 1
+    or every need in needs { not need.takes_room_from_some(tally, threshold, area) }
 }
 
 spec fn has_nothing_to_place(

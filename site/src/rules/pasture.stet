@@ -64,7 +64,7 @@ table fewest_hard_steps(width: Int) -> Int {
   else => 3
 }
 
-// How many hard steps a player meets by following Hint from the givens.
+// How many hard steps a player meets by following the hints from the givens, in their usual order.
 fn hard_steps(puzzle: Puzzle) -> Int {
   var notes = first_notes(puzzle)
   follow_hints(puzzle, edit notes, :hard).count(hint => hint.level() == :hard)

@@ -53,3 +53,5 @@ pub proof fn never_repeats(puzzle: Puzzle, crust: [Int], line: Line, cell: Cell)
 pub fn Puzzle.patch_of(self, cell: Cell) -> Patch? {
   @patches.first_where(patch => patch.cells.has(cell))
 }
+
+pub fn Puzzle.patch_cells(self, cell: Cell) -> List<Cell> { @patch_of(cell)?.cells else [] }

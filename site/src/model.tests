@@ -4,7 +4,7 @@ import json
 import random { Rng }
 import test_tabs { BrowserTab, css, open_blank_tab, wait }
 import ./journal { Journal, PastureId }
-import ./player { contents }
+import ./player { contents, selected_in }
 import ./rules/game { Advice, Game, Move }
 import ./rules/grid { Cell, Width }
 import ./rules/pasture { numbered }
@@ -90,9 +90,10 @@ fn take_step(tab: BrowserTab, edit sitting: Sitting, step: Step, edit rng: Rng) 
       sitting.play(cell, :erase)
     }
     :hint | :follow => {
+      if rng.chance(0.7) { tab.click(css("#cell-{cell}")) }
+      advice = sitting.game.advice_near(selected_in(tab)) else panic("no game is won so soon")
       tab.click("Hint")
-      if sitting.shown is none { sitting.hints_used += 1 }
-      advice = sitting.game.advice() else panic("no game is won in so few steps")
+      if sitting.shown != advice { sitting.hints_used += 1 }
       sitting.shown = advice
       if step == :follow {
         tab.click(css("#coach button"))

@@ -14,6 +14,12 @@ pub fn cell(row: Int, column: Int) -> Text {
   css(".cells [aria-label^='row {row}, column {column};']")
 }
 
+// The selected cell's number, which counts from 0.
+pub fn selected_in(tab: BrowserTab) -> Int {
+  id = tab.attribute(css(".cells [aria-current=true]"), "id") else ""
+  id.strip_prefix("cell-")?.to_int() else panic("a cell is selected")
+}
+
 pub fn write(tab: BrowserTab, row: Int, column: Int, number: Int) {
   tab.click(cell(row, column))
   tab.click("Write {number}")

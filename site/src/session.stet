@@ -56,8 +56,12 @@ pub live can_erase = @can_write and @selected_note != Note {}
 pub live can_undo = @history.can_undo()
 pub live can_redo = @history.can_redo()
 
-// What's proved of following advice is only for the advice that the game would give now.
-tested claim @advice is none or @advice == @game.advice()
+// What's proved of following advice is only for advice that the game would give now. Selecting one
+// of its cells always leads back to it.
+tested claim if @advice is some(shown) {
+  shown.cells().any(cell => @game.advice_near(cell) == shown)
+}
+
 tested claim @game.width() == @id.width and @game.pasture.level == @id.level
 tested claim 0 <= @selected < @game.notes.size and @threshold < @game.width()
 
@@ -120,9 +124,9 @@ pub fn play(move: Move) {
 
 // Selects the hint's cell and moves the slider to its threshold, but leaves the move to the player.
 pub fn show_hint() {
-  next = @game.advice() else return
-  if @advice is none { @hints_used.add_one() }
-  @selected = next.cells()[0]
+  next = @game.advice_near(@selected) else return
+  if @advice != next { @hints_used.add_one() }
+  @selected = next.cell_nearest(@selected, @game.pasture.puzzle)
   if next is :deduce(:force(forcing)) { @threshold = forcing.threshold }
   @advice = next
   save()
@@ -130,7 +134,11 @@ pub fn show_hint() {
 
 pub fn follow_hint() {
   shown = @advice else return
-  before = Snapshot { notes: @game.notes, selected: shown.cells()[0] }
+  before = Snapshot {
+    notes: @game.notes,
+    selected: shown.cell_nearest(@selected, @game.pasture.puzzle),
+  }
+
   @game.follow(shown)
   finish_step(before)
 }

@@ -85,9 +85,10 @@ test "seven small numbers stand apart, and keep their places clear of a mark" {
 test "on a phone, in every size, small numbers are 11 px or more and clear of all else in a cell" {
   set_time_limit(5m)
 
-  // Each of these cells has a hoofprint and every option, and the first hint rings it.
+  // Each of these cells has a hoofprint and every option, and its first hint rings it.
   (width, number, cell) = each((4, 60, 2), (5, 41, 5), (6, 1, 2), (7, 265, 29))
   board = open_board_at(Width(width), number, 360, 740, pixel_ratio: 3.0)
+  board.tab.click(css("#cell-{cell}"))
   board.tab.click("Hint")
   expect board.tab.name_of(css("#cell-{cell}")).contains("ringed")
   ringed = small_numbers(board, cell)

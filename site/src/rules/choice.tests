@@ -135,6 +135,9 @@ test "at each step of a game, and from every cell, the advice is the model's" {
       for cell in 0..game.notes.size {
         chosen = nearest(allowed, cell, game)
         expect game.advice_near(cell) == chosen
+
+        // Asking again, from where the selection has gone, gives the same advice.
+        expect game.advice_near(chosen.cell_nearest(cell, game.pasture.puzzle)) == chosen
         if chosen != usual { _ = kinds_swayed.add(kind_of(chosen)) }
       }
 

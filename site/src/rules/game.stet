@@ -19,6 +19,15 @@ pub fn Advice.cells(self) -> List<Cell> {
   }
 }
 
+// Where the selection goes when the advice is shown.
+pub fn Advice.cell_nearest(self, selected: Cell, puzzle: Puzzle) -> Cell {
+  (changed, patch) = (@cells(), puzzle.patch_cells(selected))
+  if changed.has(selected) { return selected }
+  changed.filter(cell => patch.has(cell)).min()
+    else changed.min()
+    else panic("advice changes a cell")
+}
+
 // The patch, row or column that the advice reasons about.
 pub fn Advice.grounds(self, width: Width) -> List<Cell> {
   match self {

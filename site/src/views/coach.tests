@@ -172,6 +172,12 @@ test "each kind of hint outlines what it reasons about, and rings what it would 
       )
     }
 
+    // The selection starts on a cell that leads to this hint, but that it doesn't change.
+    start = List
+        .filled_by(36, at => at)
+        .first_where(at => not ringed.has(at) and game.advice_near(at) == :deduce(hint))
+      else panic("there's such a cell")
+    board.tab.click(css("#cell-{start}"))
     board.tab.click("Hint")
     expect board.showing(colors.hint, 25.0, 33.0) == board.grid_of(ringed)
     expect board.showing(colors.hint, 50.0, 96.0)
@@ -208,6 +214,7 @@ test "Confined shows its patch and its row, and is one hint and one step of Undo
   board = open_board_at(5, 23, 1280, 800, pixel_ratio: 2.0, level: :hard)
   tab = board.tab
   if each(false, true) { tab.click("Strike out") }
+  tab.click(cell(2, 1))
   tab.click("Hint")
   expect tab.texts(css(".advice")) == [
     "A patch always holds its own middle value. The outlined patch's 4 must be in row 2, so the ringed cell can't be 4.",

@@ -137,6 +137,7 @@ test "on the largest pasture, each broken rule is red in its own place" {
   expect board.showing(colors.clash, 28.0, 27.0) == board.grid_of([35])
   expect board.color(46, 50.0, 56.0) == colors.clash and board.color(47, 50.0, 56.0) != colors.clash
 
+  tab.click(css("#cell-43"))
   tab.click("Hint")
   expect tab.texts(css(".advice")) == ["The 3 in row 7, column 2 is wrong."]
   expect board.showing(colors.clash, 50.0, 96.0) == board.grid_of([43])

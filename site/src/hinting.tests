@@ -1,0 +1,132 @@
+// Hint starts from the selected cell.
+import json
+import test_tabs { BrowserTab, css, open_tab, wait }
+import ./journal { Journal }
+import ./player { cell, contents, selected_in, write }
+
+with test_tabs
+
+// Cells are given as a row and a column, as on the page.
+fn selection(tab: BrowserTab, width: Int) -> (Int, Int) {
+  (selected_in(tab) / width + 1, selected_in(tab) % width + 1)
+}
+
+fn ringed(tab: BrowserTab, width: Int) -> List<(Int, Int)> {
+  List
+    .filled_by(width * width, at => (at / width + 1, at % width + 1))
+    .filter(((row, column)) => tab.name_of(cell(row, column)).contains("; ringed"))
+}
+
+// What the hint's button says, and the threshold.
+fn offer(tab: BrowserTab) -> (Text, Text) {
+  (tab.texts(css("#coach button")).join(""), tab.value("Threshold"))
+}
+
+fn saved(tab: BrowserTab) -> journal.Entry {
+  stored = json.decode<Journal>(tab.stored(:local, "journal") else "")
+  stored.entry(stored.latest())
+}
+
+fn hint_at(tab: BrowserTab, row: Int, column: Int) {
+  tab.click(cell(row, column))
+  tab.click("Hint")
+}
+
+test "a hint that changes the selected cell leaves it selected, even through Undo" {
+  tab = open_tab("/?pasture=5-2")
+  before = [contents(tab, 1, 4), contents(tab, 2, 5)]
+  hint_at(tab, 2, 5)
+  expect offer(tab) == ("Mark them thicker", "2") and ringed(tab, 5) == [(1, 4), (2, 5)]
+  expect selection(tab, 5) == (2, 5) and tab.is_disabled("Start over")
+  tab.click("Mark them thicker")
+  expect [contents(tab, 1, 4), contents(tab, 2, 5)] == ["could be 4 5", "could be 4 5"]
+  tab.click("Undo")
+  expect [contents(tab, 1, 4), contents(tab, 2, 5)] == before and tab.is_disabled("Undo")
+  expect selection(tab, 5) == (2, 5)
+}
+
+test "H takes a hint for the selected cell before an earlier one for its patch" {
+  tab = open_tab("/?pasture=5-2")
+  tab.click(cell(1, 5))
+  tab.press("h")
+  expect tab.texts(css(".advice"))
+    == ["A patch always holds its own middle value. Here, only row 1, column 5 can be the 3."]
+  tab.press("h")
+  expect contents(tab, 1, 5) == "written 3"
+}
+
+test "of two hints for the selected cell, the one that's first in the usual order is given" {
+  tab = open_tab("/?pasture=5-2")
+  hint_at(tab, 3, 4)
+  expect offer(tab) == ("Mark them thinner", "2") and ringed(tab, 5) == [(3, 4), (4, 4)]
+}
+
+test "a given cell counts for its patch" {
+  tab = open_tab("/?pasture=5-2")
+  hint_at(tab, 1, 3)
+  expect contents(tab, 1, 3) == "given 2" and selection(tab, 5) == (1, 4)
+  expect offer(tab) == ("Mark them thicker", "2") and ringed(tab, 5) == [(1, 4), (2, 5)]
+}
+
+test "with no hint for the selected patch, the usual one is given" {
+  tab = open_tab("/?pasture=5-2")
+  hint_at(tab, 5, 1)
+  expect offer(tab) == ("Mark them thinner", "2") and ringed(tab, 5) == [(3, 4), (4, 4)]
+  expect selection(tab, 5) == (3, 4)
+}
+
+test "when a hint changes cells of two patches, the selection stays in its own" {
+  tab = open_tab("/?pasture=5-63-hard")
+  hint_at(tab, 4, 1)
+  expect ringed(tab, 5) == [(1, 2), (5, 2)] and selection(tab, 5) == (5, 2)
+}
+
+test "the button chooses afresh and counts a different hint, and H follows the one on show" {
+  set_time_limit(120s)
+  tab = open_tab("/?pasture=7-3")
+  for (column, is_clicked) in [(4, true), (4, false), (5, true)] {
+    if is_clicked { tab.click(cell(3, column)) }
+    tab.click("Hint")
+    expect offer(tab) == ("Mark them thinner", "5") and ringed(tab, 7) == [(3, 4), (3, 5)]
+    expect selection(tab, 7) == (3, column) and saved(tab).hints_used.number == 1
+  }
+
+  hint_at(tab, 3, 7)
+  expect offer(tab) == ("Mark it thicker", "3") and ringed(tab, 7) == [(3, 7)]
+  expect saved(tab).hints_used.number == 2 and tab.is_disabled("Start over")
+
+  var expected = saved(tab).notes
+  expected[20].least = 4
+  tab.click(cell(7, 3))
+  expect ringed(tab, 7) == [(3, 7)]
+  tab.press("h")
+  expect saved(tab).notes == expected and saved(tab).hints_used.number == 2
+}
+
+test "of two mistakes, the selected one is named" {
+  tab = open_tab("/?pasture=4-1")
+  write(tab, 1, 1, 3)
+  write(tab, 4, 4, 1)
+  tab.click("Hint")
+  expect tab.texts(css(".advice")) == ["The 1 in row 4, column 4 is wrong."]
+  tab.click("Erase it")
+  expect contents(tab, 4, 4).starts_with("could be") and contents(tab, 1, 1) == "written 3"
+}
+
+test "a mistake anywhere comes before a step for the selected cell" {
+  tab = open_tab("/?pasture=4-1")
+  write(tab, 1, 1, 3)
+  hint_at(tab, 3, 2)
+  expect tab.texts(css(".advice")) == ["The 3 in row 1, column 1 is wrong."]
+  expect selection(tab, 4) == (1, 1)
+}
+
+test "two tabs each keep the hint for their own cell, and both are counted" {
+  (first, second) = (open_tab("/?pasture=5-2"), open_tab("/?pasture=5-2"))
+  hint_at(first, 2, 5)
+  hint_at(second, 3, 4)
+  wait(100ms)
+  first.click("Hint")
+  expect ringed(first, 5) == [(1, 4), (2, 5)] and ringed(second, 5) == [(3, 4), (4, 4)]
+  expect saved(first).hints_used.number == 2
+}

@@ -52,6 +52,11 @@ view Example() {
   <p>
     "The dots beside a hoofprint count that room for you. When they're all filled, the rest of the patch is on the hoofprint's side. Try the slider just below and just above each hoofprint."
   </p>
+  <p>
+    "If you're stuck, "
+    <strong>"Hint"</strong>
+    " starts from the selected cell, and then tries the rest of its patch."
+  </p>
 }
 
 view Striking() {

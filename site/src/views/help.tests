@@ -12,6 +12,12 @@ test "the help gives the rules, and keys pressed in it don't reach the pasture" 
   expect tab.count(role(:dialog)) == 0 and contents(tab, 1, 1) == "could be 1 3"
 }
 
+test "the help says where Hint starts" {
+  tab = open_tab("/")
+  tab.click("How to play")
+  expect tab.has_text(role(:dialog), "Hint starts from the selected cell")
+}
+
 test "the rules are on the page until the first move" {
   tab = open_tab("/?pasture=5-1")
   expect tab.has_text(css(".welcome"), "1 to 5")

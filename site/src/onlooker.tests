@@ -176,6 +176,11 @@ pub fn Board.slashes(self, cell: Cell) -> List<Int> {
   })
 }
 
+// Whether a cell is washed red, and has the small cross in its corner.
+pub fn Board.is_flagged(self, cell: Cell) -> Bool {
+  @color(cell, 86.0, 29.0) == "#ffb3ba" and @color(cell, 85.0, 84.0) == "#c0263c"
+}
+
 pub fn Board.small_number(self, cell: Cell, option: Int) -> Text {
   (x, y) = @place_of_option(option)
   @digit(cell, x, y, size: [17.5, 17.5, 19.8, 23.1][@width - 4])

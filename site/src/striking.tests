@@ -35,14 +35,15 @@ test "a hint names a wrong strike, and restores that number alone" {
   tab = board.tab
   mark(tab, 1, 3, :thicker, 1)
   for number in [3, 2] { strike(tab, 1, 3, number) }
-  expect struck(tab, 1, 3) == "2 3" and board.color(2, 50.0, 56.0) == colors.clash
+  expect struck(tab, 1, 3) == "2 3" and board.is_flagged(2)
   tab.click("Hint")
   expect tab.texts(css(".advice")) == ["The 3 in row 1, column 3 shouldn't be struck out."]
   tab.click("Restore it")
   expect contents(tab, 1, 3) == "could be 3" and struck(tab, 1, 3) == "2" and board.mark(2) == ">1"
-  expect board.color(2, 50.0, 56.0) != colors.clash
+  expect board.color(2, 85.0, 84.0) != colors.clash
+    and board.color(2, 86.0, 29.0) == colors.tint(:thicker)
   tab.click("Undo")
-  expect contents(tab, 1, 3) == "nothing fits" and board.color(2, 50.0, 56.0) == colors.clash
+  expect contents(tab, 1, 3) == "nothing fits" and board.is_flagged(2)
   tab.click("Erase")
   expect contents(tab, 1, 3) == "could be 1 2 3" and tab.is_disabled("Erase")
 }

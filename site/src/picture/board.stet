@@ -4,7 +4,7 @@ import ../rules/clashes { Clashes }
 import ../rules/game { Advice, Game }
 import ../rules/grid { Cell, Line, Width }
 import ../rules/median { Threshold }
-import ../rules/notes { tint }
+import ../rules/notes { Note, tint }
 import ../rules/puzzle { Patch }
 import ../rules/tally { Tally, count_up }
 import ../words
@@ -30,6 +30,11 @@ pub data Scene {
   advice: Advice?,
 }
 
+// A large cross would hide this cell's struck numbers, so it's washed red and has a small one.
+fn Scene.is_stuck_with_strikes(self, cell: Cell) -> Bool {
+  @options[cell].is_empty() and not @game.notes[cell].strikes(@game.width()).is_empty()
+}
+
 pub fn paint(canvas: HTMLCanvasElement, scene: Scene) {
   pen = fresh_pen(canvas, F64(scene.game.width()) * cell_size) else return
   patches = scene.game.pasture.puzzle.patches
@@ -51,7 +56,11 @@ fn paint_slab(pen: CanvasRenderingContext2D, patch: Patch, scene: Scene) {
     at = top_left(cell, width)
     pen.begin_path()
     pen.rect(at.x, at.y, cell_size, cell_size)
-    fill_with(pen, colors.tint(tint(scene.options[cell], scene.threshold)))
+    side = tint(scene.options[cell], scene.threshold)
+    fill_with(
+      pen,
+      if scene.is_stuck_with_strikes(cell) { colors.clash_wash } else { colors.tint(side) },
+    )
     stroke_with(pen, "rgb(27 42 74 / 0.22)", 1.2)
   }
 
@@ -90,24 +99,25 @@ fn paint_line(pen: CanvasRenderingContext2D, line: Line, width: Width) {
 }
 
 fn paint_contents(pen: CanvasRenderingContext2D, cell: Cell, scene: Scene) {
-  at = top_left(cell, scene.game.width())
+  (note, width) = (scene.game.notes[cell], scene.game.width())
+  at = top_left(cell, width)
   pen.save()
   pen.translate(at.x, at.y)
-  if scene.game.notes[cell].written is some(number) {
+  if note.written is some(number) {
     paint_number(
       pen,
       number,
       is_given: scene.game.is_given(cell),
       is_repeated: scene.clashes.repeated.has(cell),
     )
+  } else if scene.is_stuck_with_strikes(cell) {
+    paint_flag(pen)
+    paint_strikes(pen, note.strikes(width), width)
+    paint_marks(pen, note, 43.0)
   } else {
-    paint_strikes(pen, scene.game.notes[cell].strikes(scene.game.width()), scene.game.width())
-    paint_options(pen, scene.options[cell], scene.game.width())
-    write(pen, words.marks(scene.game.notes[cell]), 50.0, 86.0, Lettering {
-      size: 15.0,
-      weight: 700,
-      color: colors.written,
-    })
+    paint_strikes(pen, note.strikes(width), width)
+    paint_options(pen, scene.options[cell], width)
+    paint_marks(pen, note, 50.0)
   }
 
   pen.restore()
@@ -149,6 +159,27 @@ fn paint_strikes(pen: CanvasRenderingContext2D, struck: [Int], width: Width) {
     pen.line_to(at.x + size * 0.3, at.y - size * 0.3)
     stroke_with(pen, colors.written, size * 0.09)
   }
+}
+
+// Leaves clear snow behind the small numbers, and puts the cross below them, beside the marks.
+fn paint_flag(pen: CanvasRenderingContext2D) {
+  pen.begin_path()
+  pen.round_rect(9, 34, 82, 42, [6.0])
+  fill_with(pen, colors.snow)
+  pen.begin_path()
+  pen.move_to(80, 79)
+  pen.line_to(90, 89)
+  pen.move_to(90, 79)
+  pen.line_to(80, 89)
+  stroke_with(pen, colors.clash, 4.0)
+}
+
+fn paint_marks(pen: CanvasRenderingContext2D, note: Note, x: F64) {
+  write(pen, words.marks(note), x, 86.0, Lettering {
+    size: 15.0,
+    weight: 700,
+    color: colors.written,
+  })
 }
 
 // A small phone's board is 340 px wide, where this comes to over 11 px however many cells it has.

@@ -117,3 +117,38 @@ test "on a phone, struck numbers are faint and slashed, and the others keep thei
     expect 140 < board.pixel(14, F64(x), F64(y)).g < 200
   }
 }
+
+// Whether there's any red where the small numbers go, or just round them.
+fn has_red_on_numbers(board: Board, cell: Cell) -> Bool {
+  for y in 36..=74 by 2 {
+    for x in 12..=88 by 2 {
+      color = board.pixel(cell, F64(x), F64(y))
+      if color.r > color.b { return true }
+    }
+  }
+
+  false
+}
+
+test "a cell that a mark and strikes leave nothing for is flagged, clear of its struck numbers" {
+  set_time_limit(5m)
+  board = open_board_at(4, 1, 1280, 800, pixel_ratio: 2.0)
+  mark(board.tab, 1, 3, :thicker, 1)
+  for number in [2, 3] { strike(board.tab, 1, 3, number) }
+  expect board.is_flagged(2) and board.slashes(2) == [2, 3] and not has_red_on_numbers(board, 2)
+}
+
+test "on a phone, in every size, a cell with all its numbers struck is flagged, and shows them" {
+  set_time_limit(5m)
+  (width, number, cell) = each((4, 60, 2), (5, 41, 5), (6, 1, 2), (7, 3, 14))
+  board = open_board_at(Width(width), number, 360, 740, pixel_ratio: 3.0)
+  board.tab.click(css("#cell-{cell}"))
+  board.tab.press("x")
+  for struck in 1..=width {
+    expect not board.is_flagged(cell)
+    board.tab.press("{struck}")
+  }
+
+  expect board.is_flagged(cell) and not has_red_on_numbers(board, cell)
+  expect board.slashes(cell) == List.filled_by(width, index => index + 1)
+}

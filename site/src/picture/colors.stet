@@ -10,6 +10,7 @@ pub const selection = "#2848b8"
 pub const hint = "#0a9a74"
 pub const line = "#8a2be2"
 pub const clash = "#c0263c"
+pub const clash_wash = "#ffb3ba"
 
 pub table tint(side: Side?) -> Str {
   some(:thinner) => "#fbe3a1"

@@ -21,6 +21,17 @@ pub fn Advice.cells(self) -> List<Cell> {
 
 // Where the selection goes when the advice is shown.
 pub fn Advice.cell_nearest(self, selected: Cell, puzzle: Puzzle) -> Cell {
+  claim @cells().has(result)
+  claim if @cells().has(selected) { result == selected }
+
+  // Otherwise it's the first that changes, in the selected cell's patch if there's one there.
+  spec mates = puzzle.patch_cells(selected)
+  claim if not @cells().has(selected) {
+    every cell in @cells() {
+      if mates.has(cell) == mates.has(result) { result <= cell } else { mates.has(result) }
+    }
+  }
+
   (changed, patch) = (@cells(), puzzle.patch_cells(selected))
   if changed.has(selected) { return selected }
   changed.filter(cell => patch.has(cell)).min()
@@ -158,6 +169,7 @@ pub fn Game.play(edit self, cell: Cell, move: Move) {
 pub fn Game.advice(self) -> Advice? {
   claim never panics
   claim (result is none) == @is_won()
+  claim if result is some(advice) { @may_give(advice) }
   claim if result is some(advice) {
     advice.cells().size > 0 and every cell in advice.cells() { 0 <= cell < @notes.size }
   }
@@ -191,6 +203,33 @@ pub fn Game.advice(self) -> Advice? {
 
 // Where there's a choice, this takes advice that changes the selected cell, or else its patch.
 pub fn Game.advice_near(self, selected: Cell) -> Advice? {
+  claim never panics
+  claim (result is none) == @is_won()
+  claim if result is some(advice) { @may_give(advice) }
+
+  // It never passes over the selected cell, nor that cell's patch.
+  spec patch = @pasture.puzzle.patch_cells(selected)
+  claim if result is some(advice) and not advice.cells().has(selected) {
+    every other: Advice {
+      if @may_give(other) { not other.cells().has(selected) }
+    }
+  }
+
+  claim if result is some(advice)
+      and not advice.cells().has(selected)
+      and not advice.reaches(:among(patch)) {
+    advice == @advice() and every other: Advice {
+      if @may_give(other) { not other.reaches(:among(patch)) }
+    }
+  }
+
+  // Wherever the player is looking, it doesn't mislead them, or let a mistake go by.
+  claim if result is some(:deduce(hint)) { hint.is_true_of(@pasture.answer) } by {
+    if result is some(advice) { every_choice_is_right(self, advice) }
+  }
+
+  claim (result is some(:rub_out(_, _))) == not notes.agree_with(@notes, @pasture.answer)
+
   usual = try @advice()
   @rival_in(:among([selected]), usual)
     else @rival_in(:among(@pasture.puzzle.patch_cells(selected)), usual)
@@ -199,6 +238,14 @@ pub fn Game.advice_near(self, selected: Cell) -> Advice? {
 
 // The first advice that changes a cell of the area, and that needn't wait for `usual`.
 fn Game.rival_in(self, area: Area, usual: Advice) -> Advice? {
+  proved require @may_give(usual)
+  claim if result is some(advice) { @may_give(advice) and advice.reaches(area) }
+  claim if result is none {
+    every other: Advice {
+      if @may_give(other) { not other.reaches(area) }
+    }
+  }
+
   match usual {
     :rub_out(_, _) => @mistake_in(area)
     :deduce(hint) => :deduce(try hint_in(area, hint.rank(), @pasture.puzzle, @notes))
@@ -215,9 +262,37 @@ fn Game.mistake_in(self, area: Area) -> Advice? {
   none
 }
 
-// These claims are about the advice that the game would give now, and not any that's gone stale.
+// What Hint is free to choose from: any mistake, or else any step whose turn it is.
+pub spec fn Game.may_give(self, advice: Advice) -> Bool {
+  match advice {
+    :rub_out(cell, mistake) =>
+      0 <= cell < @notes.size and @notes[cell].mistake(@pasture.answer[cell]) == mistake
+    :deduce(hint) => notes.agree_with(@notes, @pasture.answer)
+      and hint.is_offered(@pasture.puzzle, @notes, :hard)
+      and hint.is_in_turn(@pasture.puzzle, @notes)
+  }
+}
+
+pub proof fn every_choice_is_right(game: Game, advice: Advice) {
+  claim if game.may_give(advice) and advice is :deduce(hint) {
+    hint.is_true_of(game.pasture.answer)
+  }
+
+  if game.may_give(advice) and advice is :deduce(hint) {
+    solver.hint_is_right(game.pasture.puzzle, game.notes, game.pasture.answer, hint)
+  }
+}
+
+spec fn Advice.reaches(self, area: Area) -> Bool {
+  match self {
+    :rub_out(cell, _) => area.has(cell)
+    :deduce(hint) => hint.reaches(area)
+  }
+}
+
+// These claims are about advice that the game may give now, and not any that's gone stale.
 pub fn Game.follow(edit self, advice: Advice) {
-  spec is_current = (old self).advice() == advice
+  spec is_current = (old self).may_give(advice)
   claim @pasture == old @pasture
   claim if is_current {
     every cell in 0..@notes.size { @notes[cell] == advice.effect_on(cell, old @notes[cell]) }
@@ -245,6 +320,7 @@ pub fn Game.follow(edit self, advice: Advice) {
       @notes[cell] = @notes[cell].without(mistake)
     }
     :deduce(hint) => {
+      proof every_choice_is_right(self, advice)
       var notes = @notes
       hint.apply(edit notes)
       @restore(notes)

@@ -90,6 +90,15 @@ pub fn next_hint(puzzle: Puzzle, notes: [Note], level: Level) -> Hint? {
 // Finds the first step of this rank that changes a cell of the area.
 pub fn hint_in(area: Area, rank: Rank, puzzle: Puzzle, notes: [Note]) -> Hint? {
   require notes.size == puzzle.givens.size
+  claim if result is some(hint) {
+    hint.rank() == rank and hint.is_offered(puzzle, notes, :hard) and hint.reaches(area)
+  }
+
+  claim if result is none {
+    every hint: Hint {
+      if hint.rank() == rank and hint.is_offered(puzzle, notes, :hard) { not hint.reaches(area) }
+    }
+  }
 
   options = all_options(notes, puzzle.width)
   match rank {
@@ -102,12 +111,17 @@ pub fn hint_in(area: Area, rank: Rank, puzzle: Puzzle, notes: [Note]) -> Hint? {
 fn find_gentle_hint(puzzle: Puzzle, notes: [Note], options: [List<Int>], area: Area) -> Hint? {
   require notes.size == puzzle.givens.size, options.size == notes.size
   claim if result is some(hint) {
-    hint.level() == :gentle and hint.is_justified(puzzle, options) and hint.is_new(notes)
+    hint.level() == :gentle
+      and hint.is_justified(puzzle, options)
+      and hint.is_new(notes)
+      and hint.reaches(area)
   }
 
   claim if result is none {
     every hint: Hint {
-      if hint.level() == :gentle and hint.is_justified(puzzle, options) { not hint.is_new(notes) }
+      if hint.level() == :gentle and hint.is_justified(puzzle, options) {
+        not (hint.is_new(notes) and hint.reaches(area))
+      }
     }
   }
 
@@ -120,22 +134,31 @@ fn find_gentle_hint(puzzle: Puzzle, notes: [Note], options: [List<Int>], area: A
   if find_place_in_line(puzzle, notes, options, area) is some(placing) { return :place(placing) }
 
   prove every hint: Hint {
-    if hint.level() == :gentle and hint.is_justified(puzzle, options) { not hint.is_new(notes) }
+    if hint.level() == :gentle and hint.is_justified(puzzle, options) {
+      not (hint.is_new(notes) and hint.reaches(area))
+    }
   } by {
     match hint {
       :confine(_) => {}
       :force(forcing) => {
-        if forcing.cells.size > 0 and forcing.spoken_for is none {
-          prove count_up(forcing.patch, options, forcing.threshold).undecided.has(forcing.cells[0])
+        if forcing.cells.first_where(it => area.has(it)) is some(cell)
+            and forcing.spoken_for is none {
+          prove count_up(forcing.patch, options, forcing.threshold).undecided.has(cell)
         }
       }
       :place(placing) => match placing.reason {
         :last_option => {}
         :only_place_in(line) => {
-          prove has_nothing_to_place(placing.thickness, line.cells(puzzle.width), notes, options)
+          prove has_nothing_to_place(
+            placing.thickness,
+            line.cells(puzzle.width),
+            notes,
+            options,
+            area,
+          )
         }
         :only_place_for_hoofprint(patch) => {
-          prove has_nothing_to_place(patch.hoofprint, patch.cells, notes, options)
+          prove has_nothing_to_place(patch.hoofprint, patch.cells, notes, options, area)
         }
       }
     }
@@ -146,12 +169,12 @@ fn find_gentle_hint(puzzle: Puzzle, notes: [Note], options: [List<Int>], area: A
 
 fn find_last_option(puzzle: Puzzle, notes: [Note], options: [List<Int>], area: Area) -> Placing? {
   claim if result is some(placing) {
-    placing.is_justified(puzzle, options) and placing.is_new(notes)
+    placing.is_justified(puzzle, options) and placing.is_new(notes) and area.has(placing.cell)
   }
 
   claim if result is none {
     every cell in 0..puzzle.givens.size {
-      notes[cell].written is not none or options[cell].size != 1
+      notes[cell].written is not none or options[cell].size != 1 or not area.has(cell)
     }
   }
 
@@ -167,13 +190,15 @@ fn find_last_option(puzzle: Puzzle, notes: [Note], options: [List<Int>], area: A
 fn find_full_patch(puzzle: Puzzle, options: [List<Int>], area: Area) -> Forcing? {
   require options.size == puzzle.givens.size
   claim if result is some(forcing) {
-    forcing.is_justified(puzzle, options) and forcing.cells.size > 0 and forcing.spoken_for is none
+    forcing.is_justified(puzzle, options)
+      and area.has_any(forcing.cells)
+      and forcing.spoken_for is none
   }
 
   claim if result is none {
     every patch in puzzle.patches {
       every threshold in patch.telling_thresholds() {
-        not is_full_and_undecided(patch, options, threshold)
+        not is_full_and_undecided(patch, options, threshold, area)
       }
     }
   }
@@ -197,12 +222,12 @@ fn find_place_for_hoofprint(
   area: Area,
 ) -> Placing? {
   claim if result is some(placing) {
-    placing.is_justified(puzzle, options) and placing.is_new(notes)
+    placing.is_justified(puzzle, options) and placing.is_new(notes) and area.has(placing.cell)
   }
 
   claim if result is none {
     every patch in puzzle.patches {
-      has_nothing_to_place(patch.hoofprint, patch.cells, notes, options)
+      has_nothing_to_place(patch.hoofprint, patch.cells, notes, options, area)
     }
   }
 
@@ -218,13 +243,13 @@ fn find_place_for_hoofprint(
 
 fn find_place_in_line(puzzle: Puzzle, notes: [Note], options: [List<Int>], area: Area) -> Placing? {
   claim if result is some(placing) {
-    placing.is_justified(puzzle, options) and placing.is_new(notes)
+    placing.is_justified(puzzle, options) and placing.is_new(notes) and area.has(placing.cell)
   }
 
   claim if result is none {
     every line in all_lines(puzzle.width) {
       every thickness in 1..=puzzle.width {
-        has_nothing_to_place(thickness, line.cells(puzzle.width), notes, options)
+        has_nothing_to_place(thickness, line.cells(puzzle.width), notes, options, area)
       }
     }
   }
@@ -254,19 +279,19 @@ fn only_place(thickness: Int, cells: [Cell], options: [List<Int>]) -> Cell? {
 fn find_confined(puzzle: Puzzle, options: [List<Int>], area: Area) -> Confining? {
   require options.size == puzzle.givens.size
   claim if result is some(confining) {
-    confining.is_justified(puzzle, options) and confining.cells.size > 0
+    confining.is_justified(puzzle, options) and area.has_any(confining.cells)
   }
 
   claim if result is none {
     every confining: Confining {
-      if confining.is_justified(puzzle, options) { confining.cells.size == 0 }
+      if confining.is_justified(puzzle, options) { not area.has_any(confining.cells) }
     }
   }
 
   for done, patch in puzzle.patches {
     invariant every earlier in puzzle.patches[..done] {
       every line in all_lines(puzzle.width) {
-        shut_out(earlier, line.cells(puzzle.width), options).size == 0
+        not area.has_any(shut_out(earlier, line.cells(puzzle.width), options))
       }
     }
 
@@ -277,11 +302,11 @@ fn find_confined(puzzle: Puzzle, options: [List<Int>], area: Area) -> Confining?
   }
 
   prove every confining: Confining {
-    if confining.is_justified(puzzle, options) { confining.cells.size == 0 }
+    if confining.is_justified(puzzle, options) { not area.has_any(confining.cells) }
   } by {
-    if confining.cells.size > 0 {
+    if confining.cells.first_where(it => area.has(it)) is some(cell) {
       spec cells = shut_out(confining.patch, confining.line.cells(puzzle.width), options)
-      prove cells.has(confining.cells[0])
+      prove cells.has(cell)
     }
   }
 
@@ -305,14 +330,14 @@ fn find_spoken_for(puzzle: Puzzle, options: [List<Int>], area: Area) -> Forcing?
   require options.size == puzzle.givens.size
   claim if result is some(forcing) {
     forcing.is_justified(puzzle, options)
-      and forcing.cells.size > 0
+      and area.has_any(forcing.cells)
       and forcing.spoken_for is not none
   }
 
   claim if result is none {
     every forcing: Forcing {
       if forcing.is_justified(puzzle, options) and forcing.spoken_for is not none {
-        forcing.cells.size == 0
+        not area.has_any(forcing.cells)
       }
     }
   }
@@ -336,13 +361,14 @@ fn find_spoken_for(puzzle: Puzzle, options: [List<Int>], area: Area) -> Forcing?
 
   prove every forcing: Forcing {
     if forcing.is_justified(puzzle, options) and forcing.spoken_for is not none {
-      forcing.cells.size == 0
+      not area.has_any(forcing.cells)
     }
   } by {
-    if forcing.spoken_for is some(need) and forcing.cells.size > 0 {
+    if forcing.spoken_for is some(need)
+        and forcing.cells.first_where(it => area.has(it)) is some(cell) {
       spec tally = count_up(forcing.patch, options, forcing.threshold)
       room_is_counted(forcing, puzzle, options)
-      prove tally.undecided.has(forcing.cells[0])
+      prove tally.undecided.has(cell)
       prove thicknesses(puzzle.width)[need.thickness - 1] == need.thickness
       prove need == need_for(need.line, need.thickness, puzzle.width, options)
       prove needs.has(need)
@@ -452,6 +478,22 @@ pub spec fn Hint.is_offered(self, puzzle: Puzzle, notes: [Note], level: Level) -
     and @is_new(notes)
 }
 
+// A hard step waits until there's no gentle one, and Spoken for until there's no Confined.
+pub spec fn Hint.is_in_turn(self, puzzle: Puzzle, notes: [Note]) -> Bool {
+  (@level() == :gentle or leaves_no_hint(puzzle, notes, :gentle))
+    and if self is :force(forcing) and forcing.spoken_for is not none {
+      every confining: Confining { not Hint.confine(confining).is_offered(puzzle, notes, :hard) }
+    }
+}
+
+pub spec fn Hint.reaches(self, area: Area) -> Bool {
+  match self {
+    :place(placing) => area.has(placing.cell)
+    :force(forcing) => area.has_any(forcing.cells)
+    :confine(confining) => area.has_any(confining.cells)
+  }
+}
+
 // A hint has to tell the player something. A justified forcing or confining only names cells that
 // would lose an option, so it's enough that it names one.
 pub spec fn Hint.is_new(self, notes: [Note]) -> Bool {
@@ -547,9 +589,14 @@ pub spec fn leaves_no_hint(puzzle: Puzzle, notes: [Note], level: Level) -> Bool 
   every hint: Hint { not hint.is_offered(puzzle, notes, level) }
 }
 
-spec fn is_full_and_undecided(patch: Patch, options: [List<Int>], threshold: Threshold) -> Bool {
+spec fn is_full_and_undecided(
+  patch: Patch,
+  options: [List<Int>],
+  threshold: Threshold,
+  area: Area,
+) -> Bool {
   tally = count_up(patch, options, threshold)
-  tally.room_left() == 0 and tally.undecided.size > 0
+  tally.room_left() == 0 and area.has_any(tally.undecided)
 }
 
 spec fn is_not_spoken_for(tally: Tally, threshold: Threshold, needs: [Need], area: Area) -> Bool {
@@ -562,9 +609,10 @@ spec fn has_nothing_to_place(
   cells: [Cell],
   notes: [Note],
   options: [List<Int>],
+  area: Area,
 ) -> Bool {
   every cell in cells {
-    if is_only_place(thickness, cell, cells, options) {
+    if is_only_place(thickness, cell, cells, options) and area.has(cell) {
       0 <= cell < notes.size and notes[cell].written is not none
     }
   }

@@ -54,4 +54,9 @@ pub fn Puzzle.patch_of(self, cell: Cell) -> Patch? {
   @patches.first_where(patch => patch.cells.has(cell))
 }
 
-pub fn Puzzle.patch_cells(self, cell: Cell) -> List<Cell> { @patch_of(cell)?.cells else [] }
+pub fn Puzzle.patch_cells(self, cell: Cell) -> List<Cell> {
+  claim result.has(cell) == any patch in @patches { patch.cells.has(cell) }
+  claim result.size == 0 or any patch in @patches { patch.cells == result }
+
+  @patch_of(cell)?.cells else []
+}

@@ -1,5 +1,5 @@
 // Proves that advice can't go round in circles, by counting the steps that a game could still take.
-import ./game { Advice, Game }
+import ./game { Advice, Game, every_choice_is_right }
 import ./median { side_of }
 import ./notes { Note }
 
@@ -31,7 +31,7 @@ spec fn one_if(is_so: Bool) -> Int {
 pub proof fn advice_helps(game: Game, advice: Advice, after: [Note]) {
   spec before = game.notes
   spec answer = game.pasture.answer
-  spec is_followed = game.advice() == advice
+  spec is_followed = game.may_give(advice)
     and after.size == before.size
     and every cell in 0..after.size { after[cell] == advice.effect_on(cell, before[cell]) }
   claim if is_followed { work_left(after, answer) < work_left(before, answer) }
@@ -40,6 +40,7 @@ pub proof fn advice_helps(game: Game, advice: Advice, after: [Note]) {
   }
 
   if is_followed {
+    every_choice_is_right(game, advice)
     prove every cell in advice.cells() {
       work_in(after[cell], answer[cell]) < work_in(before[cell], answer[cell])
     } by {

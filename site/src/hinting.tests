@@ -1,8 +1,9 @@
 // Hint starts from the selected cell.
 import json
 import test_tabs { BrowserTab, css, open_tab, wait }
-import ./journal { Journal }
-import ./player { cell, contents, selected_in, write }
+import ./journal { Entry, Journal }
+import ./player { cell, contents, mark, selected_in, strike, write }
+import ./rules/notes { Note }
 
 with test_tabs
 
@@ -22,7 +23,7 @@ fn offer(tab: BrowserTab) -> (Text, Text) {
   (tab.texts(css("#coach button")).join(""), tab.value("Threshold"))
 }
 
-fn saved(tab: BrowserTab) -> journal.Entry {
+fn saved(tab: BrowserTab) -> Entry {
   stored = json.decode<Journal>(tab.stored(:local, "journal") else "")
   stored.entry(stored.latest())
 }
@@ -119,6 +120,21 @@ test "a mistake anywhere comes before a step for the selected cell" {
   hint_at(tab, 3, 2)
   expect tab.texts(css(".advice")) == ["The 3 in row 1, column 1 is wrong."]
   expect selection(tab, 4) == (1, 1)
+}
+
+test "selecting each cell in turn, and asking for its hint, changes no number, mark or strike" {
+  set_time_limit(120s)
+  tab = open_tab("/?pasture=4-1")
+  write(tab, 1, 1, 1)
+  mark(tab, 2, 4, :thicker, 1)
+  strike(tab, 3, 3, each(4, 2))  // The second is a mistake.
+  before = saved(tab).notes
+  expect before.count(note => note != Note {}) == 5
+  for at in 0..16 {
+    hint_at(tab, at / 4 + 1, at % 4 + 1)
+    tab.press("right")
+    expect saved(tab).notes == before
+  }
 }
 
 test "two tabs each keep the hint for their own cell, and both are counted" {

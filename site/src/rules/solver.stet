@@ -188,12 +188,9 @@ proof fn spoken_for_is_right(
     prove every cell in forcing.cells {
       0 <= cell < crust.size and median.side_of(crust[cell], forcing.threshold) == forcing.side
     } by {
-      spec counted = tally.count_up(forcing.patch, options, forcing.threshold)
       prove need.places.has(taker) and not need.places.has(cell)
       prove forcing.patch.cells.has(taker) and notes.tint(options[taker], forcing.threshold) is none
-      prove counted.undecided.has(taker)
       prove forcing.patch.cells.has(cell) and notes.tint(options[cell], forcing.threshold) is none
-      prove counted.undecided.has(cell)
       last_room_decides(forcing.patch, options, crust, forcing.threshold, taker, cell)
     }
   }

@@ -63,7 +63,6 @@ pub proof fn advice_helps(game: Game, advice: Advice, after: [Note]) {
       }
     }
 
-    prove every cell in 0..after.size { advice.cells().has(cell) or after[cell] == before[cell] }
     adds_up_to_less(before, after, answer, advice.cells()[0])
   }
 }

@@ -9,6 +9,10 @@ It's a web page, written in Stet and drawn on 2D canvases. Stet's pages are expe
     stet prove
     stet release        # writes the site to site/dist
 
+## An open question
+
+Should a hard pasture's count of hard steps hold wherever the player looks? It's made to take at least two in a 5×5, and three in a 6×6 or 7×7, with the hints in their usual order. A nearer hard step can do the work of two, so about one in forty of those pastures, such as `5-37-hard`, now takes fewer with H alone. Each still needs one. Keeping the count would mean passing over the selected cell or changing what links open, so the count only decides how pastures are made.
+
 ## How to play
 
 - **Pick a cell and write a number.** An empty cell's small numbers are what its row, its column, your marks and your strikes still allow. Each has its own place, in two rows from 5×5 up.
@@ -22,11 +26,11 @@ Hard pastures need two more steps. Hint gives them only when no gentle step appl
 - **Confined.** All the cells of a patch that could be its hoofprint's value lie in one line. So that value is struck from the rest of the line.
 - **Spoken for.** A patch has room for just one more cell across a threshold next to its hoofprint. A line needs a number from across it, and its only places for that number are undecided cells of the patch. So the patch's other undecided cells are marked to the hoofprint's side.
 
-Hint starts from the selected cell. Mistakes come first, then gentle steps, then Confined and then Spoken for, wherever they are. Among those of the first kind that there is, it takes one that changes the selected cell, or else another cell of its patch, or else any. Of several that are equally near, it takes the first in its usual order. The selection stays if the hint changes that cell. Otherwise it moves to the first cell that the hint changes, in the same patch if there is one.
+Hint starts from the selected cell. Mistakes come first, then gentle steps, then Confined and then Spoken for, wherever they are. Among those of the first kind that there is, it takes one that changes the selected cell, or else another cell of its patch, or else any. Of several that are equally near, it takes the first in its usual order, which ignores the selection. The selection stays if the hint changes that cell. Otherwise it moves to the first cell that the hint changes, in the same patch if there is one.
 
 A hint stays on show when you select another cell, and H or its own button still follows it. The Hint button chooses afresh, and adds to the count of hints unless it comes to the one on show.
 
-There are 99,999 pastures in each of two levels, Gentle and Hard, and four sizes, from 4×4 to 7×7. Following Hint through a hard one takes at least one hard step in a 4×4, two in a 5×5, and three in a 6×6 or 7×7. An address such as `?pasture=6-12` or `?pasture=6-12-hard` is the same pasture for everyone, and your progress in each is kept in the browser. Choosing a level or a size opens the last pasture that you opened there. "How to play" lists the keys.
+There are 99,999 pastures in each of two levels, Gentle and Hard, and four sizes, from 4×4 to 7×7. Every hard one needs a hard step. With the hints in their usual order, a 5×5 takes at least two, and a 6×6 or 7×7 three. An address such as `?pasture=6-12` or `?pasture=6-12-hard` is the same pasture for everyone, and your progress in each is kept in the browser. Choosing a level or a size opens the last pasture that you opened there. "How to play" lists the keys.
 
 ## The rules, and how they're kept
 
@@ -37,8 +41,10 @@ Proved:
 - A median is one of the patch's values, and at most half of them, rounded down, lie on either side of it. Repeats count separately.
 - A hint forces cells thinner or thicker only when the patch has no room left on the other side, or a line's need takes the last of it.
 - A hard step is given only when no gentle one applies, and Spoken for only when Confined doesn't.
+- If any hint that may be given now would change the selected cell, Hint gives one that does. Failing that, the same goes for that cell's patch, and otherwise it gives the usual first one. Breaking a tie by the usual order is only tested.
+- The cell that a hint selects is the selected one if the hint changes it. Otherwise it's the first that the hint changes, in that cell's patch if there is one.
 - Whatever a hint deduces is true of the answer, and is new: it writes in an empty cell, marks undecided ones, or strikes a number that's still an option. Hint points to a wrong note just when there is one.
-- There's a hint until the pasture is won, whatever you've played.
+- There's a hint until the pasture is won, whatever you've played or selected.
 - Following a hint changes the cells that it pointed to, and no others. It writes the number or makes the marks or strikes that it gave, or takes off the wrong number, mark or strike that it pointed to. Each one brings the end nearer, so following them wins.
 - Following a hint never takes away a right number or a right strike, loosens a right mark, or strikes a real thickness.
 - An empty cell's options are just what its row, its column, your marks and your strikes allow. While your notes are right, they include its real thickness, so it's never tinted to the wrong side.
@@ -66,12 +72,15 @@ A hard pasture's hard steps are also counted as it's made, and drafts are thrown
 
 Only tested:
 
-- Making a pasture succeeds. Its patches cover each cell once, and are each in one piece. The tests try a sample. All 399,996 pastures of each level have been made once, in a native build, which checked all of that but their being in one piece. Each hard one was also won by following Hint, with enough hard steps. The slowest took 60 ms to make there, and about 140 ms as JavaScript.
+- Making a pasture succeeds. Its patches cover each cell once, and are each in one piece. The tests try a sample. All 399,996 pastures of each level have been made once, in a native build, which checked all of that but their being in one piece. Each hard one was also won by following the hints in their usual order, with enough hard steps. The slowest took 60 ms to make there, and about 140 ms as JavaScript.
 - A number goes on giving the same pasture. One gentle one of each size is written out in full, and 25 of each size and level are pinned by a checksum.
 - A hard step changes every cell that it could. It's compared with a slow model of the two steps.
-- The hint on show is the one that the game would give now, which the proof about following it needs. session.stet has that as a `tested claim`.
+- Of several hints that are equally near, the first in the usual order is given, and asking again gives the same one. The choice is compared with a slow model, from every cell at every step of some 170 games.
+- The hint on show is one that the game would give now, which the proof about following it needs. session.stet has that as a `tested claim`.
+- Selecting a cell or showing a hint changes no number, mark or strike, and only a different hint adds to the count.
 - What's painted. On one pasture of each size, tests read the pixels for the patches, hoofprints, numbers and options, for the tints and dots at every threshold, and for where the herd digs. Hints' rings, a hard step's patch and line, marks, strikes and red warnings are read back on one or two sizes. How the keys look while they strike has only been checked by eye.
 - On a 360 px phone, in one cell of each size, the small numbers are 11 px or more, keep their places, and stand clear of each other, the hoofprint, the marks and a hint's ring.
+- On that phone, in each size, a cell with all its numbers struck is flagged, and no red lies on them.
 - What's in view on a phone on its side, in each size, on five screens from 568×320 to 932×430.
 - What the page says and stores, the Strike out switch, where the level and size buttons go, and Undo. Random play in each size is compared with a plain model.
 - The notice about a damaged journal, and reading a saved count of hints.
@@ -85,7 +94,8 @@ Only tested:
 - A few numbers are given, since these hints have nothing to count from on an empty grid.
 - Of the gentle steps, only a full patch gives a thinner-or-thicker hint. The others write a number: a cell's last option, the only place for a number in a row or column, or the only place for a hoofprint's own value. You may count along a row too, but no pasture needs it.
 - The brief lets a hint force a cell only when its patch has no room left. In Spoken for, the room that a line needs counts as taken. The cells that it marks are all the undecided ones that can't hold the needed number in that line, even those that lie in the line.
-- Any of the pasture's numbers can be struck, even one that's already ruled out, and it shows until it's restored. If nothing fits in a cell that has strikes, it turns red and its cross moves to a corner, so that they can be read. Like a wrong mark, a wrong strike under the right number isn't a mistake.
+- Any of the pasture's numbers can be struck, even one that's already ruled out, and it shows until it's restored. If nothing fits in a cell that has strikes, it's washed red round them and its cross moves to a corner, so that they can be read. One with no strikes has the large cross. Like a wrong mark, a wrong strike under the right number isn't a mistake.
+- A pasture opens with its first cell selected, so Hint starts there. Going back to an earlier hint counts again, since it's no longer on show. Undoing a hint selects a cell that it changed, by the same rule as showing it.
 - Each tab has its own Strike out switch, which isn't saved.
 - A hard step's patch has a solid green outline, and its line a dashed purple one.
 - A gentle pasture needn't call for a thinner-or-thicker hint. Four don't: 4-54044, 4-59030, 4-62255 and 4-74364. They stay, so that their links open what they always have.
@@ -103,7 +113,7 @@ Only tested:
 
 In site/src, rules/ has the puzzle, its hints and its proofs, with no vars or views. There, headway.stet proves that hints never run out, work.stet that following them ends, and hardness.stet that gentle ones can't finish a hard pasture. picture/ paints the canvases, and views/ has the markup. session.stet holds the open game, journal.stet what's saved, and words.stet the explanations.
 
-Saved games and links name a pasture by its number, so a change to the generator or to the hints changes what they refer to. The pins in rules/pasture.tests are there to catch that, so don't update them to get a test to pass.
+Saved games and links name a pasture by its number, so a change to the generator, or to the hints or their usual order, changes what they refer to. The pins in rules/pasture.tests are there to catch that, so don't update them to get a test to pass.
 
 onlooker.tests reads digits from the canvas by their likeness to small pictures of them. It has been tried with DejaVu Sans and Liberation Sans, so a machine with a very different font may need other pictures. picture/board.tests measures type by the height of DejaVu Sans's digits.
 

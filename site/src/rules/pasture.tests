@@ -30,7 +30,7 @@ fn checksum_of(width: Width, level: Level) -> u32 {
   checksum
 }
 
-test "a player who follows Hint meets enough hard steps in a hard pasture, and none in a gentle one" {
+test "in their usual order, hints take enough hard steps in a hard pasture, and none in a gentle one" {
   (width, fewest) = each((4, 1), (5, 2), (6, 3), (7, 3))
   level = each(Level.gentle, Level.hard)
   var game = Game(numbered(width, each(1..=12), level: level)), steps = 0

@@ -1,0 +1,27 @@
+# Reviews
+
+## 2027-01-09, of f081b5b
+
+**I found no bug.** I tried the built page in Chromium alone, with phones emulated.
+
+- I played 240 pastures at random, 30 of each size and level, up to number 99,999. After each of some 66,000 clicks and keys, with mistakes, Undo, Redo and reloads among them, I compared the page with a model of my own. The cells' labels, the warnings, the choice of hint, the selection, the slider and the count of hints all agreed. A blind search found just one answer to each pasture.
+- I tried full and blocked storage, a damaged journal, a killed browser, two tabs playing at once, a frozen tab, Back to a cached one, and the page from before strikes.
+- I tried odd addresses, double taps, a held Enter, Caps Lock, shifted digits, and keys pressed behind a dialog.
+- I tried twelve screens from 320×568 to 2560×1300, and looked at pictures of hints, stuck cells with strikes, a win, dark mode and high contrast.
+
+### For the owner to decide
+
+README.md doesn't mention these.
+
+1. **On an upright phone, Hint scrolls its own rings out of view.** At 360×740, open 5-2, select row 2, column 5, and tap Hint. The card speaks of "the ringed cells", but one is wholly above the window, and the other half so. At 375×667 both are gone, and the player has to scroll between the words and the cells.
+2. **A mistyped link opens another pasture without a word.** After playing 6-12, `?pasture=5-2-Hard` and `?pasture=5-2-gentle` both open 6-12, while the address stays as it was typed.
+3. **A right mark that's tightened too far doesn't come back.** In 4-1, mark row 2, column 1 thicker than 1½, which is right, and then thicker than 3½, which is wrong. Following Hint leaves no mark, so the cell could be 1 again.
+4. **In high-contrast mode the slider can hardly be seen.** It has no track, and its value is dark gray on black.
+
+README.md names these gaps. I saw each, and each could cost a player something.
+
+5. **A killed browser loses recent saves.** I won 4-1, and killed the browser ten seconds later. The win was gone, with every move but the first.
+6. **After a failed save, just opening another tab stops this one's saves until it's reloaded.** Fill the storage, write two numbers in 4-1, free the storage, and open 5-1 in a second tab without playing. The first tab keeps its notice and saves no later move, and a reload loses them all. Without the second tab, its next move saves everything. The owner has accepted this limit, but may not know that it takes no move.
+7. **One bad value in the journal loses every tick.** With `"written":"3"` in 5-2's entry, a solved 4-1 opens afresh, with the notice. The owner has accepted this too.
+8. **Going back to the page from before strikes (d542d43) silently drops every strike.** A strike in 5-2-hard was gone after one move in 4-1 on that page. README.md says this of an old tab that's still open, but there I saw something else: the strikes stayed, and the old tab said that it couldn't save its own move.
+9. **H alone finishes 5-37-hard with one hard step,** where a 5×5 was to take two. This is README.md's open question.

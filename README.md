@@ -36,36 +36,46 @@ There are 99,999 pastures in each of two levels, Gentle and Hard, and four sizes
 
 `Puzzle.is_solved_by`, in site/src/rules/puzzle.stet, states the rules of the game. The proofs rely on that definition, which is itself tested on examples and against a separate blind search.
 
-Proved:
+The proofs are about the game's logic, in rules/, journal.stet and hint_count.stet. The page around it is only tested: that a click or key makes the right move in the right cell, and all that's painted, put into words or stored in the browser. The proofs don't rule out a panic either, except in working out a hint and counting it.
+
+Below, your *notes* are your numbers, marks and strikes. A wrong mark or strike isn't a mistake while a written number hides it.
+
+Proved of the pasture:
 
 - A median is one of the patch's values, and at most half of them, rounded down, lie on either side of it. Repeats count separately.
-- A hint forces cells thinner or thicker only when the patch has no room left on the other side, or a line's need takes the last of it.
-- A hard step is given only when no gentle one applies, and Spoken for only when Confined doesn't.
-- If any hint that may be given now would change the selected cell, Hint gives one that does. Failing that, the same goes for that cell's patch, and otherwise it gives the usual first one. Breaking a tie by the usual order is only tested.
-- The cell that a hint selects is the selected one if the hint changes it. Otherwise it's the first that the hint changes, in that cell's patch if there is one.
-- Whatever a hint deduces is true of the answer, and is new: it writes in an empty cell, marks undecided ones, or strikes a number that's still an option. Hint points to a wrong note just when there is one.
-- There's a hint until the pasture is won, whatever you've played or selected.
-- Following a hint changes the cells that it pointed to, and no others. It writes the number or makes the marks or strikes that it gave, or takes off the wrong number, mark or strike that it pointed to. Each one brings the end nearer, so following them wins.
-- Following a hint never takes away a right number or a right strike, loosens a right mark, or strikes a real thickness.
-- An empty cell's options are just what its row, its column, your marks and your strikes allow. While your notes are right, they include its real thickness, so it's never tinted to the wrong side.
-- The cells that are flagged as repeated, or as having no options, are just those that are. A patch is flagged just when more than half of its cells are sure to be below its hoofprint, or above it. While your notes are right, no cell or patch is flagged.
-- A pasture has exactly one answer. What's proved is that a puzzle which the hints can finish has no second one.
-- No run of gentle hints from the givens finishes a hard pasture, in whatever order they're taken.
+- A pasture has exactly one answer, and gentle hints alone can't finish a hard one, in any order. Both rest on the checks below, which are run as it's made.
 - The game is won just when the grid is full and keeps the rules.
-- Writing, marking, striking and erasing do what they say, and no move changes another cell. No move, Undo or saved game can change a given number.
-- The journal's entry for an unfinished game puts its notes back on the same pasture, and a solved one's comes back solved.
-- No two pastures have the same address or the same key in the journal. Recording a visit to one leaves the last pasture of every other level and size as it was.
-- Saving a move replaces only the entry that the tab says it last saw, and never a solved one.
-- The two calls that Start over clears with, one for an unfinished game and one for a solved entry, are only made after a yes to a question.
-- The count of hints is always from 0 to 9,999. Adding a hint raises it by one until it gets there.
 - The digging spots are exactly the thinnest cells.
 
-But for Start over's question, these proofs are about the values in rules/, journal.stet and hint_count.stet. They stop before anything is painted, put into words or stored. Most are about calls that return, so they don't rule out a panic. Working out a hint and counting it are proved not to panic, though showing it isn't.
+Proved of your moves:
 
-Checked as a pasture is made, which panics otherwise:
+- Writing, marking, striking and erasing do what they say, and no move changes another cell. No move, Undo or saved game can change a given number.
+- An empty cell's options are just what its row, its column, your marks and your strikes allow. While your notes are right, they include its real thickness, so it's never tinted to the wrong side.
+- A cell is flagged just when its number is repeated in its row or column, or it has no options. A patch is flagged just when more than half of its cells are sure to be below its hoofprint, or more than half above. While your notes are right, nothing is flagged.
+
+Proved of hints:
+
+- There's a hint until the pasture is won, whatever you've played or selected.
+- Hint points to a wrong note just when there is one. Any other hint is true of the answer, and is new: it writes in an empty cell, marks undecided ones, or strikes a number that's still an option.
+- A hint forces cells thinner or thicker only when their patch has no room left on the other side, or, in Spoken for, when a line needs the last of that room.
+- A hard step is given only when no gentle one applies, and Spoken for only when Confined doesn't.
+- Among the hints whose turn it is, Hint takes one that changes the selected cell, if there is one. Failing that, it takes one that changes that cell's patch, and failing that, the first in its usual order.
+- The selection stays if the hint changes that cell. Otherwise it goes to the first cell that the hint changes, in the same patch if there is one.
+- Following a hint does what it offered, in the cells that it pointed to and no others. Each one brings the end nearer, so following them wins.
+- Following a hint never takes away a right number or strike, loosens a right mark, or strikes a real thickness. But a cell keeps only its tightest mark on each side, so taking off a wrong mark doesn't bring back a right one that it replaced.
+- The count of hints is always from 0 to 9,999. Adding a hint raises it by one until it gets there.
+
+Proved of the journal, which holds your saved games:
+
+- Given the same pasture, an unfinished game's entry puts its notes back as they were. A solved one comes back solved. That an address always gives the same pasture is only tested.
+- No two pastures share an address or an entry. Opening one doesn't change which is the last pasture of any other level or size.
+- Saving a move changes no other pasture's entry, and never replaces a win. It replaces its own entry only if that's the one that the tab says it last saw. This doesn't protect a journal that can't be read, which is replaced whole, or a move that's saved in the same instant as another tab's, which can be lost.
+- Start over's clearing step only runs after you've said yes. That nothing else wipes a game is only tested.
+
+Checked each time that a pasture is made, with a panic if it fails:
 
 - Each patch has an odd number of cells.
-- Its level's hints finish it from its givens. The proofs of one answer, and of there always being a hint, start from that.
+- Its level's hints fill the grid from its givens, and that grid keeps the rules. The proofs of one answer, and of there always being a hint, start from that.
 - In a hard one, the gentle hints run out first. The proof that they can't finish it starts from that.
 
 A hard pasture's hard steps are also counted as it's made, and drafts are thrown away until one has enough.
@@ -76,7 +86,7 @@ Only tested:
 - A number goes on giving the same pasture. One gentle one of each size is written out in full, and 25 of each size and level are pinned by a checksum.
 - A hard step changes every cell that it could. It's compared with a slow model of the two steps.
 - Of several hints that are equally near, the first in the usual order is given, and asking again gives the same one. The choice is compared with a slow model, from every cell at every step of some 170 games.
-- The hint on show is one that the game would give now, which the proof about following it needs. session.stet has that as a `tested claim`.
+- The hint on show is never out of date, which the proofs about following it take for granted. session.stet has that as a `tested claim`.
 - Selecting a cell or showing a hint changes no number, mark or strike, and only a different hint adds to the count.
 - What's painted. On one pasture of each size, tests read the pixels for the patches, hoofprints, numbers and options, for the tints and dots at every threshold, and for where the herd digs. Hints' rings, a hard step's patch and line, marks, strikes and red warnings are read back on one or two sizes. How the keys look while they strike has only been checked by eye.
 - On a 360 px phone, in one cell of each size, the small numbers are 11 px or more, keep their places, and stand clear of each other, the hoofprint, the marks and a hint's ring.

@@ -1,5 +1,7 @@
-// What's in view on a phone that's on its side.
+// What's in view on a phone, upright or on its side.
 import test_tabs { BrowserTab, css, open_blank_tab, wait }
+import ./picture/colors
+import ./player { cell, paint_at }
 
 with test_tabs
 
@@ -70,4 +72,41 @@ test "a notice hides neither the board nor a button, whichever way the screen is
   for box in tab.bounding_boxes(css("{the_board}, {the_controls}, .opener")) {
     expect box.x >= notice.x + notice.width or box.y >= notice.y + notice.height
   }
+}
+
+// The board may lie over the cards, so it isn't enough for these to be in the window.
+fn shows_board_with(tab: BrowserTab, selector: Str, width: Int, height: Int) -> Bool {
+  board = tab.bounding_box(css("#board"))
+  is_in_view(tab, "{the_board}, {selector}", width, height)
+    and not tab.bounding_boxes(css(selector)).any(box => box.overlaps(board))
+}
+
+fn tap_and_wait(tab: BrowserTab, target: Str) {
+  tab.tap(target)
+  wait(500ms)
+}
+
+test "on an upright phone, a hint shows with its rings, and then the Hint button with the board" {
+  (width, height) = each((375, 667), (360, 740))
+  tab = open_phone(width, height)
+  tab.visit("/?pasture=5-2")
+  tab.tap(cell(2, 5))
+  tap_and_wait(tab, "Hint")
+  expect shows_board_with(tab, the_hint, width, height) and tab.is_visible("Mark them thicker")
+  expect [paint_at(tab, 1, 4, 50, 78), paint_at(tab, 2, 5, 50, 78)] == [colors.hint, colors.hint]
+  tap_and_wait(tab, "Mark them thicker")
+  expect shows_board_with(tab, "#hint", width, height)
+}
+
+test "on an upright phone, a win by hints shows every row, the herd above them, and Lichen!" {
+  set_time_limit(120s)
+  tab = open_phone(375, 667)
+  tab.visit("/?pasture=4-1")
+  for _ in 0..16 {
+    tap_and_wait(tab, "Hint")
+    tap_and_wait(tab, css("#coach button"))
+  }
+
+  expect tab.is_visible("Lichen!") and shows_board_with(tab, ".finale h2", 375, 667)
+  expect is_in_view(tab, "#herd", 375, 667)
 }

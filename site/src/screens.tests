@@ -1,7 +1,9 @@
 // What's in view on a phone, upright or on its side.
 import test_tabs { BrowserTab, css, open_blank_tab, wait }
 import ./picture/colors
-import ./player { cell, paint_at }
+import ./player { cell, contents, mark, paint_at, strike, write }
+import ./rules/grid { Width }
+import ./rules/pasture { numbered }
 
 with test_tabs
 
@@ -75,10 +77,14 @@ test "a notice hides neither the board nor a button, whichever way the screen is
 }
 
 // The board may lie over the cards, so it isn't enough for these to be in the window.
-fn shows_board_with(tab: BrowserTab, selector: Str, width: Int, height: Int) -> Bool {
+fn shows_clear_of_board(tab: BrowserTab, selector: Str, width: Int, height: Int) -> Bool {
   board = tab.bounding_box(css("#board"))
-  is_in_view(tab, "{the_board}, {selector}", width, height)
+  is_in_view(tab, selector, width, height)
     and not tab.bounding_boxes(css(selector)).any(box => box.overlaps(board))
+}
+
+fn shows_board_with(tab: BrowserTab, selector: Str, width: Int, height: Int) -> Bool {
+  is_in_view(tab, the_board, width, height) and shows_clear_of_board(tab, selector, width, height)
 }
 
 fn tap_and_wait(tab: BrowserTab, target: Str) {
@@ -109,4 +115,68 @@ test "on an upright phone, a win by hints shows every row, the herd above them, 
 
   expect tab.is_visible("Lichen!") and shows_board_with(tab, ".finale h2", 375, 667)
   expect is_in_view(tab, "#herd", 375, 667)
+}
+
+// Each of the three mistakes, the four gentle steps and the two hard ones has one of these.
+const hint_phrases = [
+  "in row 1, column 1 is wrong",
+  "The mark",
+  "shouldn't be struck out",
+  "Everything but",
+  "already",
+  "Here, only",
+  "needs a",
+  "The outlined patch's",
+  "takes this patch's",
+]
+
+test "on any upright phone, in every size, the board is in view with each kind of hint and the win" {
+  set_time_limit(120s)
+  (width, height) = each((375, 667), (360, 740), (390, 844))
+  (size, number) = each((4, 192), (5, 5), (6, 1), (7, 38))
+  tab = open_phone(width, height)
+  tab.visit("/?pasture={size}-{number}-hard")
+
+  truth = numbered(Width(size), number, level: :hard).answer[0]
+  strike(tab, 1, 1, truth)
+  mark(tab, 1, 1, if truth == 1 { :thicker } else { :thinner }, 1)
+  write(tab, 1, 1, truth % size + 1)
+
+  var said = ""
+  while tab.count(css(".finale")) == 0 {
+    tap_and_wait(tab, "Hint")
+    expect shows_board_with(tab, "#coach", width, height)
+    said += tab.texts(css(".advice"))[0]
+    tap_and_wait(tab, css("#coach button"))
+    expect shows_board_with(tab, "{the_controls}, .finale h2", width, height)
+  }
+
+  expect is_in_view(tab, "#herd", width, height)
+  for phrase in hint_phrases { expect said.contains(phrase) }
+}
+
+test "on an upright screen of any size, each control can be reached while a hint is passed up" {
+  set_time_limit(120s)
+  (width, height) = each((375, 667), (360, 740), (390, 844), (320, 480), (375, 553), (768, 1024))
+  tab = open_phone(width, height)
+  tab.visit("/?pasture=5-2")
+  write(tab, 1, 5, 3)
+  tab.tap(cell(3, 4))
+  tap_and_wait(tab, "Hint")
+  expect shows_clear_of_board(tab, "#coach", width, height)
+
+  // The focus goes down the cards, and then back up them.
+  stops = tab.count(css(".panel :is(button, input):enabled"))
+  tab.focus(cell(3, 4))
+  for step in 1..2 * stops {
+    tab.press(if step <= stops { "tab" } else { "shift+tab" })
+    expect shows_clear_of_board(tab, ".panel :focus", width, height)
+  }
+
+  tab.tap(cell(5, 1))
+  tab.tap("Write 4")
+  expect contents(tab, 5, 1) == "written 4" and tab.count(css(".advice")) == 0
+  tab.scroll_by(css("#controls"), 0.0, -2000.0)
+  wait(500ms)
+  expect shows_board_with(tab, ".opener", width, height)
 }

@@ -92,6 +92,7 @@ Only tested:
 - On a 360 px phone, in one cell of each size, the small numbers are 11 px or more, keep their places, and stand clear of each other, the hoofprint, the marks and a hint's ring.
 - On that phone, in each size, a cell with all its numbers struck is flagged, and no red lies on them.
 - What's in view on a phone on its side, in each size, on five screens from 568×320 to 932×430.
+- What's in view on an upright phone, at 375×667, 360×740 and 390×844, through a game of each size that has every kind of hint. On those and three other screens, each control can be reached while a hint is on show.
 - What the page says and stores, the Strike out switch, where the level and size buttons go, and Undo. Random play in each size is compared with a plain model.
 - The notice about a damaged journal, and reading a saved count of hints.
 - Tabs that share a pasture, including that a tab names the right entry when it saves, and catches up on saves that it slept through.
@@ -116,6 +117,8 @@ Only tested:
 - If any part of the journal can't be read, every pasture starts afresh, and nothing is salvaged. The old text is kept under `journal.unread`, and a notice says what happened until it's dismissed or the page is reloaded. A tab that's already open keeps the game on its board.
 - A tab that's still running the page from before strikes can read today's journal, but its next save drops every strike, and which level each last pasture was in.
 - If a save fails, the page says so and play goes on. If another tab saves meanwhile, this one can't save again until it's reloaded, which loses its unsaved moves. A browser that's killed can lose its last minute of saves.
+- On an upright phone, the board stops at the top of the window, and the cards scroll under it. So the whole board shows with a hint, with the controls once you've followed it, and with "Lichen!" after a win. To pass up a hint, scroll back to the controls.
+- That takes a window that's 256 px taller than it's wide, not counting the browser's own bars, or more with large text. A smaller screen still gets the whole hint, or all the controls, but the top of the board goes out of view by what's lacking, which is 8 px at 320×568. Scrolling up brings it back.
 - On a phone on its side, the whole board and the controls show side by side. The cards scroll, for a hint or the choice of pasture, while the board stays put.
 - The scene is the same in light and dark mode, and stands still for someone who asks for less motion.
 

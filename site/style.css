@@ -77,6 +77,21 @@ main > header p { margin: 0.25rem 0 0 }
   .panel > section { padding: 0.625rem }
 }
 
+/* On an upright phone, the board stops at the top of the window, and the cards scroll under it. If
+   that would leave too little room for the tallest card, it goes on up until there's enough. */
+@media (max-width: 56rem) and (orientation: portrait) {
+  :root { --board-stop: min(3px, 100dvh - var(--board) - 17.25rem) }
+
+  main { grid-template-rows: var(--sky) var(--board) 1fr }
+  main > div.field { position: sticky; top: var(--board-stop); z-index: 1; grid-row-end: panel }
+
+  /* What's scrolled to, or given the focus, comes out from under the board. */
+  main > .panel * { scroll-margin-block: calc(var(--board-stop) + var(--board) + 0.75rem) 0.5rem }
+
+  /* A win also leaves room for the sky, where the herd sets out from. */
+  #finale { scroll-margin-top: calc(var(--sky) + var(--board) + 0.75rem) }
+}
+
 /* On a phone on its side, the cards scroll past a board that stays put under the herd. */
 @media (orientation: landscape) and (max-height: 34rem) and (min-width: 35rem) {
   :root { --board: min(85dvh - 0.25rem, 100vw - 21.75rem); --sky: max(var(--board) * 0.16, 3.125rem) }

@@ -10,7 +10,7 @@ pub view Finale() {
   }
 
   <section class="finale" aria-label="Solved">
-    <div tabindex="-1" autofocus>
+    <div id="finale" tabindex="-1" autofocus on.mount={Window.scroll_into_view("finale")}>
       <h2>"Lichen!"</h2>
       <p>"You read the crust {@help}. The herd digs at the 1s, where the snow is thinnest."</p>
     </div>

@@ -146,3 +146,20 @@ test "two tabs each keep the hint for their own cell, and both are counted" {
   expect ringed(first, 5) == [(1, 4), (2, 5)] and ringed(second, 5) == [(3, 4), (4, 4)]
   expect saved(first).hints_used.number == 2
 }
+
+test "a hard step for the selected cell waits for an earlier one, so 5-37-hard takes two" {
+  set_time_limit(120s)
+  tab = open_tab("/?pasture=5-37-hard")
+  for _ in 0..2 { tab.press("h") }
+  expect saved(tab).notes[17] == Note { least: 3 }
+  if each(true, false) { tab.click(cell(5, 4)) }
+
+  tab.press("h")
+  expect tab.has_text(
+    css(".advice"),
+    "The outlined patch's 4 must be in row 2, so the ringed cells can't be 4.",
+  )
+  expect ringed(tab, 5) == [(2, 1), (2, 3)] and selection(tab, 5) == (2, 1)
+  for _ in 0..2 { tab.press("h") }
+  expect tab.is_visible("Strike out the 3") and ringed(tab, 5) == [(5, 4)]
+}

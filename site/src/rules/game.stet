@@ -19,6 +19,8 @@ pub fn Advice.cells(self) -> List<Cell> {
   }
 }
 
+pub spec fn Advice.is_hard(self) -> Bool { self is :deduce(hint) and hint.level() == :hard }
+
 // Where the selection goes when the advice is shown.
 pub fn Advice.cell_nearest(self, selected: Cell, puzzle: Puzzle) -> Cell {
   claim @cells().has(result)
@@ -206,6 +208,9 @@ pub fn Game.advice_near(self, selected: Cell) -> Advice? {
   claim never panics
   claim (result is none) == @is_won()
   claim if result is some(advice) { @may_give(advice) }
+
+  // One hard step can do the work of two, so the selection has no say in which comes next.
+  claim if result is some(advice) and advice.is_hard() { advice == @advice() }
 
   // It never passes over the selected cell, nor that cell's patch.
   spec patch = @pasture.puzzle.patch_cells(selected)

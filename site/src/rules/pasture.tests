@@ -43,6 +43,26 @@ test "in their usual order, hints take enough hard steps in a hard pasture, and 
   expect game.is_won() and if level == :hard { steps >= fewest } else { steps == 0 }
 }
 
+test "whatever is selected on the way, following Hint takes enough hard steps" {
+  set_time_limit(120s)
+  (width, fewest) = each((4, 1), (5, 2), (6, 3), (7, 3))
+  var rng = random.new(width)
+  for number in 1..=60 {
+    pasture = numbered(width, number, level: :hard)
+    for chance_of_selecting in [0.0, 0.5, 1.0, 1.0] {
+      var game = Game(pasture), selected = 0, steps = 0
+      while game.advice_near(selected) is some(advice) {
+        if advice.crossing_line() is not none { steps += 1 }
+        game.follow(advice)
+        selected = advice.cell_nearest(selected, pasture.puzzle)
+        if rng.chance(chance_of_selecting) { selected = rng.below(game.notes.size) }
+      }
+
+      expect game.is_won() and steps >= fewest
+    }
+  }
+}
+
 test "a puzzle is only a pasture of its own level" {
   expect Pasture.of(numbered(4, 1).puzzle, :hard) is none
   expect Pasture.of(numbered(4, 1, level: :hard).puzzle, :gentle) is none

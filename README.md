@@ -9,10 +9,6 @@ It's a web page, written in Stet and drawn on 2D canvases. Stet's pages are expe
     stet prove
     stet release        # writes the site to site/dist
 
-## An open question
-
-Should a hard pasture's count of hard steps hold wherever the player looks? It's made to take at least two in a 5×5, and three in a 6×6 or 7×7, with the hints in their usual order. A nearer hard step can do the work of two, so about one in forty of those pastures, such as `5-37-hard`, now takes fewer with H alone. Each still needs one. Keeping the count would mean passing over the selected cell or changing what links open, so the count only decides how pastures are made.
-
 ## How to play
 
 - **Pick a cell and write a number.** An empty cell's small numbers are what its row, its column, your marks and your strikes still allow. Each has its own place, in two rows from 5×5 up.
@@ -26,11 +22,11 @@ Hard pastures need two more steps. Hint gives them only when no gentle step appl
 - **Confined.** All the cells of a patch that could be its hoofprint's value lie in one line. So that value is struck from the rest of the line.
 - **Spoken for.** A patch has room for just one more cell across a threshold next to its hoofprint. A line needs a number from across it, and its only places for that number are undecided cells of the patch. So the patch's other undecided cells are marked to the hoofprint's side.
 
-Hint starts from the selected cell. Mistakes come first, then gentle steps, then Confined and then Spoken for, wherever they are. Among those of the first kind that there is, it takes one that changes the selected cell, or else another cell of its patch, or else any. Of several that are equally near, it takes the first in its usual order, which ignores the selection. The selection stays if the hint changes that cell. Otherwise it moves to the first cell that the hint changes, in the same patch if there is one.
+Hint starts from the selected cell. Mistakes come first, then gentle steps, then Confined and then Spoken for, wherever they are. Among mistakes or gentle steps, it takes one that changes the selected cell, or else another cell of its patch, or else any. Of several that are equally near, it takes the first in its usual order, which ignores the selection. Hard steps always come in that order, whatever is selected. The selection stays if the hint changes that cell. Otherwise it moves to the first cell that the hint changes, in the same patch if there is one.
 
 A hint stays on show when you select another cell, and H or its own button still follows it. The Hint button chooses afresh, and adds to the count of hints unless it comes to the one on show.
 
-There are 99,999 pastures in each of two levels, Gentle and Hard, and four sizes, from 4×4 to 7×7. Every hard one needs a hard step. With the hints in their usual order, a 5×5 takes at least two, and a 6×6 or 7×7 three. An address such as `?pasture=6-12` or `?pasture=6-12-hard` is the same pasture for everyone, and your progress in each is kept in the browser. Choosing a level or a size opens the last pasture that you opened there. "How to play" lists the keys.
+There are 99,999 pastures in each of two levels, Gentle and Hard, and four sizes, from 4×4 to 7×7. Every hard one needs a hard step. If you follow Hint from the start, whatever you select on the way, a 5×5 takes at least two, and a 6×6 or 7×7 three. An address such as `?pasture=6-12` or `?pasture=6-12-hard` is the same pasture for everyone, and your progress in each is kept in the browser. Choosing a level or a size opens the last pasture that you opened there. "How to play" lists the keys.
 
 ## The rules, and how they're kept
 
@@ -59,7 +55,8 @@ Proved of hints:
 - Hint points to a wrong note just when there is one. Any other hint is true of the answer, and is new: it writes in an empty cell, marks undecided ones, or strikes a number that's still an option.
 - A hint forces cells thinner or thicker only when their patch has no room left on the other side, or, in Spoken for, when a line needs the last of that room.
 - A hard step is given only when no gentle one applies, and Spoken for only when Confined doesn't.
-- Among the hints whose turn it is, Hint takes one that changes the selected cell, if there is one. Failing that, it takes one that changes that cell's patch, and failing that, the first in its usual order.
+- Which hard step is given doesn't depend on the selection.
+- Among mistakes, or else gentle steps, Hint takes one that changes the selected cell, if there is one. Failing that, it takes one that changes that cell's patch, and failing that, the first in its usual order.
 - The selection stays if the hint changes that cell. Otherwise it goes to the first cell that the hint changes, in the same patch if there is one.
 - Following a hint does what it offered, in the cells that it pointed to and no others. Each one brings the end nearer, so following them wins.
 - Following a hint never takes away a right number or strike, loosens a right mark, or strikes a real thickness. But a cell keeps only its tightest mark on each side, so taking off a wrong mark doesn't bring back a right one that it replaced.

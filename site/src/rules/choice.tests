@@ -1,5 +1,6 @@
 // A slow model of which advice is chosen, which shares no code with the search for it. It lists all
-// that Hint is free to give, in the usual order, and takes the nearest.
+// that's fit to give, in the usual order, and takes the nearest, or the first if they're hard
+// steps.
 import random { Rng }
 import ./game { Advice, Game }
 import ./grid { Cell, Line, Width }
@@ -103,6 +104,11 @@ fn nearest(allowed: [Advice], selected: Cell, game: Game) -> Advice {
   (in_cell + in_patch + allowed)[0]
 }
 
+fn choose(allowed: [Advice], selected: Cell, game: Game) -> Advice {
+  if kind_of(allowed[0]) is "confined" | "spoken for" { return allowed[0] }
+  nearest(allowed, selected, game)
+}
+
 fn kind_of(advice: Advice) -> Text {
   match advice {
     :rub_out(_, _) => "mistake"
@@ -125,7 +131,7 @@ fn play_at_random(edit game: Game, edit rng: Rng) {
 test "at each step of a game, and from every cell, the advice is the model's" {
   set_time_limit(120s)
   width: Width = each(4, 5, 6, 7)
-  var rng = random.new(width), kinds_swayed = Set<Text>()
+  var rng = random.new(width), kinds_with_a_nearer = Set<Text>()
   for number in 1..=[100, 40, 16, 12][width - 4] {
     var game = Game(numbered(width, number, level: if number % 4 == 0 { :gentle } else { :hard }))
     for _ in 0..number % 3 * 2 { play_at_random(edit game, edit rng) }
@@ -133,19 +139,19 @@ test "at each step of a game, and from every cell, the advice is the model's" {
       allowed = choices(game)
       expect usual == allowed[0]
       for cell in 0..game.notes.size {
-        chosen = nearest(allowed, cell, game)
+        chosen = choose(allowed, cell, game)
         expect game.advice_near(cell) == chosen
 
         // Asking again, from where the selection has gone, gives the same advice.
         expect game.advice_near(chosen.cell_nearest(cell, game.pasture.puzzle)) == chosen
-        if chosen != usual { _ = kinds_swayed.add(kind_of(chosen)) }
+        if nearest(allowed, cell, game) != usual { _ = kinds_with_a_nearer.add(kind_of(chosen)) }
       }
 
-      game.follow(nearest(allowed, rng.below(game.notes.size), game))
+      game.follow(choose(allowed, rng.below(game.notes.size), game))
     }
 
     expect game.is_won() and game.advice_near(0) is none
   }
 
-  expect kinds_swayed.size == 4
+  expect kinds_with_a_nearer.size == 4
 }

@@ -1,6 +1,6 @@
 // A pasture that's being played, and the moves that can be made on it.
 import ./grid { Cell, Line, Width, all_cells }
-import ./hints { Area, Hint, hint_in, next_hint }
+import ./hints { Area, Hint, gentle_hint_in, next_hint }
 import ./median { Side, Threshold }
 import ./notes { Mistake, Note, all_options, first_notes, keeps_givens }
 import ./pasture { Pasture }
@@ -19,7 +19,7 @@ pub fn Advice.cells(self) -> List<Cell> {
   }
 }
 
-pub spec fn Advice.is_hard(self) -> Bool { self is :deduce(hint) and hint.level() == :hard }
+pub fn Advice.is_hard(self) -> Bool { self is :deduce(hint) and hint.level() == :hard }
 
 // Where the selection goes when the advice is shown.
 pub fn Advice.cell_nearest(self, selected: Cell, puzzle: Puzzle) -> Cell {
@@ -203,7 +203,7 @@ pub fn Game.advice(self) -> Advice? {
   :deduce(hint)
 }
 
-// Where there's a choice, this takes advice that changes the selected cell, or else its patch.
+// Among mistakes or gentle steps, this takes one that changes the selected cell, or else its patch.
 pub fn Game.advice_near(self, selected: Cell) -> Advice? {
   claim never panics
   claim (result is none) == @is_won()
@@ -212,15 +212,16 @@ pub fn Game.advice_near(self, selected: Cell) -> Advice? {
   // One hard step can do the work of two, so the selection has no say in which comes next.
   claim if result is some(advice) and advice.is_hard() { advice == @advice() }
 
-  // It never passes over the selected cell, nor that cell's patch.
+  // Any other advice never passes over the selected cell, nor that cell's patch.
   spec patch = @pasture.puzzle.patch_cells(selected)
-  claim if result is some(advice) and not advice.cells().has(selected) {
+  claim if result is some(advice) and not advice.is_hard() and not advice.cells().has(selected) {
     every other: Advice {
       if @may_give(other) { not other.cells().has(selected) }
     }
   }
 
   claim if result is some(advice)
+      and not advice.is_hard()
       and not advice.cells().has(selected)
       and not advice.reaches(:among(patch)) {
     advice == @advice() and every other: Advice {
@@ -236,6 +237,7 @@ pub fn Game.advice_near(self, selected: Cell) -> Advice? {
   claim (result is some(:rub_out(_, _))) == not notes.agree_with(@notes, @pasture.answer)
 
   usual = try @advice()
+  if usual.is_hard() { return usual }
   @rival_in(:among([selected]), usual)
     else @rival_in(:among(@pasture.puzzle.patch_cells(selected)), usual)
     else usual
@@ -243,7 +245,7 @@ pub fn Game.advice_near(self, selected: Cell) -> Advice? {
 
 // The first advice that changes a cell of the area, and that needn't wait for `usual`.
 fn Game.rival_in(self, area: Area, usual: Advice) -> Advice? {
-  proved require @may_give(usual)
+  proved require @may_give(usual), not usual.is_hard()
   claim if result is some(advice) { @may_give(advice) and advice.reaches(area) }
   claim if result is none {
     every other: Advice {
@@ -253,7 +255,7 @@ fn Game.rival_in(self, area: Area, usual: Advice) -> Advice? {
 
   match usual {
     :rub_out(_, _) => @mistake_in(area)
-    :deduce(hint) => :deduce(try hint_in(area, hint.rank(), @pasture.puzzle, @notes))
+    :deduce(_) => :deduce(try gentle_hint_in(area, @pasture.puzzle, @notes))
   }
 }
 
@@ -267,7 +269,7 @@ fn Game.mistake_in(self, area: Area) -> Advice? {
   none
 }
 
-// What Hint is free to choose from: any mistake, or else any step whose turn it is.
+// The advice that's fit to give: any mistake, or else any step of the kind whose turn it is.
 pub spec fn Game.may_give(self, advice: Advice) -> Bool {
   match advice {
     :rub_out(cell, mistake) =>

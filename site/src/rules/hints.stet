@@ -48,15 +48,7 @@ pub fn Hint.level(self) -> Level {
   }
 }
 
-// A step waits until there's none of an earlier rank. Within a rank, any step will do.
-pub type Rank = gentle | confined | spoken_for
-
-pub fn Hint.rank(self) -> Rank {
-  if @level() == :gentle { return :gentle }
-  if self is :confine(_) { :confined } else { :spoken_for }
-}
-
-// Where to look for a step. It's enough that the step changes one cell there.
+// Where to look for a gentle step. It's enough that the step changes one cell there.
 pub type Area = anywhere | among(List<Cell>)
 
 pub fn Area.has(self, cell: Cell) -> Bool {
@@ -83,29 +75,24 @@ pub fn next_hint(puzzle: Puzzle, notes: [Note], level: Level) -> Hint? {
   options = all_options(notes, puzzle.width)
   if find_gentle_hint(puzzle, notes, options, :anywhere) is some(hint) { return hint }
   if level == :gentle { return none }
-  if find_confined(puzzle, options, :anywhere) is some(confining) { return :confine(confining) }
-  :force(try find_spoken_for(puzzle, options, :anywhere))
+  if find_confined(puzzle, options) is some(confining) { return :confine(confining) }
+  :force(try find_spoken_for(puzzle, options))
 }
 
-// Finds the first step of this rank that changes a cell of the area.
-pub fn hint_in(area: Area, rank: Rank, puzzle: Puzzle, notes: [Note]) -> Hint? {
+// Finds the first gentle step that changes a cell of the area.
+pub fn gentle_hint_in(area: Area, puzzle: Puzzle, notes: [Note]) -> Hint? {
   require notes.size == puzzle.givens.size
   claim if result is some(hint) {
-    hint.rank() == rank and hint.is_offered(puzzle, notes, :hard) and hint.reaches(area)
+    hint.is_offered(puzzle, notes, :gentle) and hint.reaches(area)
   }
 
   claim if result is none {
     every hint: Hint {
-      if hint.rank() == rank and hint.is_offered(puzzle, notes, :hard) { not hint.reaches(area) }
+      if hint.is_offered(puzzle, notes, :gentle) { not hint.reaches(area) }
     }
   }
 
-  options = all_options(notes, puzzle.width)
-  match rank {
-    :gentle => find_gentle_hint(puzzle, notes, options, area)
-    :confined => :confine(try find_confined(puzzle, options, area))
-    :spoken_for => :force(try find_spoken_for(puzzle, options, area))
-  }
+  find_gentle_hint(puzzle, notes, all_options(notes, puzzle.width), area)
 }
 
 fn find_gentle_hint(puzzle: Puzzle, notes: [Note], options: [List<Int>], area: Area) -> Hint? {
@@ -276,37 +263,37 @@ fn only_place(thickness: Int, cells: [Cell], options: [List<Int>]) -> Cell? {
   if cells.all(other => other == cell or not options[other].has(thickness)) { cell } else { none }
 }
 
-fn find_confined(puzzle: Puzzle, options: [List<Int>], area: Area) -> Confining? {
+fn find_confined(puzzle: Puzzle, options: [List<Int>]) -> Confining? {
   require options.size == puzzle.givens.size
   claim if result is some(confining) {
-    confining.is_justified(puzzle, options) and area.has_any(confining.cells)
+    confining.is_justified(puzzle, options) and confining.cells.size > 0
   }
 
   claim if result is none {
     every confining: Confining {
-      if confining.is_justified(puzzle, options) { not area.has_any(confining.cells) }
+      if confining.is_justified(puzzle, options) { confining.cells.size == 0 }
     }
   }
 
   for done, patch in puzzle.patches {
     invariant every earlier in puzzle.patches[..done] {
       every line in all_lines(puzzle.width) {
-        not area.has_any(shut_out(earlier, line.cells(puzzle.width), options))
+        shut_out(earlier, line.cells(puzzle.width), options).size == 0
       }
     }
 
     for line in all_lines(puzzle.width) {
       cells = shut_out(patch, line.cells(puzzle.width), options)
-      if area.has_any(cells) { return Confining { patch, line, cells } }
+      if not cells.is_empty() { return Confining { patch, line, cells } }
     }
   }
 
   prove every confining: Confining {
-    if confining.is_justified(puzzle, options) { not area.has_any(confining.cells) }
+    if confining.is_justified(puzzle, options) { confining.cells.size == 0 }
   } by {
-    if confining.cells.first_where(it => area.has(it)) is some(cell) {
+    if confining.cells.size > 0 {
       spec cells = shut_out(confining.patch, confining.line.cells(puzzle.width), options)
-      prove cells.has(cell)
+      prove cells.has(confining.cells[0])
     }
   }
 
@@ -326,18 +313,18 @@ fn shut_out(patch: Patch, along: [Cell], options: [List<Int>]) -> List<Cell> {
   along.filter(cell => options[cell].has(patch.hoofprint) and not patch.cells.has(cell))
 }
 
-fn find_spoken_for(puzzle: Puzzle, options: [List<Int>], area: Area) -> Forcing? {
+fn find_spoken_for(puzzle: Puzzle, options: [List<Int>]) -> Forcing? {
   require options.size == puzzle.givens.size
   claim if result is some(forcing) {
     forcing.is_justified(puzzle, options)
-      and area.has_any(forcing.cells)
+      and forcing.cells.size > 0
       and forcing.spoken_for is not none
   }
 
   claim if result is none {
     every forcing: Forcing {
       if forcing.is_justified(puzzle, options) and forcing.spoken_for is not none {
-        not area.has_any(forcing.cells)
+        forcing.cells.size == 0
       }
     }
   }
@@ -346,14 +333,14 @@ fn find_spoken_for(puzzle: Puzzle, options: [List<Int>], area: Area) -> Forcing?
   for done, patch in puzzle.patches {
     invariant every earlier in puzzle.patches[..done] {
       every threshold in earlier.telling_thresholds() {
-        is_not_spoken_for(count_up(earlier, options, threshold), threshold, needs, area)
+        is_not_spoken_for(count_up(earlier, options, threshold), threshold, needs)
       }
     }
 
     for threshold in patch.telling_thresholds() {
       tally = count_up(patch, options, threshold)
       if tally.room_left() != 1 { continue }
-      need = needs.first_where(it => it.takes_room_from_some(tally, threshold, area)) else continue
+      need = needs.first_where(it => it.takes_room_from_some(tally, threshold)) else continue
       cells = tally.undecided.filter(cell => not need.places.has(cell))
       return Forcing { patch, threshold, side: tally.side, cells, spoken_for: need }
     }
@@ -361,19 +348,18 @@ fn find_spoken_for(puzzle: Puzzle, options: [List<Int>], area: Area) -> Forcing?
 
   prove every forcing: Forcing {
     if forcing.is_justified(puzzle, options) and forcing.spoken_for is not none {
-      not area.has_any(forcing.cells)
+      forcing.cells.size == 0
     }
   } by {
-    if forcing.spoken_for is some(need)
-        and forcing.cells.first_where(it => area.has(it)) is some(cell) {
+    if forcing.spoken_for is some(need) and forcing.cells.size > 0 {
       spec tally = count_up(forcing.patch, options, forcing.threshold)
       room_is_counted(forcing, puzzle, options)
-      prove tally.undecided.has(cell)
+      prove tally.undecided.has(forcing.cells[0])
       prove thicknesses(puzzle.width)[need.thickness - 1] == need.thickness
       prove need == need_for(need.line, need.thickness, puzzle.width, options)
       prove needs.has(need)
-      prove need.takes_room_from_some(tally, forcing.threshold, area)
-      prove is_not_spoken_for(tally, forcing.threshold, needs, area)
+      prove need.takes_room_from_some(tally, forcing.threshold)
+      prove is_not_spoken_for(tally, forcing.threshold, needs)
     }
   }
 
@@ -399,12 +385,12 @@ pub fn need_for(line: Line, thickness: Int, width: Width, options: [List<Int>]) 
   Need { line, thickness, places: line.cells(width).filter(cell => options[cell].has(thickness)) }
 }
 
-// Whether this has to be met across the threshold by an undecided cell, and the area has others
-// that can't meet it.
-fn Need.takes_room_from_some(self, tally: Tally, threshold: Threshold, area: Area) -> Bool {
+// Whether this has to be met across the threshold by an undecided cell, and there are others that
+// can't meet it.
+fn Need.takes_room_from_some(self, tally: Tally, threshold: Threshold) -> Bool {
   side_of(@thickness, threshold) != tally.side
     and @places.all(cell => tally.undecided.has(cell))
-    and tally.undecided.any(cell => not @places.has(cell) and area.has(cell))
+    and tally.undecided.any(cell => not @places.has(cell))
 }
 
 pub fn Hint.apply(self, edit notes: [Note]) {
@@ -599,9 +585,8 @@ spec fn is_full_and_undecided(
   tally.room_left() == 0 and area.has_any(tally.undecided)
 }
 
-spec fn is_not_spoken_for(tally: Tally, threshold: Threshold, needs: [Need], area: Area) -> Bool {
-  tally.room_left() != 1
-    or every need in needs { not need.takes_room_from_some(tally, threshold, area) }
+spec fn is_not_spoken_for(tally: Tally, threshold: Threshold, needs: [Need]) -> Bool {
+  tally.room_left() != 1 or every need in needs { not need.takes_room_from_some(tally, threshold) }
 }
 
 spec fn has_nothing_to_place(

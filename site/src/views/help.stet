@@ -55,7 +55,7 @@ view Example() {
   <p>
     "If you're stuck, "
     <strong>"Hint"</strong>
-    " starts from the selected cell, and then tries the rest of its patch."
+    " starts from the selected cell, and then tries the rest of its patch. But the two hard steps below come in their own order, whatever is selected."
   </p>
 }
 

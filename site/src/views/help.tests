@@ -16,6 +16,7 @@ test "the help says where Hint starts" {
   tab = open_tab("/")
   tab.click("How to play")
   expect tab.has_text(role(:dialog), "Hint starts from the selected cell")
+  expect tab.has_text(role(:dialog), "hard steps below come in their own order")
 }
 
 test "the rules are on the page until the first move" {

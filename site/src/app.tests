@@ -1,6 +1,6 @@
 import test_tabs { BrowserTab, css, open_blank_tab, open_tab, wait }
 import ./picture/colors
-import ./player { cell, contents, paint_at, solve_first_pasture, write }
+import ./player { cell, contents, paint_at, selected_in, solve_first_pasture, write }
 
 with test_tabs
 
@@ -58,6 +58,16 @@ test "Undo goes back a move at a time, and to the cell that changed" {
   expect contents(tab, 2, 2) == "written 1"
   write(tab, 4, 4, 3)
   expect tab.is_disabled("Redo")
+}
+
+test "Redo goes to the cell that it changes" {
+  tab = open_tab("/?pasture=4-1")
+  write(tab, 1, 1, 1)
+  write(tab, 4, 4, 3)
+  for button in ["Undo", "Undo", "Redo"] { tab.click(button) }
+  expect contents(tab, 1, 1) == "written 1" and selected_in(tab) == 0
+  tab.click("Redo")
+  expect contents(tab, 4, 4) == "written 3" and selected_in(tab) == 15
 }
 
 test "a repeat is underlined in red, and a crowded patch's hoofprint turns red" {

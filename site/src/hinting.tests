@@ -46,6 +46,17 @@ test "a hint that changes the selected cell leaves it selected, even through Und
   expect selection(tab, 5) == (2, 5)
 }
 
+test "Redo and Undo of a hint both go to its cell, whatever is selected in between" {
+  tab = open_tab("/?pasture=5-2")
+  tab.click(cell(2, 5))
+  for key in ["h", "h", "ctrl+z"] { tab.press(key) }
+  for (button, least) in [("Redo", 3), ("Undo", 1)] {
+    tab.click(cell(5, 1))
+    tab.click(button)
+    expect [3, 9].all(at => saved(tab).notes[at] == Note { least }) and selection(tab, 5) == (2, 5)
+  }
+}
+
 test "H takes a hint for the selected cell before an earlier one for its patch" {
   tab = open_tab("/?pasture=5-2")
   tab.click(cell(1, 5))

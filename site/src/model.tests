@@ -31,18 +31,19 @@ const steps = Step.all[..]
   + [Step.write, :write, :write, :write, :switch_striking, :mark, :mark]
   + [Step.hint, :follow, :follow, :undo, :undo, :redo]
 
+// Each move in `past` and `future` has the game on its far side, and the cell where it was made.
 data Sitting {
   game: Game,
   hints_used: Int = 0,
   shown: Advice? = none,
   is_striking: Bool = false,
-  past: List<Game> = [],
-  future: List<Game> = [],
+  past: List<(Game, Cell)> = [],
+  future: List<(Game, Cell)> = [],
 }
 
-fn Sitting.change_to(edit self, take next: Game) {
+fn Sitting.change_to(edit self, take next: Game, cell: Cell) {
   if next == @game { return }
-  @past.push(replace(edit @game, next))
+  @past.push((replace(edit @game, next), cell))
   @future = []
   @shown = none
 }
@@ -50,7 +51,7 @@ fn Sitting.change_to(edit self, take next: Game) {
 fn Sitting.play(edit self, cell: Cell, move: Move) {
   var next = @game
   next.play(cell, move)
-  @change_to(next)
+  @change_to(next, cell)
 }
 
 // Another tab's move takes this one's history and its hint. Nothing else that it does may.
@@ -65,10 +66,15 @@ fn Sitting.hear_of(edit self, other: Sitting) {
 // Only the notes and the count of hints outlast a reload, or a visit to another pasture.
 fn Sitting.reopened(self) -> Sitting { Sitting { game: @game, hints_used: @hints_used } }
 
+fn wander(tab: BrowserTab, width: Width, edit rng: Rng) {
+  if rng.chance(0.7) { tab.click(css("#cell-{rng.below(width * width)}")) }
+}
+
 fn take_step(tab: BrowserTab, edit sitting: Sitting, step: Step, edit rng: Rng) {
   width = sitting.game.width()
   cell = rng.below(width * width)
   if step is :write | :mark | :erase { tab.click(css("#cell-{cell}")) }
+  if step is :hint | :follow | :undo | :redo | :start_over { wander(tab, width, edit rng) }
   match step {
     :write => {
       number = rng.between(1, width)
@@ -90,36 +96,40 @@ fn take_step(tab: BrowserTab, edit sitting: Sitting, step: Step, edit rng: Rng) 
       sitting.play(cell, :erase)
     }
     :hint | :follow => {
-      if rng.chance(0.7) { tab.click(css("#cell-{cell}")) }
       advice = sitting.game.advice_near(selected_in(tab)) else panic("no game is won so soon")
       tab.click("Hint")
       if sitting.shown != advice { sitting.hints_used += 1 }
       sitting.shown = advice
       if step == :follow {
+        wander(tab, width, edit rng)
+        made_at = advice.cell_nearest(selected_in(tab), sitting.game.pasture.puzzle)
         tab.click(css("#coach button"))
         var next = sitting.game
         next.follow(advice)
-        sitting.change_to(next)
+        sitting.change_to(next, made_at)
       }
     }
     :undo => {
       tab.press("ctrl+z")
-      earlier = sitting.past.pop() else return
-      sitting.future.push(replace(edit sitting.game, earlier))
+      (earlier, made_at) = sitting.past.pop() else return
+      sitting.future.push((replace(edit sitting.game, earlier), made_at))
       sitting.shown = none
+      expect selected_in(tab) == made_at
     }
     :redo => {
       tab.press("ctrl+shift+z")
-      later = sitting.future.pop() else return
-      sitting.past.push(replace(edit sitting.game, later))
+      (later, made_at) = sitting.future.pop() else return
+      sitting.past.push((replace(edit sitting.game, later), made_at))
       sitting.shown = none
+      expect selected_in(tab) == made_at
     }
     :start_over | :keep_it => {
       fresh = Game(sitting.game.pasture)
       if sitting.game == fresh { return }
+      made_at = selected_in(tab)
       tab.click("Start over")
       tab.click(if step == :start_over { "Clear it" } else { "Keep it" })
-      if step == :start_over { sitting.change_to(fresh) }
+      if step == :start_over { sitting.change_to(fresh, made_at) }
     }
     :reload => {
       tab.reload()
@@ -179,6 +189,24 @@ test "whatever is played, the page shows and saves what the model has" {
     }
 
     expect contents(tab, cell / width + 1, cell % width + 1) == expected
+  }
+}
+
+test "however often each kind of move is undone and redone, its own cell is selected" {
+  set_time_limit(120s)
+  tab = open_still_tab(5)
+  var sitting = Sitting { game: Game(numbered(5, 2)) }, rng = random.new(each(1, 2))
+  for step in [Step.follow, :write, :mark, :start_over, :switch_striking, :write, :follow] {
+    take_step(tab, edit sitting, step, edit rng)
+    moves = sitting.past.size
+    for way in [Step.undo, :redo] {
+      for _ in 0..moves { take_step(tab, edit sitting, way, edit rng) }
+    }
+  }
+
+  for _ in 0..20 {
+    take_step(tab, edit sitting, if rng.chance(0.6) { :undo } else { :redo }, edit rng)
+    expect_controls_to_match(tab, sitting)
   }
 }
 

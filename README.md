@@ -90,7 +90,7 @@ Only tested:
 - On that phone, in each size, a cell with all its numbers struck is flagged, and no red lies on them.
 - What's in view on a phone on its side, in each size, on five screens from 568×320 to 932×430.
 - What's in view on an upright phone, at 375×667, 360×740 and 390×844, through a game of each size that has every kind of hint. On those and three other screens, each control can be reached while a hint is on show.
-- What the page says and stores, the Strike out switch, where the level and size buttons go, and Undo. Random play in each size is compared with a plain model.
+- What the page says and stores, the Strike out switch, where the level and size buttons go, and Undo and Redo, with the cell that they select. Random play in each size is compared with a plain model.
 - The notice about a damaged journal, and reading a saved count of hints.
 - Tabs that share a pasture, including that a tab names the right entry when it saves, and catches up on saves that it slept through.
 - A yes to Start over clears only the game that it was asked about.
@@ -103,7 +103,8 @@ Only tested:
 - Of the gentle steps, only a full patch gives a thinner-or-thicker hint. The others write a number: a cell's last option, the only place for a number in a row or column, or the only place for a hoofprint's own value. You may count along a row too, but no pasture needs it.
 - The brief lets a hint force a cell only when its patch has no room left. In Spoken for, the room that a line needs counts as taken. The cells that it marks are all the undecided ones that can't hold the needed number in that line, even those that lie in the line.
 - Any of the pasture's numbers can be struck, even one that's already ruled out, and it shows until it's restored. If nothing fits in a cell that has strikes, it's washed red round them and its cross moves to a corner, so that they can be read. One with no strikes has the large cross. Like a wrong mark, a wrong strike under the right number isn't a mistake.
-- A pasture opens with its first cell selected, so Hint starts there. Going back to an earlier hint counts again, since it's no longer on show. Undoing a hint selects a cell that it changed, by the same rule as showing it.
+- A pasture opens with its first cell selected, so Hint starts there. Going back to an earlier hint counts again, since it's no longer on show.
+- Undo and Redo of a move both select the cell where it was made. For a hint, that's a cell that it changed, chosen as you follow it, by the same rule as showing it. For Start over, it's the cell that was selected then.
 - Each tab has its own Strike out switch, which isn't saved.
 - A hard step's patch has a solid green outline, and its line a dashed purple one.
 - A gentle pasture needn't call for a thinner-or-thicker hint. Four don't: 4-54044, 4-59030, 4-62255 and 4-74364. They stay, so that their links open what they always have.

@@ -11,8 +11,8 @@ import ./rules/grid { Cell, step_from }
 import ./rules/median { Side, Threshold }
 import ./rules/notes { Note, first_notes }
 
-// Undo brings the selection back too, so that the player sees what changed.
-data Snapshot { notes: List<Note>, selected: Cell }
+// The notes after a move, and the cell where it was made.
+data Snapshot { notes: List<Note>, moved_at: Cell }
 
 live saved = storage.slot("journal", Journal(), on.outside_change: catch_up())
 pub live journal = @saved.value
@@ -43,6 +43,9 @@ var is_question_stale = false
 var was_unreadable = false
 
 var history = undo.History<Snapshot>.new()
+
+// The cell of the move that Undo would take back, if there is one.
+var moved_at: Cell = 0
 
 pub live width = @game.width()
 pub live is_won = @game.is_won()
@@ -119,7 +122,7 @@ pub fn play(move: Move) {
   if @is_won { return }
   before = snapshot()
   @game.play(@selected, move)
-  finish_step(before)
+  finish_step(before, @selected)
 }
 
 // Selects the hint's cell and moves the slider to its threshold, but leaves the move to the player.
@@ -134,13 +137,9 @@ pub fn show_hint() {
 
 pub fn follow_hint() {
   shown = @advice else return
-  before = Snapshot {
-    notes: @game.notes,
-    selected: shown.cell_nearest(@selected, @game.pasture.puzzle),
-  }
-
+  before = snapshot()
   @game.follow(shown)
-  finish_step(before)
+  finish_step(before, shown.cell_nearest(@selected, @game.pasture.puzzle))
 }
 
 // Undo brings back a game that was cleared halfway, but not a win.
@@ -173,22 +172,22 @@ pub action start_over() {
   } else {
     before = snapshot()
     @game.clear()
-    finish_step(before)
+    finish_step(before, @selected)
   }
 }
 
 pub fn undo_step() {
   if @is_won { return }
   var state = snapshot()
-  if @history.undo(edit state) { go_back_to(state) }
+  if @history.undo(edit state) { go_back_to(state, @moved_at) }
 }
 
 pub fn redo_step() {
   var state = snapshot()
-  if @history.redo(edit state) { go_back_to(state) }
+  if @history.redo(edit state) { go_back_to(state, state.moved_at) }
 }
 
-fn snapshot() -> Snapshot { Snapshot { notes: @game.notes, selected: @selected } }
+fn snapshot() -> Snapshot { Snapshot { notes: @game.notes, moved_at: @moved_at } }
 
 // A hint, or the question that Start over asks, is only about the notes that it was offered for.
 fn outdate_offers() {
@@ -196,17 +195,19 @@ fn outdate_offers() {
   @is_question_stale = true
 }
 
-fn finish_step(before: Snapshot) {
+fn finish_step(before: Snapshot, cell: Cell) {
   if @game.notes == before.notes { return }
   @history.record(before)
+  @moved_at = cell
   outdate_offers()
   if @is_won { @threshold = first_threshold(@game) }
   save()
 }
 
-fn go_back_to(state: Snapshot) {
+fn go_back_to(state: Snapshot, cell: Cell) {
   @game.restore(state.notes)
-  @selected = state.selected
+  @selected = cell
+  @moved_at = state.moved_at
   outdate_offers()
   save()
 }

@@ -33,15 +33,39 @@ def check_slider(tab):
     assert contrast(middle(thumb)) >= words >= 7, "the value is fainter than a button's words"
 
 
-def line_in_a_patch(tab, media):
-    tab.visit("5-2", media)
-    return [a[-8:] + b[:8] for a, b in zip(tab.pixels("#cell-3"), tab.pixels("#cell-4"))]
+def check_slider_throughout(tab, pasture, media):
+    tab.visit(pasture, media)
+    size = int(pasture[0])
+    tab.press("q", times=size)
+    for threshold in range(1, size):
+        assert tab.run("document.querySelector('.thumb').textContent") == f"{threshold}½"
+        check_slider(tab)
+        tab.press("w")
+
+
+def board(tab):
+    """All of the board but its rounded corners, where the page shows."""
+    rows = tab.board_pixels()
+    return [row if 12 <= y < len(rows) - 12 else row[12:-12] for y, row in enumerate(rows)]
+
+
+def boards_of_a_game(tab, pasture, media):
+    tab.visit(pasture, media)
+    boards = {"at the start": board(tab)}
+    tab.click("#cell-9")
+    tab.press("h")
+    boards["with a hint"] = board(tab)
+    tab.win()
+    boards["once it's won"] = board(tab)
+    return boards
 
 
 with open_tab("--hide-scrollbars") as tab:
-    usual = line_in_a_patch(tab, STILL)
-    for scheme in ["dark", "light"]:
-        media = {**STILL, "forced-colors": "active", "prefers-color-scheme": scheme}
-        line = line_in_a_patch(tab, media)
-        check_slider(tab)
-        assert line == usual, "there's a border in a patch"
+    for pasture in ["4-1", "5-2", "6-12", "7-1"]:
+        usual = boards_of_a_game(tab, pasture, STILL)
+        for scheme in ["dark", "light"]:
+            print(pasture, scheme, flush=True)
+            media = {**STILL, "forced-colors": "active", "prefers-color-scheme": scheme}
+            for when, seen in boards_of_a_game(tab, pasture, media).items():
+                assert seen == usual[when], f"the board isn't as it usually is {when}"
+            check_slider_throughout(tab, pasture, media)

@@ -76,10 +76,14 @@ class Tab:
             self.ask("Input.dispatchMouseEvent", type=event, button="left", clickCount=1, **point)
         self.settle()
 
-    def press(self, key):
-        for event in ["keyDown", "keyUp"]:
+    def press(self, key, times=1):
+        for event in ["keyDown", "keyUp"] * times:
             self.ask("Input.dispatchKeyEvent", type=event, key=key)
         self.settle()
+
+    def win(self):
+        while not self.run("Boolean(document.querySelector('.finale'))"):
+            self.press("h", times=20)
 
     def pixels(self, selector):
         """What the screen shows where an element is, as rows of (red, green, blue)."""
@@ -94,6 +98,13 @@ class Tab:
         }})()"""))
         colors = list(zip(data[0::4], data[1::4], data[2::4]))
         return [colors[row * width:(row + 1) * width] for row in range(height)]
+
+    def board_pixels(self):
+        """Leaves out the herd, whose pose depends on the clock even when it stands still."""
+        self.run("document.querySelector('#herd').style.visibility = 'hidden'")
+        rows = self.pixels("#board")
+        self.run("document.querySelector('#herd').style.visibility = ''")
+        return rows
 
 
 class QuietFiles(http.server.SimpleHTTPRequestHandler):

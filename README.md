@@ -6,6 +6,7 @@ It's a web page, written in Stet and drawn on 2D canvases. Stet's pages are expe
 
     stet run --watch    # serves it at http://127.0.0.1:8080, with Node 22.15 or later
     stet test           # the page tests need Chromium
+    stet test --scripts # also runs those in test/, with Python 3.10 or later
     stet prove
     stet release        # writes the site to site/dist
 
@@ -90,6 +91,7 @@ Only tested:
 - On that phone, in each size, a cell with all its numbers struck is flagged, and no red lies on them.
 - What's in view on a phone on its side, in each size, on five screens from 568×320 to 932×430.
 - What's in view on an upright phone, at 375×667, 360×740 and 390×844, through a game of each size that has every kind of hint. On those and three other screens, each control can be reached while a hint is on show.
+- In light and dark high contrast, in each size, the board has just its usual pixels, and the slider's track, handle and value stand out at every threshold.
 - What the page says and stores, the Strike out switch, where the level and size buttons go, and Undo and Redo, with the cell that they select. Random play in each size is compared with a plain model.
 - The notice about a damaged journal, and reading a saved count of hints.
 - Tabs that share a pasture, including that a tab names the right entry when it saves, and catches up on saves that it slept through.
@@ -119,6 +121,7 @@ Only tested:
 - That takes a window that's 256 px taller than it's wide, not counting the browser's own bars, or more with large text. A smaller screen still gets the whole hint, or all the controls, but the top of the board goes out of view by what's lacking, which is 8 px at 320×568. Scrolling up brings it back.
 - On a phone on its side, the whole board and the controls show side by side. The cards scroll, for a hint or the choice of pasture, while the board stays put.
 - The scene is the same in light and dark mode, and stands still for someone who asks for less motion.
+- In high contrast, the board keeps its own colors, and the slider takes the system's, like the other controls.
 
 ## The code
 
@@ -127,5 +130,7 @@ In site/src, rules/ has the puzzle, its hints and its proofs, with no vars or vi
 Saved games and links name a pasture by its number, so a change to the generator, or to the hints or their usual order, changes what they refer to. The pins in rules/pasture.tests are there to catch that, so don't update them to get a test to pass.
 
 onlooker.tests reads digits from the canvas by their likeness to small pictures of them. It has been tried with DejaVu Sans and Liberation Sans, so a machine with a very different font may need other pictures. picture/board.tests measures type by the height of DejaVu Sans's digits.
+
+The scripts in test/ drive the built site in Chromium, for what a page test can't do to the browser.
 
 The page uses Stet's look, icons, dialog, toasts, shortcuts and undo. It leaves out tabs, since the size and level buttons go to another address and not to a panel, and tooltips, since the controls say what they do. A hint or a warning about the grid isn't a toast, since it has to stay beside the board for as long as it applies.

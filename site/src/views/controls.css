@@ -96,3 +96,11 @@ button { touch-action: manipulation }
 }
 
 .slider input:focus-visible + .thumb { outline: 3px solid var(--ring); outline-offset: 2px }
+
+/* High contrast would drop the backgrounds that the slider is drawn with, so it takes that mode's colors itself. */
+@media (forced-colors: active) {
+  .slider { forced-color-adjust: none; background-image: linear-gradient(CanvasText, CanvasText) }
+  .thumb { background: ButtonFace; color: ButtonText; box-shadow: inset 0 0 0 2px ButtonText }
+  .thumb::before { background: CanvasText }
+  .slider input:focus-visible + .thumb { outline-color: Highlight }
+}

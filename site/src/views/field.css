@@ -23,3 +23,9 @@
 @media (hover: hover) {
   .cells button:hover:not([aria-current="true"]) { background: rgb(40 72 184 / 0.07) }
 }
+
+/* High contrast leaves a canvas alone, so what's behind it and over it has to keep its look too. */
+@media (forced-colors: active) {
+  .field { forced-color-adjust: none }
+  .cells button { border: 0 }
+}

@@ -15,21 +15,34 @@ def restart_graphics(tab):
     tab.wait_until("restored.size == document.querySelectorAll('canvas').length")
 
 
+def blank_canvases(tab):
+    """Reads copies, since Chromium stops accelerating a canvas that's read."""
+    return tab.run("""[...document.querySelectorAll('canvas')].filter(canvas => {
+      const pen = new OffscreenCanvas(canvas.width, canvas.height).getContext('2d')
+      pen.drawImage(canvas, 0, 0)
+      return pen.getImageData(0, 0, canvas.width, canvas.height).data.every(byte => byte == 0)
+    }).map(canvas => canvas.id)""")
+
+
 def check_comes_back(tab):
     board, journal = tab.board_pixels(), tab.run("localStorage.journal")
-    restart_graphics(tab)
-    assert tab.board_pixels() == board, "the board isn't as it was"
-    assert tab.run("localStorage.journal") == journal
+    for _ in range(2):
+        restart_graphics(tab)
+        assert blank_canvases(tab) == [], f"{blank_canvases(tab)} stayed blank"
+        assert tab.board_pixels() == board, "the board isn't as it was"
+        assert tab.run("localStorage.journal") == journal
 
 
-with open_tab(*GPU) as tab:
-    tab.visit("5-2", {})
-    tab.click("#cell-9")
-    tab.click("#hint")
-    check_comes_back(tab)
-    assert tab.run("JSON.parse(localStorage.journal).entries['5-2'].hints_used") == 1
+# Each case has a new browser, since Chromium gives up on a GPU that keeps crashing.
+for motion in ["reduce", "no-preference"]:
+    with open_tab(*GPU) as tab:
+        tab.visit("5-2", {"prefers-reduced-motion": motion})
+        tab.click("#cell-9")
+        tab.click("#hint")
+        check_comes_back(tab)
+        assert tab.run("JSON.parse(localStorage.journal).entries['5-2'].hints_used") == 1
 
-with open_tab(*GPU) as tab:
-    tab.visit("4-1", {})
-    tab.win()
-    check_comes_back(tab)
+    with open_tab(*GPU) as tab:
+        tab.visit("4-1", {"prefers-reduced-motion": motion})
+        tab.win()
+        check_comes_back(tab)

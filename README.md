@@ -92,6 +92,7 @@ Only tested:
 - What's in view on a phone on its side, in each size, on five screens from 568×320 to 932×430.
 - What's in view on an upright phone, at 375×667, 360×740 and 390×844, through a game of each size that has every kind of hint. On those and three other screens, each control can be reached while a hint is on show.
 - In light and dark high contrast, in each size, the board has just its usual pixels, and the slider's track, handle and value stand out at every threshold.
+- When the browser's graphics restart, the board comes back just as it was, and the sky and the herd are painted again, with or without motion.
 - What the page says and stores, the Strike out switch, where the level and size buttons go, and Undo and Redo, with the cell that they select. Random play in each size is compared with a plain model.
 - The notice about a damaged journal, and reading a saved count of hints.
 - Tabs that share a pasture, including that a tab names the right entry when it saves, and catches up on saves that it slept through.

@@ -1,9 +1,16 @@
 #!/usr/bin/env python3
 """Crashes Chromium's GPU process, as a driver reset would, which wipes every canvas."""
+import sys
+
 from support.chromium import open_tab
 
 # Only an accelerated canvas is lost, so these give it a GPU that's drawn in software.
 GPU = ["--use-angle=swiftshader", "--enable-unsafe-swiftshader", "--ignore-gpu-blocklist"]
+
+# That GPU is slow, so the screen is small.
+SCREEN = (640, 320)
+
+MEDIA = {} if "--moving" in sys.argv else {"prefers-reduced-motion": "reduce"}
 
 
 def restart_graphics(tab):
@@ -34,15 +41,14 @@ def check_comes_back(tab):
 
 
 # Each case has a new browser, since Chromium gives up on a GPU that keeps crashing.
-for motion in ["reduce", "no-preference"]:
-    with open_tab(*GPU) as tab:
-        tab.visit("5-2", {"prefers-reduced-motion": motion})
-        tab.click("#cell-9")
-        tab.click("#hint")
-        check_comes_back(tab)
-        assert tab.run("JSON.parse(localStorage.journal).entries['5-2'].hints_used") == 1
+with open_tab(*GPU) as tab:
+    tab.visit("5-2", MEDIA, *SCREEN)
+    tab.click("#cell-9")
+    tab.click("#hint")
+    check_comes_back(tab)
+    assert tab.run("JSON.parse(localStorage.journal).entries['5-2'].hints_used") == 1
 
-    with open_tab(*GPU) as tab:
-        tab.visit("4-1", {"prefers-reduced-motion": motion})
-        tab.win()
-        check_comes_back(tab)
+with open_tab(*GPU) as tab:
+    tab.visit("4-1", MEDIA, *SCREEN)
+    tab.win()
+    check_comes_back(tab)

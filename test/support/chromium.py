@@ -45,7 +45,7 @@ class Tab:
         return reply["result"].get("value")
 
     def wait_until(self, script):
-        deadline = time.monotonic() + 30
+        deadline = time.monotonic() + 120
         while not self.run(f"Boolean({script})"):
             assert time.monotonic() < deadline, f"never true: {script}"
             time.sleep(0.05)
@@ -126,8 +126,8 @@ def open_tab(*flags):
         command = ["sh", "-c", 'exec "$@" 3<&0 4>&1 </dev/null >/dev/null 2>&1', "sh", program]
         command += ["--headless", "--remote-debugging-pipe", f"--user-data-dir={profile}", *flags]
         command += ["--no-sandbox"] if os.geteuid() == 0 else []
-        with subprocess.Popen(command, stdin=subprocess.PIPE, stdout=subprocess.PIPE) as browser:
+        with subprocess.Popen(command, stdin=subprocess.PIPE, stdout=subprocess.PIPE, start_new_session=True) as browser:
             try:
                 yield Tab(browser.stdin, browser.stdout, f"http://127.0.0.1:{server.server_port}")
             finally:
-                browser.terminate()
+                os.killpg(browser.pid, signal.SIGKILL)

@@ -8,5 +8,5 @@ pub view Backdrop() {
 
 fn animate(canvas: HTMLCanvasElement) {
   sky.paint(canvas, await motion.next_frame())
-  loop { sky.paint(canvas, await motion.next_slow_frame()) }
+  loop { sky.paint(canvas, await motion.next_slow_frame(canvas)) }
 }

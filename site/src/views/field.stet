@@ -7,6 +7,7 @@ import ../rules/notes { tint }
 import ../session
 import ../words
 import ./herd { Herd }
+import ./motion
 
 live scene = Scene {
   game: session.game,
@@ -22,9 +23,10 @@ pub view Field() {
     restart on @scene
 
     await next_draw()
+    canvas = document.element("canvas#board")
     loop {
-      board.paint(document.element("canvas#board"), @scene)
-      await Window.wait_for(["resize"])
+      board.paint(canvas, @scene)
+      await motion.wait_until_stale(canvas)
     }
   }
 

@@ -23,7 +23,7 @@ fn wait_about(canvas: HTMLCanvasElement) {
   var now = await motion.next_frame()
   loop {
     grazing.paint(canvas, herd.waiting(session.width, now))
-    now = await motion.next_slow_frame()
+    now = await motion.next_slow_frame(canvas)
   }
 }
 
@@ -37,7 +37,7 @@ fn dig(canvas: HTMLCanvasElement) {
     now = if now < start + settled {
       await motion.next_frame()
     } else {
-      await motion.next_slow_frame()
+      await motion.next_slow_frame(canvas)
     }
   }
 }

@@ -1,10 +1,20 @@
-// The pace of the pictures that move.
+// When the pictures are painted.
+import browser
+
+// Even a still picture has to be painted again if the window changes size, or if the browser's
+// graphics restart, which wipes its canvas.
+pub fn wait_until_stale(canvas: HTMLCanvasElement) {
+  await race(
+    () => await Window.wait_for(["resize"]),
+    () => { _ = await canvas.next_contextrestored() },
+  )
+}
 
 // Waits for the next frame of a slow animation, and returns its time in seconds. Someone may think
 // over a puzzle for an hour, so these take few frames, and none if the person has asked for
 // stillness.
-pub fn next_slow_frame() -> F64 {
-  if is_reduced() { await Window.wait_for(["resize"]) } else { await sleep(70ms) }
+pub fn next_slow_frame(canvas: HTMLCanvasElement) -> F64 {
+  if is_reduced() { await wait_until_stale(canvas) } else { await sleep(70ms) }
   await next_frame()
 }
 

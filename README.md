@@ -56,7 +56,7 @@ Proved of hints:
 - Hint points to a wrong note just when there is one. Any other hint is true of the answer, and is new: it writes in an empty cell, marks undecided ones, or strikes a number that's still an option.
 - A hint forces cells thinner or thicker only when their patch has no room left on the other side, or, in Spoken for, when a line needs the last of that room.
 - A hard step is given only when no gentle one applies, and Spoken for only when Confined doesn't.
-- Which hard step is given doesn't depend on the selection.
+- Which hard step is given doesn't depend on the selection. Following Hint alone, from the start of a hard pasture to the win, takes at least 1, 2, 3 and 3 hard steps, from 4×4 to 7×7, whatever you select on the way.
 - Among mistakes, or else gentle steps, Hint takes one that changes the selected cell, if there is one. Failing that, it takes one that changes that cell's patch, and failing that, the first in its usual order.
 - The selection stays if the hint changes that cell. Otherwise it goes to the first cell that the hint changes, in the same patch if there is one.
 - Following a hint does what it offered, in the cells that it pointed to and no others. Each one brings the end nearer, so following them wins.
@@ -76,7 +76,7 @@ Checked each time that a pasture is made, with a panic if it fails:
 - Its level's hints fill the grid from its givens, and that grid keeps the rules. The proofs of one answer, and of there always being a hint, start from that.
 - In a hard one, the gentle hints run out first. The proof that they can't finish it starts from that.
 
-A hard pasture's hard steps are also counted as it's made, and drafts are thrown away until one has enough.
+A hard pasture's hard steps are also counted as it's made, with the hints in their usual order, and drafts are thrown away until one has enough. The proof that you take as many starts from that.
 
 Only tested:
 
@@ -126,7 +126,7 @@ Only tested:
 
 ## The code
 
-In site/src, rules/ has the puzzle, its hints and its proofs, with no vars or views. There, headway.stet proves that hints never run out, work.stet that following them ends, and hardness.stet that gentle ones can't finish a hard pasture. picture/ paints the canvases, and views/ has the markup. session.stet holds the open game, journal.stet what's saved, and words.stet the explanations.
+In site/src, rules/ has the puzzle, its hints and its proofs, with no vars or views. There, headway.stet proves that hints never run out, work.stet that following them ends, hardness.stet that gentle ones can't finish a hard pasture, and hard_count.stet that no selection saves a hard step. picture/ paints the canvases, and views/ has the markup. session.stet holds the open game, journal.stet what's saved, and words.stet the explanations.
 
 Saved games and links name a pasture by its number, so a change to the generator, or to the hints or their usual order, changes what they refer to. The pins in rules/pasture.tests are there to catch that, so don't update them to get a test to pass.
 

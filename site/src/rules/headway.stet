@@ -101,7 +101,7 @@ spec fn is_within(narrow: [List<Int>], wide: [List<Int>]) -> Bool {
   }
 }
 
-proof fn has_no_more_options(
+pub proof fn has_no_more_options(
   stuck: [Note],
   before: [Note],
   puzzle: Puzzle,

@@ -37,7 +37,7 @@ pub fn Pasture.of(take puzzle: Puzzle, level: Level) -> Pasture? {
 
 pub fn numbered(width: Width, number: Int, level: Level = :gentle) -> Pasture {
   claim result.level == level
-  claim if level == :hard { hard_steps(result.puzzle) >= fewest_hard_steps(width) }
+  claim if level == :hard { hard_steps(result.puzzle) >= [1, 2, 3, 3][width - 4] }
 
   puzzle = if level == :hard { hard_puzzle(width, number) } else { gentle_puzzle(width, number) }
   Pasture.of(puzzle, level) else panic("a draft can be solved")
@@ -65,7 +65,7 @@ table fewest_hard_steps(width: Int) -> Int {
 }
 
 // How many hard steps a player meets by following the hints from the givens, in their usual order.
-fn hard_steps(puzzle: Puzzle) -> Int {
+pub fn hard_steps(puzzle: Puzzle) -> Int {
   var notes = first_notes(puzzle)
   follow_hints(puzzle, edit notes, :hard).count(hint => hint.level() == :hard)
 }

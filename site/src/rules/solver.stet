@@ -1,6 +1,7 @@
 // Solves a puzzle by following its hints. Since no hint is ever wrong, a puzzle that can be
 // finished this way has just one answer.
 import ./grid
+import ./hard_count { is_run }
 import ./headway { hints_never_run_out, is_stuck_beyond }
 import ./hints { Confining, Forcing, Hint, Need, Placing, next_hint }
 import ./level { Level }
@@ -69,7 +70,12 @@ pub fn follow_hints(puzzle: Puzzle, edit notes: [Note], level: Level) -> ignorab
     }
   }
 
+  claim if level == :hard {
+    any stages: List<List<Note>> { is_run(stages, result, puzzle) and stages[0] == old notes }
+  }
+
   var followed = List<Hint>()
+  spec var passed: List<List<Note>> = [notes]
 
   // Each hint uses up an option, unless the puzzle has no answer.
   for _ in 0..notes.size * puzzle.width {
@@ -86,6 +92,11 @@ pub fn follow_hints(puzzle: Puzzle, edit notes: [Note], level: Level) -> ignorab
         }
       }
     }
+
+    invariant passed.size == followed.size + 1
+      and passed[0] == old notes
+      and passed[followed.size] == notes
+    invariant if level == :hard { is_run(passed, followed, puzzle) }
 
     hint = next_hint(puzzle, notes, level) else break
     spec before = notes
@@ -107,6 +118,7 @@ pub fn follow_hints(puzzle: Puzzle, edit notes: [Note], level: Level) -> ignorab
     }
 
     followed.push(hint)
+    spec passed = passed + [notes]
   }
 
   followed

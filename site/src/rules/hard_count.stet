@@ -118,6 +118,7 @@ proof fn takes_no_fewer(
   spec b = their_place
   if b == their_hints.size { return }
   if their_hints[b].level() == :gentle {
+    // A gentle step on either side counts for nothing, and leaves the two level.
     gentle_step_stays_level(theirs[b], theirs[b + 1], their_hints[b], puzzle, crust)
     takes_no_fewer(ours, our_hints, a, theirs, their_hints, b + 1, puzzle, crust)
   } else if a == our_hints.size {
@@ -127,6 +128,7 @@ proof fn takes_no_fewer(
     gentle_step_stays_level(ours[a], ours[a + 1], our_hints[a], puzzle, crust)
     takes_no_fewer(ours, our_hints, a + 1, theirs, their_hints, b, puzzle, crust)
   } else {
+    // Both have run out of gentle hints, so they take the same hard step.
     dead_ends_agree(ours[a], theirs[b], puzzle, crust)
     same_step_stays_level(
       ours[a],
@@ -236,6 +238,4 @@ proof fn dead_ends_agree(ours: List<Note>, theirs: List<Note>, puzzle: Puzzle, c
   prove every cell in 0..ours.size { identical(our_options[cell], their_options[cell]) } by {
     same_members_sorted(our_options[cell], their_options[cell], (a, b) => a < b)
   }
-
-  prove identical(our_options, their_options)
 }

@@ -133,7 +133,7 @@ const hint_phrases = [
 test "on any upright phone, in every size, the board is in view with each kind of hint and the win" {
   set_time_limit(120s)
   (width, height) = each((375, 667), (360, 740), (390, 844))
-  (size, number) = each((4, 192), (5, 5), (6, 1), (7, 38))
+  (size, number) = each((4, 193), (5, 5), (6, 1), (7, 38))
   tab = open_phone(width, height)
   tab.visit("/?pasture={size}-{number}-hard")
 

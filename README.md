@@ -116,13 +116,21 @@ Only tested:
 - Tabs in the same pasture share one game. Another tab's move empties this one's Undo. If a tab has missed a save in its pasture, its next move is dropped, and it shows the saved game.
 - The count of hints stops at 9,999. A saved count above that reads as 9,999, and one below 0 as 0.
 - If any part of the journal can't be read, every pasture starts afresh, and nothing is salvaged. The old text is kept under `journal.unread`, and a notice says what happened until it's dismissed or the page is reloaded. A tab that's already open keeps the game on its board.
-- A tab that's still running the page from before strikes can read today's journal, but its next save drops every strike, and which level each last pasture was in.
 - If a save fails, the page says so and play goes on. If another tab saves meanwhile, this one can't save again until it's reloaded, which loses its unsaved moves. A browser that's killed can lose its last minute of saves.
 - On an upright phone, the board stops at the top of the window, and the cards scroll under it. So the whole board shows with a hint, with the controls once you've followed it, and with "Lichen!" after a win. To pass up a hint, scroll back to the controls.
 - That takes a window that's 256 px taller than it's wide, not counting the browser's own bars, or more with large text. A smaller screen still gets the whole hint, or all the controls, but the top of the board goes out of view by what's lacking, which is 8 px at 320×568. Scrolling up brings it back.
 - On a phone on its side, the whole board and the controls show side by side. The cards scroll, for a hint or the choice of pasture, while the board stays put.
 - The scene is the same in light and dark mode, and stands still for someone who asks for less motion.
 - In high contrast, the board keeps its own colors, and the slider takes the system's, like the other controls.
+
+## Known limits
+
+- A mistyped link opens the last pasture without a word.
+- Keys go by the character that's typed, so some layouts lack them.
+- A cell's label for screen readers doesn't name its marks.
+- With 24 px text, a phone on its side has to scroll to Hint.
+- A cell's marks are only about 7 px on a 7×7, on a 360 px phone.
+- If the site goes back to the page from before strikes, that page reads today's journal, but drops every strike as it opens, and which level each last pasture was in. A tab that was left open on that page drops nothing. Once today's page has saved, that tab says that it can't save its own moves.
 
 ## The code
 

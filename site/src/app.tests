@@ -1,13 +1,13 @@
 import test_tabs { BrowserTab, css, open_blank_tab, open_tab, wait }
 import ./picture/colors
-import ./player { cell, contents, paint_at, selected_in, solve_first_pasture, write }
+import ./page_tests/onlooker { Board }
+import ./page_tests/player { cell, contents, selected_in, solve_first_pasture, write }
 
 with test_tabs
 
 test "each patch is a slab of snow, with a gap between it and the next" {
-  tab = open_tab("/")
-  expect paint_at(tab, 1, 2, 100, 20) != "clear"
-  expect paint_at(tab, 1, 3, 100, 20) == "clear"
+  board = Board(open_tab("/"))
+  expect board.color(1, 100.0, 20.0) != "clear" and board.color(2, 100.0, 20.0) == "clear"
 }
 
 test "a cell says what's in it, and which patch it's in" {
@@ -41,8 +41,7 @@ test "the arrows move the selection and stop at the edge, and a digit that's too
   tab.click(cell(2, 3))
   for key in ["right", "right", "down", "3", "5"] { tab.press(key) }
   expect contents(tab, 3, 4) == "written 3" and tab.is_focused(cell(3, 4))
-  expect paint_at(tab, 3, 4, 50, 5) == colors.selection
-  expect paint_at(tab, 2, 3, 50, 5) != colors.selection
+  expect Board(tab).showing(colors.selection, 50.0, 5.0) == ".... .... ...x ...."
 }
 
 test "Undo goes back a move at a time, and to the cell that changed" {
@@ -72,11 +71,12 @@ test "Redo goes to the cell that it changes" {
 
 test "a repeat is underlined in red, and a crowded patch's hoofprint turns red" {
   tab = open_tab("/")
+  board = Board(tab)
   write(tab, 1, 4, 4)
-  expect paint_at(tab, 1, 4, 50, 80) == colors.clash and paint_at(tab, 1, 2, 50, 80) == colors.clash
-  expect paint_at(tab, 1, 4, 25, 29) == colors.ink
+  expect board.showing(colors.clash, 50.0, 80.0) == ".x.x .... .... ...."
+  expect board.color(3, 25.0, 29.0) == colors.ink
   write(tab, 2, 3, 3)
-  expect paint_at(tab, 1, 4, 25, 29) == colors.clash and paint_at(tab, 3, 3, 25, 29) == colors.ink
+  expect board.color(3, 25.0, 29.0) == colors.clash and board.color(10, 25.0, 29.0) == colors.ink
 }
 
 test "the page fits a small phone, where a hint is brought into view" {
@@ -111,45 +111,14 @@ test "no run of clicks and keys breaks the page" {
   tab.run_random_steps(60)
 }
 
-// Which of five points across a stretch of a cell have something painted on the snow.
-fn strokes(tab: BrowserTab, row: Int, column: Int, left: Int, y: Int, ground: Str) -> List<Bool> {
-  List.filled_by(5, step => paint_at(tab, row, column, left + step * 2, y) != ground)
-}
-
 test "the small numbers that are painted in a cell are its options" {
-  tab = open_tab("/")
-  for (row, column, options) in [(2, 1, "1.34"), (2, 2, "123."), (4, 2, "1.3.")] {
-    painted = [1, 2, 3, 4].map(number => {
-      if strokes(tab, row, column, number * 20 - 4, 57, colors.snow).has(true) {
-        "{number}"
-      } else {
-        "."
-      }
-    })
-
-    expect painted.join("") == options
-  }
+  board = Board(open_tab("/"))
+  expect board.options(4) == [1, 3, 4] and board.options(5) == [1, 2, 3]
+  expect board.options(13) == [1, 3]
 }
 
-test "hoofprints are painted alike just where their medians are the same" {
-  tab = open_tab("/")
-  [a, b, c, d] = [(1, 1), (1, 4), (3, 1), (3, 3)].map(((row, column)) => {
-    [13, 17, 20, 23].flat_map(y => strokes(tab, row, column, 33, y, colors.ink))
-  }) else panic("there are four patches")
-
-  expect a == c and b == d and a != b
-}
-
-// How much of a written number's ink there is in a cell.
-fn ink_in(tab: BrowserTab, row: Int, column: Int) -> Int {
-  var found = 0
-  for y in 46..68 by 3 {
-    for x in 36..66 by 3 {
-      if paint_at(tab, row, column, x, y) == colors.written { found += 1 }
-    }
-  }
-
-  found
+test "the hoofprints can be read on a screen of ordinary sharpness" {
+  expect Board(open_tab("/")).hoofprints() == "3..2 .... 3.2. ...."
 }
 
 test "the number that's painted follows the one that's written" {
@@ -157,8 +126,7 @@ test "the number that's painted follows the one that's written" {
   write(tab, 1, 1, 1)
   write(tab, 2, 3, 1)
   write(tab, 2, 4, 4)
-  one = ink_in(tab, 1, 1)
-  expect ink_in(tab, 2, 3) == one and 0 < one < ink_in(tab, 2, 4)
+  expect Board(tab).numbers(colors.written) == "1... ..14 .... ...."
 }
 
 test "after a hint or Undo by key, a digit goes in the cell that has the focus" {

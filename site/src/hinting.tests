@@ -2,7 +2,7 @@
 import json
 import test_tabs { BrowserTab, css, open_tab, wait }
 import ./journal { Entry, Journal }
-import ./player { cell, contents, mark, selected_in, strike, write }
+import ./page_tests/player { cell, contents, mark, selected_in, strike, write }
 import ./rules/notes { Note }
 
 with test_tabs

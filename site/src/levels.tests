@@ -1,6 +1,6 @@
 // Choosing a level, and playing a hard pasture.
 import test_tabs { BrowserTab, css, open_tab, wait }
-import ./player { contents, solve_first_pasture, write }
+import ./page_tests/player { contents, solve_first_pasture, write }
 
 with test_tabs
 

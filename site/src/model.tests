@@ -4,7 +4,7 @@ import json
 import random { Rng }
 import test_tabs { BrowserTab, css, open_blank_tab, wait }
 import ./journal { Journal, PastureId }
-import ./player { contents, selected_in }
+import ./page_tests/player { contents, selected_in }
 import ./rules/game { Advice, Game, Move }
 import ./rules/grid { Cell, Width }
 import ./rules/pasture { numbered }

@@ -1,7 +1,8 @@
 // What's in view on a phone, upright or on its side.
 import test_tabs { BrowserTab, css, open_blank_tab, wait }
 import ./picture/colors
-import ./player { cell, contents, mark, paint_at, strike, write }
+import ./page_tests/onlooker { Board }
+import ./page_tests/player { cell, contents, mark, strike, write }
 import ./rules/grid { Width }
 import ./rules/pasture { numbered }
 
@@ -99,7 +100,7 @@ test "on an upright phone, a hint shows with its rings, and then the Hint button
   tab.tap(cell(2, 5))
   tap_and_wait(tab, "Hint")
   expect shows_board_with(tab, the_hint, width, height) and tab.is_visible("Mark them thicker")
-  expect [paint_at(tab, 1, 4, 50, 78), paint_at(tab, 2, 5, 50, 78)] == [colors.hint, colors.hint]
+  expect Board(tab).showing(colors.hint, 50.0, 78.0) == "...x. ....x ..... ..... ....."
   tap_and_wait(tab, "Mark them thicker")
   expect shows_board_with(tab, "#hint", width, height)
 }

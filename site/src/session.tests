@@ -1,5 +1,6 @@
 import test_tabs { BrowserTab, css, open_blank_tab, open_tab, wait }
-import ./player { cell, contents, solve_first_pasture, tints, write }
+import ./page_tests/onlooker { Board }
+import ./page_tests/player { cell, contents, solve_first_pasture, write }
 
 with test_tabs
 
@@ -239,7 +240,8 @@ test "a hint goes away when another tab moves, and a win there is a win here" {
   expect first.count(css(".advice")) == 0
   solve_first_pasture(second)
   wait(100ms)
-  expect first.has_text(css(".finale"), "with 1 hint.") and tints(first) == "-+++ ++-+ +++- +-++"
+  expect first.has_text(css(".finale"), "with 1 hint.")
+    and Board(first).tints() == "-+++ ++-+ +++- +-++"
 }
 
 test "starting a solved pasture over takes away its tick and its count of hints, for good" {

@@ -1,19 +1,19 @@
 // Striking a number out, from the switch to what's saved.
 import test_tabs { css, open_tab, wait }
-import ./onlooker { open_board }
+import ./page_tests/onlooker { open_board }
 import ./picture/colors
-import ./player { cell, contents, mark, strike, struck, tints, write }
+import ./page_tests/player { cell, contents, mark, strike, struck, write }
 
 with test_tabs
 
-test "a struck number is no option, for tints, dots and hints, and a written number hides it" {
+test "a struck number is no option, for dots and hints, and a written number hides it" {
   set_time_limit(120s)
   board = open_board(4)
   tab = board.tab
   tab.click("Strike out")
   tab.press("3")
   expect contents(tab, 1, 1) == "could be 1" and struck(tab, 1, 1) == "3"
-  expect tints(tab) == "-+.. .... .... -..." and board.dots(0) == "-o"
+  expect board.tints() == "-+.. .... .... -..." and board.dots(0) == "-o"
   expect board.slashes(0) == [3] and board.color(0, 64.0, 51.5) != colors.tint(:thinner)
   tab.press("3")
   expect contents(tab, 1, 1) == "could be 1 3" and board.slashes(0).is_empty()

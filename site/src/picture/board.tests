@@ -1,8 +1,8 @@
 // Finds a cell's small numbers by their ink, wherever they've been put. Lengths are in hundredths
 // of a cell.
 import test_tabs { css }
-import ../onlooker { Board, open_board_at }
-import ../player { mark, strike }
+import ../page_tests/onlooker { Board, open_board_at }
+import ../page_tests/player { mark, strike }
 
 with test_tabs
 

@@ -1,7 +1,7 @@
 import test_tabs { css, open_tab }
-import ../onlooker { Board, open_board, open_board_at }
+import ../page_tests/onlooker { Board, open_board, open_board_at }
 import ../picture/colors
-import ../player { cell, contents, mark, paint_at, struck, write }
+import ../page_tests/player { cell, contents, mark, struck, write }
 import ../rules/game { Game }
 import ../rules/pasture { numbered }
 import ../rules/sketch { pinned_number }
@@ -58,11 +58,9 @@ test "a hint moves the slider and explains itself, but changes nothing until it'
   expect tab.texts(css(".advice")) == [
     "The middle value, 3, is thicker than 2½. So at most 1 of these 3 cells can be thinner. One already is, so the ringed cells must be thicker.",
   ]
-  expect paint_at(tab, 4, 1, 50, 96) == colors.hint and paint_at(tab, 4, 2, 50, 96) != colors.hint
+  expect Board(tab).showing(colors.hint, 50.0, 96.0) == ".... .... .x.. x..."
   expect tab.count(css(".cells [aria-label*='ringed']")) == 2
-  expect [(3, 1), (3, 2), (4, 1)].map(
-    ((row, column)) => paint_at(tab, row, column, 25, 33) == colors.hint
-  ) == [true, true, false]
+  expect Board(tab).showing(colors.hint, 25.0, 33.0) == ".... .... xx.. ...."
 
   tab.click("Mark them thicker")
   expect [contents(tab, 3, 1), contents(tab, 3, 2)] == ["could be 3 4", "could be 3"]

@@ -1,16 +1,17 @@
 import test_tabs { css, open_tab }
 import ../picture/colors
-import ../player { cell, contents, paint_at, tints, write }
+import ../page_tests/onlooker { Board }
+import ../page_tests/player { cell, contents, write }
 
 with test_tabs
 
 test "the slider tints each cell by the side that all of its options are on" {
   tab = open_tab("/")
-  expect tints(tab) == ".+.. .... .... -..."
+  expect Board(tab).tints() == ".+.. .... .... -..."
   tab.type("Threshold", "3")
-  expect tints(tab) == "-+-- .-.. .-.. --.."
+  expect Board(tab).tints() == "-+-- .-.. .-.. --.."
   tab.type("Threshold", "1")
-  expect tints(tab) == ".+.. .... .... +..."
+  expect Board(tab).tints() == ".+.. .... .... +..."
   expect tab.texts(css(".keys .thinner")) == ["1"] and tab.texts(css(".thumb")) == ["1½"]
 }
 
@@ -18,10 +19,10 @@ test "a mark narrows a cell, is remembered at other thresholds, and comes off wh
   tab = open_tab("/")
   tab.click(cell(3, 3))
   tab.click("Mark thicker than 2½")
-  expect contents(tab, 3, 3) == "could be 3 4" and tints(tab) == ".+.. .... ..+. -..."
+  expect contents(tab, 3, 3) == "could be 3 4" and Board(tab).tints() == ".+.. .... ..+. -..."
   expect tab.attribute("Mark thicker than 2½", "aria-pressed") == "true"
   tab.type("Threshold", "1")
-  expect tints(tab) == ".+.. .... ..+. +..."
+  expect Board(tab).tints() == ".+.. .... ..+. +..."
   tab.type("Threshold", "2")
   tab.click("Mark thicker than 2½")
   expect contents(tab, 3, 3) == "could be 1 2 3 4"
@@ -38,12 +39,12 @@ test "a cell with a number in it can't be marked" {
 
 test "the rings by a hoofprint fill as its room is taken" {
   tab = open_tab("/")
-  rings = [paint_at(tab, 3, 3, 61, 18), paint_at(tab, 3, 3, 77, 18)]
-  expect rings == [colors.snow, colors.snow]
+  board = Board(tab)
+  expect [board.color(10, 61.0, 18.0), board.color(10, 77.0, 18.0)] == [colors.snow, colors.snow]
   write(tab, 4, 4, 3)
-  expect [paint_at(tab, 3, 3, 61, 18), paint_at(tab, 3, 3, 77, 18)]
+  expect [board.color(10, 61.0, 18.0), board.color(10, 77.0, 18.0)]
     == [colors.deep_tint(:thicker), colors.snow]
-  expect paint_at(tab, 3, 1, 61, 18) == colors.deep_tint(:thinner)
+  expect board.color(8, 61.0, 18.0) == colors.deep_tint(:thinner)
 }
 
 test "the keys move the threshold no further than the pasture's ends, and mark cells" {
@@ -74,8 +75,9 @@ test "a mark is painted in its own cell" {
   tab = open_tab("/")
   tab.click(cell(2, 3))
   tab.click("Mark thicker than 2½")
-  expect List.filled_by(20, step => paint_at(tab, 2, 3, 30 + step * 2, 86)).has(colors.written)
-  expect not List.filled_by(20, step => paint_at(tab, 2, 4, 30 + step * 2, 86)).has(colors.written)
+  (board, across) = (Board(tab), List.filled_by(20, step => F64(30 + step * 2)))
+  expect across.any(x => board.color(6, x, 86.0) == colors.written)
+  expect not across.any(x => board.color(7, x, 86.0) == colors.written)
 }
 
 test "on the largest pasture, the keys follow the slider to its end, and each writes its number" {

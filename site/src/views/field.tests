@@ -1,5 +1,5 @@
 import test_tabs { css, wait }
-import ../onlooker { Board, open_board }
+import ../page_tests/onlooker { Board, open_board }
 import ../picture/colors
 import ../rules/grid { Cell, Width }
 import ../rules/sketch { draw_grid, pinned, symbols }

@@ -1,5 +1,5 @@
 import test_tabs { css, open_tab, role }
-import ../player { contents, write }
+import ../page_tests/player { contents, write }
 
 with test_tabs
 

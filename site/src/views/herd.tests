@@ -1,5 +1,6 @@
 import test_tabs { BrowserTab, TestColor, css, open_blank_tab, open_tab, wait }
-import ../player { cell, contents, solve_first_pasture, tints, write }
+import ../page_tests/onlooker { Board }
+import ../page_tests/player { cell, contents, solve_first_pasture, write }
 import ../rules/grid { Width }
 import ../rules/sketch { draw_grid, pinned, pinned_number, symbols }
 
@@ -35,7 +36,7 @@ test "once the pasture is solved, the herd digs at the 1s and nowhere else" {
   tab.set_frame_rate(5)
   solve_first_pasture(tab)
   expect tab.has_text(css(".finale"), "You read the crust without a hint.")
-  expect tints(tab) == "-+++ ++-+ +++- +-++" and holes(tab) == no_holes
+  expect Board(tab).tints() == "-+++ ++-+ +++- +-++" and holes(tab) == no_holes
   wait(6s)
   expect holes(tab) == at_the_ones
 

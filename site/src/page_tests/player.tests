@@ -8,10 +8,15 @@
 //     c c d d     4 3 2 1     c: 3
 //     c d d d     2 1 4 3     d: 2
 import test_tabs { BrowserTab, css }
-import ./rules/median { Side }
+import ../rules/median { Side }
 
 pub fn cell(row: Int, column: Int) -> Text {
   css(".cells [aria-label^='row {row}, column {column};']")
+}
+
+pub fn width_in(tab: BrowserTab) -> Int {
+  cells = tab.count(css(".cells button"))
+  [4, 5, 6, 7].first_where(width => width * width == cells) else panic("a pasture is open")
 }
 
 // The selected cell's number, which counts from 0.
@@ -47,31 +52,6 @@ pub fn struck(tab: BrowserTab, row: Int, column: Int) -> Text {
 // What a screen reader says is in a cell, such as "written 3" or "could be 1 2".
 pub fn contents(tab: BrowserTab, row: Int, column: Int) -> Text {
   tab.name_of(cell(row, column)).split_text("; ").list()[1]
-}
-
-// The board's color at a point of a cell, which is measured in hundredths of the cell.
-pub fn paint_at(tab: BrowserTab, row: Int, column: Int, x: Int, y: Int) -> Text {
-  unit = tab.bounding_box(cell(1, 1)).width / 100.0
-  color =
-    tab.color_at(css("#board"), F64(column * 100 - 100 + x) * unit, F64(row * 100 - 100 + y) * unit)
-  if color.a == 0 { "clear" } else { "#{color.r.hex(2)}{color.g.hex(2)}{color.b.hex(2)}" }
-}
-
-// The tints that are painted on a board of four, as "-" for thinner, "+" for thicker and "." for
-// undecided.
-pub fn tints(tab: BrowserTab) -> Text {
-  rows = [1, 2, 3, 4].map(row => {
-    [1, 2, 3, 4]
-      .map(column => match paint_at(tab, row, column, 86, 40) {
-        "#fbe3a1" => "-"
-        "#b5d3f7" => "+"
-        "#fbfdff" => "."
-        else => "?"
-      })
-      .join("")
-  })
-
-  rows.join(" ")
 }
 
 pub fn solve_first_pasture(tab: BrowserTab) {

@@ -1,12 +1,19 @@
 // Reads the board from its pixels alone, as a player has to. Points in a cell are measured in
 // hundredths of it, and grids are written as in rules/sketch.tests.
 import test_tabs { BrowserTab, TestColor, css, open_blank_tab }
-import ./rules/grid { Cell, Width, thicknesses }
-import ./rules/level { Level }
-import ./rules/sketch { draw_grid, letter, pinned_number }
+import ./player { width_in }
+import ../rules/grid { Cell, Width, thicknesses }
+import ../rules/level { Level }
+import ../rules/sketch { draw_grid, letter, pinned_number }
 
 // `unit` is how many of the page's pixels there are in a hundredth of a cell.
 pub data Board { tab: BrowserTab, width: Int, unit: F64 }
+
+// The board that's in this tab now.
+pub fn Board.new(tab: BrowserTab) -> Board {
+  width = width_in(tab)
+  Board { tab, width, unit: tab.bounding_box(css(".cells")).width / F64(width * 100) }
+}
 
 // Opens the pinned pasture of this size, on a screen that's sharp enough for the smallest numbers.
 pub fn open_board(width: Width) -> Board {
@@ -25,7 +32,7 @@ pub fn open_board_at(
   tab.set_reduced_motion(true)
   tab.resize(across, down, pixel_ratio: pixel_ratio)
   tab.visit("/?pasture={width}-{number}{if level == :hard { "-hard" } else { "" }}")
-  Board { tab, width, unit: tab.bounding_box(css(".cells")).width / F64(width * 100) }
+  Board(tab)
 }
 
 pub fn Board.pixel(self, cell: Cell, x: F64, y: F64) -> TestColor {

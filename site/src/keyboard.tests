@@ -1,5 +1,6 @@
 import random
-import test_tabs { css, open_blank_tab }
+import test_tabs { css }
+import ./page_tests/player { open_still_tab }
 
 with test_tabs
 
@@ -7,9 +8,7 @@ const keys = "up down left right 1 2 a s x h h backspace ctrl+z ctrl+z ctrl+shif
 
 test "whatever moves the focus or the selection, a cell that has the focus is the selected one" {
   set_time_limit(120s)
-  tab = open_blank_tab()
-  tab.set_reduced_motion(true)
-  tab.visit("/?pasture=5-1")
+  tab = open_still_tab("/?pasture=5-1")
   tab.click("Pasture 2")
 
   var rng = random.new(1), steps_on_the_board = 0

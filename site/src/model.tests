@@ -2,9 +2,9 @@
 // moves and its advice from the rules, which have their own checks.
 import json
 import random { Rng }
-import test_tabs { BrowserTab, css, open_blank_tab, wait }
+import test_tabs { BrowserTab, css, wait }
 import ./journal { Journal, PastureId }
-import ./page_tests/player { contents, selected_in }
+import ./page_tests/player { contents, open_still_tab, selected_in }
 import ./rules/game { Advice, Game, Move }
 import ./rules/grid { Cell, Width }
 import ./rules/pasture { numbered }
@@ -146,13 +146,6 @@ fn take_step(tab: BrowserTab, edit sitting: Sitting, step: Step, edit rng: Rng) 
   }
 }
 
-fn open_still_tab(width: Width) -> BrowserTab {
-  tab = open_blank_tab()
-  tab.set_reduced_motion(true)
-  tab.visit("/?pasture={width}-2")
-  tab
-}
-
 fn expect_controls_to_match(tab: BrowserTab, sitting: Sitting) {
   expect tab.is_checked("Strike out") == sitting.is_striking
   expect tab.is_enabled("Undo") == (sitting.past.size > 0)
@@ -164,7 +157,7 @@ fn expect_controls_to_match(tab: BrowserTab, sitting: Sitting) {
 test "whatever is played, the page shows and saves what the model has" {
   set_time_limit(120s)
   width: Width = each(4, 5, 6, 7)
-  tab = open_still_tab(width)
+  tab = open_still_tab("/?pasture={width}-2")
 
   var sitting = Sitting { game: Game(numbered(width, 2)) }, rng = random.new(width)
   for _ in 0..60 {
@@ -194,7 +187,7 @@ test "whatever is played, the page shows and saves what the model has" {
 
 test "however often each kind of move is undone and redone, its own cell is selected" {
   set_time_limit(120s)
-  tab = open_still_tab(5)
+  tab = open_still_tab("/?pasture=5-2")
   var sitting = Sitting { game: Game(numbered(5, 2)) }, rng = random.new(each(1, 2))
   for step in [Step.follow, :write, :mark, :start_over, :switch_striking, :write, :follow] {
     take_step(tab, edit sitting, step, edit rng)
@@ -217,7 +210,7 @@ fn place_in(tab: BrowserTab) -> (Text?, Text) {
 
 test "whatever two tabs play in one pasture, each keeps its own place and all that it can undo" {
   set_time_limit(120s)
-  tabs = [open_still_tab(5), open_still_tab(5)]
+  tabs = [open_still_tab("/?pasture=5-2"), open_still_tab("/?pasture=5-2")]
   var sittings = List.filled(2, Sitting { game: Game(numbered(5, 2)) }), rng = random.new(1)
   for _ in 0..60 {
     player = rng.below(2)

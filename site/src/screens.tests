@@ -1,8 +1,10 @@
 // What's in view on a phone, upright or on its side.
-import test_tabs { BrowserTab, css, open_blank_tab, wait }
+import test_tabs { BrowserTab, css, wait }
 import ./picture/colors
 import ./page_tests/onlooker { Board }
-import ./page_tests/player { cell, contents, mark, strike, write }
+import ./page_tests/player {
+  Screen, cell, contents, mark, open_still_tab, strike, touch_screen, write,
+}
 import ./rules/grid { Width }
 import ./rules/pasture { numbered }
 
@@ -15,62 +17,56 @@ const the_controls =
 
 const the_hint = "#coach .advice, #coach button"
 
-fn open_phone(width: Int, height: Int) -> BrowserTab {
-  tab = open_blank_tab()
-  tab.add_touch_screen()
-  tab.set_reduced_motion(true)
-  tab.resize(width, height)
-  tab
-}
-
-fn is_in_view(tab: BrowserTab, selector: Str, width: Int, height: Int) -> Bool {
+fn is_in_view(tab: BrowserTab, selector: Str, screen: Screen) -> Bool {
   tab.bounding_boxes(css(selector)).all(box => {
-    0.0 <= box.x <= F64(width) - box.width and 0.0 <= box.y <= F64(height) - box.height
+    0.0 <= box.x <= F64(screen.width) - box.width
+      and 0.0 <= box.y <= F64(screen.height) - box.height
   })
 }
 
 test "a phone on its side shows the board with the controls, and then with a hint" {
-  tab = open_phone(844, 390)
+  screen = touch_screen(844, 390)
+  tab = open_still_tab("/", screen: screen)
   for code in ["7-3", "4-1", "7-99999-hard", "4-3-hard"] {
     tab.visit("/?pasture={code}")
-    expect is_in_view(tab, "{the_board}, {the_controls}", 844, 390)
+    expect is_in_view(tab, "{the_board}, {the_controls}", screen)
     expect not tab.overflows_horizontally(css("html"))
     tab.tap("Hint")
     wait(500ms)
-    expect is_in_view(tab, "{the_board}, {the_hint}", 844, 390)
+    expect is_in_view(tab, "{the_board}, {the_hint}", screen)
   }
 }
 
 test "on any phone on its side, in every size, the board stays in view however far it's scrolled" {
   set_time_limit(120s)
   (width, height) = each((568, 320), (640, 320), (740, 360), (844, 390), (932, 430))
-  tab = open_phone(width, height)
-  tab.visit("/")
+  screen = touch_screen(width, height)
+  tab = open_still_tab("/", screen: screen)
   for size in [7, 6, 5, 4] {
     tab.tap("{size}×{size}")
     wait(500ms)
-    expect is_in_view(tab, "{the_board}, {the_controls}", width, height)
+    expect is_in_view(tab, "{the_board}, {the_controls}", screen)
     expect not tab.overflows_horizontally(css("html, .marks button, .tools, .seat"))
 
     tab.tap("Hint")
     wait(500ms)
-    expect is_in_view(tab, "{the_board}, {the_hint}", width, height)
+    expect is_in_view(tab, "{the_board}, {the_hint}", screen)
 
     tab.tap(css("#coach button"))
     wait(500ms)
-    expect is_in_view(tab, "{the_board}, {the_controls}", width, height)
+    expect is_in_view(tab, "{the_board}, {the_controls}", screen)
 
     tab.scroll_by(css("#coach"), 0.0, 2000.0)
     wait(500ms)
-    expect is_in_view(tab, "{the_board}, .picker", width, height)
+    expect is_in_view(tab, "{the_board}, .picker", screen)
   }
 }
 
 test "a notice hides neither the board nor a button, whichever way the screen is" {
   (width, height) = each((360, 740), (844, 390), (1280, 800))
-  tab = open_phone(width, height)
-  tab.store(:local, "journal", "not JSON")
-  tab.visit("/")
+  tab = open_still_tab("/", screen: touch_screen(width, height))
+  tab.store(:local, "journal", "not JSON", is_heard: false)
+  tab.reload()
   notice = tab.bounding_box(css(".toast"))
   for box in tab.bounding_boxes(css("{the_board}, {the_controls}, .opener")) {
     expect box.x >= notice.x + notice.width or box.y >= notice.y + notice.height
@@ -78,14 +74,14 @@ test "a notice hides neither the board nor a button, whichever way the screen is
 }
 
 // The board may lie over the cards, so it isn't enough for these to be in the window.
-fn shows_clear_of_board(tab: BrowserTab, selector: Str, width: Int, height: Int) -> Bool {
+fn shows_clear_of_board(tab: BrowserTab, selector: Str, screen: Screen) -> Bool {
   board = tab.bounding_box(css("#board"))
-  is_in_view(tab, selector, width, height)
+  is_in_view(tab, selector, screen)
     and not tab.bounding_boxes(css(selector)).any(box => box.overlaps(board))
 }
 
-fn shows_board_with(tab: BrowserTab, selector: Str, width: Int, height: Int) -> Bool {
-  is_in_view(tab, the_board, width, height) and shows_clear_of_board(tab, selector, width, height)
+fn shows_board_with(tab: BrowserTab, selector: Str, screen: Screen) -> Bool {
+  is_in_view(tab, the_board, screen) and shows_clear_of_board(tab, selector, screen)
 }
 
 fn tap_and_wait(tab: BrowserTab, target: Str) {
@@ -95,27 +91,27 @@ fn tap_and_wait(tab: BrowserTab, target: Str) {
 
 test "on an upright phone, a hint shows with its rings, and then the Hint button with the board" {
   (width, height) = each((375, 667), (360, 740))
-  tab = open_phone(width, height)
-  tab.visit("/?pasture=5-2")
+  screen = touch_screen(width, height)
+  tab = open_still_tab("/?pasture=5-2", screen: screen)
   tab.tap(cell(2, 5))
   tap_and_wait(tab, "Hint")
-  expect shows_board_with(tab, the_hint, width, height) and tab.is_visible("Mark them thicker")
+  expect shows_board_with(tab, the_hint, screen) and tab.is_visible("Mark them thicker")
   expect Board(tab).showing(colors.hint, 50.0, 78.0) == "...x. ....x ..... ..... ....."
   tap_and_wait(tab, "Mark them thicker")
-  expect shows_board_with(tab, "#hint", width, height)
+  expect shows_board_with(tab, "#hint", screen)
 }
 
 test "on an upright phone, a win by hints shows every row, the herd above them, and Lichen!" {
   set_time_limit(120s)
-  tab = open_phone(375, 667)
-  tab.visit("/?pasture=4-1")
+  screen = touch_screen(375, 667)
+  tab = open_still_tab("/?pasture=4-1", screen: screen)
   for _ in 0..16 {
     tap_and_wait(tab, "Hint")
     tap_and_wait(tab, css("#coach button"))
   }
 
-  expect tab.is_visible("Lichen!") and shows_board_with(tab, ".finale h2", 375, 667)
-  expect is_in_view(tab, "#herd", 375, 667)
+  expect tab.is_visible("Lichen!") and shows_board_with(tab, ".finale h2", screen)
+  expect is_in_view(tab, "#herd", screen)
 }
 
 // Each of the three mistakes, the four gentle steps and the two hard ones has one of these.
@@ -135,8 +131,8 @@ test "on any upright phone, in every size, the board is in view with each kind o
   set_time_limit(120s)
   (width, height) = each((375, 667), (360, 740), (390, 844))
   (size, number) = each((4, 193), (5, 5), (6, 1), (7, 38))
-  tab = open_phone(width, height)
-  tab.visit("/?pasture={size}-{number}-hard")
+  screen = touch_screen(width, height)
+  tab = open_still_tab("/?pasture={size}-{number}-hard", screen: screen)
 
   truth = numbered(Width(size), number, level: :hard).answer[0]
   strike(tab, 1, 1, truth)
@@ -146,32 +142,32 @@ test "on any upright phone, in every size, the board is in view with each kind o
   var said = ""
   while tab.count(css(".finale")) == 0 {
     tap_and_wait(tab, "Hint")
-    expect shows_board_with(tab, "#coach", width, height)
+    expect shows_board_with(tab, "#coach", screen)
     said += tab.texts(css(".advice"))[0]
     tap_and_wait(tab, css("#coach button"))
-    expect shows_board_with(tab, "{the_controls}, .finale h2", width, height)
+    expect shows_board_with(tab, "{the_controls}, .finale h2", screen)
   }
 
-  expect is_in_view(tab, "#herd", width, height)
+  expect is_in_view(tab, "#herd", screen)
   for phrase in hint_phrases { expect said.contains(phrase) }
 }
 
 test "on an upright screen of any size, each control can be reached while a hint is passed up" {
   set_time_limit(120s)
   (width, height) = each((375, 667), (360, 740), (390, 844), (320, 480), (375, 553), (768, 1024))
-  tab = open_phone(width, height)
-  tab.visit("/?pasture=5-2")
+  screen = touch_screen(width, height)
+  tab = open_still_tab("/?pasture=5-2", screen: screen)
   write(tab, 1, 5, 3)
   tab.tap(cell(3, 4))
   tap_and_wait(tab, "Hint")
-  expect shows_clear_of_board(tab, "#coach", width, height)
+  expect shows_clear_of_board(tab, "#coach", screen)
 
   // The focus goes down the cards, and then back up them.
   stops = tab.count(css(".panel :is(button, input):enabled"))
   tab.focus(cell(3, 4))
   for step in 1..2 * stops {
     tab.press(if step <= stops { "tab" } else { "shift+tab" })
-    expect shows_clear_of_board(tab, ".panel :focus", width, height)
+    expect shows_clear_of_board(tab, ".panel :focus", screen)
   }
 
   tab.tap(cell(5, 1))
@@ -179,5 +175,5 @@ test "on an upright screen of any size, each control can be reached while a hint
   expect contents(tab, 5, 1) == "written 4" and tab.count(css(".advice")) == 0
   tab.scroll_by(css("#controls"), 0.0, -2000.0)
   wait(500ms)
-  expect shows_board_with(tab, ".opener", width, height)
+  expect shows_board_with(tab, ".opener", screen)
 }

@@ -1,6 +1,6 @@
 import test_tabs { BrowserTab, css, open_blank_tab, open_tab, wait }
 import ./page_tests/onlooker { Board }
-import ./page_tests/player { cell, contents, solve_first_pasture, write }
+import ./page_tests/player { cell, contents, open_still_tab, solve_first_pasture, write }
 
 with test_tabs
 
@@ -139,9 +139,7 @@ type Discovery = on_loading | at_once | on_waking | on_moving | on_changing_past
 
 test "however and whenever the journal is damaged, one notice stays until it's dismissed" {
   set_time_limit(120s)
-  tab = open_blank_tab()
-  tab.set_reduced_motion(true)
-  tab.visit("/")
+  tab = open_still_tab("/")
   write(tab, 1, 1, 1)
   good = tab.stored(:local, "journal") else panic("the move was saved")
   damaged = match each(0..4) {

@@ -1,9 +1,8 @@
 // Reads the board from its pixels alone, as a player has to. Points in a cell are measured in
 // hundredths of it, and grids are written as in rules/sketch.tests.
-import test_tabs { BrowserTab, TestColor, css, open_blank_tab }
-import ./player { width_in }
+import test_tabs { BrowserTab, TestColor, css }
+import ./player { Screen, open_still_tab, width_in }
 import ../rules/grid { Cell, Width, thicknesses }
-import ../rules/level { Level }
 import ../rules/sketch { draw_grid, letter, pinned_number }
 
 // `unit` is how many of the page's pixels there are in a hundredth of a cell.
@@ -15,24 +14,12 @@ pub fn Board.new(tab: BrowserTab) -> Board {
   Board { tab, width, unit: tab.bounding_box(css(".cells")).width / F64(width * 100) }
 }
 
-// Opens the pinned pasture of this size, on a screen that's sharp enough for the smallest numbers.
-pub fn open_board(width: Width) -> Board {
-  open_board_at(width, pinned_number(width), 1280, 800, pixel_ratio: 2.0)
-}
+// This is sharp enough for the smallest numbers.
+pub const sharp_screen = Screen { width: 1280, height: 800, pixel_ratio: 2.0 }
 
-pub fn open_board_at(
-  width: Width,
-  number: Int,
-  across: Int,
-  down: Int,
-  pixel_ratio: F64,
-  level: Level = :gentle,
-) -> Board {
-  tab = open_blank_tab()
-  tab.set_reduced_motion(true)
-  tab.resize(across, down, pixel_ratio: pixel_ratio)
-  tab.visit("/?pasture={width}-{number}{if level == :hard { "-hard" } else { "" }}")
-  Board(tab)
+// Opens the pinned pasture of this size.
+pub fn open_board(width: Width) -> Board {
+  Board(open_still_tab("/?pasture={width}-{pinned_number(width)}", screen: sharp_screen))
 }
 
 pub fn Board.pixel(self, cell: Cell, x: F64, y: F64) -> TestColor {

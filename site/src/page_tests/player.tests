@@ -7,8 +7,25 @@
 //     a a b b     3 2 1 4     b: 2
 //     c c d d     4 3 2 1     c: 3
 //     c d d d     2 1 4 3     d: 2
-import test_tabs { BrowserTab, css }
+import test_tabs { BrowserTab, css, open_blank_tab }
 import ../rules/median { Side }
+
+pub data Screen { width: Int, height: Int, pixel_ratio: F64 = 1.0, has_touch: Bool = false }
+
+pub fn touch_screen(width: Int, height: Int) -> Screen { Screen { width, height, has_touch: true } }
+
+// The tab asks for less motion, so the scene stands still, and a long test spends no time on it.
+pub fn open_still_tab(address: Str, screen: Screen? = none) -> BrowserTab {
+  tab = open_blank_tab()
+  tab.set_reduced_motion(true)
+  if screen is some(it) {
+    if it.has_touch { tab.add_touch_screen() }
+    tab.resize(it.width, it.height, pixel_ratio: it.pixel_ratio)
+  }
+
+  tab.visit(address)
+  tab
+}
 
 pub fn cell(row: Int, column: Int) -> Text {
   css(".cells [aria-label^='row {row}, column {column};']")

@@ -1,10 +1,12 @@
 // Finds a cell's small numbers by their ink, wherever they've been put. Lengths are in hundredths
 // of a cell.
 import test_tabs { css }
-import ../page_tests/onlooker { Board, open_board_at }
-import ../page_tests/player { mark, strike }
+import ../page_tests/onlooker { Board, open_board }
+import ../page_tests/player { Screen, mark, open_still_tab, strike }
 
 with test_tabs
+
+const small_phone = Screen { width: 360, height: 740, pixel_ratio: 3.0 }
 
 // The box round some ink that's all in one piece.
 data Blot { left: Int, top: Int, right: Int, bottom: Int }
@@ -70,8 +72,8 @@ fn type_size(digit: Blot) -> F64 { F64(digit.height()) / 0.73 }
 
 test "seven small numbers stand apart, and keep their places clear of a mark" {
   set_time_limit(5m)
-  (width, height) = each((360, 740), (1280, 800))
-  board = open_board_at(7, 3, width, height, pixel_ratio: 3.0)
+  screen = each(small_phone, Screen { width: 1280, height: 800, pixel_ratio: 3.0 })
+  board = Board(open_still_tab("/?pasture=7-3", screen: screen))
   before = small_numbers(board, 14)
   expect read_digits(board, 14, before) == "1234567" and board.color(14, 28.0, 27.0) == colors.ink
 
@@ -87,7 +89,7 @@ test "on a phone, in every size, small numbers are 11 px or more and clear of al
 
   // Each of these cells has a hoofprint and every option, and its first hint rings it.
   (width, number, cell) = each((4, 60, 2), (5, 41, 5), (6, 1, 2), (7, 265, 29))
-  board = open_board_at(Width(width), number, 360, 740, pixel_ratio: 3.0)
+  board = Board(open_still_tab("/?pasture={width}-{number}", screen: small_phone))
   board.tab.click(css("#cell-{cell}"))
   board.tab.click("Hint")
   expect board.tab.name_of(css("#cell-{cell}")).contains("ringed")
@@ -104,7 +106,7 @@ test "on a phone, in every size, small numbers are 11 px or more and clear of al
 
 test "on a phone, struck numbers are faint and slashed, and the others keep their places" {
   set_time_limit(5m)
-  board = open_board_at(7, 3, 360, 740, pixel_ratio: 3.0)
+  board = Board(open_still_tab("/?pasture=7-3", screen: small_phone))
   board.tab.click(css("#cell-14"))
   before = small_numbers(board, 14)
   for number in [2, 6] { strike(board.tab, 3, 1, number) }
@@ -132,7 +134,7 @@ fn has_red_on_numbers(board: Board, cell: Cell) -> Bool {
 
 test "a cell that a mark and strikes leave nothing for is flagged, clear of its struck numbers" {
   set_time_limit(5m)
-  board = open_board_at(4, 1, 1280, 800, pixel_ratio: 2.0)
+  board = open_board(4)
   mark(board.tab, 1, 3, :thicker, 1)
   for number in [2, 3] { strike(board.tab, 1, 3, number) }
   expect board.is_flagged(2) and board.slashes(2) == [2, 3] and not has_red_on_numbers(board, 2)
@@ -141,7 +143,7 @@ test "a cell that a mark and strikes leave nothing for is flagged, clear of its 
 test "on a phone, in every size, a cell with all its numbers struck is flagged, and shows them" {
   set_time_limit(5m)
   (width, number, cell) = each((4, 60, 2), (5, 41, 5), (6, 1, 2), (7, 3, 14))
-  board = open_board_at(Width(width), number, 360, 740, pixel_ratio: 3.0)
+  board = Board(open_still_tab("/?pasture={width}-{number}", screen: small_phone))
   board.tab.click(css("#cell-{cell}"))
   board.tab.press("x")
   for struck in 1..=width {

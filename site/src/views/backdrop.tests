@@ -1,4 +1,5 @@
-import test_tabs { BrowserTab, TestColor, css, open_blank_tab, wait }
+import test_tabs { BrowserTab, TestColor, css, open_tab, wait }
+import ../page_tests/player { open_still_tab }
 
 with test_tabs
 
@@ -8,9 +9,7 @@ fn aurora(tab: BrowserTab) -> List<TestColor> {
 
 test "the aurora drifts, unless the person has asked for less motion" {
   is_reduced = each(false, true)
-  tab = open_blank_tab()
-  tab.set_reduced_motion(is_reduced)
-  tab.visit("/")
+  tab = if is_reduced { open_still_tab("/") } else { open_tab("/") }
   wait(100ms)
   before = aurora(tab)
   wait(1s)

@@ -1,7 +1,7 @@
 import test_tabs { css, open_tab }
-import ../page_tests/onlooker { Board, open_board, open_board_at }
+import ../page_tests/onlooker { Board, open_board, sharp_screen }
 import ../picture/colors
-import ../page_tests/player { cell, contents, mark, struck, write }
+import ../page_tests/player { cell, contents, mark, open_still_tab, struck, write }
 import ../rules/game { Game }
 import ../rules/pasture { numbered }
 import ../rules/sketch { pinned_number }
@@ -209,7 +209,7 @@ fn edged(board: Board, color: Str, is_upright: Bool) -> Text {
 
 test "Confined shows its patch and its row, and is one hint and one step of Undo" {
   set_time_limit(120s)
-  board = open_board_at(5, 23, 1280, 800, pixel_ratio: 2.0, level: :hard)
+  board = Board(open_still_tab("/?pasture=5-23-hard", screen: sharp_screen))
   tab = board.tab
   if each(false, true) { tab.click("Strike out") }
   tab.click(cell(2, 1))
@@ -231,7 +231,7 @@ test "Confined shows its patch and its row, and is one hint and one step of Undo
 
 test "Spoken for moves the slider, shows its patch and its column, and ignores the switch" {
   set_time_limit(120s)
-  board = open_board_at(4, 3, 1280, 800, pixel_ratio: 2.0, level: :hard)
+  board = Board(open_still_tab("/?pasture=4-3-hard", screen: sharp_screen))
   tab = board.tab
   tab.click("Strike out")
   tab.type("Threshold", "1")

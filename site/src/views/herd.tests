@@ -1,6 +1,6 @@
-import test_tabs { BrowserTab, TestColor, css, open_blank_tab, open_tab, wait }
+import test_tabs { BrowserTab, TestColor, css, open_tab, wait }
 import ../page_tests/onlooker { Board }
-import ../page_tests/player { cell, contents, solve_first_pasture, write }
+import ../page_tests/player { cell, contents, open_still_tab, solve_first_pasture, write }
 import ../rules/grid { Width }
 import ../rules/sketch { draw_grid, pinned, pinned_number, symbols }
 
@@ -69,9 +69,7 @@ test "in every size, the answer wins, and a reindeer digs at each 1" {
 }
 
 test "with less motion, the holes are there at once" {
-  tab = open_blank_tab()
-  tab.set_reduced_motion(true)
-  tab.visit("/")
+  tab = open_still_tab("/")
   solve_first_pasture(tab)
   wait(100ms)
   expect holes(tab) == at_the_ones

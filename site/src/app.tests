@@ -1,7 +1,7 @@
 import test_tabs { BrowserTab, css, open_blank_tab, open_tab, wait }
 import ./picture/colors
 import ./page_tests/onlooker { Board }
-import ./page_tests/player { cell, contents, selected_in, solve_first_pasture, write }
+import ./page_tests/player { cell, contents, selection, solve_first_pasture, write }
 
 with test_tabs
 
@@ -52,7 +52,7 @@ test "Undo goes back a move at a time, and to the cell that changed" {
   tab.click("Undo")
   tab.press("ctrl+z")
   expect contents(tab, 2, 2) == "could be 1 2 3" and tab.is_disabled("Undo")
-  expect tab.attribute(cell(2, 2), "aria-current") == "true"
+  expect selection(tab) == (2, 2)
   tab.click("Redo")
   expect contents(tab, 2, 2) == "written 1"
   write(tab, 4, 4, 3)
@@ -64,9 +64,9 @@ test "Redo goes to the cell that it changes" {
   write(tab, 1, 1, 1)
   write(tab, 4, 4, 3)
   for button in ["Undo", "Undo", "Redo"] { tab.click(button) }
-  expect contents(tab, 1, 1) == "written 1" and selected_in(tab) == 0
+  expect contents(tab, 1, 1) == "written 1" and selection(tab) == (1, 1)
   tab.click("Redo")
-  expect contents(tab, 4, 4) == "written 3" and selected_in(tab) == 15
+  expect contents(tab, 4, 4) == "written 3" and selection(tab) == (4, 4)
 }
 
 test "a repeat is underlined in red, and a crowded patch's hoofprint turns red" {
@@ -143,5 +143,5 @@ test "on a solved pasture, the cell that has the focus doesn't hide its ring" {
   tab = open_tab("/")
   solve_first_pasture(tab)
   tab.press("up")
-  expect tab.is_focused(cell(3, 4)) and tab.attribute(cell(3, 4), "aria-current") != "true"
+  expect tab.is_focused(cell(3, 4)) and selection(tab) is none
 }

@@ -1,18 +1,13 @@
 // Hint starts from the selected cell.
-import json
 import test_tabs { BrowserTab, css, open_tab, wait }
-import ./journal { Entry, Journal }
-import ./page_tests/player { cell, contents, mark, selected_in, strike, write }
+import ./page_tests/player { cell, contents, mark, saved_game, selection, strike, width_in, write }
 import ./rules/notes { Note }
 
 with test_tabs
 
 // Cells are given as a row and a column, as on the page.
-fn selection(tab: BrowserTab, width: Int) -> (Int, Int) {
-  (selected_in(tab) / width + 1, selected_in(tab) % width + 1)
-}
-
-fn ringed(tab: BrowserTab, width: Int) -> List<(Int, Int)> {
+fn ringed(tab: BrowserTab) -> List<(Int, Int)> {
+  width = width_in(tab)
   List
     .filled_by(width * width, at => (at / width + 1, at % width + 1))
     .filter(((row, column)) => tab.name_of(cell(row, column)).contains("; ringed"))
@@ -21,11 +16,6 @@ fn ringed(tab: BrowserTab, width: Int) -> List<(Int, Int)> {
 // What the hint's button says, and the threshold.
 fn offer(tab: BrowserTab) -> (Text, Text) {
   (tab.texts(css("#coach button")).join(""), tab.value("Threshold"))
-}
-
-fn saved(tab: BrowserTab) -> Entry {
-  stored = json.decode<Journal>(tab.stored(:local, "journal") else "")
-  stored.entry(stored.latest())
 }
 
 fn hint_at(tab: BrowserTab, row: Int, column: Int) {
@@ -37,13 +27,13 @@ test "a hint that changes the selected cell leaves it selected, even through Und
   tab = open_tab("/?pasture=5-2")
   before = [contents(tab, 1, 4), contents(tab, 2, 5)]
   hint_at(tab, 2, 5)
-  expect offer(tab) == ("Mark them thicker", "2") and ringed(tab, 5) == [(1, 4), (2, 5)]
-  expect selection(tab, 5) == (2, 5) and tab.is_disabled("Start over")
+  expect offer(tab) == ("Mark them thicker", "2") and ringed(tab) == [(1, 4), (2, 5)]
+  expect selection(tab) == (2, 5) and tab.is_disabled("Start over")
   tab.click("Mark them thicker")
   expect [contents(tab, 1, 4), contents(tab, 2, 5)] == ["could be 4 5", "could be 4 5"]
   tab.click("Undo")
   expect [contents(tab, 1, 4), contents(tab, 2, 5)] == before and tab.is_disabled("Undo")
-  expect selection(tab, 5) == (2, 5)
+  expect selection(tab) == (2, 5)
 }
 
 test "Redo and Undo of a hint both go to its cell, whatever is selected in between" {
@@ -53,7 +43,8 @@ test "Redo and Undo of a hint both go to its cell, whatever is selected in betwe
   for (button, least) in [("Redo", 3), ("Undo", 1)] {
     tab.click(cell(5, 1))
     tab.click(button)
-    expect [3, 9].all(at => saved(tab).notes[at] == Note { least }) and selection(tab, 5) == (2, 5)
+    expect [3, 9].all(at => saved_game(tab).notes[at] == Note { least })
+      and selection(tab) == (2, 5)
   }
 }
 
@@ -70,27 +61,27 @@ test "H takes a hint for the selected cell before an earlier one for its patch" 
 test "of two hints for the selected cell, the one that's first in the usual order is given" {
   tab = open_tab("/?pasture=5-2")
   hint_at(tab, 3, 4)
-  expect offer(tab) == ("Mark them thinner", "2") and ringed(tab, 5) == [(3, 4), (4, 4)]
+  expect offer(tab) == ("Mark them thinner", "2") and ringed(tab) == [(3, 4), (4, 4)]
 }
 
 test "a given cell counts for its patch" {
   tab = open_tab("/?pasture=5-2")
   hint_at(tab, 1, 3)
-  expect contents(tab, 1, 3) == "given 2" and selection(tab, 5) == (1, 4)
-  expect offer(tab) == ("Mark them thicker", "2") and ringed(tab, 5) == [(1, 4), (2, 5)]
+  expect contents(tab, 1, 3) == "given 2" and selection(tab) == (1, 4)
+  expect offer(tab) == ("Mark them thicker", "2") and ringed(tab) == [(1, 4), (2, 5)]
 }
 
 test "with no hint for the selected patch, the usual one is given" {
   tab = open_tab("/?pasture=5-2")
   hint_at(tab, 5, 1)
-  expect offer(tab) == ("Mark them thinner", "2") and ringed(tab, 5) == [(3, 4), (4, 4)]
-  expect selection(tab, 5) == (3, 4)
+  expect offer(tab) == ("Mark them thinner", "2") and ringed(tab) == [(3, 4), (4, 4)]
+  expect selection(tab) == (3, 4)
 }
 
 test "when a hint changes cells of two patches, the selection stays in its own" {
   tab = open_tab("/?pasture=5-63-hard")
   hint_at(tab, 4, 1)
-  expect ringed(tab, 5) == [(1, 2), (5, 2)] and selection(tab, 5) == (5, 2)
+  expect ringed(tab) == [(1, 2), (5, 2)] and selection(tab) == (5, 2)
 }
 
 test "the button chooses afresh and counts a different hint, and H follows the one on show" {
@@ -99,20 +90,20 @@ test "the button chooses afresh and counts a different hint, and H follows the o
   for (column, is_clicked) in [(4, true), (4, false), (5, true)] {
     if is_clicked { tab.click(cell(3, column)) }
     tab.click("Hint")
-    expect offer(tab) == ("Mark them thinner", "5") and ringed(tab, 7) == [(3, 4), (3, 5)]
-    expect selection(tab, 7) == (3, column) and saved(tab).hints_used.number == 1
+    expect offer(tab) == ("Mark them thinner", "5") and ringed(tab) == [(3, 4), (3, 5)]
+    expect selection(tab) == (3, column) and saved_game(tab).hints_used.number == 1
   }
 
   hint_at(tab, 3, 7)
-  expect offer(tab) == ("Mark it thicker", "3") and ringed(tab, 7) == [(3, 7)]
-  expect saved(tab).hints_used.number == 2 and tab.is_disabled("Start over")
+  expect offer(tab) == ("Mark it thicker", "3") and ringed(tab) == [(3, 7)]
+  expect saved_game(tab).hints_used.number == 2 and tab.is_disabled("Start over")
 
-  var expected = saved(tab).notes
+  var expected = saved_game(tab).notes
   expected[20].least = 4
   tab.click(cell(7, 3))
-  expect ringed(tab, 7) == [(3, 7)]
+  expect ringed(tab) == [(3, 7)]
   tab.press("h")
-  expect saved(tab).notes == expected and saved(tab).hints_used.number == 2
+  expect saved_game(tab).notes == expected and saved_game(tab).hints_used.number == 2
 }
 
 test "of two mistakes, the selected one is named" {
@@ -130,7 +121,7 @@ test "a mistake anywhere comes before a step for the selected cell" {
   write(tab, 1, 1, 3)
   hint_at(tab, 3, 2)
   expect tab.texts(css(".advice")) == ["The 3 in row 1, column 1 is wrong."]
-  expect selection(tab, 4) == (1, 1)
+  expect selection(tab) == (1, 1)
 }
 
 test "selecting each cell in turn, and asking for its hint, changes no number, mark or strike" {
@@ -139,12 +130,12 @@ test "selecting each cell in turn, and asking for its hint, changes no number, m
   write(tab, 1, 1, 1)
   mark(tab, 2, 4, :thicker, 1)
   strike(tab, 3, 3, each(4, 2))  // The second is a mistake.
-  before = saved(tab).notes
+  before = saved_game(tab).notes
   expect before.count(note => note != Note {}) == 5
   for at in 0..16 {
     hint_at(tab, at / 4 + 1, at % 4 + 1)
     tab.press("right")
-    expect saved(tab).notes == before
+    expect saved_game(tab).notes == before
   }
 }
 
@@ -154,15 +145,15 @@ test "two tabs each keep the hint for their own cell, and both are counted" {
   hint_at(second, 3, 4)
   wait(100ms)
   first.click("Hint")
-  expect ringed(first, 5) == [(1, 4), (2, 5)] and ringed(second, 5) == [(3, 4), (4, 4)]
-  expect saved(first).hints_used.number == 2
+  expect ringed(first) == [(1, 4), (2, 5)] and ringed(second) == [(3, 4), (4, 4)]
+  expect saved_game(first).hints_used.number == 2
 }
 
 test "a hard step for the selected cell waits for an earlier one, so 5-37-hard takes two" {
   set_time_limit(120s)
   tab = open_tab("/?pasture=5-37-hard")
   for _ in 0..2 { tab.press("h") }
-  expect saved(tab).notes[17] == Note { least: 3 }
+  expect saved_game(tab).notes[17] == Note { least: 3 }
   if each(true, false) { tab.click(cell(5, 4)) }
 
   tab.press("h")
@@ -170,7 +161,7 @@ test "a hard step for the selected cell waits for an earlier one, so 5-37-hard t
     css(".advice"),
     "The outlined patch's 4 must be in row 2, so the ringed cells can't be 4.",
   )
-  expect ringed(tab, 5) == [(2, 1), (2, 3)] and selection(tab, 5) == (2, 1)
+  expect ringed(tab) == [(2, 1), (2, 3)] and selection(tab) == (2, 1)
   for _ in 0..2 { tab.press("h") }
-  expect tab.is_visible("Strike out the 3") and ringed(tab, 5) == [(5, 4)]
+  expect tab.is_visible("Strike out the 3") and ringed(tab) == [(5, 4)]
 }

@@ -1,6 +1,6 @@
 import random
 import test_tabs { css }
-import ./page_tests/player { open_still_tab }
+import ./page_tests/player { cell, open_still_tab, selection }
 
 with test_tabs
 
@@ -20,8 +20,9 @@ test "whatever moves the focus or the selection, a cell that has the focus is th
       else => tab.press(rng.choice(keys.words().list()) else panic("there are keys"))
     }
 
-    expect tab.count(css(".cells :focus:not([aria-current=true])")) == 0
-    steps_on_the_board += tab.count(css(".cells :focus"))
+    if tab.count(css(".cells :focus")) == 0 { continue }
+    expect selection(tab) is some((row, column)) and tab.is_focused(cell(row, column))
+    steps_on_the_board += 1
   }
 
   expect steps_on_the_board > 60

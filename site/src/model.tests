@@ -1,10 +1,9 @@
 // Plays the page at random, beside a plain model of what it should remember. The model takes its
 // moves and its advice from the rules, which have their own checks.
-import json
 import random { Rng }
 import test_tabs { BrowserTab, css, wait }
-import ./journal { Journal, PastureId }
-import ./page_tests/player { contents, open_still_tab, selected_in }
+import ./journal { PastureId }
+import ./page_tests/player { contents, open_still_tab, saved_journal, selection }
 import ./rules/game { Advice, Game, Move }
 import ./rules/grid { Cell, Width }
 import ./rules/pasture { numbered }
@@ -66,6 +65,12 @@ fn Sitting.hear_of(edit self, other: Sitting) {
 // Only the notes and the count of hints outlast a reload, or a visit to another pasture.
 fn Sitting.reopened(self) -> Sitting { Sitting { game: @game, hints_used: @hints_used } }
 
+// The rules number their cells from 0.
+fn selected_cell(tab: BrowserTab, width: Width) -> Cell {
+  (row, column) = selection(tab) else panic("a cell is selected")
+  (row - 1) * width + column - 1
+}
+
 fn wander(tab: BrowserTab, width: Width, edit rng: Rng) {
   if rng.chance(0.7) { tab.click(css("#cell-{rng.below(width * width)}")) }
 }
@@ -96,13 +101,14 @@ fn take_step(tab: BrowserTab, edit sitting: Sitting, step: Step, edit rng: Rng) 
       sitting.play(cell, :erase)
     }
     :hint | :follow => {
-      advice = sitting.game.advice_near(selected_in(tab)) else panic("no game is won so soon")
+      advice =
+        sitting.game.advice_near(selected_cell(tab, width)) else panic("no game is won so soon")
       tab.click("Hint")
       if sitting.shown != advice { sitting.hints_used += 1 }
       sitting.shown = advice
       if step == :follow {
         wander(tab, width, edit rng)
-        made_at = advice.cell_nearest(selected_in(tab), sitting.game.pasture.puzzle)
+        made_at = advice.cell_nearest(selected_cell(tab, width), sitting.game.pasture.puzzle)
         tab.click(css("#coach button"))
         var next = sitting.game
         next.follow(advice)
@@ -114,19 +120,19 @@ fn take_step(tab: BrowserTab, edit sitting: Sitting, step: Step, edit rng: Rng) 
       (earlier, made_at) = sitting.past.pop() else return
       sitting.future.push((replace(edit sitting.game, earlier), made_at))
       sitting.shown = none
-      expect selected_in(tab) == made_at
+      expect selected_cell(tab, width) == made_at
     }
     :redo => {
       tab.press("ctrl+shift+z")
       (later, made_at) = sitting.future.pop() else return
       sitting.past.push((replace(edit sitting.game, later), made_at))
       sitting.shown = none
-      expect selected_in(tab) == made_at
+      expect selected_cell(tab, width) == made_at
     }
     :start_over | :keep_it => {
       fresh = Game(sitting.game.pasture)
       if sitting.game == fresh { return }
-      made_at = selected_in(tab)
+      made_at = selected_cell(tab, width)
       tab.click("Start over")
       tab.click(if step == :start_over { "Clear it" } else { "Keep it" })
       if step == :start_over { sitting.change_to(fresh, made_at) }
@@ -163,8 +169,7 @@ test "whatever is played, the page shows and saves what the model has" {
   for _ in 0..60 {
     take_step(tab, edit sitting, steps[rng.below(steps.size)], edit rng)
 
-    stored = json.decode<Journal>(tab.stored(:local, "journal") else "")
-    if stored.find(PastureId { width, number: 2 }) is some(entry) {
+    if saved_journal(tab).find(PastureId { width, number: 2 }) is some(entry) {
       expect entry.notes == sitting.game.notes and not entry.is_solved
       expect entry.hints_used.number == sitting.hints_used
     } else {
@@ -203,11 +208,6 @@ test "however often each kind of move is undone and redone, its own cell is sele
   }
 }
 
-// The selected cell and the threshold.
-fn place_in(tab: BrowserTab) -> (Text?, Text) {
-  (tab.attribute(css(".cells [aria-current=true]"), "id"), tab.value("Threshold"))
-}
-
 test "whatever two tabs play in one pasture, each keeps its own place and all that it can undo" {
   set_time_limit(120s)
   tabs = [open_still_tab("/?pasture=5-2"), open_still_tab("/?pasture=5-2")]
@@ -215,15 +215,14 @@ test "whatever two tabs play in one pasture, each keeps its own place and all th
   for _ in 0..60 {
     player = rng.below(2)
     watcher = 1 - player
-    place = place_in(tabs[watcher])
+    (selected, threshold) = (selection(tabs[watcher]), tabs[watcher].value("Threshold"))
     take_step(tabs[player], edit sittings[player], steps[rng.below(steps.size)], edit rng)
     wait(100ms)
     sittings[watcher].hear_of(copy sittings[player])
 
-    expect place_in(tabs[watcher]) == place
+    expect selection(tabs[watcher]) == selected and tabs[watcher].value("Threshold") == threshold
     for index, tab in tabs { expect_controls_to_match(tab, sittings[index]) }
-    expect json.decode<Journal>(tabs[0].stored(:local, "journal") else "")
-        .entry(PastureId { width: 5, number: 2 }).hints_used.number
+    expect saved_journal(tabs[0]).entry(PastureId { width: 5, number: 2 }).hints_used.number
       == sittings[0].hints_used
   }
 }

@@ -1,6 +1,6 @@
 import test_tabs { BrowserTab, css, open_blank_tab, open_tab, wait }
 import ./page_tests/onlooker { Board }
-import ./page_tests/player { cell, contents, open_still_tab, solve_first_pasture, write }
+import ./page_tests/player { cell, contents, open_still_tab, selection, solve_first_pasture, write }
 
 with test_tabs
 
@@ -36,7 +36,7 @@ test "going to a smaller pasture brings the selection and the slider inside it" 
   tab.click(cell(7, 7))
   tab.type("Threshold", "6")
   tab.click("4×4")
-  expect tab.value("Threshold") == "2" and tab.attribute(cell(1, 1), "aria-current") == "true"
+  expect tab.value("Threshold") == "2" and selection(tab) == (1, 1)
   tab.click("7×7")
   expect tab.value("Threshold") == "3"
 }

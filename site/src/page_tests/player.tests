@@ -7,7 +7,9 @@
 //     a a b b     3 2 1 4     b: 2
 //     c c d d     4 3 2 1     c: 3
 //     c d d d     2 1 4 3     d: 2
+import json
 import test_tabs { BrowserTab, css, open_blank_tab }
+import ../journal { Entry, Journal }
 import ../rules/median { Side }
 
 pub data Screen { width: Int, height: Int, pixel_ratio: F64 = 1.0, has_touch: Bool = false }
@@ -36,10 +38,13 @@ pub fn width_in(tab: BrowserTab) -> Int {
   [4, 5, 6, 7].first_where(width => width * width == cells) else panic("a pasture is open")
 }
 
-// The selected cell's number, which counts from 0.
-pub fn selected_in(tab: BrowserTab) -> Int {
-  id = tab.attribute(css(".cells [aria-current=true]"), "id") else ""
-  id.strip_prefix("cell-")?.to_int() else panic("a cell is selected")
+// The selected cell's row and column. A solved pasture has none.
+pub fn selection(tab: BrowserTab) -> (Int, Int)? {
+  selected = css(".cells [aria-current=true]")
+  if tab.count(selected) == 0 { return none }
+  number = tab.attribute(selected, "id")?.strip_prefix("cell-")?.to_int() else panic("it's a cell")
+  width = width_in(tab)
+  (number / width + 1, number % width + 1)
 }
 
 pub fn write(tab: BrowserTab, row: Int, column: Int, number: Int) {
@@ -69,6 +74,16 @@ pub fn struck(tab: BrowserTab, row: Int, column: Int) -> Text {
 // What a screen reader says is in a cell, such as "written 3" or "could be 1 2".
 pub fn contents(tab: BrowserTab, row: Int, column: Int) -> Text {
   tab.name_of(cell(row, column)).split_text("; ").list()[1]
+}
+
+pub fn saved_journal(tab: BrowserTab) -> Journal {
+  json.decode<Journal>(tab.stored(:local, "journal") else "")
+}
+
+// What's saved of the pasture that was opened last.
+pub fn saved_game(tab: BrowserTab) -> Entry {
+  stored = saved_journal(tab)
+  stored.entry(stored.latest())
 }
 
 pub fn solve_first_pasture(tab: BrowserTab) {

@@ -1,7 +1,9 @@
 import test_tabs { css, open_tab }
 import ../page_tests/onlooker { Board, open_board, sharp_screen }
 import ../picture/colors
-import ../page_tests/player { cell, contents, mark, open_still_tab, struck, write }
+import ../page_tests/player {
+  cell, contents, mark, open_still_tab, saved_game, selection, struck, write,
+}
 import ../rules/game { Game }
 import ../rules/pasture { numbered }
 import ../rules/sketch { pinned_number }
@@ -180,7 +182,7 @@ test "each kind of hint outlines what it reasons about, and rings what it would 
     expect board.showing(colors.hint, 25.0, 33.0) == board.grid_of(ringed)
     expect board.showing(colors.hint, 50.0, 96.0)
       == board.grid_of(outlined.filter(at => not outlined.has(at + 6)))
-    expect board.tab.attribute(css("#cell-{ringed[0]}"), "aria-current") == "true"
+    expect selection(board.tab) == (ringed[0] / 6 + 1, ringed[0] % 6 + 1)
     if hint is :force(forcing) { expect board.tab.value("Threshold") == "{forcing.threshold}" }
     board.tab.click(css("#coach button"))
     game.follow(:deduce(hint))
@@ -226,7 +228,7 @@ test "Confined shows its patch and its row, and is one hint and one step of Undo
   expect edged(board, colors.line, false) == board.grid_of([])
   tab.click("Undo")
   expect contents(tab, 2, 1) == "could be 1 2 4 5" and tab.is_disabled("Undo")
-  expect (tab.stored(:local, "journal") else "").contains(`"hints_used":1}`)
+  expect saved_game(tab).hints_used.number == 1
 }
 
 test "Spoken for moves the slider, shows its patch and its column, and ignores the switch" {
@@ -248,5 +250,5 @@ test "Spoken for moves the slider, shows its patch and its column, and ignores t
   expect contents(tab, 4, 3) == "could be 3 4" and board.mark(14) == ">2"
   tab.click("Undo")
   expect contents(tab, 4, 3) == "could be 1 2 3 4" and tab.is_disabled("Undo")
-  expect (tab.stored(:local, "journal") else "").contains(`"hints_used":1}`)
+  expect saved_game(tab).hints_used.number == 1
 }

@@ -1,7 +1,7 @@
 import test_tabs { css, open_tab }
 import ../picture/colors
 import ../page_tests/onlooker { Board }
-import ../page_tests/player { cell, contents, write }
+import ../page_tests/player { cell, contents, selection, write }
 
 with test_tabs
 
@@ -58,7 +58,7 @@ test "while the slider has the focus, the arrows move it and not the selection" 
   tab = open_tab("/")
   tab.click(cell(2, 2))
   tab.press_in("Threshold", "right")
-  expect tab.value("Threshold") == "3" and tab.attribute(cell(2, 2), "aria-current") == "true"
+  expect tab.value("Threshold") == "3" and selection(tab) == (2, 2)
 }
 
 test "the thumb can be dragged from where it's drawn" {

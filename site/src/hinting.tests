@@ -1,26 +1,15 @@
 // Hint starts from the selected cell.
-import test_tabs { BrowserTab, css, open_tab, wait }
-import ./page_tests/player { cell, contents, mark, saved_game, selection, strike, width_in, write }
+import test_tabs { BrowserTab, css, open_tab }
 import ./rules/notes { Note }
+import ./page_tests/player {
+  cell, contents, hint_at, mark, ringed, saved_game, selection, strike, write,
+}
 
 with test_tabs
-
-// Cells are given as a row and a column, as on the page.
-fn ringed(tab: BrowserTab) -> List<(Int, Int)> {
-  width = width_in(tab)
-  List
-    .filled_by(width * width, at => (at / width + 1, at % width + 1))
-    .filter(((row, column)) => tab.name_of(cell(row, column)).contains("; ringed"))
-}
 
 // What the hint's button says, and the threshold.
 fn offer(tab: BrowserTab) -> (Text, Text) {
   (tab.texts(css("#coach button")).join(""), tab.value("Threshold"))
-}
-
-fn hint_at(tab: BrowserTab, row: Int, column: Int) {
-  tab.click(cell(row, column))
-  tab.click("Hint")
 }
 
 test "a hint that changes the selected cell leaves it selected, even through Undo" {
@@ -137,16 +126,6 @@ test "selecting each cell in turn, and asking for its hint, changes no number, m
     tab.press("right")
     expect saved_game(tab).notes == before
   }
-}
-
-test "two tabs each keep the hint for their own cell, and both are counted" {
-  (first, second) = (open_tab("/?pasture=5-2"), open_tab("/?pasture=5-2"))
-  hint_at(first, 2, 5)
-  hint_at(second, 3, 4)
-  wait(100ms)
-  first.click("Hint")
-  expect ringed(first) == [(1, 4), (2, 5)] and ringed(second) == [(3, 4), (4, 4)]
-  expect saved_game(first).hints_used.number == 2
 }
 
 test "a hard step for the selected cell waits for an earlier one, so 5-37-hard takes two" {

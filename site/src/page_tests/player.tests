@@ -76,6 +76,21 @@ pub fn contents(tab: BrowserTab, row: Int, column: Int) -> Text {
   tab.name_of(cell(row, column)).split_text("; ").list()[1]
 }
 
+// The cells that a screen reader says a hint has ringed.
+pub fn ringed(tab: BrowserTab) -> List<(Int, Int)> {
+  width = width_in(tab)
+  List
+    .filled_by(width * width, at => (at / width + 1, at % width + 1))
+    .filter(((row, column)) => tab.name_of(cell(row, column)).contains("; ringed"))
+}
+
+pub fn hint_at(tab: BrowserTab, row: Int, column: Int) {
+  tab.click(cell(row, column))
+  tab.click("Hint")
+}
+
+pub const unread_notice = "Your saved progress couldn't be read, so the pastures start afresh."
+
 pub fn saved_journal(tab: BrowserTab) -> Journal {
   json.decode<Journal>(tab.stored(:local, "journal") else "")
 }
@@ -84,6 +99,23 @@ pub fn saved_journal(tab: BrowserTab) -> Journal {
 pub fn saved_game(tab: BrowserTab) -> Entry {
   stored = saved_journal(tab)
   stored.entry(stored.latest())
+}
+
+// A tab that's frozen, or in the back/forward cache, isn't told what other tabs save.
+pub fn miss_what_was_saved(tab: BrowserTab, other: BrowserTab) {
+  tab.store(:local, "journal", other.stored(:local, "journal"), is_heard: false)
+}
+
+// Presses nothing but H, and returns what each hint said.
+pub fn solve_by_hints(tab: BrowserTab) -> List<Text> {
+  var said = List<Text>()
+  while tab.count(css(".finale")) == 0 {
+    tab.press("h")
+    said.append(tab.texts(css(".advice")))
+    tab.press("h")
+  }
+
+  said
 }
 
 pub fn solve_first_pasture(tab: BrowserTab) {

@@ -6,7 +6,6 @@ import ./game { Advice, Game }
 import ./grid { Cell, Line, Width }
 import ./hard_steps { lines, steps_allowed }
 import ./hints { Confining, Forcing, Need, Placing, Reason }
-import ./level { Level }
 import ./median { Side, Threshold }
 import ./pasture { numbered }
 import ./puzzle { Patch }

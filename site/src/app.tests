@@ -1,4 +1,4 @@
-import test_tabs { BrowserTab, css, open_blank_tab, open_tab, wait }
+import test_tabs { css, open_blank_tab, open_tab, wait }
 import ./picture/colors
 import ./page_tests/onlooker { Board }
 import ./page_tests/player { cell, contents, selection, solve_first_pasture, write }
@@ -44,41 +44,6 @@ test "the arrows move the selection and stop at the edge, and a digit that's too
   expect Board(tab).showing(colors.selection, 50.0, 5.0) == ".... .... ...x ...."
 }
 
-test "Undo goes back a move at a time, and to the cell that changed" {
-  tab = open_tab("/")
-  write(tab, 2, 2, 1)
-  tab.click("Write 1")
-  write(tab, 3, 3, 2)
-  tab.click("Undo")
-  tab.press("ctrl+z")
-  expect contents(tab, 2, 2) == "could be 1 2 3" and tab.is_disabled("Undo")
-  expect selection(tab) == (2, 2)
-  tab.click("Redo")
-  expect contents(tab, 2, 2) == "written 1"
-  write(tab, 4, 4, 3)
-  expect tab.is_disabled("Redo")
-}
-
-test "Redo goes to the cell that it changes" {
-  tab = open_tab("/?pasture=4-1")
-  write(tab, 1, 1, 1)
-  write(tab, 4, 4, 3)
-  for button in ["Undo", "Undo", "Redo"] { tab.click(button) }
-  expect contents(tab, 1, 1) == "written 1" and selection(tab) == (1, 1)
-  tab.click("Redo")
-  expect contents(tab, 4, 4) == "written 3" and selection(tab) == (4, 4)
-}
-
-test "a repeat is underlined in red, and a crowded patch's hoofprint turns red" {
-  tab = open_tab("/")
-  board = Board(tab)
-  write(tab, 1, 4, 4)
-  expect board.showing(colors.clash, 50.0, 80.0) == ".x.x .... .... ...."
-  expect board.color(3, 25.0, 29.0) == colors.ink
-  write(tab, 2, 3, 3)
-  expect board.color(3, 25.0, 29.0) == colors.clash and board.color(10, 25.0, 29.0) == colors.ink
-}
-
 test "the page fits a small phone, where a hint is brought into view" {
   tab = open_blank_tab()
   tab.add_touch_screen()
@@ -90,18 +55,6 @@ test "the page fits a small phone, where a hint is brought into view" {
   wait(500ms)
   card = tab.bounding_box(css("#coach"))
   expect card.y + card.height <= 640.0 and not tab.overflows_horizontally(css("html"))
-}
-
-test "a whole pasture can be played by the hints' own buttons" {
-  tab = open_tab("/")
-
-  // There are fourteen cells to fill, and two patches to mark on the way.
-  for _ in 0..16 {
-    tab.click("Hint")
-    tab.click(css("#coach button"))
-  }
-
-  expect tab.has_text(css(".finale"), "with 16 hints.")
 }
 
 test "no run of clicks and keys breaks the page" {

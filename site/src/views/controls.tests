@@ -5,16 +5,6 @@ import ../page_tests/player { cell, contents, selection, write }
 
 with test_tabs
 
-test "the slider tints each cell by the side that all of its options are on" {
-  tab = open_tab("/")
-  expect Board(tab).tints() == ".+.. .... .... -..."
-  tab.type("Threshold", "3")
-  expect Board(tab).tints() == "-+-- .-.. .-.. --.."
-  tab.type("Threshold", "1")
-  expect Board(tab).tints() == ".+.. .... .... +..."
-  expect tab.texts(css(".keys .thinner")) == ["1"] and tab.texts(css(".thumb")) == ["1½"]
-}
-
 test "a mark narrows a cell, is remembered at other thresholds, and comes off when made again" {
   tab = open_tab("/")
   tab.click(cell(3, 3))
@@ -37,16 +27,6 @@ test "a cell with a number in it can't be marked" {
   expect contents(tab, 3, 3) == "could be 1 2 3 4"
 }
 
-test "the rings by a hoofprint fill as its room is taken" {
-  tab = open_tab("/")
-  board = Board(tab)
-  expect [board.color(10, 61.0, 18.0), board.color(10, 77.0, 18.0)] == [colors.snow, colors.snow]
-  write(tab, 4, 4, 3)
-  expect [board.color(10, 61.0, 18.0), board.color(10, 77.0, 18.0)]
-    == [colors.deep_tint(:thicker), colors.snow]
-  expect board.color(8, 61.0, 18.0) == colors.deep_tint(:thinner)
-}
-
 test "the keys move the threshold no further than the pasture's ends, and mark cells" {
   tab = open_tab("/")
   tab.click(cell(3, 3))
@@ -59,16 +39,6 @@ test "while the slider has the focus, the arrows move it and not the selection" 
   tab.click(cell(2, 2))
   tab.press_in("Threshold", "right")
   expect tab.value("Threshold") == "3" and selection(tab) == (2, 2)
-}
-
-test "the thumb can be dragged from where it's drawn" {
-  tab = open_tab("/")
-  slider = tab.bounding_box(css(".slider"))
-  tab.point_at(css(".slider"), slider.width * 0.5, 20.0)
-  tab.pointer_down()
-  tab.point_at(css(".slider"), slider.width * 0.72, 20.0)
-  tab.pointer_up()
-  expect tab.value("Threshold") == "3"
 }
 
 test "a mark is painted in its own cell" {

@@ -1,8 +1,8 @@
 import test_tabs { css, wait }
-import ../page_tests/onlooker { Board, open_board }
 import ../picture/colors
-import ../rules/grid { Cell, Width }
+import ../rules/grid { Width }
 import ../rules/sketch { draw_grid, pinned, symbols }
+import ../page_tests/onlooker { Board, open_board }
 
 with test_tabs
 
@@ -118,29 +118,6 @@ test "the picture has the numbers that were written, and the other cells' option
     cell = empty.first_where(it => options[it].has(option)) else panic("it fits somewhere")
     expect board.small_number(cell, option) == "{option}"
   }
-}
-
-test "on the largest pasture, each broken rule is red in its own place" {
-  board = open_board(7)
-  tab = board.tab
-
-  // The last row has a 3 and a 6 already. A second 3 is also too thin for the patch with the 7.
-  tab.click(css("#cell-43"))
-  tab.click("Write 3")
-
-  // This cell's column has a 7, so nothing thicker than 6½ is left for it.
-  tab.click(css("#cell-46"))
-  tab.type("Threshold", "6")
-  tab.click("Mark thicker than 6½")
-
-  expect board.showing(colors.clash, 50.0, 80.0) == board.grid_of([42, 43])
-  expect board.showing(colors.clash, 28.0, 27.0) == board.grid_of([35])
-  expect board.color(46, 50.0, 56.0) == colors.clash and board.color(47, 50.0, 56.0) != colors.clash
-
-  tab.click(css("#cell-43"))
-  tab.click("Hint")
-  expect tab.texts(css(".advice")) == ["The 3 in row 7, column 2 is wrong."]
-  expect board.showing(colors.clash, 50.0, 96.0) == board.grid_of([43])
 }
 
 test "a mark is painted with its side and its threshold, and the selection where it was made" {

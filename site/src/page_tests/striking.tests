@@ -1,8 +1,8 @@
-// Striking a number out, from the switch to what's saved.
+// Striking a number out, from the switch to what's saved. A wrong strike is in mistakes.tests.
 import test_tabs { css, open_tab, wait }
-import ./page_tests/onlooker { open_board }
-import ./picture/colors
-import ./page_tests/player { cell, contents, mark, strike, struck, write }
+import ../picture/colors
+import ./onlooker { open_board }
+import ./player { cell, contents, struck }
 
 with test_tabs
 
@@ -27,42 +27,6 @@ test "a struck number is no option, for dots and hints, and a written number hid
   expect board.color(0, 64.0, 51.5) == colors.tint(:thinner)
   tab.click("Erase")
   expect contents(tab, 1, 1) == "could be 1" and struck(tab, 1, 1) == "3"
-}
-
-test "a hint names a wrong strike, and restores that number alone" {
-  set_time_limit(120s)
-  board = open_board(4)
-  tab = board.tab
-  mark(tab, 1, 3, :thicker, 1)
-  for number in [3, 2] { strike(tab, 1, 3, number) }
-  expect struck(tab, 1, 3) == "2 3" and board.is_flagged(2)
-  tab.click("Hint")
-  expect tab.texts(css(".advice")) == ["The 3 in row 1, column 3 shouldn't be struck out."]
-  tab.click("Restore it")
-  expect contents(tab, 1, 3) == "could be 3" and struck(tab, 1, 3) == "2" and board.mark(2) == ">1"
-  expect board.color(2, 85.0, 84.0) != colors.clash
-    and board.color(2, 86.0, 29.0) == colors.tint(:thicker)
-  tab.click("Undo")
-  expect contents(tab, 1, 3) == "nothing fits" and board.is_flagged(2)
-  tab.click("Erase")
-  expect contents(tab, 1, 3) == "could be 1 2 3" and tab.is_disabled("Erase")
-}
-
-test "hints name a cell's wrong number, then its wrong mark, and then its wrong strike" {
-  tab = open_tab("/")
-  strike(tab, 2, 3, 1)
-  mark(tab, 2, 3, :thicker, 1)
-  write(tab, 2, 3, 2)
-  for (said, left) in [
-    ("The 2 in row 2, column 3 is wrong.", "could be 2 3 4"),
-    ("The mark “thicker than 1½” in row 2, column 3 is wrong.", "could be 2 3 4"),
-    ("The 1 in row 2, column 3 shouldn't be struck out.", "could be 1 2 3 4"),
-  ] {
-    tab.click("Hint")
-    expect tab.texts(css(".advice")) == [said]
-    tab.click(css("#coach button"))
-    expect contents(tab, 2, 3) == left
-  }
 }
 
 test "a strike is shared with other tabs, outlasts a reload, and goes with Start over" {

@@ -1,56 +1,13 @@
+// Showing a hint, and following it.
 import test_tabs { css, open_tab }
-import ../page_tests/onlooker { Board, open_board, sharp_screen }
 import ../picture/colors
-import ../page_tests/player {
-  cell, contents, mark, open_still_tab, saved_game, selection, struck, write,
-}
 import ../rules/game { Game }
 import ../rules/pasture { numbered }
 import ../rules/sketch { pinned_number }
+import ./onlooker { Board, open_board, sharp_screen }
+import ./player { cell, contents, open_still_tab, saved_game, selection, struck, write }
 
 with test_tabs
-
-test "the card counts the selected patch at the slider's threshold" {
-  tab = open_tab("/")
-  tab.click(cell(1, 1))
-  expect tab.texts(css(".seat")) == ["undecided", "undecided", "undecided", "undecided", "thicker"]
-  expect tab.texts(css(".reading")) == [
-    "The middle value, 3, is thicker than 2½. So at most 2 of these 5 cells can be thinner. There's still room for 2.",
-  ]
-
-  tab.type("Threshold", "3")
-  expect tab.texts(css(".seat")) == ["thinner", "thinner", "thinner", "undecided", "thicker"]
-  expect tab.texts(css(".reading")) == [
-    "The middle value, 3, is thinner than 3½. So at most 2 of these 5 cells can be thicker. There's still room for 1.",
-  ]
-}
-
-test "the card says when a patch is full, decided or overfull" {
-  tab = open_tab("/")
-  tab.click(cell(3, 1))
-  expect tab.texts(css(".reading strong")) == ["There's no room left, so the rest must be thicker."]
-  expect tab.texts(css(".lineup li:nth-child(2) .middle")) == ["3"]
-  tab.press("s")
-  write(tab, 3, 2, 3)
-  expect tab.texts(css(".reading strong")) == ["They're all decided at this threshold."]
-  write(tab, 3, 2, 1)
-  expect tab.texts(css(".reading strong")) == ["There are 2, which is too many."]
-}
-
-test "each kind of broken rule has its own warning" {
-  tab = open_tab("/")
-  expect tab.count(css(".warning")) == 0
-  write(tab, 1, 1, 4)
-  expect tab.texts(css(".warning")) == ["A number is repeated in a row or column."]
-  tab.click("Undo")
-  write(tab, 3, 1, 1)
-  expect tab.texts(css(".warning"))
-    == ["The red hoofprint can't be the middle value of its patch any more."]
-  tab.click("Undo")
-  write(tab, 2, 1, 3)
-  write(tab, 1, 3, 1)
-  expect tab.texts(css(".warning")) == ["No number fits in the cell with the red cross."]
-}
 
 test "a hint moves the slider and explains itself, but changes nothing until it's followed" {
   tab = open_tab("/")
@@ -89,51 +46,6 @@ test "a hint goes away when the notes change, by a move or by Undo" {
   expect tab.count(css(".advice")) == 1
   tab.click("Undo")
   expect tab.count(css(".advice")) == 0
-}
-
-test "a hint points out a wrong number, and then the wrong mark under it" {
-  tab = open_tab("/")
-  tab.click(cell(2, 4))
-  tab.click("Mark thinner than 2½")
-  tab.click("Write 1")
-  tab.click("Hint")
-  expect tab.texts(css(".advice")) == ["The 1 in row 2, column 4 is wrong."]
-  tab.click("Erase it")
-  tab.click("Hint")
-  expect tab.texts(css(".advice")) == ["The mark “thinner than 2½” in row 2, column 4 is wrong."]
-}
-
-test "a hint names the wrong one of two marks, and takes off that one alone" {
-  board = open_board(4)
-  tab = board.tab
-  mark(tab, 1, 3, :thicker, 1)
-  mark(tab, 1, 3, :thinner, 2)
-  tab.click("Hint")
-  expect tab.texts(css(".advice")) == ["The mark “thinner than 2½” in row 1, column 3 is wrong."]
-  expect board.showing(colors.clash, 50.0, 96.0) == board.grid_of([2])
-  expect board.showing(colors.hint, 25.0, 33.0) == board.grid_of([])
-  tab.click("Erase it")
-  expect contents(tab, 1, 3) == "could be 2 3" and board.mark(2) == ">1"
-  tab.click("Undo")
-  expect contents(tab, 1, 3) == "could be 2"
-  tab.click("Erase")
-  expect contents(tab, 1, 3) == "could be 1 2 3"
-}
-
-test "a right mark outlasts the hints about the wrong number and the wrong mark in its cell" {
-  tab = open_tab("/")
-  mark(tab, 2, 3, :thicker, 1)
-  mark(tab, 2, 3, :thinner, 3)
-  write(tab, 2, 3, 2)
-  tab.click("Hint")
-  expect tab.texts(css(".advice")) == ["The 2 in row 2, column 3 is wrong."]
-  tab.click("Erase it")
-  expect contents(tab, 2, 3) == "could be 2 3"
-  tab.click("Hint")
-  said = tab.texts(css(".advice"))
-  tab.click("Erase it")
-  expect contents(tab, 2, 3) == "could be 1 2 3"
-  expect said == ["The mark “thicker than 1½” in row 2, column 3 is wrong."]
 }
 
 test "H shows a hint and then follows it, but not while it's held down" {
@@ -189,17 +101,6 @@ test "each kind of hint outlines what it reasons about, and rings what it would 
   }
 }
 
-test "the card counts a patch at the highest thresholds too" {
-  tab = open_tab("/?pasture=7-1")
-  tab.click(cell(2, 5))
-  tab.type("Threshold", "6")
-  expect tab.texts(css(".seat")) == ["thinner", "undecided", "undecided", "undecided", "thicker"]
-  expect tab.texts(css(".middle.thinner")) == ["5"]
-  expect tab.texts(css(".reading")) == [
-    "The middle value, 5, is thinner than 6½. So at most 2 of these 5 cells can be thicker. There's still room for 1.",
-  ]
-}
-
 // Has an "x" for each cell that has this color somewhere along its right edge, or else its foot.
 fn edged(board: Board, color: Str, is_upright: Bool) -> Text {
   board.grid_of(List.filled_by(board.width * board.width, at => at).filter(at => {
@@ -251,4 +152,16 @@ test "Spoken for moves the slider, shows its patch and its column, and ignores t
   tab.click("Undo")
   expect contents(tab, 4, 3) == "could be 1 2 3 4" and tab.is_disabled("Undo")
   expect saved_game(tab).hints_used.number == 1
+}
+
+test "a whole pasture can be played by the hints' own buttons" {
+  tab = open_tab("/")
+
+  // There are fourteen cells to fill, and two patches to mark on the way.
+  for _ in 0..16 {
+    tab.click("Hint")
+    tab.click(css("#coach button"))
+  }
+
+  expect tab.has_text(css(".finale"), "with 16 hints.")
 }

@@ -1,9 +1,7 @@
-// Hint starts from the selected cell.
+// Which step Hint gives, starting from the selected cell, and where the selection then goes.
 import test_tabs { BrowserTab, css, open_tab }
-import ./rules/notes { Note }
-import ./page_tests/player {
-  cell, contents, hint_at, mark, ringed, saved_game, selection, strike, write,
-}
+import ../rules/notes { Note }
+import ./player { cell, contents, hint_at, mark, ringed, saved_game, selection, strike, write }
 
 with test_tabs
 
@@ -23,18 +21,6 @@ test "a hint that changes the selected cell leaves it selected, even through Und
   tab.click("Undo")
   expect [contents(tab, 1, 4), contents(tab, 2, 5)] == before and tab.is_disabled("Undo")
   expect selection(tab) == (2, 5)
-}
-
-test "Redo and Undo of a hint both go to its cell, whatever is selected in between" {
-  tab = open_tab("/?pasture=5-2")
-  tab.click(cell(2, 5))
-  for key in ["h", "h", "ctrl+z"] { tab.press(key) }
-  for (button, least) in [("Redo", 3), ("Undo", 1)] {
-    tab.click(cell(5, 1))
-    tab.click(button)
-    expect [3, 9].all(at => saved_game(tab).notes[at] == Note { least })
-      and selection(tab) == (2, 5)
-  }
 }
 
 test "H takes a hint for the selected cell before an earlier one for its patch" {
@@ -93,24 +79,6 @@ test "the button chooses afresh and counts a different hint, and H follows the o
   expect ringed(tab) == [(3, 7)]
   tab.press("h")
   expect saved_game(tab).notes == expected and saved_game(tab).hints_used.number == 2
-}
-
-test "of two mistakes, the selected one is named" {
-  tab = open_tab("/?pasture=4-1")
-  write(tab, 1, 1, 3)
-  write(tab, 4, 4, 1)
-  tab.click("Hint")
-  expect tab.texts(css(".advice")) == ["The 1 in row 4, column 4 is wrong."]
-  tab.click("Erase it")
-  expect contents(tab, 4, 4).starts_with("could be") and contents(tab, 1, 1) == "written 3"
-}
-
-test "a mistake anywhere comes before a step for the selected cell" {
-  tab = open_tab("/?pasture=4-1")
-  write(tab, 1, 1, 3)
-  hint_at(tab, 3, 2)
-  expect tab.texts(css(".advice")) == ["The 3 in row 1, column 1 is wrong."]
-  expect selection(tab) == (1, 1)
 }
 
 test "selecting each cell in turn, and asking for its hint, changes no number, mark or strike" {

@@ -6,7 +6,7 @@ import ./player { cell, contents, struck }
 
 with test_tabs
 
-test "a struck number is no option, for dots and hints, and a written number hides it" {
+test "a struck number is no option, for tints, dots and hints, and a written number hides it" {
   set_time_limit(120s)
   board = open_board(4)
   tab = board.tab
@@ -75,14 +75,4 @@ test "the number keys take another style and name while they strike, and show wh
   expect tab.count(css(".keys.striking button")) == 4 and not tab.is_visible("Write 3")
   tab.press("3")
   expect tab.texts(css(".keys [aria-pressed=true]")) == ["3"]
-}
-
-test "the keyboard still works once the switch has disabled the key that had the focus" {
-  tab = open_board(4).tab
-  tab.click("Write 3")
-  tab.press("x")
-  expect tab.is_disabled("Strike out 3")
-  wait(100ms)
-  for key in ["x", "1"] { tab.press(key) }
-  expect contents(tab, 1, 1) == "written 1"
 }

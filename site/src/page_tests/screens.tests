@@ -1,12 +1,10 @@
 // What's in view on a phone, upright or on its side.
-import test_tabs { BrowserTab, css, wait }
-import ./picture/colors
-import ./page_tests/onlooker { Board }
-import ./page_tests/player {
-  Screen, cell, contents, mark, open_still_tab, strike, touch_screen, write,
-}
-import ./rules/grid { Width }
-import ./rules/pasture { numbered }
+import test_tabs { BrowserTab, css, open_blank_tab, wait }
+import ../picture/colors
+import ../rules/grid { Width }
+import ../rules/pasture { numbered }
+import ./onlooker { Board }
+import ./player { Screen, cell, contents, mark, open_still_tab, strike, touch_screen, write }
 
 with test_tabs
 
@@ -22,6 +20,20 @@ fn is_in_view(tab: BrowserTab, selector: Str, screen: Screen) -> Bool {
     0.0 <= box.x <= F64(screen.width) - box.width
       and 0.0 <= box.y <= F64(screen.height) - box.height
   })
+}
+
+// Unlike the other tabs here, this one doesn't ask for less motion.
+test "the page fits a small phone, where a hint is brought into view" {
+  tab = open_blank_tab()
+  tab.add_touch_screen()
+  tab.resize(340, 640)
+  tab.visit("/?pasture=7-1")
+  tab.tap(cell(1, 2))
+  expect not tab.overflows_horizontally(css("html, .marks button, .tools, .lineup li"))
+  tab.tap("Hint")
+  wait(500ms)
+  card = tab.bounding_box(css("#coach"))
+  expect card.y + card.height <= 640.0 and not tab.overflows_horizontally(css("html"))
 }
 
 test "a phone on its side shows the board with the controls, and then with a hint" {

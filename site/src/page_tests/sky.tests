@@ -1,5 +1,6 @@
+// The sky behind the herd.
 import test_tabs { BrowserTab, TestColor, css, open_tab, wait }
-import ../page_tests/player { open_still_tab }
+import ./player { open_still_tab }
 
 with test_tabs
 

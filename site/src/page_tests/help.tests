@@ -1,5 +1,6 @@
+// How to play, and the welcome on a fresh pasture.
 import test_tabs { css, open_tab, role }
-import ../page_tests/player { contents, write }
+import ./player { contents, write }
 
 with test_tabs
 

@@ -1,13 +1,13 @@
 // Plays the page at random, beside a plain model of what it should remember. The model takes its
 // moves and its advice from the rules, which have their own checks.
 import random { Rng }
-import test_tabs { BrowserTab, css, wait }
-import ./journal { PastureId }
-import ./page_tests/player { contents, open_still_tab, saved_journal, selection }
-import ./rules/game { Advice, Game, Move }
-import ./rules/grid { Cell, Width }
-import ./rules/pasture { numbered }
-import ./words
+import test_tabs { BrowserTab, css, open_tab, wait }
+import ../journal { PastureId }
+import ../rules/game { Advice, Game, Move }
+import ../rules/grid { Cell, Width }
+import ../rules/pasture { numbered }
+import ../words
+import ./player { contents, open_still_tab, saved_journal, selection }
 
 with test_tabs
 
@@ -225,4 +225,11 @@ test "whatever two tabs play in one pasture, each keeps its own place and all th
     expect saved_journal(tabs[0]).entry(PastureId { width: 5, number: 2 }).hints_used.number
       == sittings[0].hints_used
   }
+}
+
+test "no run of clicks and keys breaks the page" {
+  set_time_limit(120s)
+  tab = open_tab("/")
+  tab.set_frame_rate(4)
+  tab.run_random_steps(60)
 }

@@ -1,8 +1,10 @@
 // Finds a cell's small numbers by their ink, wherever they've been put. Lengths are in hundredths
 // of a cell.
 import test_tabs { css }
-import ../page_tests/onlooker { Board, open_board }
-import ../page_tests/player { Screen, mark, open_still_tab, strike }
+import ../picture/colors
+import ../rules/grid { Cell }
+import ./onlooker { Board, open_board }
+import ./player { Screen, mark, open_still_tab, strike }
 
 with test_tabs
 

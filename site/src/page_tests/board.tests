@@ -1,10 +1,17 @@
-import test_tabs { css, wait }
+// What the board shows, in its pixels and to a screen reader.
+import test_tabs { css, open_tab, wait }
 import ../picture/colors
 import ../rules/grid { Width }
 import ../rules/sketch { draw_grid, pinned, symbols }
-import ../page_tests/onlooker { Board, open_board }
+import ./onlooker { Board, open_board }
+import ./player { cell, contents, write }
 
 with test_tabs
+
+test "each patch is a slab of snow, with a gap between it and the next" {
+  board = Board(open_tab("/"))
+  expect board.color(1, 100.0, 20.0) != "clear" and board.color(2, 100.0, 20.0) == "clear"
+}
 
 test "the picture has the pasture's patches, hoofprints and givens" {
   set_time_limit(120s)
@@ -13,6 +20,10 @@ test "the picture has the pasture's patches, hoofprints and givens" {
   expect board.patches() == pinned(width).patches
   expect board.hoofprints() == pinned(width).hoofprints
   expect board.numbers(colors.ink) == pinned(width).givens
+}
+
+test "the hoofprints can be read on a screen of ordinary sharpness" {
+  expect Board(open_tab("/")).hoofprints() == "3..2 .... 3.2. ...."
 }
 
 // Writes the second row, and marks the corners. Returns each cell's options, which are worked out
@@ -69,6 +80,13 @@ test "at every threshold, the tints and the dots follow the options" {
   }
 }
 
+test "a cell says what's in it, and which patch it's in" {
+  tab = open_tab("/")
+  expect tab.name_of(cell(1, 2)).starts_with("row 1, column 2; given 4")
+  expect tab.name_of(cell(2, 3)).ends_with("hoofprint 2 at row 1, column 4")
+  expect contents(tab, 1, 1) == "could be 1 3"
+}
+
 test "at every threshold, a screen reader is told what the picture shows" {
   set_time_limit(120s)
   width: Width = each(4, 5, 6, 7)
@@ -102,6 +120,20 @@ test "at every threshold, a screen reader is told what the picture shows" {
   }
 }
 
+test "the small numbers that are painted in a cell are its options" {
+  board = Board(open_tab("/"))
+  expect board.options(4) == [1, 3, 4] and board.options(5) == [1, 2, 3]
+  expect board.options(13) == [1, 3]
+}
+
+test "the number that's painted follows the one that's written" {
+  tab = open_tab("/")
+  write(tab, 1, 1, 1)
+  write(tab, 2, 3, 1)
+  write(tab, 2, 4, 4)
+  expect Board(tab).numbers(colors.written) == "1... ..14 .... ...."
+}
+
 test "the picture has the numbers that were written, and the other cells' options" {
   set_time_limit(120s)
   width: Width = each(4, 5, 6, 7)
@@ -118,6 +150,15 @@ test "the picture has the numbers that were written, and the other cells' option
     cell = empty.first_where(it => options[it].has(option)) else panic("it fits somewhere")
     expect board.small_number(cell, option) == "{option}"
   }
+}
+
+test "a mark is painted in its own cell" {
+  tab = open_tab("/")
+  tab.click(cell(2, 3))
+  tab.click("Mark thicker than 2½")
+  (board, across) = (Board(tab), List.filled_by(20, step => F64(30 + step * 2)))
+  expect across.any(x => board.color(6, x, 86.0) == colors.written)
+  expect not across.any(x => board.color(7, x, 86.0) == colors.written)
 }
 
 test "a mark is painted with its side and its threshold, and the selection where it was made" {

@@ -1,8 +1,9 @@
+// Winning, and the herd that then comes down to dig.
 import test_tabs { BrowserTab, TestColor, css, open_tab, wait }
-import ../page_tests/onlooker { Board }
-import ../page_tests/player { cell, contents, open_still_tab, solve_first_pasture, write }
 import ../rules/grid { Width }
 import ../rules/sketch { draw_grid, pinned, pinned_number, symbols }
+import ./onlooker { Board }
+import ./player { cell, contents, open_still_tab, solve_first_pasture, write }
 
 with test_tabs
 

@@ -1,14 +1,11 @@
 // Which step Hint gives, starting from the selected cell, and where the selection then goes.
-import test_tabs { BrowserTab, css, open_tab }
+import test_tabs { css, open_tab }
 import ../rules/notes { Note }
-import ./player { cell, contents, hint_at, mark, ringed, saved_game, selection, strike, write }
+import ./player {
+  cell, contents, hint_at, mark, offer, ringed, saved_game, selection, strike, write,
+}
 
 with test_tabs
-
-// What the hint's button says, and the threshold.
-fn offer(tab: BrowserTab) -> (Text, Text) {
-  (tab.texts(css("#coach button")).join(""), tab.value("Threshold"))
-}
 
 test "a hint that changes the selected cell leaves it selected, even through Undo" {
   tab = open_tab("/?pasture=5-2")
@@ -79,6 +76,16 @@ test "the button chooses afresh and counts a different hint, and H follows the o
   expect ringed(tab) == [(3, 7)]
   tab.press("h")
   expect saved_game(tab).notes == expected and saved_game(tab).hints_used.number == 2
+}
+
+test "going back to an earlier hint counts it again, and leaves nothing to undo" {
+  tab = open_tab("/?pasture=5-2")
+  for (row, column, side) in [(2, 5, "thicker"), (3, 4, "thinner"), (2, 5, "thicker")] {
+    hint_at(tab, row, column)
+    expect offer(tab) == ("Mark them {side}", "2")
+  }
+
+  expect saved_game(tab).hints_used.number == 3 and tab.is_disabled("Undo")
 }
 
 test "selecting each cell in turn, and asking for its hint, changes no number, mark or strike" {

@@ -1,8 +1,11 @@
 // Mistakes: the warnings about a broken rule, and the hints that name a wrong note.
 import test_tabs { css, open_tab }
 import ../picture/colors
+import ../rules/notes { Note }
 import ./onlooker { Board, open_board }
-import ./player { cell, contents, hint_at, mark, selection, strike, struck, write }
+import ./player {
+  cell, contents, hint_at, mark, offer, ringed, saved_game, selection, strike, struck, write,
+}
 
 with test_tabs
 
@@ -97,6 +100,31 @@ test "a right mark outlasts the hints about the wrong number and the wrong mark 
   tab.click("Erase it")
   expect contents(tab, 2, 3) == "could be 1 2 3"
   expect said == ["The mark “thicker than 1½” in row 2, column 3 is wrong."]
+}
+
+test "taking off a wrong mark doesn't bring back the right one that it replaced, but Undo does" {
+  tab = open_tab("/?pasture=4-1")
+  for threshold in [1, 3] { mark(tab, 2, 1, :thicker, threshold) }
+  tab.click("Hint")
+  expect tab.texts(css(".advice")) == ["The mark “thicker than 3½” in row 2, column 1 is wrong."]
+  tab.click("Erase it")
+  expect contents(tab, 2, 1) == "could be 1 3 4" and saved_game(tab).notes[4] == Note {}
+  for left in ["could be 4", "could be 3 4"] {
+    tab.click("Undo")
+    expect contents(tab, 2, 1) == left
+  }
+}
+
+test "a wrong mark is no mistake until the right number that hides it is erased" {
+  tab = open_tab("/?pasture=4-1")
+  mark(tab, 1, 1, :thicker, 2)
+  write(tab, 1, 1, 1)
+  tab.click("Hint")
+  expect offer(tab) == ("Mark it thicker", "2") and ringed(tab) == [(3, 2)]
+  tab.click(cell(1, 1))
+  tab.click("Erase")
+  tab.click("Hint")
+  expect tab.texts(css(".advice")) == ["The mark “thicker than 2½” in row 1, column 1 is wrong."]
 }
 
 test "a hint names a wrong strike, and restores that number alone" {

@@ -1,6 +1,8 @@
 // Going from one pasture to another, by its address or by the buttons.
 import test_tabs { BrowserTab, css, open_tab }
-import ./player { cell, contents, selection, solve_by_hints, solve_first_pasture, write }
+import ./player {
+  cell, contents, open_still_tab, selection, solve_by_hints, solve_first_pasture, width_in, write,
+}
 
 with test_tabs
 
@@ -40,6 +42,13 @@ test "the page opens where the player left off, in each size" {
   expect tab.texts(css(".trail button")) == ["9", "10", "11", "12", "13", "14", "15"]
 }
 
+test "a mistyped link opens the last pasture without a word, and stays as it was typed" {
+  tab = open_tab("/?pasture=6-12")
+  tab.visit("/?pasture=5-2-Hard")
+  expect chosen(tab) == "6×6 Gentle 12" and width_in(tab) == 6
+  expect tab.count(css(".toast")) == 0 and tab.address() == "/?pasture=5-2-Hard"
+}
+
 test "a solved pasture is ticked off, and leads to the next" {
   tab = open_tab("/")
   solve_first_pasture(tab)
@@ -49,6 +58,14 @@ test "a solved pasture is ticked off, and leads to the next" {
   tab.click("Pasture 1, solved")
   tab.click("Try 5×5")
   expect tab.address() == "/?pasture=5-1" and tab.count(css(".trail .solved")) == 0
+}
+
+test "the last pasture of the largest size leads to no other" {
+  set_time_limit(120s)
+  tab = open_still_tab("/?pasture=7-99999-hard")
+  expect tab.texts(css(".trail button")) == ["99996", "99997", "99998", "99999"]
+  expect solve_by_hints(tab).size == 54 and tab.has_text(css(".finale"), "with 54 hints.")
+  expect tab.texts(css(".trail .solved")) == ["99999"] and tab.count(css(".finale button")) == 0
 }
 
 test "each level has its own games, and each level and size its own last pasture" {

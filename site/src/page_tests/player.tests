@@ -84,6 +84,11 @@ pub fn ringed(tab: BrowserTab) -> List<(Int, Int)> {
     .filter(((row, column)) => tab.name_of(cell(row, column)).contains("; ringed"))
 }
 
+// What the hint's button says, and the threshold.
+pub fn offer(tab: BrowserTab) -> (Text, Text) {
+  (tab.texts(css("#coach button")).join(""), tab.value("Threshold"))
+}
+
 pub fn hint_at(tab: BrowserTab, row: Int, column: Int) {
   tab.click(cell(row, column))
   tab.click("Hint")

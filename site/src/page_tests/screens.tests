@@ -4,7 +4,7 @@ import ../picture/colors
 import ../rules/grid { Width }
 import ../rules/pasture { numbered }
 import ./onlooker { Board }
-import ./player { Screen, cell, contents, mark, open_still_tab, strike, touch_screen, write }
+import ./player { Screen, cell, contents, mark, offer, open_still_tab, strike, touch_screen, write }
 
 with test_tabs
 
@@ -111,6 +111,18 @@ test "on an upright phone, a hint shows with its rings, and then the Hint button
   expect Board(tab).showing(colors.hint, 50.0, 78.0) == "...x. ....x ..... ..... ....."
   tap_and_wait(tab, "Mark them thicker")
   expect shows_board_with(tab, "#hint", screen)
+}
+
+test "a phone that's too short shows the whole hint, and the top of the board on scrolling up" {
+  screen = touch_screen(320, 568)
+  tab = open_still_tab("/?pasture=5-2", screen: screen)
+  tab.tap(cell(2, 5))
+  tap_and_wait(tab, "Hint")
+  expect shows_clear_of_board(tab, "#coach, {the_hint}", screen)
+  expect tab.bounding_box(css("#board")).y == -8.0
+  tab.scroll_by(css("#coach"), 0.0, -2000.0)
+  wait(500ms)
+  expect is_in_view(tab, the_board, screen) and offer(tab) == ("Mark them thicker", "2")
 }
 
 test "on an upright phone, a win by hints shows every row, the herd above them, and Lichen!" {

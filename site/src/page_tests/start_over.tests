@@ -1,6 +1,8 @@
 // Start over and its question, even when the game changes behind it.
 import test_tabs { css, open_tab, wait }
-import ./player { contents, miss_what_was_saved, solve_first_pasture, write }
+import ./player {
+  contents, miss_what_was_saved, selection, solve_by_hints, solve_first_pasture, write,
+}
 
 with test_tabs
 
@@ -33,6 +35,17 @@ test "starting a solved pasture over takes away its tick and its count of hints,
   expect tab.count(css(".trail .solved")) == 0
   solve_first_pasture(tab)
   expect tab.has_text(css(".finale"), "without a hint.")
+}
+
+test "starting a solved pasture over puts the controls back as they are when it opens" {
+  tab = open_tab("/?pasture=4-1")
+  tab.click("Strike out")
+  tab.type("Threshold", "3")
+  _ = solve_by_hints(tab)
+  tab.click("Start over")
+  tab.click("Clear it")
+  expect tab.value("Threshold") == "2" and not tab.is_checked("Strike out")
+  expect selection(tab) == (1, 1) and tab.is_disabled("Undo") and tab.is_disabled("Redo")
 }
 
 test "one stray press of Start over doesn't take a solved pasture's tick" {

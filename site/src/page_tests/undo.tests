@@ -1,5 +1,5 @@
 // Undo and Redo, and the cell that they select.
-import test_tabs { open_tab }
+import test_tabs { css, open_tab }
 import ../rules/notes { Note }
 import ./player { cell, contents, saved_game, selection, write }
 
@@ -39,5 +39,21 @@ test "Redo and Undo of a hint both go to its cell, whatever is selected in betwe
     tab.click(button)
     expect [3, 9].all(at => saved_game(tab).notes[at] == Note { least })
       and selection(tab) == (2, 5)
+  }
+}
+
+test "Undo and Redo of Start over go to the cell that was selected then, and keep the count" {
+  tab = open_tab("/?pasture=4-1")
+  write(tab, 1, 1, 1)
+  tab.click("Hint")
+  tab.click(cell(4, 4))
+  tab.click("Start over")
+  tab.click("Clear it")
+  expect contents(tab, 1, 1) == "could be 1 3" and tab.count(css(".advice")) == 0
+  for (button, expected) in [("Undo", "written 1"), ("Redo", "could be 1 3")] {
+    tab.click(cell(2, 2))
+    tab.click(button)
+    expect contents(tab, 1, 1) == expected and selection(tab) == (4, 4)
+    expect saved_game(tab).hints_used.number == 1
   }
 }

@@ -130,7 +130,7 @@ pub fn show_hint() {
   next = @game.advice_near(@selected) else return
   if @advice != next { @hints_used.add_one() }
   @selected = next.cell_nearest(@selected, @game.pasture.puzzle)
-  if next is :deduce(:force(forcing)) { @threshold = forcing.threshold }
+  if next.forcing() is some(forcing) { @threshold = forcing.threshold }
   @advice = next
   save()
 }

@@ -78,11 +78,9 @@ pub fn explain(advice: Advice, game: Game) -> Text {
       "{what} in {cell_name(cell, game.width())} {fault}."
     }
     :deduce(:place(placing)) => explain_placing(placing, game.width())
-    :deduce(:force(forcing)) => match forcing.spoken_for {
-      some(need) => explain_spoken_for(forcing, need, game.width())
-      none => explain_forcing(forcing)
-    }
+    :deduce(:force(forcing)) => explain_forcing(forcing)
     :deduce(:confine(confining)) => explain_confining(confining)
+    :deduce(:spoken_for(forcing, need)) => explain_spoken_for(forcing, need, game.width())
   }
 }
 
@@ -144,7 +142,7 @@ pub fn offer(advice: Advice) -> Text {
     :rub_out(_, :strike(_)) => "Restore it"
     :rub_out(_, _) => "Erase it"
     :deduce(:place(placing)) => "Write the {placing.thickness}"
-    :deduce(:force(forcing)) =>
+    :deduce(:force(forcing) | :spoken_for(forcing, _)) =>
       "Mark {if forcing.cells.size == 1 { "it" } else { "them" }} {forcing.side.name}"
     :deduce(:confine(confining)) => "Strike out the {confining.patch.hoofprint}"
   }

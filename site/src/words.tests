@@ -74,7 +74,7 @@ test "a hint about room that's spoken for names the line, the number and its pla
 test "a column's places are named by their rows, and a patch of five has a last room" {
   patch = Patch { cells: [2, 7, 11, 12, 13], hoofprint: 4 }
   need = Need { line: Line { direction: :column, index: 2 }, thickness: 1, places: [2, 7, 12] }
-  forcing = Forcing { patch, threshold: 3, side: :thicker, cells: [11, 13], spoken_for: need }
+  forcing = Forcing { patch, threshold: 3, side: :thicker, cells: [11, 13] }
   expect explain_spoken_for(forcing, need, 5)
     == "Column 3's 1 must be in row 1, 2 or 3, and takes this patch's last room below 3½. "
       + "So the ringed cells must be thicker."

@@ -71,7 +71,7 @@ test "each kind of hint outlines what it reasons about, and rings what it would 
     some(:deduce(hint)) = game.advice() else panic("there's a hint")
     (outlined, ringed): (List<Int>, List<Int>) = match hint {
       :force(forcing) => (forcing.patch.cells, forcing.cells)
-      :confine(_) => panic("a gentle pasture has no hard step")
+      :confine(_) | :spoken_for(_, _) => panic("a gentle pasture has no hard step")
       :place(placing) => (
         match placing.reason {
           :last_option => [placing.cell]

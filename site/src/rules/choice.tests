@@ -80,13 +80,9 @@ fn hard_advice(game: Game) -> List<Advice> {
     (patch, cells, line) = (step.patch, step.changed, line_through(step.line, game.width()))
     threshold = step.threshold else return Advice.deduce(:confine(Confining { patch, line, cells }))
     places = step.line.filter(cell => options[cell].has(step.number))
-    Advice.deduce(:force(Forcing {
-      patch,
-      threshold: Threshold(threshold),
-      side: hoofprint_side(patch, threshold),
-      cells,
-      spoken_for: Need { line, thickness: step.number, places },
-    }))
+    side = hoofprint_side(patch, threshold)
+    forcing = Forcing { patch, threshold: Threshold(threshold), side, cells }
+    Advice.deduce(:spoken_for(forcing, Need { line, thickness: step.number, places }))
   })
 }
 
@@ -112,7 +108,7 @@ fn kind_of(advice: Advice) -> Text {
   match advice {
     :rub_out(_, _) => "mistake"
     :deduce(:confine(_)) => "confined"
-    :deduce(:force(forcing)) if forcing.spoken_for is not none => "spoken for"
+    :deduce(:spoken_for(_, _)) => "spoken for"
     else => "gentle"
   }
 }

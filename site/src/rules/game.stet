@@ -1,6 +1,6 @@
 // A pasture that's being played, and the moves that can be made on it.
 import ./grid { Cell, Line, Width, all_cells }
-import ./hints { Area, Hint, gentle_hint_in, next_hint }
+import ./hints { Area, Forcing, Hint, gentle_hint_in, next_hint }
 import ./median { Side, Threshold }
 import ./notes { Mistake, Note, all_options, first_notes, keeps_givens }
 import ./pasture { Pasture }
@@ -20,6 +20,10 @@ pub fn Advice.cells(self) -> List<Cell> {
 }
 
 pub fn Advice.is_hard(self) -> Bool { self is :deduce(hint) and hint.level() == :hard }
+
+pub fn Advice.forcing(self) -> Forcing? {
+  if self is :deduce(hint) { hint.forcing() } else { none }
+}
 
 // Where the selection goes when the advice is shown.
 pub fn Advice.cell_nearest(self, selected: Cell, puzzle: Puzzle) -> Cell {
@@ -44,7 +48,7 @@ pub fn Advice.cell_nearest(self, selected: Cell, puzzle: Puzzle) -> Cell {
 // The patch, row or column that the advice reasons about.
 pub fn Advice.grounds(self, width: Width) -> List<Cell> {
   match self {
-    :deduce(:force(forcing)) => forcing.patch.cells
+    :deduce(:force(forcing) | :spoken_for(forcing, _)) => forcing.patch.cells
     :deduce(:confine(confining)) => confining.patch.cells
     :deduce(:place(placing)) => match placing.reason {
       :only_place_in(line) => line.cells(width)
@@ -59,7 +63,7 @@ pub fn Advice.grounds(self, width: Width) -> List<Cell> {
 pub fn Advice.crossing_line(self) -> Line? {
   match self {
     :deduce(:confine(confining)) => confining.line
-    :deduce(:force(forcing)) => forcing.spoken_for?.line
+    :deduce(:spoken_for(_, need)) => need.line
     else => none
   }
 }
@@ -195,7 +199,9 @@ pub fn Game.advice(self) -> Advice? {
   prove any cell in 0..@notes.size { @notes[cell].written is none } by {
     match hint {
       :place(placing) => { prove @notes[placing.cell].written is none }
-      :force(forcing) => { prove @notes[forcing.cells[0]].written is none }
+      :force(forcing) | :spoken_for(forcing, _) => {
+        prove @notes[forcing.cells[0]].written is none
+      }
       :confine(confining) => { prove @notes[confining.cells[0]].written is none }
     }
   }

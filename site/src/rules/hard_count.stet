@@ -211,7 +211,7 @@ proof fn full_grid_leaves_no_hint(full: [Note], puzzle: Puzzle, crust: [Int]) {
       solver.hint_is_right(puzzle, full, crust, hint)
       match hint {
         :place(_) => {}
-        :force(forcing) => {
+        :force(forcing) | :spoken_for(forcing, _) => {
           prove notes.tint(options[forcing.cells[0]], forcing.threshold) is none
         }
         :confine(confining) => {

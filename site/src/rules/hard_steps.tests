@@ -90,7 +90,7 @@ test "once the gentle hints run out, the hint is one of the model's, and changes
             changed: it.cells,
           })
         }
-        :deduce(:force(it)) if it.spoken_for is some(need) => {
+        :deduce(:spoken_for(it, need)) => {
           forcings += 1
           expect steps_allowed(game).has(Step {
             patch: it.patch,

@@ -73,14 +73,14 @@ pub proof fn stays_behind(
       prove hint.is_justified(puzzle, narrow)
       prove stuck[placing.cell].written is not none
     }
-    :force(forcing) => {
+    :force(forcing) | :spoken_for(forcing, _) => {
       solver.hint_is_right(puzzle, before, crust, hint)
       prove every cell in forcing.cells {
         tint(narrow[cell], forcing.threshold) == forcing.side
       } by {
         if tint(narrow[cell], forcing.threshold) is none {
-          spec theirs = Hint.force(forcing_for(cell, forcing, narrow, puzzle.width))
-          forcing_still_holds(forcing, cell, narrow, wide, puzzle, crust)
+          spec theirs = forcing_for(cell, hint, forcing, narrow, puzzle.width)
+          forcing_still_holds(hint, forcing, cell, narrow, wide, puzzle, crust)
           prove theirs.is_offered(puzzle, stuck, level)
         }
       }
@@ -141,20 +141,24 @@ proof fn placing_still_holds(
 }
 
 // How a player who has these options would force the cell. Their patch may be full already.
-spec fn forcing_for(cell: Cell, forcing: Forcing, options: [List<Int>], width: Width) -> Forcing {
-  if forcing.spoken_for is some(need)
+spec fn forcing_for(
+  cell: Cell,
+  hint: Hint,
+  forcing: Forcing,
+  options: [List<Int>],
+  width: Width,
+) -> Hint {
+  theirs = Forcing { ..forcing, cells: [cell] }
+  if hint is :spoken_for(_, need)
       and count_up(forcing.patch, options, forcing.threshold).room_left() > 0 {
-    return Forcing {
-      ..forcing,
-      cells: [cell],
-      spoken_for: need_for(need.line, need.thickness, width, options),
-    }
+    return :spoken_for(theirs, need_for(need.line, need.thickness, width, options))
   }
 
-  Forcing { ..forcing, cells: [cell], spoken_for: none }
+  :force(theirs)
 }
 
 proof fn forcing_still_holds(
+  hint: Hint,
   forcing: Forcing,
   cell: Cell,
   narrow: [List<Int>],
@@ -163,17 +167,16 @@ proof fn forcing_still_holds(
   crust: [Int],
 ) {
   require puzzle.is_solved_by(crust), holds_truth(narrow, crust), is_within(narrow, wide)
-  require forcing.is_justified(puzzle, wide), forcing.cells.has(cell)
+  require hint.forcing() == forcing, hint.is_justified(puzzle, wide), forcing.cells.has(cell)
   require tint(narrow[cell], forcing.threshold) is none
-  claim forcing_for(cell, forcing, narrow, puzzle.width).is_justified(puzzle, narrow)
+  claim forcing_for(cell, hint, forcing, narrow, puzzle.width).is_justified(puzzle, narrow)
 
   spec cells = forcing.patch.cells
   spec threshold = forcing.threshold
   spec across = forcing.side.opposite()
   tally.never_overflows(forcing.patch, narrow, crust, threshold)
   fills_no_less(cells, narrow, wide, threshold, across)
-  if forcing.spoken_for is some(need)
-      and count_up(forcing.patch, narrow, threshold).room_left() > 0 {
+  if hint is :spoken_for(_, need) and count_up(forcing.patch, narrow, threshold).room_left() > 0 {
     // With no more of the room taken, each place that's left is still undecided.
     spec theirs = need_for(need.line, need.thickness, puzzle.width, narrow)
     prove every place in theirs.places { need.places.has(place) }

@@ -14,37 +14,40 @@ pub data Placing { cell: Cell, thickness: Int, reason: Reason }
 // A line has to have this thickness in one of `places`.
 pub data Need { line: Line, thickness: Int, places: List<Cell> }
 
-// The patch has no room left on the other side of the threshold, or the last of it is spoken for.
-// So `cells` are on this side.
-pub data Forcing {
-  patch: Patch,
-  threshold: Threshold,
-  side: Side,
-  cells: List<Cell>,
-  spoken_for: Need? = none,
-}
+// `cells` are in the patch, and have to be on its hoofprint's side of the threshold.
+pub data Forcing { patch: Patch, threshold: Threshold, side: Side, cells: List<Cell> }
 
 // The patch can only have its hoofprint's value in `line`, so that's struck from `cells`, which are
 // in the line and outside the patch.
 pub data Confining { patch: Patch, line: Line, cells: List<Cell> }
 
-pub type Hint = place(Placing) | force(Forcing) | confine(Confining)
+pub type Hint =
+  | place(Placing)
+  // The patch has no room left on the other side of the threshold.
+  | force(Forcing)
+  | confine(Confining)
+  // The patch has room for one more on the other side, and a line needs it.
+  | spoken_for(Forcing, Need)
 
 // The cells that following the hint would change.
 pub fn Hint.cells(self) -> List<Cell> {
   match self {
     :place(placing) => [placing.cell]
-    :force(forcing) => forcing.cells
+    :force(forcing) | :spoken_for(forcing, _) => forcing.cells
     :confine(confining) => confining.cells
   }
+}
+
+// The marks that following the hint would make, if it makes any.
+pub fn Hint.forcing(self) -> Forcing? {
+  if self is :force(forcing) | :spoken_for(forcing, _) { forcing } else { none }
 }
 
 // The level of pasture that may call for this kind of step.
 pub fn Hint.level(self) -> Level {
   match self {
-    :place(_) => :gentle
-    :force(forcing) => if forcing.spoken_for is none { :gentle } else { :hard }
-    :confine(_) => :hard
+    :place(_) | :force(_) => :gentle
+    :confine(_) | :spoken_for(_, _) => :hard
   }
 }
 
@@ -63,20 +66,18 @@ pub fn Area.has_any(self, cells: [Cell]) -> Bool { cells.any(cell => @has(cell))
 // Finds the simplest step that follows from the notes, and that's no harder than `level`.
 pub fn next_hint(puzzle: Puzzle, notes: [Note], level: Level) -> Hint? {
   require notes.size == puzzle.givens.size
-  claim if result is some(hint) { hint.is_offered(puzzle, notes, level) }
-  claim if result is none { leaves_no_hint(puzzle, notes, level) }
-
-  // A hard step waits until there's no gentle one, and Spoken for until there's no Confined.
-  claim if result is some(hint) and hint.level() == :hard { leaves_no_hint(puzzle, notes, :gentle) }
-  claim if result is some(:force(forcing)) and forcing.spoken_for is not none {
-    every confining: Confining { not Hint.confine(confining).is_offered(puzzle, notes, :hard) }
+  claim if result is some(hint) {
+    hint.is_offered(puzzle, notes, level) and hint.is_in_turn(puzzle, notes)
   }
+
+  claim if result is none { leaves_no_hint(puzzle, notes, level) }
 
   options = all_options(notes, puzzle.width)
   if find_gentle_hint(puzzle, notes, options, :anywhere) is some(hint) { return hint }
   if level == :gentle { return none }
   if find_confined(puzzle, options) is some(confining) { return :confine(confining) }
-  :force(try find_spoken_for(puzzle, options))
+  (forcing, need) = try find_spoken_for(puzzle, options)
+  :spoken_for(forcing, need)
 }
 
 // Finds the first gentle step that changes a cell of the area.
@@ -126,10 +127,9 @@ fn find_gentle_hint(puzzle: Puzzle, notes: [Note], options: [List<Int>], area: A
     }
   } by {
     match hint {
-      :confine(_) => {}
+      :confine(_) | :spoken_for(_, _) => {}
       :force(forcing) => {
-        if forcing.cells.first_where(it => area.has(it)) is some(cell)
-            and forcing.spoken_for is none {
+        if forcing.cells.first_where(it => area.has(it)) is some(cell) {
           prove count_up(forcing.patch, options, forcing.threshold).undecided.has(cell)
         }
       }
@@ -177,9 +177,7 @@ fn find_last_option(puzzle: Puzzle, notes: [Note], options: [List<Int>], area: A
 fn find_full_patch(puzzle: Puzzle, options: [List<Int>], area: Area) -> Forcing? {
   require options.size == puzzle.givens.size
   claim if result is some(forcing) {
-    forcing.is_justified(puzzle, options)
-      and area.has_any(forcing.cells)
-      and forcing.spoken_for is none
+    forcing.is_justified(puzzle, options) and area.has_any(forcing.cells)
   }
 
   claim if result is none {
@@ -313,18 +311,16 @@ fn shut_out(patch: Patch, along: [Cell], options: [List<Int>]) -> List<Cell> {
   along.filter(cell => options[cell].has(patch.hoofprint) and not patch.cells.has(cell))
 }
 
-fn find_spoken_for(puzzle: Puzzle, options: [List<Int>]) -> Forcing? {
+fn find_spoken_for(puzzle: Puzzle, options: [List<Int>]) -> (Forcing, Need)? {
   require options.size == puzzle.givens.size
-  claim if result is some(forcing) {
-    forcing.is_justified(puzzle, options)
-      and forcing.cells.size > 0
-      and forcing.spoken_for is not none
+  claim if result is some((forcing, need)) {
+    forcing.is_justified_by(need, puzzle, options) and forcing.cells.size > 0
   }
 
   claim if result is none {
     every forcing: Forcing {
-      if forcing.is_justified(puzzle, options) and forcing.spoken_for is not none {
-        forcing.cells.size == 0
+      every need: Need {
+        if forcing.is_justified_by(need, puzzle, options) { forcing.cells.size == 0 }
       }
     }
   }
@@ -342,18 +338,18 @@ fn find_spoken_for(puzzle: Puzzle, options: [List<Int>]) -> Forcing? {
       if tally.room_left() != 1 { continue }
       need = needs.first_where(it => it.takes_room_from_some(tally, threshold)) else continue
       cells = tally.undecided.filter(cell => not need.places.has(cell))
-      return Forcing { patch, threshold, side: tally.side, cells, spoken_for: need }
+      return (Forcing { patch, threshold, side: tally.side, cells }, need)
     }
   }
 
   prove every forcing: Forcing {
-    if forcing.is_justified(puzzle, options) and forcing.spoken_for is not none {
-      forcing.cells.size == 0
+    every need: Need {
+      if forcing.is_justified_by(need, puzzle, options) { forcing.cells.size == 0 }
     }
   } by {
-    if forcing.spoken_for is some(need) and forcing.cells.size > 0 {
+    if forcing.cells.size > 0 {
       spec tally = count_up(forcing.patch, options, forcing.threshold)
-      room_is_counted(forcing, puzzle, options)
+      room_is_counted(forcing, 1, puzzle, options)
       prove tally.undecided.has(forcing.cells[0])
       prove thicknesses(puzzle.width)[need.thickness - 1] == need.thickness
       prove need == need_for(need.line, need.thickness, puzzle.width, options)
@@ -402,7 +398,7 @@ pub fn Hint.apply(self, edit notes: [Note]) {
 
   match self {
     :place(placing) => notes[placing.cell].written = placing.thickness
-    :force(forcing) => {
+    :force(forcing) | :spoken_for(forcing, _) => {
       for done, cell in forcing.cells {
         invariant every other in 0..notes.size {
           notes[other]
@@ -437,7 +433,8 @@ pub fn Hint.apply(self, edit notes: [Note]) {
 pub spec fn Hint.effect_on(self, cell: Cell, note: Note) -> Note {
   match self {
     :place(placing) if cell == placing.cell => Note { ..note, written: placing.thickness }
-    :force(forcing) if forcing.cells.has(cell) => note.marked(forcing.side, forcing.threshold)
+    :force(forcing) | :spoken_for(forcing, _) if forcing.cells.has(cell) =>
+      note.marked(forcing.side, forcing.threshold)
     :confine(confining) if confining.cells.has(cell) =>
       note.with_strike(confining.patch.hoofprint, true)
     else => note
@@ -447,7 +444,7 @@ pub spec fn Hint.effect_on(self, cell: Cell, note: Note) -> Note {
 pub spec fn Hint.is_true_of(self, crust: [Int]) -> Bool {
   match self {
     :place(placing) => 0 <= placing.cell < crust.size and crust[placing.cell] == placing.thickness
-    :force(forcing) => every cell in forcing.cells {
+    :force(forcing) | :spoken_for(forcing, _) => every cell in forcing.cells {
       0 <= cell < crust.size and side_of(crust[cell], forcing.threshold) == forcing.side
     }
     :confine(confining) => every cell in confining.cells {
@@ -467,7 +464,7 @@ pub spec fn Hint.is_offered(self, puzzle: Puzzle, notes: [Note], level: Level) -
 // A hard step waits until there's no gentle one, and Spoken for until there's no Confined.
 pub spec fn Hint.is_in_turn(self, puzzle: Puzzle, notes: [Note]) -> Bool {
   (@level() == :gentle or leaves_no_hint(puzzle, notes, :gentle))
-    and if self is :force(forcing) and forcing.spoken_for is not none {
+    and if self is :spoken_for(_, _) {
       every confining: Confining { not Hint.confine(confining).is_offered(puzzle, notes, :hard) }
     }
 }
@@ -475,7 +472,7 @@ pub spec fn Hint.is_in_turn(self, puzzle: Puzzle, notes: [Note]) -> Bool {
 pub spec fn Hint.reaches(self, area: Area) -> Bool {
   match self {
     :place(placing) => area.has(placing.cell)
-    :force(forcing) => area.has_any(forcing.cells)
+    :force(forcing) | :spoken_for(forcing, _) => area.has_any(forcing.cells)
     :confine(confining) => area.has_any(confining.cells)
   }
 }
@@ -485,7 +482,7 @@ pub spec fn Hint.reaches(self, area: Area) -> Bool {
 pub spec fn Hint.is_new(self, notes: [Note]) -> Bool {
   match self {
     :place(placing) => placing.is_new(notes)
-    :force(forcing) => forcing.cells.size > 0
+    :force(forcing) | :spoken_for(forcing, _) => forcing.cells.size > 0
     :confine(confining) => confining.cells.size > 0
   }
 }
@@ -499,6 +496,7 @@ pub spec fn Hint.is_justified(self, puzzle: Puzzle, options: [List<Int>]) -> Boo
     :place(placing) => placing.is_justified(puzzle, options)
     :force(forcing) => forcing.is_justified(puzzle, options)
     :confine(confining) => confining.is_justified(puzzle, options)
+    :spoken_for(forcing, need) => forcing.is_justified_by(need, puzzle, options)
   }
 }
 
@@ -520,27 +518,44 @@ pub spec fn is_only_place(thickness: Int, cell: Cell, cells: [Cell], options: [L
   }
 }
 
-// Cells are forced to the hoofprint's side only when half of the patch, rounded down, is already
-// known to be on the other, or when it's one short of that and a line needs that one.
+// Cells are forced to the hoofprint's side when their patch has no room left on the other.
 pub spec fn Forcing.is_justified(self, puzzle: Puzzle, options: [List<Int>]) -> Bool {
+  @leaves_room_for(0, puzzle, options)
+}
+
+// Or else when it has room for just one more, which a line needs for some other cell.
+pub spec fn Forcing.is_justified_by(
+  self,
+  need: Need,
+  puzzle: Puzzle,
+  options: [List<Int>],
+) -> Bool {
+  @leaves_room_for(1, puzzle, options)
+    and need.is_real(puzzle.width, options)
+    and side_of(need.thickness, @threshold) != @side
+    and @are_undecided(need.places, options)
+    and every cell in @cells { not need.places.has(cell) }
+}
+
+// Whether the cells are undecided, and those known to be on the other side are `spare` short of
+// half of the patch, rounded down.
+pub spec fn Forcing.leaves_room_for(
+  self,
+  spare: Int,
+  puzzle: Puzzle,
+  options: [List<Int>],
+) -> Bool {
   puzzle.patches.has(@patch)
     and @patch.telling_thresholds().has(@threshold)
     and @side == side_of(@patch.hoofprint, @threshold)
     and @patch.cells.count(cell => notes.tint(options[cell], @threshold) == @side.opposite())
-      == @patch.cells.size / 2 - (if @spoken_for is none { 0 } else { 1 })
+      == @patch.cells.size / 2 - spare
     and @are_undecided(@cells, options)
-    and if @spoken_for is some(need) {
-      need.is_real(puzzle.width, options)
-        and side_of(need.thickness, @threshold) != @side
-        and @are_undecided(need.places, options)
-        and every cell in @cells { not need.places.has(cell) }
-    }
 }
 
-pub proof fn room_is_counted(forcing: Forcing, puzzle: Puzzle, options: [List<Int>]) {
-  require options.size == puzzle.givens.size, forcing.is_justified(puzzle, options)
-  claim count_up(forcing.patch, options, forcing.threshold).room_left()
-    == if forcing.spoken_for is none { 0 } else { 1 }
+pub proof fn room_is_counted(forcing: Forcing, spare: Int, puzzle: Puzzle, options: [List<Int>]) {
+  require options.size == puzzle.givens.size, forcing.leaves_room_for(spare, puzzle, options)
+  claim count_up(forcing.patch, options, forcing.threshold).room_left() == spare
 }
 
 spec fn Forcing.are_undecided(self, cells: [Cell], options: [List<Int>]) -> Bool {

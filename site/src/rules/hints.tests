@@ -67,14 +67,8 @@ test "once a line's need takes a patch's last room, its other undecided cells ar
   puzzle = puzzle_of(spoken_for_board)
   var notes = first_notes(puzzle)
   need = Need { line: Line { direction: :row, index: 1 }, thickness: 4, places: [6, 7] }
-  hint = Hint.force(Forcing {
-    patch: puzzle.patches[1],
-    threshold: 2,
-    side: :thinner,
-    cells: [3],
-    spoken_for: need,
-  })
-
+  forcing = Forcing { patch: puzzle.patches[1], threshold: 2, side: :thinner, cells: [3] }
+  hint = Hint.spoken_for(forcing, need)
   expect next_hint(puzzle, notes, :gentle) is none and next_hint(puzzle, notes, :hard) == hint
   hint.apply(edit notes)
   expect notes[3] == Note { most: 2 } and all_options(notes, 4)[3] == [2]

@@ -134,11 +134,9 @@ pub proof fn hint_is_right(puzzle: Puzzle, notes: [Note], crust: [Int], hint: Hi
   tally.all_options_hold_the_truth(puzzle, notes, crust)
   match hint {
     :place(placing) => placing_is_right(puzzle, options, crust, placing)
-    :force(forcing) => match forcing.spoken_for {
-      some(need) => spoken_for_is_right(puzzle, options, crust, forcing, need)
-      none => forcing_is_right(puzzle, options, crust, forcing)
-    }
+    :force(forcing) => forcing_is_right(puzzle, options, crust, forcing)
     :confine(confining) => confining_is_right(puzzle, options, crust, confining)
+    :spoken_for(forcing, need) => spoken_for_is_right(puzzle, options, crust, forcing, need)
   }
 }
 
@@ -169,11 +167,10 @@ pub proof fn placing_is_right(
 proof fn forcing_is_right(puzzle: Puzzle, options: [List<Int>], crust: [Int], forcing: Forcing) {
   require puzzle.is_solved_by(crust),
     holds_truth(options, crust),
-    forcing.is_justified(puzzle, options),
-    forcing.spoken_for is none
+    forcing.is_justified(puzzle, options)
   claim Hint.force(forcing).is_true_of(crust)
 
-  hints.room_is_counted(forcing, puzzle, options)
+  hints.room_is_counted(forcing, 0, puzzle, options)
   prove every cell in forcing.cells {
     0 <= cell < crust.size and median.side_of(crust[cell], forcing.threshold) == forcing.side
   } by {
@@ -190,12 +187,11 @@ proof fn spoken_for_is_right(
 ) {
   require puzzle.is_solved_by(crust),
     holds_truth(options, crust),
-    forcing.is_justified(puzzle, options),
-    forcing.spoken_for == need
-  claim Hint.force(forcing).is_true_of(crust)
+    forcing.is_justified_by(need, puzzle, options)
+  claim Hint.spoken_for(forcing, need).is_true_of(crust)
 
   need_is_met(puzzle, options, crust, need)
-  hints.room_is_counted(forcing, puzzle, options)
+  hints.room_is_counted(forcing, 1, puzzle, options)
   if need.places.first_where(cell => crust[cell] == need.thickness) is some(taker) {
     prove every cell in forcing.cells {
       0 <= cell < crust.size and median.side_of(crust[cell], forcing.threshold) == forcing.side

@@ -45,7 +45,7 @@ pub proof fn advice_helps(game: Game, advice: Advice, after: [Note]) {
       work_in(after[cell], answer[cell]) < work_in(before[cell], answer[cell])
     } by {
       // An undecided cell has an option on the other side, which the mark rules out.
-      if advice is :deduce(:force(forcing)) {
+      if advice.forcing() is some(forcing) {
         spec options = notes.options_at(cell, before, game.width())
         notes.options_hold_the_truth(game.pasture.puzzle, before, answer, cell)
         prove notes.tint(options, forcing.threshold) is none

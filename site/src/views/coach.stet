@@ -48,7 +48,7 @@ view Explanation(advice: Advice) {
     Window.scroll_into_view("controls")
   }
 
-  if advice is :deduce(:force(forcing)) {
+  if advice.forcing() is some(forcing) {
     <PatchLineup patch={forcing.patch} threshold={forcing.threshold}/>
   }
   <p class="advice">{words.explain(advice, session.game)}</p>

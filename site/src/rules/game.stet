@@ -1,10 +1,11 @@
 // A pasture that's being played, and the moves that can be made on it.
 import ./grid { Cell, Line, Width, all_cells }
-import ./hints { Area, Forcing, Hint, gentle_hint_in, next_hint }
+import ./hints { Area, Forcing, Hint }
 import ./median { Side, Threshold }
 import ./notes { Mistake, Note, all_options, first_notes, keeps_givens }
 import ./pasture { Pasture }
 import ./puzzle { Puzzle }
+import ./search { gentle_hint_in, next_hint }
 import ./solver
 import ./work { advice_helps, work_left }
 

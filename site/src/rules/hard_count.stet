@@ -6,10 +6,11 @@
 import ./game { Advice, Game }
 import ./grid { Cell }
 import ./headway { is_stuck_beyond }
-import ./hints { Hint, leaves_no_hint, next_hint }
+import ./hints { Hint, leaves_no_hint }
 import ./notes { Note, all_options, first_notes, is_true_to }
 import ./pasture { Pasture, hard_steps }
 import ./puzzle { Puzzle }
+import ./search { next_hint }
 import ./solver
 
 // Whatever a player selects, following Hint from the start to the win takes all of the hard steps

@@ -3,9 +3,9 @@
 import random
 import ./game { Game }
 import ./grid { Width }
-import ./hints { next_hint }
 import ./pasture { numbered }
 import ./puzzle { Patch }
+import ./search { next_hint }
 
 // `line` and `changed` are lists of cells. A confined value has no threshold.
 pub data Step { patch: Patch, line: List<Int>, number: Int, threshold: Int?, changed: List<Int> }

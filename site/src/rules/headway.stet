@@ -4,7 +4,8 @@
 // follow the hints. Each of them can only tell you what that player already knows, or it would be a
 // hint for them too. So if the hints fill your grid, the player's was already full.
 import ./grid { Cell, Width }
-import ./hints { Confining, Forcing, Hint, Placing, leaves_no_hint, need_for }
+import ./hard_search { need_for }
+import ./hints { Confining, Forcing, Hint, Placing, leaves_no_hint }
 import ./level { Level }
 import ./median { Side, Threshold }
 import ./notes { Note, all_options, could_be, first_notes, is_true_to, keeps_givens, tint }

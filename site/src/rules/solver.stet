@@ -3,11 +3,12 @@
 import ./grid
 import ./hard_count { is_run }
 import ./headway { hints_never_run_out, is_stuck_beyond }
-import ./hints { Confining, Forcing, Hint, Need, Placing, next_hint }
+import ./hints { Confining, Forcing, Hint, Need, Placing }
 import ./level { Level }
 import ./median
 import ./notes { Note, all_options, first_notes, is_true_to, keeps_givens }
 import ./puzzle { Puzzle, never_repeats }
+import ./search { next_hint }
 import ./tally { holds_truth, last_room_decides, no_room_decides }
 
 // Returns the puzzle's one answer, or none if this level's hints run out before the grid is full.

@@ -7,7 +7,7 @@ import ./pasture { Pasture }
 import ./puzzle { Puzzle }
 import ./search { gentle_hint_in, next_hint }
 import ./solver
-import ./work { advice_helps, work_left }
+import ./proofs/advice_ends { advice_helps, work_left }
 
 // Hints reason from the notes, so a wrong note has to go before there can be one.
 pub type Advice = rub_out(Cell, Mistake) | deduce(Hint)

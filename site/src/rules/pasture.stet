@@ -1,8 +1,8 @@
 // Makes the pastures. The same width, number and level always give the same one.
 import random { Rng }
 import ./grid { Cell, Width, all_cells }
-import ./hardness { gentle_hints_never_finish }
-import ./headway { hints_never_run_out }
+import ./proofs/gentle_falls_short { gentle_hints_never_finish }
+import ./proofs/never_stuck { hints_never_run_out }
 import ./level { Level }
 import ./median { median }
 import ./notes { first_notes }
@@ -29,7 +29,7 @@ pub fn Pasture.of(take puzzle: Puzzle, level: Level) -> Pasture? {
   answer = try solve(puzzle, level)
   if level == :hard {
     if not needs_hard_step(puzzle) { return none }
-    proof hardness.one_dead_end_stops_every_run(puzzle, answer)
+    proof gentle_falls_short.one_dead_end_stops_every_run(puzzle, answer)
   }
 
   Pasture { puzzle, answer, level }

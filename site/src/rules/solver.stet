@@ -1,8 +1,8 @@
 // Solves a puzzle by following its hints. Since no hint is ever wrong, a puzzle that can be
 // finished this way has just one answer.
 import ./grid
-import ./hard_count { is_run }
-import ./headway { hints_never_run_out, is_stuck_beyond }
+import ./proofs/no_shortcut { is_run }
+import ./proofs/never_stuck { hints_never_run_out, is_stuck_beyond }
 import ./hints { Confining, Forcing, Hint, Need, Placing }
 import ./level { Level }
 import ./median
@@ -24,11 +24,11 @@ pub fn solve(puzzle: Puzzle, level: Level) -> List<Int>? {
 
   // A player who was stuck would be at least as far on as this, and this is the end.
   prove every stuck: List<Note> {
-    if headway.is_stuck(stuck, puzzle, answer, level) and keeps_givens(stuck, puzzle) {
+    if never_stuck.is_stuck(stuck, puzzle, answer, level) and keeps_givens(stuck, puzzle) {
       every note in stuck { note.written is not none }
     }
   } by {
-    headway.starts_behind(stuck, puzzle, answer, level)
+    never_stuck.starts_behind(stuck, puzzle, answer, level)
 
     // None of the hints that were followed got past them.
     prove is_stuck_beyond(stuck, notes, puzzle, answer, level)
@@ -115,7 +115,7 @@ pub fn follow_hints(puzzle: Puzzle, edit notes: [Note], level: Level) -> ignorab
         }
       }
     } by {
-      headway.stays_behind(stuck, before, notes, puzzle, crust, level, hint)
+      never_stuck.stays_behind(stuck, before, notes, puzzle, crust, level, hint)
     }
 
     followed.push(hint)

@@ -3,15 +3,15 @@
 // Suppose that a player's notes are right, and leave no hint. Start again from the givens, and
 // follow the hints. Each of them can only tell you what that player already knows, or it would be a
 // hint for them too. So if the hints fill your grid, the player's was already full.
-import ./grid { Cell, Width }
-import ./hard_search { need_for }
-import ./hints { Confining, Forcing, Hint, Placing, leaves_no_hint }
-import ./level { Level }
-import ./median { Side, Threshold }
-import ./notes { Note, all_options, could_be, first_notes, is_true_to, keeps_givens, tint }
-import ./puzzle { Puzzle }
-import ./solver
-import ./tally { count_up, holds_truth }
+import ../grid { Cell, Width }
+import ../hard_search { need_for }
+import ../hints { Confining, Forcing, Hint, Placing, leaves_no_hint }
+import ../level { Level }
+import ../median { Side, Threshold }
+import ../notes { Note, all_options, could_be, first_notes, is_true_to, keeps_givens, tint }
+import ../puzzle { Puzzle }
+import ../solver
+import ../tally { count_up, holds_truth }
 
 pub spec fn hints_never_run_out(puzzle: Puzzle, answer: [Int], level: Level) -> Bool {
   every stuck: List<Note> {

@@ -1,7 +1,7 @@
 // Proves that advice can't go round in circles, by counting the steps that a game could still take.
-import ./game { Advice, Game, every_choice_is_right }
-import ./median { side_of }
-import ./notes { Note }
+import ../game { Advice, Game, every_choice_is_right }
+import ../median { side_of }
+import ../notes { Note }
 
 pub spec fn work_left(notes: [Note], answer: [Int]) -> Int {
   claim 0 <= result <= 12 * notes.size

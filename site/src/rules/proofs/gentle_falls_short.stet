@@ -1,12 +1,12 @@
 // Proves that no run of gentle hints finishes a hard pasture, whatever order they're taken in.
 //
-// A hard pasture has notes that leave no gentle hint and aren't full, and headway.stet shows that
-// gentle hints never get past those.
-import ./headway { hints_never_run_out, is_stuck, is_stuck_beyond }
-import ./hints { Hint }
-import ./notes { Note, first_notes, is_true_to, keeps_givens }
-import ./puzzle { Puzzle }
-import ./solver
+// A hard pasture has notes that leave no gentle hint and aren't full, and never_stuck.stet shows
+// that gentle hints never get past those.
+import ./never_stuck { hints_never_run_out, is_stuck, is_stuck_beyond }
+import ../hints { Hint }
+import ../notes { Note, first_notes, is_true_to, keeps_givens }
+import ../puzzle { Puzzle }
+import ../solver
 
 pub spec fn gentle_hints_never_finish(puzzle: Puzzle) -> Bool {
   every stages: List<List<Note>> {
@@ -74,7 +74,7 @@ proof fn run_stays_behind(
 
   if done == 0 {
     // The stuck player has all of the givens.
-    headway.starts_behind(stuck, puzzle, crust, :gentle)
+    never_stuck.starts_behind(stuck, puzzle, crust, :gentle)
   } else {
     run_stays_behind(stuck, stages, hints, done - 1, puzzle, crust)
     step_stays_behind(stuck, stages[done - 1], stages[done], hints[done - 1], puzzle, crust)
@@ -94,5 +94,5 @@ proof fn step_stays_behind(
   claim is_stuck_beyond(stuck, after, puzzle, crust, :gentle)
 
   solver.hint_is_right(puzzle, before, crust, hint)
-  headway.stays_behind(stuck, before, after, puzzle, crust, :gentle, hint)
+  never_stuck.stays_behind(stuck, before, after, puzzle, crust, :gentle, hint)
 }

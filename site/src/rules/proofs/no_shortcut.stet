@@ -1,17 +1,17 @@
 // Proves that the order of the gentle hints makes no difference to how many hard steps there are.
 //
-// A hard step only comes where the gentle hints run out, and headway.stet shows that they run out
-// with the same options in any order. The usual hard step depends on nothing but those options, so
-// two runs take the same one, and go on level again.
-import ./game { Advice, Game }
-import ./grid { Cell }
-import ./headway { is_stuck_beyond }
-import ./hints { Hint, leaves_no_hint }
-import ./notes { Note, all_options, first_notes, is_true_to }
-import ./pasture { Pasture, hard_steps }
-import ./puzzle { Puzzle }
-import ./search { next_hint }
-import ./solver
+// A hard step only comes where the gentle hints run out, and never_stuck.stet shows that they run
+// out with the same options in any order. The usual hard step depends on nothing but those options,
+// so two runs take the same one, and go on level again.
+import ../game { Advice, Game }
+import ../grid { Cell }
+import ./never_stuck { is_stuck_beyond }
+import ../hints { Hint, leaves_no_hint }
+import ../notes { Note, all_options, first_notes, is_true_to }
+import ../pasture { Pasture, hard_steps }
+import ../puzzle { Puzzle }
+import ../search { next_hint }
+import ../solver
 
 // Whatever a player selects, following Hint from the start to the win takes all of the hard steps
 // that were counted when the pasture was made.
@@ -162,7 +162,7 @@ proof fn gentle_step_stays_level(
       is_stuck_beyond(stuck, after, puzzle, crust, :gentle)
     }
   } by {
-    headway.stays_behind(stuck, before, after, puzzle, crust, :gentle, hint)
+    never_stuck.stays_behind(stuck, before, after, puzzle, crust, :gentle, hint)
   }
 }
 
@@ -232,8 +232,8 @@ proof fn dead_ends_agree(ours: List<Note>, theirs: List<Note>, puzzle: Puzzle, c
   prove is_stuck_beyond(ours, ours, puzzle, crust, :gentle)
   prove is_stuck_beyond(theirs, theirs, puzzle, crust, :gentle)
 
-  headway.has_no_more_options(ours, theirs, puzzle, crust, :gentle)
-  headway.has_no_more_options(theirs, ours, puzzle, crust, :gentle)
+  never_stuck.has_no_more_options(ours, theirs, puzzle, crust, :gentle)
+  never_stuck.has_no_more_options(theirs, ours, puzzle, crust, :gentle)
   spec our_options = all_options(ours, puzzle.width)
   spec their_options = all_options(theirs, puzzle.width)
   prove every cell in 0..ours.size { identical(our_options[cell], their_options[cell]) } by {

@@ -4,10 +4,10 @@ import ./hints { Area, Forcing, Hint }
 import ./median { Side, Threshold }
 import ./notes { Mistake, Note, all_options, first_notes, keeps_givens }
 import ./pasture { Pasture }
+import ./proofs/advice_ends { advice_helps, work_left }
 import ./puzzle { Puzzle }
 import ./search { gentle_hint_in, next_hint }
 import ./solver
-import ./proofs/advice_ends { advice_helps, work_left }
 
 // Hints reason from the notes, so a wrong note has to go before there can be one.
 pub type Advice = rub_out(Cell, Mistake) | deduce(Hint)
@@ -181,18 +181,9 @@ pub fn Game.advice(self) -> Advice? {
     advice.cells().size > 0 and every cell in advice.cells() { 0 <= cell < @notes.size }
   }
 
-  claim if result is some(:deduce(hint)) {
-    hint.is_justified(@pasture.puzzle, @options())
-      and hint.is_true_of(@pasture.answer)
-      and hint.is_new(@notes)
-  }
-
+  // Whatever `may_give` allows, the advice doesn't mislead the player, or let a mistake go by.
+  claim if result is some(:deduce(hint)) { hint.is_true_of(@pasture.answer) }
   claim (result is some(:rub_out(_, _))) == not notes.agree_with(@notes, @pasture.answer)
-
-  claim if result is some(:rub_out(cell, mistake)) {
-    not @notes[cell].allows(@pasture.answer[cell])
-      and @notes[cell].mistake(@pasture.answer[cell]) == mistake
-  }
 
   if @mistake_in(:anywhere) is some(advice) { return advice }
   hint = try next_hint(@pasture.puzzle, @notes, :hard)

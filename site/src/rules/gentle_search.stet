@@ -102,6 +102,9 @@ fn find_full_patch(puzzle: Puzzle, options: [List<Int>], area: Area) -> Forcing?
     for threshold in patch.telling_thresholds() {
       tally = count_up(patch, options, threshold)
       if tally.room_left() == 0 and area.has_any(tally.undecided) {
+        prove patch.cells.count(
+          cell => notes.tint(options[cell], threshold) == tally.side.opposite()
+        ) == tally.across.size
         return Forcing { patch, threshold, side: tally.side, cells: tally.undecided }
       }
     }

@@ -1,11 +1,11 @@
 // Makes the pastures. The same width, number and level always give the same one.
 import random { Rng }
 import ./grid { Cell, Width, all_cells }
-import ./proofs/gentle_falls_short { gentle_hints_never_finish }
-import ./proofs/never_stuck { hints_never_run_out }
 import ./level { Level }
 import ./median { median }
 import ./notes { first_notes }
+import ./proofs/gentle_falls_short { gentle_hints_never_finish }
+import ./proofs/never_stuck { hints_never_run_out }
 import ./puzzle { Patch, Puzzle }
 import ./solver { follow_hints, has_only_answer, needs_hard_step, solve }
 import ./terrain { random_crust, random_outlines }
@@ -37,6 +37,8 @@ pub fn Pasture.of(take puzzle: Puzzle, level: Level) -> Pasture? {
 
 pub fn numbered(width: Width, number: Int, level: Level = :gentle) -> Pasture {
   claim result.level == level
+
+  // This repeats `fewest_hard_steps` on purpose, so that a slip in that table can't change both.
   claim if level == :hard { hard_steps(result.puzzle) >= [1, 2, 3, 3][width - 4] }
 
   puzzle = if level == :hard { hard_puzzle(width, number) } else { gentle_puzzle(width, number) }

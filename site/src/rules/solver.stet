@@ -1,12 +1,12 @@
 // Solves a puzzle by following its hints. Since no hint is ever wrong, a puzzle that can be
 // finished this way has just one answer.
 import ./grid
-import ./proofs/no_shortcut { is_run }
-import ./proofs/never_stuck { hints_never_run_out, is_stuck_beyond }
 import ./hints { Confining, Forcing, Hint, Need, Placing }
 import ./level { Level }
 import ./median
 import ./notes { Note, all_options, first_notes, is_true_to, keeps_givens }
+import ./proofs/never_stuck { hints_never_run_out, is_stuck_beyond }
+import ./proofs/runs { is_run }
 import ./puzzle { Puzzle, never_repeats }
 import ./search { next_hint }
 import ./tally { holds_truth, last_room_decides, no_room_decides }
@@ -71,11 +71,14 @@ pub fn follow_hints(puzzle: Puzzle, edit notes: [Note], level: Level) -> ignorab
     }
   }
 
-  claim if level == :hard {
-    any stages: List<List<Note>> { is_run(stages, result, puzzle) and stages[0] == old notes }
+  claim any stages: List<List<Note>> {
+    is_run(stages, result, puzzle, level) and stages[0] == old notes
   }
 
   var followed = List<Hint>()
+
+  // The last claim says that the hints make a run, and these are that run's stages: the notes at
+  // the start, and after each hint. Only the proof has them, so they cost nothing when this runs.
   spec var passed: List<List<Note>> = [notes]
 
   // Each hint uses up an option, unless the puzzle has no answer.
@@ -97,7 +100,7 @@ pub fn follow_hints(puzzle: Puzzle, edit notes: [Note], level: Level) -> ignorab
     invariant passed.size == followed.size + 1
       and passed[0] == old notes
       and passed[followed.size] == notes
-    invariant if level == :hard { is_run(passed, followed, puzzle) }
+    invariant is_run(passed, followed, puzzle, level)
 
     hint = next_hint(puzzle, notes, level) else break
     spec before = notes

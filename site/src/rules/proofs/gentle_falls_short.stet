@@ -2,34 +2,20 @@
 //
 // A hard pasture has notes that leave no gentle hint and aren't full, and never_stuck.stet shows
 // that gentle hints never get past those.
-import ./never_stuck { hints_never_run_out, is_stuck, is_stuck_beyond }
 import ../hints { Hint }
 import ../notes { Note, first_notes, is_true_to, keeps_givens }
 import ../puzzle { Puzzle }
-import ../solver
+import ./never_stuck { hints_never_run_out, is_stuck, is_stuck_beyond }
+import ./runs { gentle_step_stays_level, is_run }
 
 pub spec fn gentle_hints_never_finish(puzzle: Puzzle) -> Bool {
   every stages: List<List<Note>> {
     every hints: List<Hint> {
-      if is_gentle_run(stages, hints, puzzle) {
+      if is_run(stages, hints, puzzle, :gentle) and stages[0] == first_notes(puzzle) {
         any note in stages[hints.size] { note.written is none }
       }
     }
   }
-}
-
-// Whether `stages` are the notes at the start, and after each of these gentle hints.
-spec fn is_gentle_run(stages: [List<Note>], hints: [Hint], puzzle: Puzzle) -> Bool {
-  stages.size == hints.size + 1
-    and stages[0] == first_notes(puzzle)
-    and every at, hint in hints { is_gentle_step(stages[at], stages[at + 1], hint, puzzle) }
-}
-
-spec fn is_gentle_step(before: [Note], after: [Note], hint: Hint, puzzle: Puzzle) -> Bool {
-  before.size == puzzle.givens.size
-    and after.size == before.size
-    and hint.is_offered(puzzle, before, :gentle)
-    and every cell in 0..after.size { after[cell] == hint.effect_on(cell, before[cell]) }
 }
 
 pub proof fn one_dead_end_stops_every_run(puzzle: Puzzle, answer: [Int]) {
@@ -38,7 +24,7 @@ pub proof fn one_dead_end_stops_every_run(puzzle: Puzzle, answer: [Int]) {
 
   prove every stages: List<List<Note>> {
     every hints: List<Hint> {
-      if is_gentle_run(stages, hints, puzzle) {
+      if is_run(stages, hints, puzzle, :gentle) and stages[0] == first_notes(puzzle) {
         any note in stages[hints.size] { note.written is none }
       }
     }
@@ -48,7 +34,8 @@ pub proof fn one_dead_end_stops_every_run(puzzle: Puzzle, answer: [Int]) {
 }
 
 proof fn run_is_unfinished(stages: [List<Note>], hints: [Hint], puzzle: Puzzle, crust: [Int]) {
-  require not hints_never_run_out(puzzle, crust, :gentle), is_gentle_run(stages, hints, puzzle)
+  require not hints_never_run_out(puzzle, crust, :gentle)
+  require is_run(stages, hints, puzzle, :gentle), stages[0] == first_notes(puzzle)
   claim any note in stages[hints.size] { note.written is none }
 
   prove every stuck: List<Note> {
@@ -69,7 +56,8 @@ proof fn run_stays_behind(
   crust: [Int],
 ) {
   require is_stuck(stuck, puzzle, crust, :gentle), keeps_givens(stuck, puzzle)
-  require is_gentle_run(stages, hints, puzzle), 0 <= done <= hints.size
+  require is_run(stages, hints, puzzle, :gentle), stages[0] == first_notes(puzzle)
+  require 0 <= done <= hints.size
   claim is_stuck_beyond(stuck, stages[done], puzzle, crust, :gentle)
 
   if done == 0 {
@@ -77,22 +65,6 @@ proof fn run_stays_behind(
     never_stuck.starts_behind(stuck, puzzle, crust, :gentle)
   } else {
     run_stays_behind(stuck, stages, hints, done - 1, puzzle, crust)
-    step_stays_behind(stuck, stages[done - 1], stages[done], hints[done - 1], puzzle, crust)
+    gentle_step_stays_level(stages[done - 1], stages[done], hints[done - 1], puzzle, crust)
   }
-}
-
-proof fn step_stays_behind(
-  stuck: [Note],
-  before: [Note],
-  after: [Note],
-  hint: Hint,
-  puzzle: Puzzle,
-  crust: [Int],
-) {
-  require is_stuck_beyond(stuck, before, puzzle, crust, :gentle),
-    is_gentle_step(before, after, hint, puzzle)
-  claim is_stuck_beyond(stuck, after, puzzle, crust, :gentle)
-
-  solver.hint_is_right(puzzle, before, crust, hint)
-  never_stuck.stays_behind(stuck, before, after, puzzle, crust, :gentle, hint)
 }

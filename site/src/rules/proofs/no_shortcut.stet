@@ -5,13 +5,14 @@
 // so two runs take the same one, and go on level again.
 import ../game { Advice, Game }
 import ../grid { Cell }
-import ./never_stuck { is_stuck_beyond }
 import ../hints { Hint, leaves_no_hint }
 import ../notes { Note, all_options, first_notes, is_true_to }
 import ../pasture { Pasture, hard_steps }
 import ../puzzle { Puzzle }
 import ../search { next_hint }
 import ../solver
+import ./never_stuck { is_stuck_beyond }
+import ./runs { are_level, gentle_step_stays_level, is_run, is_step, step_loses_nothing }
 
 // Whatever a player selects, following Hint from the start to the win takes all of the hard steps
 // that were counted when the pasture was made.
@@ -21,7 +22,9 @@ pub proof fn no_hard_step_is_lost(pasture: Pasture, stages: [List<Note>], taken:
   require every note in stages[taken.size] { note.written is not none }
   claim hard_count(taken) >= hard_steps(pasture.puzzle)
 
-  prove every at, hint in taken { is_step(stages[at], stages[at + 1], hint, pasture.puzzle) } by {
+  prove every at, hint in taken {
+    is_step(stages[at], stages[at + 1], hint, pasture.puzzle, :hard)
+  } by {
     hint_is_a_step(stages[at], stages[at + 1], hint, pasture)
   }
 
@@ -43,7 +46,7 @@ spec fn follows_hint(before: [Note], after: [Note], hint: Hint, pasture: Pasture
 
 proof fn hint_is_a_step(before: [Note], after: [Note], hint: Hint, pasture: Pasture) {
   require follows_hint(before, after, hint, pasture)
-  claim is_step(before, after, hint, pasture.puzzle)
+  claim is_step(before, after, hint, pasture.puzzle, :hard)
 }
 
 proof fn takes_all_that_were_counted(
@@ -52,14 +55,16 @@ proof fn takes_all_that_were_counted(
   puzzle: Puzzle,
   crust: [Int],
 ) {
-  require puzzle.is_solved_by(crust), is_run(ours, taken, puzzle), ours[0] == first_notes(puzzle)
+  require puzzle.is_solved_by(crust),
+    is_run(ours, taken, puzzle, :hard),
+    ours[0] == first_notes(puzzle)
   require every note in ours[taken.size] { note.written is not none }
   claim hard_count(taken) >= hard_steps(puzzle)
 
   prove is_true_to(ours[0], puzzle, crust)
   prove every theirs: List<List<Note>> {
     every usual: List<Hint> {
-      if is_run(theirs, usual, puzzle) and theirs[0] == first_notes(puzzle) {
+      if is_run(theirs, usual, puzzle, :hard) and theirs[0] == first_notes(puzzle) {
         hard_count(taken) >= hard_count(usual)
       }
     }
@@ -72,31 +77,6 @@ proof fn takes_all_that_were_counted(
 
 spec fn hard_count(taken: [Hint]) -> Int { taken.count(hint => hint.level() == :hard) }
 
-// Whether `stages` are the notes before these hints, and after each of them.
-pub spec fn is_run(stages: [List<Note>], taken: [Hint], puzzle: Puzzle) -> Bool {
-  stages.size == taken.size + 1
-    and every at, hint in taken { is_step(stages[at], stages[at + 1], hint, puzzle) }
-}
-
-// A step follows any gentle hint, or else the first hint in the usual order.
-pub spec fn is_step(before: [Note], after: [Note], hint: Hint, puzzle: Puzzle) -> Bool {
-  before.size == puzzle.givens.size
-    and after.size == before.size
-    and hint.is_offered(puzzle, before, :hard)
-    and (hint.level() == :gentle or next_hint(puzzle, before, :hard) == hint)
-    and every cell in 0..after.size { after[cell] == hint.effect_on(cell, before[cell]) }
-}
-
-// Whether both are right, and gentle hints would take them just as far.
-spec fn are_level(ours: [Note], theirs: [Note], puzzle: Puzzle, crust: [Int]) -> Bool {
-  is_true_to(ours, puzzle, crust)
-    and is_true_to(theirs, puzzle, crust)
-    and every stuck: List<Note> {
-      is_stuck_beyond(stuck, ours, puzzle, crust, :gentle)
-        == is_stuck_beyond(stuck, theirs, puzzle, crust, :gentle)
-    }
-}
-
 // From level stages on, a run that fills the grid takes as many hard steps as any other.
 proof fn takes_no_fewer(
   ours: [List<Note>],
@@ -108,8 +88,8 @@ proof fn takes_no_fewer(
   puzzle: Puzzle,
   crust: [Int],
 ) {
-  require is_run(ours, our_hints, puzzle), 0 <= our_place <= our_hints.size
-  require is_run(theirs, their_hints, puzzle), 0 <= their_place <= their_hints.size
+  require is_run(ours, our_hints, puzzle, :hard), 0 <= our_place <= our_hints.size
+  require is_run(theirs, their_hints, puzzle, :hard), 0 <= their_place <= their_hints.size
   require every note in ours[our_hints.size] { note.written is not none }
   require are_level(ours[our_place], theirs[their_place], puzzle, crust)
   claim hard_count(our_hints[our_place..]) >= hard_count(their_hints[their_place..])
@@ -144,46 +124,6 @@ proof fn takes_no_fewer(
   }
 }
 
-proof fn gentle_step_stays_level(
-  before: [Note],
-  after: [Note],
-  hint: Hint,
-  puzzle: Puzzle,
-  crust: [Int],
-) {
-  require is_true_to(before, puzzle, crust),
-    is_step(before, after, hint, puzzle),
-    hint.level() == :gentle
-  claim are_level(before, after, puzzle, crust)
-
-  step_loses_nothing(before, after, hint, puzzle, crust)
-  prove every stuck: List<Note> {
-    if is_stuck_beyond(stuck, before, puzzle, crust, :gentle) {
-      is_stuck_beyond(stuck, after, puzzle, crust, :gentle)
-    }
-  } by {
-    never_stuck.stays_behind(stuck, before, after, puzzle, crust, :gentle, hint)
-  }
-}
-
-proof fn step_loses_nothing(
-  before: [Note],
-  after: [Note],
-  hint: Hint,
-  puzzle: Puzzle,
-  crust: [Int],
-) {
-  require is_true_to(before, puzzle, crust), is_step(before, after, hint, puzzle)
-  claim is_true_to(after, puzzle, crust)
-  claim every stuck: List<Note> {
-    if is_stuck_beyond(stuck, after, puzzle, crust, :gentle) {
-      is_stuck_beyond(stuck, before, puzzle, crust, :gentle)
-    }
-  }
-
-  solver.hint_is_right(puzzle, before, crust, hint)
-}
-
 proof fn same_step_stays_level(
   ours: [Note],
   our_next: [Note],
@@ -194,7 +134,8 @@ proof fn same_step_stays_level(
   crust: [Int],
 ) {
   require are_level(ours, theirs, puzzle, crust)
-  require is_step(ours, our_next, hint, puzzle), is_step(theirs, their_next, hint, puzzle)
+  require is_step(ours, our_next, hint, puzzle, :hard),
+    is_step(theirs, their_next, hint, puzzle, :hard)
   claim are_level(our_next, their_next, puzzle, crust)
 
   step_loses_nothing(ours, our_next, hint, puzzle, crust)

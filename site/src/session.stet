@@ -1,18 +1,15 @@
 // The game that's open, and everything that the player can do to it.
 import router
 import storage
-import extra/undo
 import widgets/dialog
 import widgets/toasts
+import ./history { History }
 import ./journal as journals { Entry, Journal, PastureId }
 import ./rules/clashes { find_clashes }
 import ./rules/game { Advice, Game, Move }
 import ./rules/grid { Cell, step_from }
 import ./rules/median { Side, Threshold }
 import ./rules/notes { Note, first_notes }
-
-// The notes after a move, and the cell where it was made.
-data Snapshot { notes: List<Note>, moved_at: Cell }
 
 live saved = storage.slot("journal", Journal(), on.outside_change: catch_up())
 pub live journal = @saved.value
@@ -42,10 +39,7 @@ var is_question_stale = false
 // Whether this page has saved over a journal that it couldn't read.
 var was_unreadable = false
 
-var history = undo.History<Snapshot>.new()
-
-// The cell of the move that Undo would take back, if there is one.
-var moved_at: Cell = 0
+var history = History(@game.notes)
 
 pub live width = @game.width()
 pub live is_won = @game.is_won()
@@ -66,6 +60,7 @@ tested claim if @advice is some(shown) {
 }
 
 tested claim @game.width() == @id.width and @game.pasture.level == @id.level
+tested claim @history.notes() == @game.notes
 tested claim 0 <= @selected < @game.notes.size and @threshold < @game.width()
 
 task tell_of_damage {
@@ -120,9 +115,8 @@ pub fn mark(side: Side) { play(:mark(side, @threshold)) }
 
 pub fn play(move: Move) {
   if @is_won { return }
-  before = snapshot()
   @game.play(@selected, move)
-  finish_step(before, @selected)
+  finish_step(@selected)
 }
 
 // Selects the hint's cell and moves the slider to its threshold, but leaves the move to the player.
@@ -137,9 +131,8 @@ pub fn show_hint() {
 
 pub fn follow_hint() {
   shown = @advice else return
-  before = snapshot()
   @game.follow(shown)
-  finish_step(before, shown.cell_nearest(@selected, @game.pasture.puzzle))
+  finish_step(shown.cell_nearest(@selected, @game.pasture.puzzle))
 }
 
 // Undo brings back a game that was cleared halfway, but not a win.
@@ -170,24 +163,18 @@ pub action start_over() {
     change_journal(it => it.forget_win(solved))
     open(solved)
   } else {
-    before = snapshot()
     @game.clear()
-    finish_step(before, @selected)
+    finish_step(@selected)
   }
 }
 
 pub fn undo_step() {
-  if @is_won { return }
-  var state = snapshot()
-  if @history.undo(edit state) { go_back_to(state, @moved_at) }
+  if not @is_won and @history.undo() is some(cell) { show_history(cell) }
 }
 
 pub fn redo_step() {
-  var state = snapshot()
-  if @history.redo(edit state) { go_back_to(state, state.moved_at) }
+  if @history.redo() is some(cell) { show_history(cell) }
 }
-
-fn snapshot() -> Snapshot { Snapshot { notes: @game.notes, moved_at: @moved_at } }
 
 // A hint, or the question that Start over asks, is only about the notes that it was offered for.
 fn outdate_offers() {
@@ -195,19 +182,17 @@ fn outdate_offers() {
   @is_question_stale = true
 }
 
-fn finish_step(before: Snapshot, cell: Cell) {
-  if @game.notes == before.notes { return }
-  @history.record(before)
-  @moved_at = cell
+fn finish_step(cell: Cell) {
+  if @game.notes == @history.notes() { return }
+  @history.record(@game.notes, cell)
   outdate_offers()
   if @is_won { @threshold = first_threshold(@game) }
   save()
 }
 
-fn go_back_to(state: Snapshot, cell: Cell) {
-  @game.restore(state.notes)
+fn show_history(cell: Cell) {
+  @game.restore(@history.notes())
   @selected = cell
-  @moved_at = state.moved_at
   outdate_offers()
   save()
 }
@@ -221,7 +206,7 @@ fn open(opened: PastureId) {
   @is_striking = false
   @threshold = first_threshold(@game)
   outdate_offers()
-  @history.clear()
+  @history = History(@game.notes)
 }
 
 // In a solved pasture, this leaves just the digging spots tinted thinner.
@@ -252,7 +237,7 @@ fn catch_up() {
 
   // It has moved, so the history goes, or Undo would erase those moves.
   @game = entry.resume(@id)
-  @history.clear()
+  @history = History(@game.notes)
   outdate_offers()
   if @is_won { @threshold = first_threshold(@game) }
 }

@@ -1,28 +1,22 @@
-// The game that's open, and everything that the player can do to it.
+// Everything that the player can do to the open game. saving.stet loads and saves it.
 import router
-import storage
 import widgets/dialog
 import widgets/toasts
 import ./history { History }
-import ./journal as journals { Entry, Journal, PastureId }
+import ./journal { PastureId }
 import ./rules/clashes { find_clashes }
 import ./rules/game { Advice, Game, Move }
 import ./rules/grid { Cell, step_from }
 import ./rules/median { Side, Threshold }
 import ./rules/notes { Note, first_notes }
+import ./saving
 
-live saved = storage.slot("journal", Journal(), on.outside_change: catch_up())
-pub live journal = @saved.value
+pub live id = saving.progress.id
+pub live game = saving.progress.game
+pub live hints_used = saving.progress.hints_used
 
-// An address that names no pasture stands for the last one that any tab opened before this page.
-var landing = @journal.latest()
-live addressed = PastureId.parse(router.query("pasture") else "") else @landing
-
-pub var id = @addressed
-pub var game = @journal.entry(@id).resume(@id)
 pub var selected: Cell = 0
 pub var threshold = first_threshold(@game)
-pub var hints_used = @journal.entry(@id).hints_used
 
 // While this is on, the number keys strike out instead of writing.
 pub var is_striking = false
@@ -30,14 +24,8 @@ pub var is_striking = false
 // The hint that's on show. It goes as soon as the notes change, since it may no longer follow.
 pub var advice: Advice? = none
 
-// This pasture's entry in the journal, as this tab last read or saved it.
-var seen = @journal.entry(@id)
-
 // Whether the game has changed since Start over last asked about it.
 var is_question_stale = false
-
-// Whether this page has saved over a journal that it couldn't read.
-var was_unreadable = false
 
 var history = History(@game.notes)
 
@@ -63,30 +51,12 @@ tested claim @game.width() == @id.width and @game.pasture.level == @id.level
 tested claim @history.notes() == @game.notes
 tested claim 0 <= @selected < @game.notes.size and @threshold < @game.width()
 
-task tell_of_damage {
-  run while @saved.is_unreadable or @was_unreadable
-
-  toasts.show(
-    "Your saved progress couldn't be read, so the pastures start afresh.",
-    kind: :warning,
-    duration: 0s,
-  )
-}
-
 task follow_address {
-  restart on @addressed
+  restart on saving.addressed
 
-  opened = @addressed
+  opened = saving.addressed
   if opened != @id { open(opened) }
-  change_journal(it => it.visit(opened))
-}
-
-// A tab that's frozen, or in the back/forward cache, isn't told what other tabs save.
-task wake_up {
-  loop {
-    await Window.wait_for(["visibilitychange", "pageshow"])
-    @saved.read_again()
-  }
+  saving.record_visit(opened)
 }
 
 pub fn go_to(next: PastureId) {
@@ -115,23 +85,24 @@ pub fn mark(side: Side) { play(:mark(side, @threshold)) }
 
 pub fn play(move: Move) {
   if @is_won { return }
-  @game.play(@selected, move)
-  finish_step(@selected)
+  cell = @selected
+  saving.change_game(it => it.play(cell, move))
+  finish_step(cell)
 }
 
 // Selects the hint's cell and moves the slider to its threshold, but leaves the move to the player.
 pub fn show_hint() {
   next = @game.advice_near(@selected) else return
-  if @advice != next { @hints_used.add_one() }
+  if @advice != next { saving.count_hint() }
   @selected = next.cell_nearest(@selected, @game.pasture.puzzle)
   if next.forcing() is some(forcing) { @threshold = forcing.threshold }
   @advice = next
-  save()
+  saving.save()
 }
 
 pub fn follow_hint() {
   shown = @advice else return
-  @game.follow(shown)
+  saving.change_game(it => it.follow(shown))
   finish_step(shown.cell_nearest(@selected, @game.pasture.puzzle))
 }
 
@@ -155,89 +126,65 @@ pub action start_over() {
   )
 
   if not is_agreed { return }
-  @saved.read_again()
+  saving.read_again()
   if @is_question_stale {
     toasts.show("The game has changed, so it wasn't cleared.")
   } else if @is_won {
-    solved = @id
-    change_journal(it => it.forget_win(solved))
-    open(solved)
+    saving.forget_win(@id)
+    open(@id)
   } else {
-    @game.clear()
+    saving.change_game(it => it.clear())
     finish_step(@selected)
   }
 }
 
 pub fn undo_step() {
-  if not @is_won and @history.undo() is some(cell) { show_history(cell) }
+  if not @is_won and @history.undo() is some(cell) { restore_from_history(cell) }
 }
 
 pub fn redo_step() {
-  if @history.redo() is some(cell) { show_history(cell) }
+  if @history.redo() is some(cell) { restore_from_history(cell) }
 }
 
-// A hint, or the question that Start over asks, is only about the notes that it was offered for.
-fn outdate_offers() {
+// Runs whenever the notes have changed. A hint, or the question that Start over asks, is only about
+// the notes that it was offered for.
+fn after_change() {
   @advice = none
   @is_question_stale = true
+  if @is_won { @threshold = first_threshold(@game) }
 }
 
 fn finish_step(cell: Cell) {
   if @game.notes == @history.notes() { return }
   @history.record(@game.notes, cell)
-  outdate_offers()
-  if @is_won { @threshold = first_threshold(@game) }
-  save()
+  after_change()
+  saving.save()
 }
 
-fn show_history(cell: Cell) {
-  @game.restore(@history.notes())
+fn restore_from_history(cell: Cell) {
+  notes = @history.notes()
+  saving.change_game(it => it.restore(notes))
   @selected = cell
-  outdate_offers()
-  save()
+  after_change()
+  saving.save()
 }
 
 fn open(opened: PastureId) {
-  @id = opened
-  @seen = @journal.entry(opened)
-  @game = @seen.resume(opened)
-  @hints_used = @seen.hints_used
+  saving.open(opened)
+  take_up_game()
   @selected = 0
   @is_striking = false
   @threshold = first_threshold(@game)
-  outdate_offers()
+}
+
+// Goes on from a game that has just been loaded. The history goes, or Undo would erase moves that
+// another tab made.
+pub fn take_up_game() {
   @history = History(@game.notes)
+  after_change()
 }
 
 // In a solved pasture, this leaves just the digging spots tinted thinner.
 fn first_threshold(shown: Game) -> Threshold {
   if shown.is_won() { 1 } else { shown.width() / 2 }
-}
-
-// If another tab has played here unnoticed, its game stands and this tab's move is dropped.
-fn save() {
-  (played, before, after) = (@id, @seen, Entry.of(@game, @hints_used))
-  if change_journal(it => it.record(played, before, after)) { @seen = after } else { catch_up() }
-}
-
-// A change replaces a damaged journal, so this is the last chance to notice one.
-fn change_journal<R: Owned>(make_change: pure fn(edit Journal) -> R) -> R {
-  @saved.read_again()
-  if @saved.is_unreadable { @was_unreadable = true }
-  @saved.change(make_change)
-}
-
-// Takes in what another tab has done in this pasture.
-fn catch_up() {
-  entry = @journal.find(@id) else return
-  if entry == @seen { return }
-  @seen = entry
-  @hints_used = entry.hints_used
-  if entry == Entry.of(@game, @hints_used) { return }
-
-  // It has moved, so the history goes, or Undo would erase those moves.
-  @game = entry.resume(@id)
-  @history = History(@game.notes)
-  outdate_offers()
-  if @is_won { @threshold = first_threshold(@game) }
 }

@@ -1,5 +1,6 @@
 // The card that takes the place of the controls once the pasture is solved.
 import ../rules/grid { Width }
+import ../saving
 import ../session
 
 pub view Finale() {
@@ -19,7 +20,7 @@ pub view Finale() {
         <button class="primary" on.click={session.go_to(next)}>"Next pasture"</button>
       }
       if Width.of(session.width + 1) is some(wider) {
-        <button on.click={session.go_to(session.journal.latest_of(wider, session.id.level))}>
+        <button on.click={session.go_to(saving.journal.latest_of(wider, session.id.level))}>
           "Try {wider}×{wider}"
         </button>
       }

@@ -3,6 +3,7 @@ import icons { Icon }
 import ../journal { PastureId }
 import ../rules/grid { Width }
 import ../rules/level { Level }
+import ../saving
 import ../session
 
 const widths: List<Width> = [4, 5, 6, 7]
@@ -17,7 +18,7 @@ pub view Picker() {
         for width in widths {
           <button
             aria-pressed={width == session.id.width}
-            on.click={session.go_to(session.journal.latest_of(width, session.id.level))}
+            on.click={session.go_to(saving.journal.latest_of(width, session.id.level))}
           >
             "{width}×{width}"
           </button>
@@ -27,7 +28,7 @@ pub view Picker() {
         for level in Level.all {
           <button
             aria-pressed={level == session.id.level}
-            on.click={session.go_to(session.journal.latest_of(session.id.width, level))}
+            on.click={session.go_to(saving.journal.latest_of(session.id.width, level))}
           >
             {level.label}
           </button>
@@ -47,7 +48,7 @@ pub view Picker() {
 }
 
 view Stop(id: PastureId) {
-  live is_solved = session.journal.entry(id).is_solved
+  live is_solved = saving.journal.entry(id).is_solved
 
   <button
     class="plain"

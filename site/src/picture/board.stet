@@ -9,6 +9,7 @@ import ../rules/puzzle { Patch }
 import ../rules/tally { Tally, count_up }
 import ../words
 import ./colors
+import ./layout { Frame, center, place_of_option, size_of_option, slab_inset, slab_radius }
 import ./outline { Point, cell_size, corners, top_left }
 import ./pen { Lettering, fill_oval, fill_with, fresh_pen, stroke_with, trace_rounded, write }
 
@@ -18,9 +19,6 @@ pub const hoof_shape =
     + "M13.1 1.5c5.4 1 8.3 6.5 7.7 11.5-.4 3.2-3 4.6-5.4 4.2-2.4-.5-2.2-3-1.6-5.4.8-3.4-1.4-6.4-.7-10.3z"
     + "M4 19.3a1.9 1.9 0 1 0 .01 0zM20 19.3a1.9 1.9 0 1 0 .01 0z"
 
-const slab_inset = 3.5
-const slab_radius = 13.0
-
 pub data Scene {
   game: Game,
   options: List<List<Int>>,
@@ -28,11 +26,6 @@ pub data Scene {
   selected: Cell?,
   threshold: Threshold,
   advice: Advice?,
-}
-
-// A large cross would hide this cell's struck numbers, so it's washed red and has a small one.
-fn Scene.is_stuck_with_strikes(self, cell: Cell) -> Bool {
-  @options[cell].is_empty() and not @game.notes[cell].strikes(@game.width()).is_empty()
 }
 
 pub fn paint(canvas: HTMLCanvasElement, scene: Scene) {
@@ -56,11 +49,7 @@ fn paint_slab(pen: CanvasRenderingContext2D, patch: Patch, scene: Scene) {
     at = top_left(cell, width)
     pen.begin_path()
     pen.rect(at.x, at.y, cell_size, cell_size)
-    side = tint(scene.options[cell], scene.threshold)
-    fill_with(
-      pen,
-      if scene.is_stuck_with_strikes(cell) { colors.clash_wash } else { colors.tint(side) },
-    )
+    fill_with(pen, ground_color(cell, scene))
     stroke_with(pen, "rgb(27 42 74 / 0.22)", 1.2)
   }
 
@@ -82,11 +71,16 @@ fn paint_advice(pen: CanvasRenderingContext2D, advice: Advice, width: Width) {
   if advice.crossing_line() is some(line) { paint_line(pen, line, width) }
 
   for cell in advice.cells() {
-    at = top_left(cell, width)
-    pen.begin_path()
-    pen.round_rect(at.x + 8.0, at.y + 33.0, 84, 45, [6.0])
+    trace_frame(pen, layout.ring, top_left(cell, width))
     stroke_with(pen, colors.hint, 2.5)
   }
+}
+
+// Traces a frame of the cell whose top left corner is `at`.
+fn trace_frame(pen: CanvasRenderingContext2D, frame: Frame, at: Point) {
+  (across, down) = (frame.right - frame.left, frame.bottom - frame.top)
+  pen.begin_path()
+  pen.round_rect(at.x + frame.left, at.y + frame.top, across, down, [layout.ring_radius])
 }
 
 // This is dashed, so that a patch's outline shows through where they run together.
@@ -98,34 +92,74 @@ fn paint_line(pen: CanvasRenderingContext2D, line: Line, width: Width) {
   pen.restore()
 }
 
+// Nothing fits in a cell that's crossed or flagged. The large cross would hide struck numbers, so a
+// cell that has any is flagged instead: it's washed red round them, and has a small cross.
+type Look = written(Int) | open | crossed | flagged
+
+fn Scene.look_of(self, cell: Cell) -> Look {
+  note = @game.notes[cell]
+  if note.written is some(number) { return :written(number) }
+  if not @options[cell].is_empty() { return :open }
+  if note.strikes(@game.width()).is_empty() { :crossed } else { :flagged }
+}
+
+// This goes on with the slab, since the outlines lie over it. The rest of a look goes on last.
+fn ground_color(cell: Cell, scene: Scene) -> Str {
+  if scene.look_of(cell) == :flagged { return colors.clash_wash }
+  colors.tint(tint(scene.options[cell], scene.threshold))
+}
+
 fn paint_contents(pen: CanvasRenderingContext2D, cell: Cell, scene: Scene) {
   (note, width) = (scene.game.notes[cell], scene.game.width())
   at = top_left(cell, width)
   pen.save()
   pen.translate(at.x, at.y)
-  if note.written is some(number) {
-    paint_number(
+  match scene.look_of(cell) {
+    :written(number) => paint_number(
       pen,
       number,
       is_given: scene.game.is_given(cell),
       is_repeated: scene.clashes.repeated.has(cell),
     )
-  } else if scene.is_stuck_with_strikes(cell) {
-    paint_flag(pen)
-    paint_strikes(pen, note.strikes(width), width)
-    paint_marks(pen, note, 43.0)
-  } else {
-    paint_strikes(pen, note.strikes(width), width)
-    paint_options(pen, scene.options[cell], width)
-    paint_marks(pen, note, 50.0)
+    :open => {
+      paint_strikes(pen, note.strikes(width), width)
+      paint_options(pen, scene.options[cell], width)
+      paint_marks(pen, note, layout.marks)
+    }
+    :crossed => {
+      paint_large_cross(pen)
+      paint_marks(pen, note, layout.marks)
+    }
+    :flagged => {
+      paint_flag(pen)
+      paint_strikes(pen, note.strikes(width), width)
+      paint_marks(pen, note, layout.flag_marks)
+    }
   }
 
   pen.restore()
 }
 
+fn paint_large_cross(pen: CanvasRenderingContext2D) {
+  write(pen, "×", center, 54.0, Lettering { size: 44.0, weight: 500, color: colors.clash })
+}
+
+fn paint_flag(pen: CanvasRenderingContext2D) {
+  trace_frame(pen, layout.flag_snow, Point { x: 0.0, y: 0.0 })
+  fill_with(pen, colors.snow)
+
+  cross = layout.flag_cross
+  pen.begin_path()
+  pen.move_to(cross.left, cross.top)
+  pen.line_to(cross.right, cross.bottom)
+  pen.move_to(cross.right, cross.top)
+  pen.line_to(cross.left, cross.bottom)
+  stroke_with(pen, colors.clash, 4.0)
+}
+
 fn paint_number(pen: CanvasRenderingContext2D, number: Int, is_given: Bool, is_repeated: Bool) {
   color = if is_repeated { colors.clash } else if is_given { colors.ink } else { colors.written }
-  write(pen, "{number}", 50.0, 56.0, Lettering {
+  write(pen, "{number}", center, 56.0, Lettering {
     size: 44.0,
     weight: if is_given { 800 } else { 500 },
     color,
@@ -134,13 +168,7 @@ fn paint_number(pen: CanvasRenderingContext2D, number: Int, is_given: Bool, is_r
   if is_repeated { pen.fill_rect(35, 78, 30, 4) }
 }
 
-// Each option has its own place, from thin to thick in reading order. More than four take two rows,
-// which just fit in a hint's ring, between the hoofprint and the marks.
 fn paint_options(pen: CanvasRenderingContext2D, options: [Int], width: Width) {
-  if options.is_empty() {
-    write(pen, "×", 50.0, 54.0, Lettering { size: 44.0, weight: 500, color: colors.clash })
-  }
-
   size = size_of_option(width)
   for option in options {
     at = place_of_option(option, width)
@@ -161,41 +189,12 @@ fn paint_strikes(pen: CanvasRenderingContext2D, struck: [Int], width: Width) {
   }
 }
 
-// Leaves clear snow behind the small numbers, and puts the cross below them, beside the marks.
-fn paint_flag(pen: CanvasRenderingContext2D) {
-  pen.begin_path()
-  pen.round_rect(9, 34, 82, 42, [6.0])
-  fill_with(pen, colors.snow)
-  pen.begin_path()
-  pen.move_to(80, 79)
-  pen.line_to(90, 89)
-  pen.move_to(90, 79)
-  pen.line_to(80, 89)
-  stroke_with(pen, colors.clash, 4.0)
-}
-
-fn paint_marks(pen: CanvasRenderingContext2D, note: Note, x: F64) {
-  write(pen, words.marks(note), x, 86.0, Lettering {
+fn paint_marks(pen: CanvasRenderingContext2D, note: Note, at: Point) {
+  write(pen, words.marks(note), at.x, at.y, Lettering {
     size: 15.0,
     weight: 700,
     color: colors.written,
   })
-}
-
-// A small phone's board is 340 px wide, where this comes to over 11 px however many cells it has.
-fn size_of_option(width: Width) -> F64 { max(17.5, 3.3 * F64(width)) }
-
-fn place_of_option(option: Int, width: Width) -> Point {
-  in_top_row = (width + 1) / 2
-  (first, last, y) = if width == 4 {
-    (1, 4, 56.0)
-  } else if option <= in_top_row {
-    (1, in_top_row, 45.5)
-  } else {
-    (in_top_row + 1, Int(width), 65.5)
-  }
-
-  Point { x: 50.0 + (F64(option) - F64(first + last) / 2.0) * 19.5, y }
 }
 
 // The hoofprint goes in the corner of the patch's first cell.
@@ -204,7 +203,7 @@ fn paint_hoofprint(pen: CanvasRenderingContext2D, patch: Patch, scene: Scene) {
   pen.save()
   pen.translate(at.x + slab_inset, at.y + slab_inset)
   pen.begin_path()
-  pen.round_rect(0, 0, 47, 28, [slab_radius, 0.0, slab_radius, 0.0])
+  pen.round_rect(0, 0, 47, layout.hoofprint_height, [slab_radius, 0.0, slab_radius, 0.0])
   fill_with(pen, if scene.clashes.crowded.has(patch) { colors.clash } else { colors.ink })
   write(pen, "{patch.hoofprint}", 34.0, 14.0, Lettering {
     size: 22.0,

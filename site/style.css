@@ -65,31 +65,55 @@ main > header p { margin: 0.25rem 0 0 }
   box-shadow: 0 6px 24px -12px rgb(27 42 74 / 0.45);
 }
 
+/* A phone has tighter cards and a shorter header, whether it's narrow or on its side. These two
+   queries are those of the blocks below. */
+@media (max-width: 56rem), (orientation: landscape) and (max-height: 34rem) and (min-width: 35rem) {
+  main > header p { display: none }
+  .corner { grid-area: header }
+  .panel { gap: 0.5rem }
+  .panel > section { padding: 0.625rem }
+}
+
+/* On a narrow screen, the cards go below the board. */
 @media (max-width: 56rem) {
-  :root { --board: min(100vw - 1.25rem, 38rem); --sky: calc(var(--board) * 0.16 + 3.75rem) }
+  :root {
+    --board: min(100vw - 1.25rem, 38rem);
+    --sky: calc(var(--board) * 0.16 + 3.75rem);
+    --above-cards: 0.75rem;
+  }
 
   main { grid-template: "header" var(--sky) "field" auto "panel" 1fr / var(--board) }
   main > header { padding-top: 0.75rem }
-  main > header p { display: none }
-  .corner { grid-area: header; padding-top: 0.6rem }
+  .corner { padding-top: 0.6rem }
   h1 { font-size: 1.45rem }
-  .panel { gap: 0.5rem; margin-top: 0.75rem }
-  .panel > section { padding: 0.625rem }
+  .panel { margin-top: var(--above-cards) }
 }
 
 /* On an upright phone, the board stops at the top of the window, and the cards scroll under it. If
    that would leave too little room for the tallest card, it goes on up until there's enough. */
 @media (max-width: 56rem) and (orientation: portrait) {
-  :root { --board-stop: min(3px, 100dvh - var(--board) - 17.25rem) }
+  :root {
+    /* That's the controls, which come to about 15.4rem on a touch screen. */
+    --tallest-card: 16rem;
+    --below-cards: 0.5rem;
+    --card-room: calc(var(--above-cards) + var(--tallest-card) + var(--below-cards));
+
+    /* The 3px keeps the board's rim in view. */
+    --board-stop: min(3px, 100dvh - var(--board) - var(--card-room));
+  }
 
   main { grid-template-rows: var(--sky) var(--board) 1fr }
-  main > div.field { position: sticky; top: var(--board-stop); z-index: 1; grid-row-end: panel }
+
+  /* views/field.css comes after this sheet, so a bare `.field` would lose to its position. */
+  main > .field { position: sticky; top: var(--board-stop); z-index: 1; grid-row-end: panel }
 
   /* What's scrolled to, or given the focus, comes out from under the board. */
-  main > .panel * { scroll-margin-block: calc(var(--board-stop) + var(--board) + 0.75rem) 0.5rem }
+  main > .panel * {
+    scroll-margin-block: calc(var(--board-stop) + var(--board) + var(--above-cards)) var(--below-cards);
+  }
 
   /* A win also leaves room for the sky, where the herd sets out from. */
-  #finale { scroll-margin-top: calc(var(--sky) + var(--board) + 0.75rem) }
+  #finale { scroll-margin-top: calc(var(--sky) + var(--board) + var(--above-cards)) }
 }
 
 /* On a phone on its side, the cards scroll past a board that stays put under the herd. */
@@ -106,12 +130,12 @@ main > header p { margin: 0.25rem 0 0 }
 
   #sky { height: calc(var(--sky) * 1.2) }
   main > header { padding-top: 0.5rem }
-  main > header p { display: none }
-  .corner { grid-area: header; padding-top: 0.25rem }
+  .corner { padding-top: 0.25rem }
   h1 { font-size: 1.3rem }
-  .panel { gap: 0.5rem; margin: 0.5rem 0 }
-  .panel > section { padding: 0.625rem }
+  .panel { margin: 0.5rem 0 }
   .panel .controls .marks button { font-size: min(0.875rem, 2.1vw) }
   .toast { padding-block: 0.125rem }
-  main > div.field { position: sticky; top: var(--sky) }
+
+  /* As above, `main >` is there to outrank views/field.css. */
+  main > .field { position: sticky; top: var(--sky) }
 }

@@ -1,6 +1,7 @@
-// How to play, and the welcome on a fresh pasture.
+// What teaches the game: How to play, the welcome on a fresh pasture, and README.md's example.
 import test_tabs { css, open_tab, role }
-import ./player { contents, write }
+import ./onlooker { Board }
+import ./player { cell, contents, write }
 
 with test_tabs
 
@@ -39,4 +40,20 @@ test "the help teaches striking and both hard steps, with examples that fit a sm
   expect not tab.overflows_horizontally(css("dialog, .two-rows > div"))
   tab.click("Keyboard")
   expect tab.has_text(css(".shortcuts"), "Turn Strike out on or off")
+}
+
+test "the first moves in README.md run as shown" {
+  tab = open_tab("/?pasture=4-1")
+  expect tab.texts(css(".thumb")) == ["2½"]
+  for column in [1, 2] {
+    tab.click(cell(3, column))
+    tab.click("Mark thicker than 2½")
+  }
+
+  expect Board(tab).tints() == ".+.. .... ++.. -..." and contents(tab, 3, 2) == "could be 3"
+  tab.press("3")
+  expect contents(tab, 3, 1) == "could be 4"
+  tab.click(cell(3, 1))
+  tab.press("4")
+  expect [contents(tab, 3, 1), contents(tab, 3, 2)] == ["written 4", "written 3"]
 }
